@@ -1,0 +1,3 @@
+# sinkhorn
+
+Optimal transport between weighted point sets, by Sinkhorn iteration.
