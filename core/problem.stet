@@ -1,0 +1,122 @@
+// What the user asks for, checked once so that no other module has to.
+
+// The limit leaves room in an Int for the sums of a few costs that the lower bound works with.
+pub const max_cost = 1_000_000_000_000_000_000
+
+pub type Cost = Int where -max_cost <= it <= max_cost
+
+// What it costs to leave one unit at its source, and to leave a target one unit short.
+pub data Prices<Amount> { unsent: Amount, unreceived: Amount }
+
+pub type Refusal =
+  | negative_mass(Int)
+  | too_much_mass
+  | unequal_totals(Int, Int)
+  | wrong_shape
+  | cost_out_of_range
+
+Refusal is Shown {
+  fn text(self) -> Text {
+    match self {
+      :negative_mass(mass) => "a mass is {mass}, and can't be negative"
+      :too_much_mass => "the masses add up to more than an Int holds"
+      :unequal_totals(first, second) => "the totals {first} and {second} aren't equal"
+      :wrong_shape => "the costs need a row for each source, and a column for each target"
+      :cost_out_of_range => "a cost or a price is further from 0 than {max_cost}"
+    }
+  }
+}
+
+// `costs[from][to]` is the cost of moving one unit from a source to a target.
+pub type Problem {
+  pub readonly supply: List<Int>,
+  pub readonly demand: List<Int>,
+  pub readonly costs: List<List<Int>>,
+  pub readonly unmatched: Prices<Int>?,
+}
+  claim are_masses(@supply) and are_masses(@demand)
+  claim @supply.sum() + @demand.sum() <= Int.max_value()
+  claim is_table(@costs, @supply.size, @demand.size) and are_costs(@costs)
+  claim if @unmatched is some(prices) {
+    is_cost(prices.unsent) and is_cost(prices.unreceived)
+  } else {
+    @supply.sum() == @demand.sum()
+  }
+
+pub fn Problem.new(
+  take supply: List<Int>,
+  take demand: List<Int>,
+  take costs: List<List<Int>>,
+  unmatched: Prices<Int>? = none,
+) -> Problem fails Refusal {
+  claim if unmatched is none and old supply.sum() != old demand.sum() { fails }
+
+  claim succeeds
+    == (are_masses(old supply)
+      and are_masses(old demand)
+      and old supply.sum() + old demand.sum() <= Int.max_value()
+      and is_table(old costs, old supply.size, old demand.size)
+      and are_costs(old costs)
+      and if unmatched is some(prices) {
+        is_cost(prices.unsent) and is_cost(prices.unreceived)
+      } else {
+        old supply.sum() == old demand.sum()
+      })
+
+  claim if succeeds {
+    result.supply == old supply
+      and result.demand == old demand
+      and result.costs == old costs
+      and result.unmatched == unmatched
+  }
+
+  supplied = total_of(supply)
+  demanded = total_of(demand)
+  if supplied > Int.max_value() - demanded { fail :too_much_mass }
+  check_costs(costs, supply.size, demand.size)
+  if unmatched is some(prices) {
+    if Cost.of(prices.unsent) is none or Cost.of(prices.unreceived) is none {
+      fail :cost_out_of_range
+    }
+  } else if supplied != demanded {
+    fail :unequal_totals(supplied, demanded)
+  }
+
+  Problem { supply, demand, costs, unmatched }
+}
+
+pub fn total_of(masses: [Int]) -> Int fails Refusal {
+  claim succeeds == (are_masses(masses) and masses.sum() <= Int.max_value())
+  claim if succeeds { result == masses.sum() and result >= 0 }
+
+  var total = 0
+  for mass in masses {
+    if mass < 0 { fail :negative_mass(mass) }
+    total = total.checked_add(mass) else fail :too_much_mass
+  }
+
+  total
+}
+
+pub fn check_costs(costs: [List<Int>], sources: Size, targets: Size) fails Refusal {
+  claim succeeds == (is_table(costs, sources, targets) and are_costs(costs))
+
+  if costs.size != sources or costs.any(row => row.size != targets) { fail :wrong_shape }
+  if costs.any(row => row.any(cost => Cost.of(cost) is none)) { fail :cost_out_of_range }
+}
+
+pub spec fn are_masses(masses: [Int]) -> Bool {
+  every mass in masses { mass >= 0 }
+}
+
+pub spec fn is_cost(cost: Int) -> Bool { -max_cost <= cost <= max_cost }
+
+pub spec fn are_costs(costs: [List<Int>]) -> Bool {
+  every row in costs {
+    every cost in row { is_cost(cost) }
+  }
+}
+
+pub spec fn is_table(costs: [List<Int>], sources: Int, targets: Int) -> Bool {
+  costs.size == sources and every row in costs { row.size == targets }
+}
