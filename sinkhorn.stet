@@ -2,8 +2,11 @@
 
 pub module
 
+import ./core/plan
 import ./core/problem
 
+pub type Move = plan.Move
+pub type Plan = plan.Plan
 pub type Problem = problem.Problem
 pub type Prices<Amount> = problem.Prices<Amount>
 pub type Refusal = problem.Refusal

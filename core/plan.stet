@@ -1,0 +1,142 @@
+// Whole-unit plans, and the one way to make them, which accounts for every unit whatever moves
+// were proposed.
+
+import ./problem { Problem, are_masses, is_table }
+
+// Moves an amount from a source to a target, which are positions in the supply and the demand.
+pub data Move { from: Size, to: Size, amount: Int }
+
+// `unsent` has what stays at each source, and `unreceived` has what each target goes without.
+pub data Plan { moves: List<Move>, unsent: List<Int>, unreceived: List<Int> }
+
+// Makes a real plan out of the proposed moves.
+pub fn settle(problem: Problem, proposed: [Move]) -> Plan {
+  proved require are_between(proposed, problem.supply.size, problem.demand.size)
+  claim result.is_plan_for(problem)
+
+  var plan = trim_to_fit(problem.supply, problem.demand, proposed)
+  if problem.unmatched is none { plan.match_the_rest(problem.costs) }
+  plan
+}
+
+// Makes as much of each move as its source still has and its target still wants.
+pub fn trim_to_fit(supply: [Int], demand: [Int], proposed: [Move]) -> Plan {
+  proved require are_masses(supply), are_masses(demand)
+  proved require are_between(proposed, supply.size, demand.size)
+  claim result.accounts_for(supply, demand)
+  claim result.unsent.sum() - result.unreceived.sum() == supply.sum() - demand.sum()
+
+  var plan = Plan { moves: [], unsent: supply, unreceived: demand }
+  for move in proposed {
+    invariant plan.accounts_for(supply, demand)
+    invariant plan.unsent.sum() - plan.unreceived.sum() == supply.sum() - demand.sum()
+
+    plan.add_up_to(move)
+  }
+
+  plan
+}
+
+// Sends what is left at each source to the cheapest targets that still want some.
+pub fn Plan.match_the_rest(edit self, costs: [List<Int>]) {
+  proved require @is_sound(), is_table(costs, @unsent.size, @unreceived.size)
+  proved require @unsent.sum() == @unreceived.sum()
+  claim @is_sound() and @has_same_masses(old self) and @is_complete()
+
+  for from in 0..@unsent.size {
+    invariant @is_sound() and @has_same_masses(old self)
+    invariant @unsent.sum() == @unreceived.sum()
+    invariant every earlier in 0..from { @unsent[earlier] == 0 }
+
+    while @unsent[from] > 0 {
+      invariant @is_sound() and @has_same_masses(old self)
+      invariant @unsent.sum() == @unreceived.sum()
+      invariant every earlier in 0..from { @unsent[earlier] == 0 }
+      decreases @unsent[from]
+
+      to = cheapest_wanting(costs[from], @unreceived) else panic("the totals are equal")
+      @add_up_to(Move { from, to, amount: @unsent[from] })
+    }
+  }
+}
+
+fn cheapest_wanting(costs: [Int], wanted: [Int]) -> Size? {
+  require costs.size == wanted.size
+  claim if result is some(to) {
+    to < wanted.size and wanted[to] > 0
+  } else {
+    every amount in wanted { amount <= 0 }
+  }
+
+  var best: Size? = none
+  for to, amount in wanted {
+    if amount > 0 and (best.map(other => costs[to] < costs[other]) else true) { best = to }
+  }
+
+  best
+}
+
+fn Plan.add_up_to(edit self, move: Move) {
+  proved require @is_sound(), move.from < @unsent.size, move.to < @unreceived.size
+  spec added = max(0, min(move.amount, min(old @unsent[move.from], old @unreceived[move.to])))
+  claim @is_sound() and @has_same_masses(old self)
+  claim @unsent == (old @unsent).with_item_at(move.from, old @unsent[move.from] - added)
+  claim @unreceived == (old @unreceived).with_item_at(move.to, old @unreceived[move.to] - added)
+
+  amount = min(move.amount, min(@unsent[move.from], @unreceived[move.to]))
+  if amount <= 0 { return }
+  @moves.push(Move { ..move, amount })
+  @unsent[move.from] -= amount
+  @unreceived[move.to] -= amount
+}
+
+// What the claims mean by a plan.
+
+// Every unit is moved or listed as unmatched, and none is unmatched unless that has a price.
+pub spec fn Plan.is_plan_for(self, problem: Problem) -> Bool {
+  @accounts_for(problem.supply, problem.demand)
+    and (problem.unmatched is not none or @is_complete())
+}
+
+pub spec fn Plan.accounts_for(self, supply: [Int], demand: [Int]) -> Bool {
+  @is_sound()
+    and @unsent.size == supply.size
+    and @unreceived.size == demand.size
+    and (every from, mass in supply { sent(@moves, from) + @unsent[from] == mass })
+    and (every to, mass in demand { received(@moves, to) + @unreceived[to] == mass })
+}
+
+// No amount is negative, and every move is between real items.
+pub spec fn Plan.is_sound(self) -> Bool {
+  are_masses(@unsent)
+    and are_masses(@unreceived)
+    and are_between(@moves, @unsent.size, @unreceived.size)
+    and every move in @moves { move.amount > 0 }
+}
+
+pub spec fn Plan.is_complete(self) -> Bool {
+  (every amount in @unsent { amount == 0 }) and (every amount in @unreceived { amount == 0 })
+}
+
+pub spec fn Plan.has_same_masses(self, other: Plan) -> Bool {
+  @unsent.size == other.unsent.size
+    and @unreceived.size == other.unreceived.size
+    and (every from, left in @unsent {
+      sent(@moves, from) + left == sent(other.moves, from) + other.unsent[from]
+    })
+    and (every to, left in @unreceived {
+      received(@moves, to) + left == received(other.moves, to) + other.unreceived[to]
+    })
+}
+
+pub spec fn are_between(moves: [Move], sources: Int, targets: Int) -> Bool {
+  every move in moves { move.from < sources and move.to < targets }
+}
+
+pub spec fn sent(moves: [Move], from: Int) -> Int {
+  moves.sum(move => if move.from == from { move.amount } else { 0 })
+}
+
+pub spec fn received(moves: [Move], to: Int) -> Int {
+  moves.sum(move => if move.to == to { move.amount } else { 0 })
+}

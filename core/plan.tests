@@ -1,0 +1,21 @@
+import ./problem { Prices }
+
+fn move(from: Size, to: Size, amount: Int) -> Move { Move { from, to, amount } }
+
+test "moves that already fit are kept, even if they're dear" {
+  proposed = [move(0, 1, 2), move(1, 0, 3)]
+  plan = settle(Problem([2, 3], [3, 2], [[0, 9], [9, 0]]), proposed)
+  expect plan == Plan { moves: proposed, unsent: [0, 0], unreceived: [0, 0] }
+}
+
+test "too much is trimmed, and the rest goes to the cheapest targets" {
+  problem = Problem([2, 3], [1, 2, 2], [[0, 0, 0], [0, 5, 4]])
+  plan = settle(problem, [move(0, 0, 7), move(1, 1, -4), move(0, 1, 1)])
+  expect plan.moves == [move(0, 0, 1), move(0, 1, 1), move(1, 2, 2), move(1, 1, 1)]
+}
+
+test "mass that has a price is left where it is" {
+  problem = Problem([5], [3], [[1]], Prices { unsent: 10, unreceived: 100 })
+  plan = settle(problem, [move(0, 0, 2)])
+  expect plan == Plan { moves: [move(0, 0, 2)], unsent: [3], unreceived: [1] }
+}
