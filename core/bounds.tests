@@ -1,0 +1,28 @@
+import ./plan { settle }
+import ./problem { Prices }
+
+fn crossing() -> Problem { Problem([2, 3], [4, 1], [[1, 5], [4, 2]]) }
+
+test "the upper bound is what the plan costs" {
+  expect upper_bound(crossing(), settle(crossing(), [])) == 2 * 1 + 2 * 4 + 1 * 2
+}
+
+test "the best potentials give the cheapest cost, and poor ones give less" {
+  expect lower_bound(crossing(), [2, 0]) == 12
+  expect lower_bound(crossing(), [0, 0]) == 8
+}
+
+test "both bounds count unmatched mass" {
+  problem = Problem([5], [3], [[1]], Prices { unsent: 10, unreceived: 100 })
+  plan = settle(problem, [Move { from: 0, to: 0, amount: 2 }])
+  expect upper_bound(problem, plan) == 2 + 3 * 10 + 100
+  expect lower_bound(problem, [-9]) == 3 + 2 * 10
+}
+
+test "the largest masses, costs and potentials don't overflow" {
+  mass = Int.max_value() / 2
+  cost = each(-max_cost, max_cost)
+  problem = Problem([mass], [mass], [[cost]])
+  expect upper_bound(problem, settle(problem, [])) == i128(mass) * cost
+  expect lower_bound(problem, [each(-max_potential, max_potential)]) <= i128(mass) * cost
+}
