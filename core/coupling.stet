@@ -40,6 +40,8 @@ pub fn Coupling.new(
   potentials: [F64],
   smoothing: F64,
 ) -> Coupling {
+  from costs
+
   var rows = List<Row>()
   for source, mass in supply {
     if mass > 0 { rows.push(Row { source, mass: F64(mass) }) }
