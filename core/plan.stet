@@ -11,18 +11,29 @@ pub data Plan { moves: List<Move>, unsent: List<Int>, unreceived: List<Int> }
 
 // Makes a real plan out of the proposed moves.
 pub fn settle(problem: Problem, proposed: [Move]) -> Plan {
-  proved require are_between(proposed, problem.supply.size, problem.demand.size)
   claim result.is_plan_for(problem)
 
-  var plan = trim_to_fit(problem.supply, problem.demand, proposed)
-  if problem.unmatched is none { plan.match_the_rest(problem.costs) }
+  if problem.unmatched is none {
+    settle_fully(problem.supply, problem.demand, problem.costs, proposed)
+  } else {
+    trim_to_fit(problem.supply, problem.demand, proposed)
+  }
+}
+
+// The same for equal totals, of which nothing may be left unmatched.
+pub fn settle_fully(supply: [Int], demand: [Int], costs: [List<Int>], proposed: [Move]) -> Plan {
+  require supply.all(mass => mass >= 0), demand.all(mass => mass >= 0), supply.sum() == demand.sum()
+  require costs.size == supply.size, costs.all(row => row.size == demand.size)
+  claim result.accounts_for(supply, demand) and result.is_complete()
+
+  var plan = trim_to_fit(supply, demand, proposed)
+  plan.match_the_rest(costs)
   plan
 }
 
 // Makes as much of each move as its source still has and its target still wants.
-pub fn trim_to_fit(supply: [Int], demand: [Int], proposed: [Move]) -> Plan {
+fn trim_to_fit(supply: [Int], demand: [Int], proposed: [Move]) -> Plan {
   proved require are_masses(supply), are_masses(demand)
-  proved require are_between(proposed, supply.size, demand.size)
   claim result.accounts_for(supply, demand)
   claim result.unsent.sum() - result.unreceived.sum() == supply.sum() - demand.sum()
 
@@ -38,7 +49,7 @@ pub fn trim_to_fit(supply: [Int], demand: [Int], proposed: [Move]) -> Plan {
 }
 
 // Sends what is left at each source to the cheapest targets that still want some.
-pub fn Plan.match_the_rest(edit self, costs: [List<Int>]) {
+fn Plan.match_the_rest(edit self, costs: [List<Int>]) {
   proved require @is_sound(), is_table(costs, @unsent.size, @unreceived.size)
   proved require @unsent.sum() == @unreceived.sum()
   claim @is_sound() and @has_same_masses(old self) and @is_complete()
@@ -77,7 +88,8 @@ fn cheapest_wanting(costs: [Int], wanted: [Int]) -> Size? {
 }
 
 fn Plan.add_up_to(edit self, move: Move) {
-  proved require @is_sound(), move.from < @unsent.size, move.to < @unreceived.size
+  require move.from < @unsent.size, move.to < @unreceived.size
+  proved require @is_sound()
   spec added = max(0, min(move.amount, min(old @unsent[move.from], old @unreceived[move.to])))
   claim @is_sound() and @has_same_masses(old self)
   claim @unsent == (old @unsent).with_item_at(move.from, old @unsent[move.from] - added)
