@@ -1,0 +1,91 @@
+// Two ways to propose whole-number potentials for the lower bound. Neither has to be right, since
+// the bound is true for any proposal.
+
+import ./balanced { Balanced }
+import ./bounds { max_potential }
+import ./coupling { least_net_cost }
+import ./plan { Move }
+import ./problem { max_cost }
+
+// As the threshold for rounding passes `fraction`, the bound changes by `change`.
+data Crossing { fraction: F64, change: Int }
+
+// Rounds the iteration's potentials without weakening their bound. Rounding the targets' up from a
+// threshold and the sources' down from the same one keeps every pair within its cost. On average
+// over the thresholds that gives the same bound, so the best threshold gives at least as much.
+pub fn round_potentials(problem: Balanced, potentials: [F64]) -> List<Int> {
+  var raised = List.filled(potentials.size, F64.infinity()), crossings = List<Crossing>()
+  for from, row in problem.costs {
+    charge = least_net_cost(row, potentials)
+    for to, cost in row {
+      if F64(cost) - charge < raised[to] { raised[to] = F64(cost) - charge }
+    }
+
+    crossings.push(Crossing { fraction: (-charge).floor_mod(1.0), change: problem.supply[from] })
+  }
+
+  for to, potential in raised {
+    crossings.push(Crossing { fraction: potential.floor_mod(1.0), change: -problem.demand[to] })
+  }
+
+  threshold = best_threshold(crossings)
+  raised.map(
+    potential => (potential - threshold).ceil().to_int_clamped(-max_potential, max_potential)
+  )
+}
+
+// Fractions that are closer than this may be the same one, but for a float's rounding.
+const distinct = 1e-6
+
+fn best_threshold(take crossings: List<Crossing>) -> F64 {
+  crossings.sort_by(crossing => crossing.fraction)
+  var threshold = 0.0, gain = 0, best_gain: Int? = none
+  for at, crossing in crossings {
+    gain += crossing.change
+    next = crossings.get(at + 1)?.fraction else (crossings[0].fraction + 1.0)
+    if next - crossing.fraction > distinct
+        and (best_gain is none or best_gain is some(best) and gain > best) {
+      best_gain = gain
+      threshold = (crossing.fraction + next) / 2.0
+    }
+  }
+
+  threshold
+}
+
+// A cheapest plan usually takes far fewer passes than this, and any other would go on forever.
+const max_passes = 100
+
+// Lowers potentials until each source's moves are its cheapest, net of the potentials, as Bellman
+// and Ford's algorithm does. If that's reached, the bound equals the cost of the moves.
+//
+// This finds what the iteration can't see, such as the cost of moving one unit among millions that
+// stay where they are.
+pub fn fit_potentials(problem: Balanced, moves: [Move], take potentials: List<Int>) -> List<Int> {
+  var charges = List.filled(problem.supply.size, Int.min_value())
+  for pass in 0..max_passes {
+    var is_fitted = true
+    for step in 0..moves.size {
+      // Going back and forth carries a change along a line of items in either direction.
+      move = moves[if pass % 2 == 0 { step } else { moves.size - 1 - step }]
+      charge = problem.costs[move.from][move.to] - potentials[move.to]
+      if charge <= charges[move.from] { continue }
+
+      // Only a plan that isn't the cheapest gets this far, and it would go on to overflow.
+      if charge > max_potential + 3 * max_cost { return potentials }
+      charges[move.from] = charge
+      lower_to_fit(edit potentials, problem.costs[move.from], charge)
+      is_fitted = false
+    }
+
+    if is_fitted { break }
+  }
+
+  potentials
+}
+
+simd fn lower_to_fit(edit potentials: [Int], costs: [Int], charge: Int) {
+  require potentials.size == costs.size
+
+  for to, cost in costs { potentials[to] = min(potentials[to], cost - charge) }
+}
