@@ -1,0 +1,42 @@
+// The best answer so far. The search can only offer it moves and potentials, so whatever the search
+// does, this holds a real plan and true bounds.
+
+import ./bounds { Potential, exact_cost, is_lower_bound, lower_bound, max_potential, upper_bound }
+import ./plan { Move, Plan, settle }
+import ./problem { Problem, max_cost }
+
+pub type Best { pub readonly plan: Plan, pub readonly lower: i128, pub readonly upper: i128 }
+
+pub spec fn Best.is_true_of(self, problem: Problem) -> Bool {
+  @plan.is_plan_for(problem)
+    and @upper == exact_cost(@plan, problem)
+    and is_lower_bound(@lower, problem)
+}
+
+// A first answer, which is already the cheapest if a side has no mass.
+pub fn Best.new(problem: Problem) -> Best {
+  claim result.is_true_of(problem)
+
+  plan = settle(problem, [])
+  level = problem.demand.map(mass => Potential(if mass > 0 { max_cost } else { -max_potential }))
+  Best { lower: lower_bound(problem, level), upper: upper_bound(problem, plan), plan }
+}
+
+// Returns true if the moves make a cheaper plan, which is then kept.
+pub fn Best.offer_moves(edit self, problem: Problem, moves: [Move]) -> Bool {
+  claim if (old self).is_true_of(problem) { @is_true_of(problem) }
+
+  plan = settle(problem, moves)
+  cost = upper_bound(problem, plan)
+  if cost >= @upper { return false }
+  @plan = plan
+  @upper = cost
+  true
+}
+
+pub fn Best.offer_potentials(edit self, problem: Problem, potentials: [Potential]) {
+  require potentials.size == problem.demand.size
+  claim if (old self).is_true_of(problem) { @is_true_of(problem) }
+
+  @lower = max(@lower, lower_bound(problem, potentials))
+}
