@@ -2,14 +2,65 @@
 
 pub module
 
+import ./core/best { Best }
+import ./core/bounds { exact_cost, is_lower_bound }
 import ./core/plan
 import ./core/problem
+import ./core/search { search }
+import ./core/tolerance { are_that_close, is_within }
+
+pub type Parts = tolerance.Parts
 
 pub type Move = plan.Move
 pub type Plan = plan.Plan
 pub type Problem = problem.Problem
 pub type Prices<Amount> = problem.Prices<Amount>
 pub type Refusal = problem.Refusal
+pub type Tolerance<Amount> = tolerance.Tolerance<Amount>
+
+pub data Options {
+  tolerance: Tolerance<Int> = :one_part_in(1000),
+  // A sweep rescales every row and every column once.
+  max_sweeps: Size = 100_000,
+}
+
+// The cheapest cost is from `lower` to `upper`, and `upper` is what this plan costs. They're i128s
+// because a mass times a cost may not fit in an Int.
+pub data Solution { plan: Plan, lower: i128, upper: i128, is_tolerance_met: Bool, sweeps: Int }
+
+// Searches until the bounds are within the tolerance, the sweeps run out, or there's no smoothing
+// left to remove. However it ends, the plan is a real one and the bounds are true.
+pub fn solve(problem: Problem, options: Options = Options {}) -> Solution {
+  claim result.plan.is_plan_for(problem)
+  claim result.upper == exact_cost(result.plan, problem)
+  claim is_lower_bound(result.lower, problem)
+  claim result.is_tolerance_met == are_that_close(options.tolerance, result.lower, result.upper)
+
+  // Someone who is told that the tolerance was met never overpays by more than that.
+  claim if result.is_tolerance_met {
+    every other: Plan {
+      if other.is_plan_for(problem) {
+        overpays_within(
+          options.tolerance,
+          exact_cost(result.plan, problem),
+          exact_cost(other, problem),
+        )
+      }
+    }
+  }
+
+  var best = Best(problem)
+  sweeps = search(edit best, problem, options.tolerance, options.max_sweeps)
+  is_tolerance_met = is_within(options.tolerance, best.lower, best.upper)
+  Solution { plan: best.plan, lower: best.lower, upper: best.upper, is_tolerance_met, sweeps }
+}
+
+spec fn overpays_within(tolerance: Tolerance<Int>, paid: Int, other: Int) -> Bool {
+  paid <= other or match tolerance {
+    :absolute(gap) => paid - other <= gap
+    :one_part_in(parts) => (paid - other) * parts <= max(other, -other)
+  }
+}
 
 // Makes the table of costs between two lists of items, such as points or the middles of bins.
 pub fn costs_between<Source: Any, Target: Any, Amount: Owned>(
