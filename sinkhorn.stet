@@ -28,8 +28,8 @@ pub data Options {
 // because a mass times a cost may not fit in an Int.
 pub data Solution { plan: Plan, lower: i128, upper: i128, is_tolerance_met: Bool, sweeps: Int }
 
-// Searches until the bounds are within the tolerance, the sweeps run out, or there's no smoothing
-// left to remove. However it ends, the plan is a real one and the bounds are true.
+// Searches until the bounds are within the tolerance or the sweeps run out. Either way, the plan is
+// a real one and the bounds are true.
 pub fn solve(problem: Problem, options: Options = Options {}) -> Solution {
   claim result.plan.is_plan_for(problem)
   claim result.upper == exact_cost(result.plan, problem)

@@ -22,16 +22,14 @@ pub fn Best.new(problem: Problem) -> Best {
   Best { lower: lower_bound(problem, level), upper: upper_bound(problem, plan), plan }
 }
 
-// Returns true if the moves make a cheaper plan, which is then kept.
-pub fn Best.offer_moves(edit self, problem: Problem, moves: [Move]) -> Bool {
+pub fn Best.offer_moves(edit self, problem: Problem, moves: [Move]) {
   claim if (old self).is_true_of(problem) { @is_true_of(problem) }
 
   plan = settle(problem, moves)
   cost = upper_bound(problem, plan)
-  if cost >= @upper { return false }
+  if cost >= @upper { return }
   @plan = plan
   @upper = cost
-  true
 }
 
 pub fn Best.offer_potentials(edit self, problem: Problem, potentials: [Potential]) {

@@ -5,14 +5,14 @@ test "only a better plan or a better bound is kept" {
   var best = Best(problem)
   expect best.lower == 4 and best.upper == 10
 
-  was_kept = best.offer_moves(problem, [Move { from: 0, to: 1, amount: 1 }])
+  best.offer_moves(problem, [Move { from: 0, to: 1, amount: 1 }])
   best.offer_potentials(problem, [0, 3])
-  expect was_kept and best.lower == 5 and best.upper == 5
+  expect best.lower == 5 and best.upper == 5
 
   before = copy best
-  was_worse_kept = best.offer_moves(problem, [])
+  best.offer_moves(problem, [])
   best.offer_potentials(problem, [50, 0])
-  expect not was_worse_kept and best == before
+  expect best == before
 }
 
 test "the first answer is exact if a side has no mass" {

@@ -2,6 +2,9 @@
 // in the direction that doesn't cost more, until one of its moves is empty. That changes no item's
 // total.
 
+part simplex
+
+import ./balanced { Balanced }
 import ./plan { Move }
 
 // The move between an item and its parent in the forest.

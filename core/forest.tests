@@ -1,5 +1,9 @@
 import arrays
 import graph { UnionFind }
+import random
+import ./bounds { lower_bound, upper_bound }
+import ./plan { settle }
+import ./problem { Problem }
 
 fn gathered(moves: [Move], costs: [[Int; 4]]) -> List<Move> {
   var forest = Forest(4, 4)
@@ -34,4 +38,22 @@ test "gathering keeps each total, leaves no cycle and never costs more" (
 
 fn total(moves: [Move], per_unit: fn(Move) -> Int) -> Int {
   moves.sum(move => move.amount * per_unit(move))
+}
+
+// Unit masses and few distinct costs give the ties that could make the exchanges go on forever.
+test "from any plan, the exchanges reach one whose potentials show it to be cheapest" (seed: u32) {
+  var rng = random.new(seed)
+  (size, largest_mass, largest_cost) = (1 + rng.below(20), each(1, 3, 1 << 50), each(2, 1000))
+  supply = List.filled_by(size, _ => 1 + rng.below(largest_mass))
+  costs = List.filled_by(size, _ => List.filled_by(size, _ => rng.below(largest_cost)))
+  problem = Problem(supply, supply.reversed(), costs)
+  balanced = Balanced.of(problem) else panic("it has mass")
+  start =
+    settle(problem, List.filled_by(size, from => Move { from, to: rng.below(size), amount: 2 }))
+
+  optimum = improve_to_cheapest(balanced, start.moves)
+  plan = settle(problem, optimum.moves)
+  expect plan.moves == optimum.moves
+  expect upper_bound(problem, plan)
+    == lower_bound(problem, balanced.original_potentials(optimum.potentials))
 }

@@ -6,6 +6,7 @@ import ./coupling { Coupling, boost_after, max_drift, overshoot }
 
 pub type Iteration {
   demand: [Int],
+  all_pairs: Int,
   pub readonly coupling: Coupling,
   // How many times the rows and columns have been rescaled, in all stages.
   pub readonly sweeps: Int = 0,
@@ -17,6 +18,7 @@ pub fn Iteration.new(problem: Balanced) -> Iteration {
   smoothing = first_smoothing(problem.costs)
   Iteration {
     demand: problem.demand,
+    all_pairs: problem.supply.size * problem.demand.size,
     coupling: Coupling(problem.costs, problem.supply, potentials, smoothing),
   }
 }
@@ -31,11 +33,12 @@ pub fn first_smoothing(costs: [List<Int>]) -> F64 {
   F64(widest) / 16.0
 }
 
-// Sweeps until the masses nearly fit, or `max_sweeps` have been done in all stages.
-pub fn Iteration.run_stage(edit self, max_sweeps: Int) {
+// Sweeps until the masses nearly fit. Returns false if it stalls first, or if `max_sweeps` have
+// been done in all stages.
+pub fn Iteration.run_stage(edit self, max_sweeps: Int) -> Bool {
   var received = List.filled(@demand.size, 0.0), steps = List.filled(@demand.size, 0.0)
   allowed_error = @allowed_error()
-  for sweep in 0..min(max_sweeps - @sweeps, stage_limit(@demand.size)) {
+  for sweep in 0..min(max_sweeps - @sweeps, @stage_limit()) {
     boost = boost_after(sweep)
     var error = @coupling.rescale_rows(boost, edit received)
     for to, mass in @demand {
@@ -45,14 +48,16 @@ pub fn Iteration.run_stage(edit self, max_sweeps: Int) {
     }
 
     @sweeps += 1
-    if error <= allowed_error { break }
+    if error <= allowed_error { return true }
     @coupling.rescale_columns(steps)
   }
+
+  false
 }
 
-// A stage that stalls gives way to the next, which often does better. Mass has further to travel
-// among more items, so they get longer.
-pub fn stage_limit(targets: Size) -> Int { 1000 + 2 * targets }
+// A stage counts as stalled after this many sweeps. The fewer pairs carry mass, the less a sweep
+// costs, and the more it's given.
+fn Iteration.stage_limit(self) -> Int { min(200 * @all_pairs / @coupling.pair_count(), 3000) }
 
 // An error that's spread over a long way gets harder to mend as the smoothing shrinks, so later
 // stages have to fit more closely. The formula was found by timing.

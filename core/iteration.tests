@@ -8,15 +8,15 @@ test "the stages close in on the cheapest plan, and on its potentials" {
   problem = crossing()
   var iteration = Iteration(problem)
   for _ in 0..6 {
-    iteration.run_stage(10_000)
+    _ = iteration.run_stage(10_000)
     iteration.halve_smoothing()
   }
 
-  iteration.run_stage(10_000)
+  fits = iteration.run_stage(10_000)
   cheapest = [[20.0, 0.0], [20.0, 10.0]]
   var error = 0.0
   iteration.coupling.each_pair((from, to, mass) => { error += (mass - cheapest[from][to]).abs() })
-  expect iteration.coupling.pair_count() == 3 and error < 0.05
+  expect fits and iteration.coupling.pair_count() == 3 and error < 0.05
 
   potentials = iteration.predicted_potentials(0.0)
   expect (potentials[0] - potentials[1] - 200.0).abs() < 0.01
@@ -26,7 +26,7 @@ test "the limit on sweeps covers all the stages" {
   problem = crossing()
   var iteration = Iteration(problem)
   for _ in 0..3 {
-    iteration.run_stage(2)
+    _ = iteration.run_stage(2)
     iteration.halve_smoothing()
   }
 

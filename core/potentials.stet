@@ -1,11 +1,8 @@
-// Two ways to propose whole-number potentials for the lower bound. Neither has to be right, since
-// the bound is true for any proposal.
+// Turns the iteration's potentials into whole numbers, to propose for the lower bound.
 
 import ./balanced { Balanced }
 import ./bounds { max_potential }
 import ./coupling { least_net_cost }
-import ./plan { Move }
-import ./problem { max_cost }
 
 // As the threshold for rounding passes `fraction`, the bound changes by `change`.
 data Crossing { fraction: F64, change: Int }
@@ -51,41 +48,4 @@ fn best_threshold(take crossings: List<Crossing>) -> F64 {
   }
 
   threshold
-}
-
-// A cheapest plan usually takes far fewer passes than this, and any other would go on forever.
-const max_passes = 100
-
-// Lowers potentials until each source's moves are its cheapest, net of the potentials, as Bellman
-// and Ford's algorithm does. If that's reached, the bound equals the cost of the moves.
-//
-// This finds what the iteration can't see, such as the cost of moving one unit among millions that
-// stay where they are.
-pub fn fit_potentials(problem: Balanced, moves: [Move], take potentials: List<Int>) -> List<Int> {
-  var charges = List.filled(problem.supply.size, Int.min_value())
-  for pass in 0..max_passes {
-    var is_fitted = true
-    for step in 0..moves.size {
-      // Going back and forth carries a change along a line of items in either direction.
-      move = moves[if pass % 2 == 0 { step } else { moves.size - 1 - step }]
-      charge = problem.costs[move.from][move.to] - potentials[move.to]
-      if charge <= charges[move.from] { continue }
-
-      // Only a plan that isn't the cheapest gets this far, and it would go on to overflow.
-      if charge > max_potential + 3 * max_cost { return potentials }
-      charges[move.from] = charge
-      lower_to_fit(edit potentials, problem.costs[move.from], charge)
-      is_fitted = false
-    }
-
-    if is_fitted { break }
-  }
-
-  potentials
-}
-
-simd fn lower_to_fit(edit potentials: [Int], costs: [Int], charge: Int) {
-  require potentials.size == costs.size
-
-  for to, cost in costs { potentials[to] = min(potentials[to], cost - charge) }
 }

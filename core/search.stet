@@ -2,15 +2,19 @@
 
 import ./balanced { Balanced }
 import ./best { Best }
+import ./forest { improve_to_cheapest }
 import ./iteration { Iteration }
 import ./plan { Move }
-import ./potentials { fit_potentials, round_potentials }
+import ./potentials { round_potentials }
 import ./problem { Problem }
 import ./rounding { round_to_whole_units }
 import ./tolerance { Tolerance, allowed_gap, is_within }
 
 // Costs are whole numbers, so a smoothing this small already tells any two apart.
-const least_smoothing = 0.001
+const least_smoothing = 0.01
+
+// `stalled_at` has the last rounded moves, if the iteration could get no closer.
+data Outcome { sweeps: Int, stalled_at: List<Move>? = none }
 
 // Improves on `best`, and returns how many sweeps that took.
 pub fn search(
@@ -23,36 +27,52 @@ pub fn search(
 
   if is_within(tolerance, best.lower, best.upper) { return 0 }
   balanced = Balanced.of(problem) else return 0
-  var iteration = Iteration(balanced), unfitted: List<Move>? = none
+  outcome = iterate(edit best, problem, balanced, tolerance, max_sweeps)
+  if outcome.stalled_at is some(moves) {
+    optimum = improve_to_cheapest(balanced, moves)
+    best.offer_moves(problem, balanced.original_moves(optimum.moves))
+    best.offer_potentials(problem, balanced.original_potentials(optimum.potentials))
+  }
+
+  outcome.sweeps
+}
+
+fn iterate(
+  edit best: Best,
+  problem: Problem,
+  balanced: Balanced,
+  tolerance: Tolerance<Int>,
+  max_sweeps: Int,
+) -> Outcome {
+  claim if (old best).is_true_of(problem) { best.is_true_of(problem) }
+
+  var iteration = Iteration(balanced)
   loop {
     invariant if (old best).is_true_of(problem) { best.is_true_of(problem) }
 
-    iteration.run_stage(max_sweeps)
-    is_last = iteration.sweeps >= max_sweeps or iteration.coupling.smoothing <= least_smoothing
+    fits = iteration.run_stage(max_sweeps)
+    sweeps = iteration.sweeps
+    is_stalled = not fits or iteration.coupling.smoothing <= least_smoothing
     gap = allowed_gap(tolerance, best.lower, best.upper)
-    if is_last or is_worth_rounding(iteration, balanced, gap) {
+    if is_stalled or is_worth_rounding(iteration, balanced, gap) {
       moves = round_to_whole_units(balanced, iteration.coupling)
-      is_cheaper = best.offer_moves(problem, balanced.original_moves(moves))
-      if is_cheaper or unfitted is none { unfitted = moves }
+      best.offer_moves(problem, balanced.original_moves(moves))
 
-      present = round_potentials(balanced, iteration.coupling.potentials())
-      unsmoothed = round_potentials(balanced, iteration.predicted_potentials(0.0))
-      best.offer_potentials(problem, balanced.original_potentials(present))
-      best.offer_potentials(problem, balanced.original_potentials(unsmoothed))
-      if is_within(tolerance, best.lower, best.upper) { break }
-
-      // Fitting is slow, and only helps if the plan is the cheapest, so wait until it seems to be.
-      if (is_last or not is_cheaper) and unfitted.take() is some(cheapest) {
-        fitted = fit_potentials(balanced, cheapest, unsmoothed)
-        best.offer_potentials(problem, balanced.original_potentials(fitted))
+      // Sometimes the present potentials give the closer bound, and sometimes the predicted ones.
+      for share in [1.0, 0.0] {
+        potentials = round_potentials(balanced, iteration.predicted_potentials(share))
+        best.offer_potentials(problem, balanced.original_potentials(potentials))
       }
+
+      if is_within(tolerance, best.lower, best.upper) or sweeps >= max_sweeps {
+        return Outcome { sweeps }
+      }
+
+      if is_stalled { return Outcome { sweeps, stalled_at: moves } }
     }
 
-    if is_last or is_within(tolerance, best.lower, best.upper) { break }
     iteration.halve_smoothing()
   }
-
-  iteration.sweeps
 }
 
 // Rounding takes long while most pairs carry mass, so it waits until they're few or it may be
@@ -60,5 +80,5 @@ pub fn search(
 fn is_worth_rounding(iteration: Iteration, problem: Balanced, allowed_gap: i128) -> Bool {
   is_sparse = iteration.coupling.pair_count() <= 32 * (problem.supply.size + problem.demand.size)
   smoothing = iteration.coupling.smoothing
-  is_sparse or smoothing <= 0.5 or smoothing * F64(problem.supply.sum()) <= 8.0 * F64(allowed_gap)
+  is_sparse or smoothing * F64(problem.supply.sum()) <= 8.0 * F64(allowed_gap)
 }

@@ -100,6 +100,19 @@ test "one unit that moves among millions that stay is found" {
   expect_cheapest(Problem(supply, demand, costs), 7000)
 }
 
+test "so is the cheapest way to even out histograms that are almost the same" (seed: u32) {
+  var rng = random.new(seed)
+  bins = List.filled_by(10, at => at)
+  var supply = bins.map(_ => 1_000_000 + rng.below(1_000_000)), demand = copy supply
+  for _ in 0..3 {
+    supply[rng.below(10)] += 1
+    demand[rng.below(10)] += 1
+  }
+
+  problem = Problem(supply, demand, costs_between(bins, bins, (a, b) => 1000 * (a - b) * (a - b)))
+  expect_cheapest(problem, cheapest_by_flow(problem))
+}
+
 test "the largest masses and costs are solved" {
   (quarter, most) = (Int.max_value() / 4, 1_000_000_000_000_000_000)
   costs: List<List<Int>> = [[most - 1, -most], [-most, most]]
