@@ -14,6 +14,7 @@ pub type Refusal =
   | unequal_totals(Int, Int)
   | wrong_shape
   | cost_out_of_range
+  | cost_not_finite
 
 Refusal is Shown {
   fn text(self) -> Text {
@@ -23,6 +24,7 @@ Refusal is Shown {
       :unequal_totals(first, second) => "the totals {first} and {second} aren't equal"
       :wrong_shape => "the costs need a row for each source, and a column for each target"
       :cost_out_of_range => "a cost or a price is further from 0 than {max_cost}"
+      :cost_not_finite => "a cost or a price is infinite, or isn't a number"
     }
   }
 }

@@ -1,0 +1,150 @@
+// The same as sinkhorn, for costs that are floats, such as distances.
+//
+// The costs are rounded down to a fine grid for the search and the lower bound, and up for the
+// upper bound, so both bounds are true of the floats that were passed in.
+
+pub module
+
+import math
+import ./core/grid { Grid }
+import ./sinkhorn { Plan, Prices, Refusal, Tolerance }
+
+// `on_grid` has the masses, and the costs on the grid that reaches all of them.
+pub type Problem { on_grid: sinkhorn.Problem, costs: Costs }
+  claim (@on_grid.unmatched is none) == (@costs.unmatched is none)
+
+data Costs { moves: List<List<F64>>, unmatched: Prices<F64>? }
+
+pub data Options { tolerance: Tolerance<F64> = :one_part_in(1000), max_sweeps: Size = 100_000 }
+
+// The cheapest cost, and this plan's, are both from `lower` to `upper`.
+pub data Solution { plan: Plan, lower: F64, upper: F64, is_tolerance_met: Bool, sweeps: Int }
+
+pub fn Problem.new(
+  take supply: List<Int>,
+  take demand: List<Int>,
+  take costs: List<List<F64>>,
+  unmatched: Prices<F64>? = none,
+) -> Problem fails Refusal {
+  claim if unmatched is none and old supply.sum() != old demand.sum() { fails }
+  claim if succeeds {
+    result.on_grid.supply == old supply and result.on_grid.demand == old demand
+  }
+
+  claim if succeeds { (result.on_grid.unmatched is none) == (unmatched is none) }
+
+  all = Costs { moves: costs, unmatched }
+  if all.largest(cost => F64(Int(not cost.is_finite()))) > 0.0 { fail :cost_not_finite }
+  Problem { on_grid: all.on_grid(supply, demand, all.largest(cost => cost.abs())), costs: all }
+}
+
+pub fn solve(problem: Problem, options: Options = Options {}) -> Solution {
+  claim result.plan.is_plan_for(problem.on_grid)
+  claim result.is_tolerance_met == is_within(options.tolerance, result.lower, result.upper)
+
+  var reach = problem.costs.largest(cost => cost.abs())
+  var best = solve_on_grid(problem.on_grid, problem.costs, reach, options)
+  while not best.is_tolerance_met and best.sweeps < options.max_sweeps {
+    invariant best.plan.is_plan_for(problem.on_grid)
+    invariant best.is_tolerance_met == is_within(options.tolerance, best.lower, best.upper)
+
+    needed = problem.needed_reach(best.upper)
+    if not (0.0 < needed < reach / 2.0) { break }
+    reach = needed
+
+    capped = problem.costs.on_grid(problem.on_grid.supply, problem.on_grid.demand, reach) catch _ {
+      panic("the same masses were accepted before")
+    }
+
+    remaining = Options { ..options, max_sweeps: options.max_sweeps - best.sweeps }
+    finer = solve_on_grid(capped, problem.costs, reach, remaining)
+    if finer.upper < best.upper { (best.plan, best.upper) = (finer.plan, finer.upper) }
+    best.lower = max(best.lower, finer.lower)
+    best.is_tolerance_met = is_within(options.tolerance, best.lower, best.upper)
+    best.sweeps += finer.sweeps
+  }
+
+  best
+}
+
+// A huge cost that only forbids a move makes the grid too coarse for the others. A plan that makes
+// a move dearer than this can't beat one that costs `upper`, so the costs can be capped there.
+fn Problem.needed_reach(self, upper: F64) -> F64 {
+  units = F64(@on_grid.supply.sum() + @on_grid.demand.sum()) + 1.0
+  2.0 * (upper.abs() + units * @costs.largest(cost => -cost))
+}
+
+fn solve_on_grid(
+  on_grid: sinkhorn.Problem,
+  costs: Costs,
+  reach: F64,
+  options: Options,
+) -> Solution {
+  claim result.plan.is_plan_for(on_grid)
+
+  grid = Grid.reaching(reach)
+  tolerance: Tolerance<Int> = match options.tolerance {
+    :absolute(gap) => :absolute(grid.steps(gap).floor().to_int_clamped())
+    :one_part_in(parts) => :one_part_in(parts)
+  }
+
+  found = sinkhorn.solve(on_grid, sinkhorn.Options { tolerance, max_sweeps: options.max_sweeps })
+  (lower, upper) = (grid.float_below(found.lower), costs.rounded_up_total(found.plan))
+  is_tolerance_met = is_within(options.tolerance, lower, upper)
+  Solution { plan: found.plan, lower, upper, is_tolerance_met, sweeps: found.sweeps }
+}
+
+// The sums are exact, so that rounding can't close a gap.
+fn is_within(tolerance: Tolerance<F64>, lower: F64, upper: F64) -> Bool {
+  if not lower.is_finite() or not upper.is_finite() { return false }
+  match tolerance {
+    :absolute(gap) => math.exact_sum([upper, -lower, -gap]) <= 0.0
+    :one_part_in(parts) => {
+      nearer = min(lower.abs(), upper.abs())
+      math.exact_dot([upper, -lower, -nearer], [F64(parts), F64(parts), 1.0]) <= 0.0
+    }
+  }
+}
+
+// The largest measure of any cost or price, or 0 if that's larger.
+fn Costs.largest(self, measure: fn(F64) -> F64) -> F64 {
+  var largest = 0.0
+  if @unmatched is some(prices) {
+    largest = max(largest, max(measure(prices.unsent), measure(prices.unreceived)))
+  }
+
+  for row in @moves {
+    for cost in row { largest = max(largest, measure(cost)) }
+  }
+
+  largest
+}
+
+// No cost grows, so a lower bound for the result is one for the floats. None may be below -reach.
+fn Costs.on_grid(self, supply: [Int], demand: [Int], reach: F64) -> sinkhorn.Problem {
+  claim if succeeds { result.supply == supply and result.demand == demand }
+  claim if succeeds { (result.unmatched is none) == (@unmatched is none) }
+
+  grid = Grid.reaching(reach)
+  costs = @moves.map(row => row.map(cost => grid.steps_below(min(cost, reach))))
+  unmatched = @unmatched.map(prices => Prices {
+    unsent: grid.steps_below(min(prices.unsent, reach)),
+    unreceived: grid.steps_below(min(prices.unreceived, reach)),
+  })
+
+  sinkhorn.Problem(supply, demand, costs, unmatched)
+}
+
+// What a plan costs, or a little more. It has a grid of its own, for just the costs that it pays.
+fn Costs.rounded_up_total(self, plan: Plan) -> F64 {
+  var paid = plan.moves.map(move => (move.amount, @moves[move.from][move.to]))
+  if @unmatched is some(prices) {
+    paid.extend([(plan.unsent.sum(), prices.unsent), (plan.unreceived.sum(), prices.unreceived)])
+  }
+
+  paid.retain(((amount, _)) => amount > 0)
+  grid = Grid.reaching(paid.map(((_, cost)) => cost.abs()).max() else 0.0)
+  var steps: i128 = 0
+  for (amount, cost) in paid { steps += i128(amount) * grid.steps_above(cost) }
+  grid.float_above(steps)
+}

@@ -1,0 +1,83 @@
+import random
+import ./sinkhorn { Move, costs_between }
+import ./tests/model { audit, cheapest_by_trying }
+
+test "points are moved by their distances" {
+  costs = costs_between(
+    [(0.0, 0.0), (1.0, 1.0)],
+    [(1.0, 0.0), (2.0, 2.0)],
+    (a, b) => (a.0 - b.0).hypot(a.1 - b.1),
+  )
+  solution = solve(Problem([2, 1], [2, 1], costs))
+  expect solution.plan.moves
+    == [Move { from: 0, to: 0, amount: 2 }, Move { from: 1, to: 1, amount: 1 }]
+  expect solution.is_tolerance_met and 3.41 < solution.lower <= solution.upper < 3.4143
+}
+
+test "it refuses what isn't finite, and whatever whole costs are refused for" {
+  bad = each(F64.nan(), F64.infinity(), -F64.infinity())
+  expect Problem([1], [1, 0], [[bad, 1.0]]) fails :cost_not_finite
+  expect Problem([1], [1], [[1.0]], Prices { unsent: 1.0, unreceived: bad }) fails :cost_not_finite
+  expect Problem([2], [1], [[1.0]]) fails :unequal_totals(2, 1)
+  expect Problem([1], [1], [[1.0, 2.0]]) fails :wrong_shape
+}
+
+// Whole costs times a power of two are exact as floats, so the cheapest cost is known exactly.
+test "the bounds close on the cheapest cost at any scale" (seed: u32) {
+  var rng = random.new(seed)
+  supply = List.filled_by(3, _ => rng.below(3))
+  costs = List.filled_by(3, _ => List.filled_by(3, _ => rng.below(2000) - 500))
+  prices: Prices<Int>? = each(none, Prices { unsent: 300, unreceived: 100 })
+  whole = sinkhorn.Problem(supply, supply.reversed(), costs, prices)
+  unit = 1.0.ldexp(each(-1074, -10, 0, 1000))
+
+  floats = costs.map(row => row.map(cost => F64(cost) * unit))
+  float_prices = prices.map(_ => Prices { unsent: 300.0 * unit, unreceived: 100.0 * unit })
+  problem = Problem(supply, supply.reversed(), floats, float_prices)
+  solution = solve(problem, Options { tolerance: :absolute(0.0) })
+  cheapest = cheapest_by_trying(whole)
+  expect audit(whole, solution.plan) == cheapest and solution.is_tolerance_met
+  expect solution.lower == F64(cheapest) * unit and solution.upper == solution.lower
+}
+
+test "the bounds are true for any finite costs" (costs: [F64; 4]) {
+  if costs.any(cost => not cost.is_finite()) { return }
+  solution = solve(Problem([1, 1], [1, 1], [copy costs[..2], copy costs[2..]]))
+  expect math.exact_sum([costs[0], costs[3], -solution.lower]) >= 0.0
+  expect math.exact_sum([costs[1], costs[2], -solution.lower]) >= 0.0
+
+  paid = solution.plan.moves.map(move => costs[2 * move.from + move.to])
+  expect math.exact_sum(paid + [-solution.upper]) <= 0.0
+}
+
+test "a total that no float equals isn't reported as exact" {
+  solution = solve(Problem([3], [3], [[0.1]]), Options { tolerance: :absolute(0.0) })
+  expect solution.lower == 0.3 and solution.upper == 0.30000000000000004
+  expect not solution.is_tolerance_met
+}
+
+test "a huge cost forbids a move without blurring the others" {
+  huge = each(1e9, 1e18, 1e30, F64.max_value())
+  costs: List<List<F64>> = [[0.1, 0.2, huge], [0.3, 0.9, huge], [huge, huge, 0.5]]
+  solution = solve(Problem([1, 1, 1], [1, 1, 1], costs))
+  expect solution.plan.moves.map(move => move.to) == [1, 0, 2]
+  expect solution.is_tolerance_met and 0.999 <= solution.lower <= solution.upper < 1.000001
+}
+
+test "a tolerance that can't be met still gives the cheapest plan" {
+  options = Options { tolerance: :absolute(each(-1.0, F64.nan())) }
+  solution = solve(Problem([1, 1], [1, 1], [[0.0, 0.0], [0.0, 5.0]]), options)
+  expect not solution.is_tolerance_met and solution.lower == 0.0 and solution.upper == 0.0
+  expect solve(Problem([0], [0], [[-1e9]]), options).plan.moves.is_empty()
+}
+
+test is_within {
+  :absolute(0.5), 1.0, 1.5               => true
+  :absolute(1.0), -1e-30, 1.0            => false
+  :absolute(F64.nan()), 1.0, 1.0         => false
+  :absolute(F64.infinity()), 1.0, 9.0    => true
+  :one_part_in(100), 1000.0, 1010.0      => true
+  :one_part_in(100), 999.0, 1009.0       => false
+  :one_part_in(100), -1009.0, -999.0     => false
+  :one_part_in(100), 1.0, F64.infinity() => false
+}
