@@ -3,14 +3,19 @@
 pub module
 
 import ./core/best { Best }
+import ./core/blending { is_blend_of }
 import ./core/bounds { exact_cost, is_lower_bound }
 import ./core/plan
 import ./core/problem
 import ./core/search { search }
 import ./core/tolerance { are_that_close, is_within }
 
+pub type Smoothing = blending.Smoothing
+
 pub type Parts = tolerance.Parts
 
+pub type Blend = blending.Blend
+pub type BlendOptions = blending.BlendOptions
 pub type Move = plan.Move
 pub type Plan = plan.Plan
 pub type Problem = problem.Problem
@@ -60,6 +65,19 @@ spec fn overpays_within(tolerance: Tolerance<Int>, paid: Int, other: Int) -> Boo
     :absolute(gap) => paid - other <= gap
     :one_part_in(parts) => (paid - other) * parts <= max(other, -other)
   }
+}
+
+// The weighted average of histograms that have the same bins and the same total. It's the histogram
+// that is cheapest to reach from all of them, so two bumps blend into one bump between them.
+pub fn blend(
+  histograms: [List<Int>],
+  weights: [F64],
+  costs: [List<Int>],
+  options: BlendOptions = BlendOptions {},
+) -> Blend fails Refusal {
+  claim if succeeds { is_blend_of(result.masses, histograms) }
+
+  blending.blend(histograms, weights, costs, options)
 }
 
 // Makes the table of costs between two lists of items, such as points or the middles of bins.

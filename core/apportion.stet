@@ -9,15 +9,22 @@ pub fn apportion(shares: [F64], total: Int) -> List<Int> {
   claim result.size == shares.size and are_masses(result) and result.sum() == total
 
   var masses = List<Int>(), left = total
-  for share in shares {
+  for at, share in shares {
+    invariant masses.size == at
+      and are_masses(masses)
+      and left >= 0
+      and masses.sum() + left == total
+
     mass = share.floor().to_int_clamped(0, left)
     masses.push(mass)
     left -= mass
   }
 
-  for bin in List
-      .filled_by(shares.size, bin => bin)
-      .sorted_by(bin => F64(masses[bin]) - shares[bin]) {
+  bins = List.filled_by(shares.size, bin => bin)
+  for bin in bins.sorted_by(bin => F64(masses[bin]) - shares[bin]) {
+    invariant masses.size == shares.size and are_masses(masses)
+    invariant left >= 0 and masses.sum() + left == total
+
     if left == 0 or shares[bin] <= F64(masses[bin]) { break }
     masses[bin] += 1
     left -= 1

@@ -15,6 +15,7 @@ pub type Refusal =
   | wrong_shape
   | cost_out_of_range
   | cost_not_finite
+  | bad_weights
 
 Refusal is Shown {
   fn text(self) -> Text {
@@ -22,9 +23,10 @@ Refusal is Shown {
       :negative_mass(mass) => "a mass is {mass}, and can't be negative"
       :too_much_mass => "the masses add up to more than an Int holds"
       :unequal_totals(first, second) => "the totals {first} and {second} aren't equal"
-      :wrong_shape => "the costs need a row for each source, and a column for each target"
+      :wrong_shape => "the sizes of the masses and the table of costs don't match"
       :cost_out_of_range => "a cost or a price is further from 0 than {max_cost}"
       :cost_not_finite => "a cost or a price is infinite, or isn't a number"
+      :bad_weights => "each histogram needs a finite weight of 0 or more, and they can't all be 0"
     }
   }
 }

@@ -1,0 +1,121 @@
+// Finds the histogram that's cheapest to reach from several others, by Sinkhorn's iteration with
+// one coupling for each (iterative Bregman projections). Rows are rescaled to their histograms as
+// usual, and columns to the weighted geometric mean of what all the couplings put in that bin.
+
+import math
+import ./coupling { Coupling, boost_after, max_drift, overshoot }
+import ./iteration { first_smoothing }
+
+// The share of the mass that the couplings may still disagree about.
+const allowed_error = 1e-4
+
+// A stage that stalls gives way to the next. The last stage has no such limit.
+const stage_limit = 1000
+
+// This much of a unit is added to each bin, so that an empty one has a logarithm.
+const trace_mass = 1e-6
+
+// One histogram's part in the blend, and what it puts in each bin.
+type Member { weight: F64, coupling: Coupling, received: List<F64> }
+
+pub type Barycenter { members: List<Member>, bins: Size, total: F64, pub readonly sweeps: Int = 0 }
+
+// The weights have to add up to 1, and the histograms to the same positive total.
+pub fn Barycenter.new(histograms: [List<Int>], weights: [F64], costs: [List<Int>]) -> Barycenter {
+  from costs
+  claim result.bins == costs.size
+
+  zeros = List.filled(costs.size, 0.0)
+  var members = List<Member>()
+  for at, weight in weights {
+    if weight == 0.0 { continue }
+    coupling = Coupling(costs, histograms[at], zeros, first_smoothing(costs))
+    members.push(Member { weight, coupling, received: zeros })
+  }
+
+  Barycenter { members, bins: costs.size, total: F64(histograms[0].sum()) }
+}
+
+// Halves the smoothing down to the one given. Returns false if the sweeps run out before the
+// couplings agree.
+pub fn Barycenter.run(edit self, last_smoothing: F64, max_sweeps: Int) -> Bool {
+  claim @bins == old @bins
+
+  var smoothing = @members[0].coupling.smoothing
+  while smoothing > last_smoothing {
+    _ = @run_stage(min(max_sweeps, @sweeps + stage_limit))
+    if @sweeps >= max_sweeps { return false }
+    smoothing /= 2.0
+    if smoothing > last_smoothing { @set_smoothing(smoothing) }
+  }
+
+  @set_smoothing(last_smoothing)
+  @run_stage(max_sweeps)
+}
+
+fn Barycenter.set_smoothing(edit self, smoothing: F64) {
+  for edit member in @members {
+    member.coupling.restart(member.coupling.potentials(), smoothing)
+  }
+}
+
+fn Barycenter.run_stage(edit self, max_sweeps: Int) -> Bool {
+  for sweep in 0..max_sweeps - @sweeps {
+    boost = boost_after(sweep)
+    @sweeps += 1
+    if @rescale_rows(boost) <= allowed_error * @total { return true }
+    @rescale_columns(boost)
+  }
+
+  false
+}
+
+// Returns the mass that's in the wrong place, either at a histogram's bins or at the blend's.
+fn Barycenter.rescale_rows(edit self, boost: F64) -> F64 {
+  var error = 0.0
+  for edit member in @members {
+    error += member.weight * member.coupling.rescale_rows(boost, edit member.received)
+  }
+
+  mean = @mean_received()
+  for member in @members {
+    error += member.weight * math.sum_of_pairs(member.received, mean, (a, b) => (a - b).abs())
+  }
+
+  error
+}
+
+fn Barycenter.rescale_columns(edit self, boost: F64) {
+  var steps = @members.map(member => member.received.map(mass => -(mass + trace_mass).ln()))
+  for bin in 0..@bins {
+    mean = math.sum_of_pairs(@members, steps, (member, row) => member.weight * row[bin])
+    var longest = 0.0
+    for row in steps { longest = max(longest, (row[bin] - mean).abs()) }
+
+    // A bin's steps have to keep a weighted sum of 0, so they're all stretched alike.
+    stretch = overshoot(longest, boost) * max_drift / max(longest, max_drift)
+    for edit row in steps { row[bin] = stretch * (row[bin] - mean) }
+  }
+
+  for at, edit member in @members { member.coupling.rescale_columns(steps[at]) }
+}
+
+// The blend, as the couplings now have it.
+pub fn Barycenter.shares(edit self) -> List<F64> {
+  claim result.size == old @bins
+
+  // With no boost, each coupling carries exactly its histogram's mass.
+  _ = @rescale_rows(0.0)
+  @mean_received()
+}
+
+fn Barycenter.mean_received(self) -> List<F64> {
+  claim result.size == @bins
+
+  var mean = List.filled(@bins, 0.0)
+  for member in @members {
+    for bin, mass in member.received { mean[bin] += member.weight * mass }
+  }
+
+  mean
+}

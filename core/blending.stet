@@ -1,0 +1,88 @@
+// Weighted averages of histograms, which move mass between bins instead of fading it.
+
+import math
+import ./apportion { apportion }
+import ./barycenter { Barycenter }
+import ./problem { Refusal, are_masses, check_costs, total_of }
+
+pub type Smoothing = F64 where it > 0.0 and it.is_finite()
+
+pub data BlendOptions {
+  // The smoothing to end with, in units of cost. More gives a softer blend, and gives it sooner.
+  // The default is too little to blur bins that are a typical step apart.
+  smoothing: Smoothing? = none,
+  max_sweeps: Size = 100_000,
+}
+
+// If `is_settled` is false, the sweeps ran out. The total is still right, but the shape is rough.
+pub data Blend { masses: List<Int>, is_settled: Bool, sweeps: Int }
+
+pub fn blend(
+  histograms: [List<Int>],
+  weights: [F64],
+  costs: [List<Int>],
+  options: BlendOptions,
+) -> Blend fails Refusal {
+  claim if succeeds { is_blend_of(result.masses, histograms) }
+
+  fractions = fractions_of(weights, histograms.size)
+  bins = costs.size
+  check_costs(costs, bins, bins)
+  total = common_total(histograms, bins)
+  if total == 0 {
+    return Blend { masses: List.filled(bins, 0), is_settled: true, sweeps: 0 }
+  }
+
+  // A neighbor gets exp(-step / smoothing) of a bin's mass, which this keeps far below one unit.
+  sharp = typical_step(costs, cost => F64(cost)) / (F64(total).ln() + 8.0)
+  var barycenter = Barycenter(histograms, fractions, costs)
+  is_settled = barycenter.run(options.smoothing else sharp, options.max_sweeps)
+  Blend { masses: apportion(barycenter.shares(), total), is_settled, sweeps: barycenter.sweeps }
+}
+
+pub spec fn is_blend_of(masses: [Int], histograms: [List<Int>]) -> Bool {
+  are_masses(masses) and every histogram in histograms {
+    masses.size == histogram.size and masses.sum() == histogram.sum()
+  }
+}
+
+fn common_total(histograms: [List<Int>], bins: Size) -> Int fails Refusal {
+  require histograms.size > 0
+  claim if succeeds {
+    every histogram in histograms { histogram.size == bins and histogram.sum() == result }
+  }
+
+  total = total_of(histograms[0])
+  for histogram in histograms {
+    if histogram.size != bins { fail :wrong_shape }
+    other = total_of(histogram)
+    if other != total { fail :unequal_totals(total, other) }
+  }
+
+  total
+}
+
+// Scales the weights so that they add up to 1.
+fn fractions_of(weights: [F64], count: Size) -> List<F64> fails Refusal {
+  largest = weights.max() else 0.0
+  are_valid = weights.all(weight => weight >= 0.0 and weight.is_finite())
+  if weights.size != count or not are_valid or largest == 0.0 { fail :bad_weights }
+
+  // They're divided by the largest first, since their plain sum could overflow.
+  scaled = weights.map(weight => weight / largest)
+  sum = math.sum(scaled)
+  scaled.map(weight => weight / sum)
+}
+
+// How much more a bin's second cheapest move costs than its cheapest, as a median over the bins.
+// It's 1 if no bin's moves differ.
+pub fn typical_step<Amount: Copy>(costs: [List<Amount>], to_float: fn(Amount) -> F64) -> F64 {
+  var steps = List<F64>()
+  for row in costs {
+    floats = row.map(to_float)
+    least = floats.min() else continue
+    if floats.filter(cost => cost > least).min() is some(next) { steps.push(next - least) }
+  }
+
+  if steps.is_empty() { 1.0 } else { steps.sorted()[(steps.size - 1) / 2] }
+}

@@ -1,0 +1,117 @@
+import random
+import sinkhorn { BlendOptions, Problem, blend, costs_between }
+import ./model { cheapest_by_flow }
+
+fn squared_distances(bins: Size) -> List<List<Int>> {
+  positions = List.filled_by(bins, bin => bin)
+  costs_between(positions, positions, (a, b) => (a - b) * (a - b))
+}
+
+// A small bump whose first bin is `start`.
+fn bump(start: Size, scale: Int = 1) -> List<Int> {
+  List.filled(start, 0) + [10 * scale, 30 * scale, 20 * scale] + List.filled(8 - start, 0)
+}
+
+test "a bump slides to where the weights put it, and keeps its shape" {
+  (weights, start) = each(([1.0, 1.0], 4), ([3.0, 1.0], 2), ([0.0, 5.0], 8), ([1e308, 1e308], 4))
+  blended = blend([bump(0), bump(8)], weights, squared_distances(11))
+  expect blended.masses == bump(start) and blended.is_settled
+}
+
+test "three histograms blend too" {
+  expect blend([bump(0), bump(1), bump(8)], [1.0; 3], squared_distances(11)).masses == bump(3)
+}
+
+test "a histogram blended with itself isn't blurred" {
+  histogram = bump(2, each(1, 1_000_000, 1_000_000_000_000))
+  expect blend([histogram, histogram], [1.0, 2.0], squared_distances(11)).masses == histogram
+}
+
+test "more smoothing gives a softer blend" {
+  masses = blend([bump(0), bump(8)], [1.0, 1.0], squared_distances(11), BlendOptions {
+    smoothing: 2.0,
+  }).masses
+
+  expect masses.sum() == 60 and masses[3] > 0 and masses[5] < 30 and masses[7] > 0
+}
+
+test "huge costs that forbid some moves leave the others alone" {
+  var costs = squared_distances(22)
+  for from, edit row in costs {
+    for to, edit cost in row {
+      if from / 11 != to / 11 { cost = 1_000_000_000_000_000_000 }
+    }
+  }
+
+  blended = blend([bump(0) + bump(6, 2), bump(8) + bump(0, 2)], [1.0, 1.0], costs)
+  expect blended.masses == bump(4) + bump(3, 2) and blended.is_settled
+}
+
+fn cost_of_reaching(masses: [Int], histograms: [List<Int>], weights: [Int]) -> i128 {
+  var total: i128 = 0
+  for at, histogram in histograms {
+    problem = Problem(histogram, masses, squared_distances(3)) catch _ { panic("totals differ") }
+    total += weights[at] * cheapest_by_flow(problem)
+  }
+
+  total
+}
+
+// The default smoothing shares mass between two bins that are almost as good as each other.
+test "with next to no smoothing, no other histogram is cheaper to reach" (seed: u32) {
+  var rng = random.new(seed)
+  histograms = List.filled_by(2, _ => {
+    cuts = [rng.below(13), rng.below(13)].sorted()
+    copy [cuts[0], cuts[1] - cuts[0], 12 - cuts[1]][..]
+  })
+
+  weights = [1 + rng.below(4), 1 + rng.below(4)]
+  options = BlendOptions { smoothing: 0.01 }
+  blended = blend(histograms, weights.map(weight => F64(weight)), squared_distances(3), options)
+  cost = cost_of_reaching(blended.masses, histograms, weights)
+  for first in 0..=12 {
+    for second in 0..=12 - first {
+      other = [first, second, 12 - first - second]
+      expect cost <= cost_of_reaching(other, histograms, weights)
+    }
+  }
+}
+
+test "a blend that's cut short keeps its total, and says so" {
+  max_sweeps = each(0, 3)
+  blended =
+    blend([bump(0), bump(8)], [1.0, 1.0], squared_distances(11), BlendOptions { max_sweeps })
+  expect not blended.is_settled and blended.sweeps == max_sweeps and blended.masses.sum() == 60
+}
+
+test "empty histograms, a single bin and the largest total are blended" {
+  most = Int.max_value()
+  expect blend([[], []], [1.0, 1.0], []).masses == []
+  expect blend([[0], [0]], [1.0, 1.0], [[3]]).masses == [0]
+  expect blend([[7], [7]], [1.0, 1.0], [[3]]).masses == [7]
+
+  // The total is exact, while the shape only settles to one part in 10,000.
+  masses = blend([[most, 0, 0], [0, 0, most]], [1.0, 1.0], squared_distances(3)).masses
+  expect masses.sum() == most and masses[1] >= most - most / 10_000
+}
+
+test "any smoothing keeps the total" {
+  options = BlendOptions { smoothing: each(5e-324, 1e-20, F64.max_value()), max_sweeps: 3000 }
+  masses = blend([bump(0), bump(7)], [1.0, 2.0], squared_distances(11), options).masses
+  expect masses.sum() == 60 and masses.all(mass => mass >= 0)
+}
+
+test "histograms that don't match, and bad weights, are refused" {
+  costs = squared_distances(2)
+  expect blend([[1, 1], [1, 2]], [1.0, 1.0], costs) fails :unequal_totals(2, 3)
+  expect blend([[1, 1], [3, -1]], [1.0, 1.0], costs) fails :negative_mass(-1)
+  expect blend([[1, 1], [2]], [1.0, 1.0], costs) fails :wrong_shape
+  expect blend([[2], [2]], [1.0, 1.0], costs) fails :wrong_shape
+  expect blend([], [], costs) fails :bad_weights
+  expect blend([[1, 1]], [1.0, 1.0], costs) fails :bad_weights
+  expect blend(
+    [[1, 1], [2, 0]],
+    [0.0, each(0.0, -1.0, F64.nan(), F64.infinity())],
+    costs,
+  ) fails :bad_weights
+}
