@@ -6,8 +6,9 @@
 pub module
 
 import math
+import ./core/blending { is_blend_of, typical_step }
 import ./core/grid { Grid }
-import ./sinkhorn { Plan, Prices, Refusal, Tolerance }
+import ./sinkhorn { Blend, BlendOptions, Plan, Prices, Refusal, Smoothing, Tolerance }
 
 // `on_grid` has the masses, and the costs on the grid that reaches all of them.
 pub type Problem { on_grid: sinkhorn.Problem, costs: Costs }
@@ -34,7 +35,8 @@ pub fn Problem.new(
   claim if succeeds { (result.on_grid.unmatched is none) == (unmatched is none) }
 
   all = Costs { moves: costs, unmatched }
-  if all.largest(cost => F64(Int(not cost.is_finite()))) > 0.0 { fail :cost_not_finite }
+  check_finite(all.moves)
+  if unmatched is some(prices) { check_finite([[prices.unsent, prices.unreceived]]) }
   Problem { on_grid: all.on_grid(supply, demand, all.largest(cost => cost.abs())), costs: all }
 }
 
@@ -65,6 +67,31 @@ pub fn solve(problem: Problem, options: Options = Options {}) -> Solution {
   }
 
   best
+}
+
+pub fn blend(
+  histograms: [List<Int>],
+  weights: [F64],
+  costs: [List<F64>],
+  options: BlendOptions = BlendOptions {},
+) -> Blend fails Refusal {
+  claim if succeeds { is_blend_of(result.masses, histograms) }
+
+  check_finite(costs)
+
+  // Capping a cost that's this far above the smoothing leaves its move just as unused, and keeps
+  // the grid fine enough for the others.
+  cap = max(typical_step(costs, cost => cost), options.smoothing else 0.0).ldexp(45)
+  reach = largest_cost(costs, cost => min(cost, cap).abs())
+  grid = Grid.reaching(reach)
+  smoothing = options.smoothing.map(amount => {
+    Smoothing(grid.steps(amount).clamp(F64.smallest_normal(), F64.max_value()))
+  })
+
+  sinkhorn.blend(histograms, weights, rounded_down(costs, reach), BlendOptions {
+    ..options,
+    smoothing,
+  })
 }
 
 // A huge cost that only forbids a move makes the grid too coarse for the others. A plan that makes
@@ -106,18 +133,30 @@ fn is_within(tolerance: Tolerance<F64>, lower: F64, upper: F64) -> Bool {
   }
 }
 
-// The largest measure of any cost or price, or 0 if that's larger.
-fn Costs.largest(self, measure: fn(F64) -> F64) -> F64 {
-  var largest = 0.0
-  if @unmatched is some(prices) {
-    largest = max(largest, max(measure(prices.unsent), measure(prices.unreceived)))
-  }
+fn check_finite(costs: [List<F64>]) {
+  if costs.any(row => row.any(cost => not cost.is_finite())) { fail Refusal.cost_not_finite }
+}
 
-  for row in @moves {
+// The largest measure of any cost, or 0 if that's larger.
+fn largest_cost(costs: [List<F64>], measure: fn(F64) -> F64) -> F64 {
+  var largest = 0.0
+  for row in costs {
     for cost in row { largest = max(largest, measure(cost)) }
   }
 
   largest
+}
+
+// The same, counting the prices too.
+fn Costs.largest(self, measure: fn(F64) -> F64) -> F64 {
+  largest = largest_cost(@moves, measure)
+  prices = @unmatched else return largest
+  max(largest, max(measure(prices.unsent), measure(prices.unreceived)))
+}
+
+fn rounded_down(costs: [List<F64>], reach: F64) -> List<List<Int>> {
+  grid = Grid.reaching(reach)
+  costs.map(row => row.map(cost => grid.steps_below(min(cost, reach))))
 }
 
 // No cost grows, so a lower bound for the result is one for the floats. None may be below -reach.
@@ -126,13 +165,12 @@ fn Costs.on_grid(self, supply: [Int], demand: [Int], reach: F64) -> sinkhorn.Pro
   claim if succeeds { (result.unmatched is none) == (@unmatched is none) }
 
   grid = Grid.reaching(reach)
-  costs = @moves.map(row => row.map(cost => grid.steps_below(min(cost, reach))))
   unmatched = @unmatched.map(prices => Prices {
     unsent: grid.steps_below(min(prices.unsent, reach)),
     unreceived: grid.steps_below(min(prices.unreceived, reach)),
   })
 
-  sinkhorn.Problem(supply, demand, costs, unmatched)
+  sinkhorn.Problem(supply, demand, rounded_down(@moves, reach), unmatched)
 }
 
 // What a plan costs, or a little more. It has a grid of its own, for just the costs that it pays.

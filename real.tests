@@ -71,6 +71,28 @@ test "a tolerance that can't be met still gives the cheapest plan" {
   expect solve(Problem([0], [0], [[-1e9]]), options).plan.moves.is_empty()
 }
 
+fn five_bins(unit: F64) -> List<List<F64>> {
+  costs_between([0, 1, 2, 3, 4], [0, 1, 2, 3, 4], (a, b) => unit * F64((a - b) * (a - b)))
+}
+
+const ends: List<List<Int>> = [[1000, 0, 0, 0, 0], [0, 0, 0, 0, 1000]]
+
+test "a blend doesn't depend on the costs' unit, or on a huge one that it doesn't use" {
+  unit = each(1e-200, 0.1, 1e200)
+  var costs = five_bins(unit)
+  costs[0][4] = each(16.0 * unit, 1e300)
+  expect blend(ends, [1.0, 1.0], costs).masses == [0, 0, 1000, 0, 0]
+
+  // Each bin's share is then in proportion to exp(-its distance from the middle, squared).
+  costs[4][0] = costs[0][4]
+  soft = blend(ends, [1.0, 1.0], costs, BlendOptions { smoothing: unit }).masses
+  expect soft == if costs[0][4] == 1e300 { [0, 212, 576, 212, 0] } else { [10, 208, 564, 208, 10] }
+}
+
+test "a blend refuses costs that aren't finite" {
+  expect blend([[1]], [1.0], [[F64.nan()]]) fails :cost_not_finite
+}
+
 test is_within {
   :absolute(0.5), 1.0, 1.5               => true
   :absolute(1.0), -1e-30, 1.0            => false
