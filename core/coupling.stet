@@ -31,6 +31,8 @@ pub type Coupling {
   cached_potentials: List<F64>,
   log_scales: List<F64>,
   scales: List<F64>,
+  // How many times drift has forced the cache to be rebuilt.
+  pub readonly rebuilds: Int = 0,
 }
 
 // Starts with each source sending exactly its mass. There is a potential for each target.
@@ -131,7 +133,10 @@ pub fn Coupling.rescale_columns(edit self, steps: [F64]) {
     @scales[to] = @log_scales[to].exp()
   }
 
-  if @log_scales.any(drift => drift.abs() >= max_drift) { @restart(@potentials(), @smoothing) }
+  if @log_scales.any(drift => drift.abs() >= max_drift) {
+    @restart(@potentials(), @smoothing)
+    @rebuilds += 1
+  }
 }
 
 pub fn Coupling.potentials(self) -> List<F64> {

@@ -4,6 +4,9 @@
 import ./balanced { Balanced }
 import ./coupling { Coupling, boost_after, max_drift, overshoot }
 
+// A stage has stalled if its potentials drift this often. Each time costs a pass over every pair.
+const max_rebuilds = 50
+
 pub type Iteration {
   demand: [Int],
   all_pairs: Int,
@@ -38,6 +41,7 @@ pub fn first_smoothing(costs: [List<Int>]) -> F64 {
 pub fn Iteration.run_stage(edit self, max_sweeps: Int) -> Bool {
   var received = List.filled(@demand.size, 0.0), steps = List.filled(@demand.size, 0.0)
   allowed_error = @allowed_error()
+  last_rebuild = @coupling.rebuilds + max_rebuilds
   for sweep in 0..min(max_sweeps - @sweeps, @stage_limit()) {
     boost = boost_after(sweep)
     var error = @coupling.rescale_rows(boost, edit received)
@@ -50,6 +54,7 @@ pub fn Iteration.run_stage(edit self, max_sweeps: Int) -> Bool {
     @sweeps += 1
     if error <= allowed_error { return true }
     @coupling.rescale_columns(steps)
+    if @coupling.rebuilds >= last_rebuild { break }
   }
 
   false
