@@ -1,0 +1,56 @@
+// Solves and blends at a realistic size, checks the answers, and prints how long they took.
+
+import random
+import sinkhorn { Options, Prices, Problem, costs_between }
+
+data Wrong { what: Text }
+
+fn check_solution(name: Str, problem: Problem, options: Options = Options {}) {
+  start = Clock.monotonic()
+  solution = sinkhorn.solve(problem, options)
+  Console.print("{name}: {solution.sweeps} sweeps in {(Clock.monotonic() - start).ms()} ms")
+
+  var sent = copy solution.plan.unsent, received = copy solution.plan.unreceived
+  for move in solution.plan.moves {
+    sent[move.from] += move.amount
+    received[move.to] += move.amount
+  }
+
+  if sent != problem.supply or received != problem.demand or not solution.is_tolerance_met {
+    fail Wrong { what: name }
+  }
+}
+
+fn squared_distance(a: (Int, Int), b: (Int, Int)) -> Int { (a.0 - b.0).pow(2) + (a.1 - b.1).pow(2) }
+
+fn main() {
+  var rng = random.new(1)
+  points = List.filled_by(2000, _ => (rng.below(30_000), rng.below(30_000)))
+  costs = costs_between(points[..1000], points[1000..], squared_distance)
+  ones = List.filled(1000, 1)
+  masses = List.filled_by(1000, _ => rng.below(1000))
+  check_solution("1,000 single points", Problem(ones, ones, costs))
+
+  exact = Options { tolerance: :absolute(0) }
+  check_solution("1,000 weighted points, exactly", Problem(masses, masses.reversed(), costs), exact)
+
+  prices = Prices { unsent: 1_000_000, unreceived: 1_000_000 }
+  check_solution("unequal totals", Problem(masses, masses.map(mass => mass / 2), costs, prices))
+
+  pixels = List.filled_by(32 * 32, at => (at / 32, at % 32))
+  pixel_costs = costs_between(pixels, pixels, squared_distance)
+  picture = pixels.map(((row, _)) => 1_000_000 + 10_000 * row)
+  var retouched = copy picture
+  retouched[0] -= 1
+  retouched[1023] += 1
+  check_solution("two pictures that differ by one unit", Problem(picture, retouched, pixel_costs))
+
+  start = Clock.monotonic()
+  blend = sinkhorn.blend([picture, picture.reversed()], [1.0, 2.0], pixel_costs)
+  Console.print(
+    "a blend of two pictures: {blend.sweeps} sweeps in {(Clock.monotonic() - start).ms()} ms"
+  )
+  if not blend.is_settled or blend.masses.sum() != picture.sum() {
+    fail Wrong { what: "the blend" }
+  }
+}
