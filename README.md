@@ -1,3 +1,69 @@
 # sinkhorn
 
-Optimal transport between weighted point sets, by Sinkhorn iteration.
+A Stet package that finds a cheap way to reshape one histogram or point cloud into another. You give it whole-number masses and a cost between any two items. It returns a plan in whole units, with an upper and a lower bound on the cheapest cost. It also blends histograms.
+
+Add it with `stet add PATH_TO_THIS_FOLDER vendor/sinkhorn`. demo/main.stet is a program to start from.
+
+```stet
+import vendor/sinkhorn { Problem, costs_between }
+
+fn main() {
+  bins = [0, 1, 2, 3, 4]
+  costs = costs_between(bins, bins, (a, b) => (a - b) * (a - b))
+
+  solution = sinkhorn.solve(Problem([4, 2, 0, 0, 0], [0, 0, 1, 0, 5], costs))
+  if not solution.is_tolerance_met { Console.print("this plan may not be close to the cheapest") }
+  for move in solution.plan.moves { Console.print("{move.amount} from {move.from} to {move.to}") }
+  Console.print("the cheapest cost is from {solution.lower} to {solution.upper}")
+
+  blend = sinkhorn.blend([[4, 2, 0, 0, 0], [0, 0, 4, 2, 0]], [1.0, 1.0], costs)
+  if blend.is_settled { Console.print("halfway is {blend.masses}") }
+}
+```
+```text
+1 from 0 to 2
+3 from 0 to 4
+2 from 1 to 4
+the cheapest cost is from 70 to 70
+halfway is [0, 4, 2, 0, 0]
+```
+
+## Calls
+
+| Call | What it does |
+|-|-|
+| `costs_between(sources, targets, cost)` | Makes the table of costs, with a row for each source. |
+| `Problem(supply, demand, costs)` | Checks the input, and fails with a `Refusal` if the totals differ or anything else is wrong. |
+| `Problem(supply, demand, costs, Prices { unsent: 2, unreceived: 50 })` | Lets any unit go unmatched at that price, so the totals may differ. The plan lists those units in `unsent` and `unreceived`. |
+| `solve(problem, Options { tolerance, max_sweeps })` | Returns `plan`, `lower`, `upper`, `is_tolerance_met` and `sweeps`. |
+| `blend(histograms, weights, costs, BlendOptions { smoothing, max_sweeps })` | Returns the weighted average as `masses`, with `is_settled` and `sweeps`. The histograms need the same bins and the same total. |
+
+The options may be left out.
+
+- **The tolerance** is `:one_part_in(1000)` by default, which is 0.1% of the whole cost, including what unmatched mass costs. `:absolute(gap)` sets it as a cost, and `:absolute(0)` asks for the cheapest plan. If `max_sweeps` (100,000) runs out first, the plan is still real and the bounds are still true.
+- **A blend** is sharp by default, and so can be jagged where mass belongs between two bins. For a picture, set `smoothing` to about the cost between two neighboring bins. It has no bounds on its cost.
+- **For costs that are floats,** `import vendor/sinkhorn/real`, which has its own `Problem`, `Options`, `solve` and `blend`. Its bounds are floats that are rounded outward, so `:absolute(0.0)` is seldom reported as met.
+- **Limits.** Masses may be 0, and costs may be negative. A problem's masses, on both sides together, have to fit in an Int. A whole cost is within ±10¹⁸, and a float has to be finite. To forbid a move, give it a huge cost.
+
+## How it works
+
+Sinkhorn's iteration rescales rows and columns in logarithms, and halves its smoothing at each stage. The smoothed plan is rounded by shifting mass around its cycles until none is left, and its potentials give the lower bound. If the iteration stalls short of the tolerance, as it does between histograms that are almost the same, the network simplex method finishes from the rounded plan.
+
+Time and memory grow with the number of pairs. At the default tolerance on one core, 1,000 items on each side typically take 0.3 s, and 3,000 take 3 s. The slowest inputs that were tried took 20 s and 500 MB at that size.
+
+## What's proved
+
+These hold for every call that returns.
+
+- A plan sends and receives exactly each item's mass, and has no negative amount. Mass is only left unmatched if it has a price, and then it's listed.
+- Unequal totals are refused unless unmatched mass has a price.
+- With whole costs, a problem within the limits above is never refused.
+- With whole costs, `upper` is exactly what the plan costs, and no plan at all costs less than `lower`.
+- With whole costs, the tolerance is reported as met exactly when the bounds are that close, and then no other plan saves more than the tolerance.
+- A blend has no negative bin, and the same bins and total as each of its histograms.
+
+## What's only tested
+
+- That the search ends, doesn't panic, and gets close. It's compared with trying every plan, and with a minimum-cost flow.
+- The bounds and the tolerance for float costs.
+- That a blend has the right shape, and that good histograms aren't refused.
