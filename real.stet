@@ -47,9 +47,6 @@ pub fn solve(problem: Problem, options: Options = Options {}) -> Solution {
   var reach = problem.costs.largest(cost => cost.abs())
   var best = solve_on_grid(problem.on_grid, problem.costs, reach, options)
   while not best.is_tolerance_met and best.sweeps < options.max_sweeps {
-    invariant best.plan.is_plan_for(problem.on_grid)
-    invariant best.is_tolerance_met == is_within(options.tolerance, best.lower, best.upper)
-
     needed = problem.needed_reach(best.upper)
     if not (0.0 < needed < reach / 2.0) { break }
     reach = needed

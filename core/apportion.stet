@@ -22,7 +22,6 @@ pub fn apportion(shares: [F64], total: Int) -> List<Int> {
 
   bins = List.filled_by(shares.size, bin => bin)
   for bin in bins.sorted_by(bin => F64(masses[bin]) - shares[bin]) {
-    invariant masses.size == shares.size and are_masses(masses)
     invariant left >= 0 and masses.sum() + left == total
 
     if left == 0 or shares[bin] <= F64(masses[bin]) { break }

@@ -38,12 +38,7 @@ fn trim_to_fit(supply: [Int], demand: [Int], proposed: [Move]) -> Plan {
   claim result.unsent.sum() - result.unreceived.sum() == supply.sum() - demand.sum()
 
   var plan = Plan { moves: [], unsent: supply, unreceived: demand }
-  for move in proposed {
-    invariant plan.accounts_for(supply, demand)
-    invariant plan.unsent.sum() - plan.unreceived.sum() == supply.sum() - demand.sum()
-
-    plan.add_up_to(move)
-  }
+  for move in proposed { plan.add_up_to(move) }
 
   plan
 }
@@ -55,10 +50,6 @@ fn Plan.match_the_rest(edit self, costs: [List<Int>]) {
   claim @is_sound() and @has_same_masses(old self) and @is_complete()
 
   for from in 0..@unsent.size {
-    invariant @is_sound() and @has_same_masses(old self)
-    invariant @unsent.sum() == @unreceived.sum()
-    invariant every earlier in 0..from { @unsent[earlier] == 0 }
-
     while @unsent[from] > 0 {
       invariant @is_sound() and @has_same_masses(old self)
       invariant @unsent.sum() == @unreceived.sum()

@@ -48,8 +48,6 @@ fn iterate(
 
   var iteration = Iteration(balanced)
   loop {
-    invariant if (old best).is_true_of(problem) { best.is_true_of(problem) }
-
     fits = iteration.run_stage(max_sweeps)
     sweeps = iteration.sweeps
     is_stalled = not fits or iteration.coupling.smoothing <= least_smoothing

@@ -29,6 +29,7 @@ proof fn no_plan_is_cheaper(problem: Problem, sources: [Int], targets: [Int], pl
     charges_fit_price(plan.unsent, sources, prices.unsent)
     charges_fit_price(plan.unreceived, targets, prices.unreceived)
   } else {
+    // Nothing is left unmatched, so nothing is charged for it.
     prove dot(plan.unsent, sources) == 0
     prove dot(plan.unreceived, targets) == 0
   }
