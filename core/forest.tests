@@ -1,11 +1,10 @@
-import arrays
 import graph { UnionFind }
 import random
 import ./bounds { lower_bound, upper_bound }
 import ./plan { settle }
 import ./problem { Problem }
 
-fn gathered(moves: [Move], costs: [[Int; 4]]) -> List<Move> {
+fn gathered(moves: [Move], costs: [List<Int>]) -> List<Move> {
   var forest = Forest(4, 4)
   for move in moves { forest.add(move, costs[move.from][move.to]) }
   forest.moves()
@@ -17,7 +16,7 @@ test "gathering keeps each total, leaves no cycle and never costs more" (
   steps: List<(Position, Position, u8)>,
   small_costs: [[i8; 4]; 4],
 ) {
-  costs = arrays.map(small_costs, row => arrays.map(row, cost => Int(cost)))
+  costs = small_costs.map(row => row.map(cost => Int(cost)))
   before = steps.map(((from, to, amount)) => Move { from, to, amount })
   after = gathered(before, costs)
   for item in 0..4 {
