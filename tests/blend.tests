@@ -115,3 +115,16 @@ test "histograms that don't match, and bad weights, are refused" {
     costs,
   ) fails :bad_weights
 }
+
+test "masses, costs and weights of wildly different sizes keep their total" (seed: u32) {
+  var rng = random.new(seed)
+  bins = 1 + rng.below(5)
+  masses = List.filled_by(bins, _ => rng.below(1 << rng.below(60)))
+  costs = List.filled_by(bins, _ => {
+    List.filled_by(bins, _ => (2 * rng.below(2) - 1) * rng.below(10.pow(rng.below(19)) + 1))
+  })
+
+  weights = [1.0, 1.0.ldexp(rng.below(200) - 100)]
+  blended = blend([masses, masses.reversed()], weights, costs, BlendOptions { max_sweeps: 2000 })
+  expect blended.masses.sum() == masses.sum() and blended.masses.all(mass => mass >= 0)
+}

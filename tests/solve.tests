@@ -120,3 +120,17 @@ test "the largest masses and costs are solved" {
   problem = Problem([quarter + 1, quarter], [quarter + 1, quarter], costs, prices)
   expect_cheapest(problem, i128(quarter) * -2 * most + (most - 1))
 }
+
+test "masses and costs of wildly different sizes are solved exactly" (seed: u32) {
+  var rng = random.new(seed)
+  size = 1 + rng.below(6)
+  supply = List.filled_by(size, _ => rng.below(1 << rng.below(60)))
+  costs = List.filled_by(size, _ => {
+    List.filled_by(size, _ => (2 * rng.below(2) - 1) * rng.below(10.pow(rng.below(19)) + 1))
+  })
+
+  prices: Prices<Int>? = each(none, Prices { unsent: costs[0][0], unreceived: 1 << rng.below(60) })
+  problem = Problem(supply, supply.reversed(), costs, prices)
+  solution = solve(problem, exact)
+  expect audit(problem, solution.plan) == solution.lower and solution.is_tolerance_met
+}
