@@ -1,10 +1,5 @@
 # Notes
 
-## Open questions
-- **May priced mass stay unmatched when it could have moved?** The spec only says that a price makes unequal totals acceptable. Here a price is an offer for every unit, so a unit stays put whenever that is cheaper than moving it, even if the totals are equal. To leave only the surplus, set the two prices so that together they exceed every cost.
-- **Is the tolerance a cost or a share?** The spec doesn't say, so the user chooses either.
-- **What is a weighted average of histograms?** Here it is their barycenter: the histogram on the same bins that is cheapest to reach from all of them, by weight. It isn't the bin-by-bin mean.
-
 ## Rules that must always hold
 1. A plan sends and receives exactly each item's mass. Mass that is left unmatched is listed, and there is none unless I priced it.
 2. No amount in a plan is negative.
@@ -14,6 +9,8 @@
 6. A blend has the same total mass as each histogram in it, and no negative bin.
 
 ## Other rules
+- A price is an offer for every unit, so a unit stays unmatched whenever that is cheaper than moving it, even if the totals are equal. To leave only the surplus, set the two prices so that together they exceed every cost.
+- A blend is the histograms' barycenter: the histogram on the same bins that is cheapest to reach from all of them, by weight. It isn't the bin-by-bin mean.
 - A plan has at most one move for a pair, and no move of 0.
 - The same input always gives the same answer, even where several plans tie.
 - `:one_part_in` is measured against whichever bound is nearer to 0. So if the cheapest cost is 0, only equal bounds meet it.
