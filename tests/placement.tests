@@ -1,5 +1,6 @@
 // Where a blend puts its mass.
 
+import math
 import random
 import sinkhorn { BlendOptions, blend, costs_between }
 import sinkhorn/real
@@ -79,4 +80,97 @@ test "a unit stays in each corner of a picture" {
   for at, corner in corners {
     expect mass_where(masses, bins, bin => bin == corner or bin == beside[at]) == 1
   }
+}
+
+fn split_in_four(edit rng: random.Rng, amount: Int) -> List<Int> {
+  cuts = List.filled_by(3, _ => rng.below(amount + 1)).sorted()
+  [cuts[0], cuts[1] - cuts[0], cuts[2] - cuts[1], amount - cuts[2]]
+}
+
+// Every histogram has `amounts[at]` in the few bins beside `corners[at]`.
+data Groups {
+  corners: List<Point>,
+  amounts: List<Int>,
+  bins: List<Point>,
+  histograms: List<List<Int>>,
+}
+
+// The groups have from no units to more than a float can count. There are empty bins between them,
+// and the bins are in no order.
+fn draw_groups(edit rng: random.Rng, gap: Int) -> Groups {
+  per_row = 1 + rng.below(3)
+  corners = List<Point>.filled_by(2 + rng.below(5), at => (at / per_row * gap, at % per_row * gap))
+  bits = [2, 8, 59][rng.below(3)]
+  amounts = corners.map(_ => rng.below(2 << rng.below(bits)))
+  empty = List.filled_by(rng.below(20), _ => (rng.below(3 * gap), rng.below(per_row * gap)))
+  bins = corners.flat_map(((x, y)) => List.filled_by(4, _ => (x + rng.below(3), y + rng.below(3))))
+    + empty
+
+  var order = List.filled_by(bins.size, at => at)
+  rng.shuffle(edit order)
+  histograms = List.filled_by(2 + rng.below(3), _ => {
+    masses = amounts.flat_map(amount => split_in_four(edit rng, amount)) + empty.map(_ => 0)
+    order.map(at => masses[at])
+  })
+
+  Groups { corners, amounts, bins: order.map(at => bins[at]), histograms }
+}
+
+fn Groups.amounts_in(self, masses: [Int]) -> List<Int> {
+  @corners.map(corner => mass_where(masses, @bins, bin => squared_distance(bin, corner) < 15 * 15))
+}
+
+test "groups that are far apart keep their amounts" (seed: u32, kind: CostKind) {
+  var rng = random.new(seed)
+  groups = draw_groups(edit rng, each(30, 3000))
+  weights = groups.histograms.map(_ => F64(1 + rng.below(3)))
+  smoothing: F64? = each(none, 0.1, 1.0)
+  masses = settled_blend(kind, groups.bins, groups.histograms, weights, smoothing)
+  expect groups.amounts_in(masses) == groups.amounts
+}
+
+// The bin of each unit, in order. On a line, the cheapest plan pairs units off in this order.
+fn units_in_order(masses: [Int], bins: [Point]) -> List<Point> {
+  List.filled_by(bins.size, at => at).flat_map(at => List.filled(masses[at], bins[at])).sorted()
+}
+
+// What it costs to reach a blend on a line, and what it costs to reach the best one.
+fn cost_and_best(
+  masses: [Int],
+  bins: [Point],
+  histograms: [List<Int>],
+  weights: [Int],
+) -> (Int, Int) {
+  samples = histograms.map(histogram => units_in_order(histogram, bins))
+  var cost = 0, best = 0
+  for rank, placed in units_in_order(masses, bins) {
+    pulls = List.filled_by(samples.size, at => (weights[at], samples[at][rank]))
+    costs = bins.map(bin => pulls.sum(((weight, unit)) => weight * squared_distance(unit, bin)))
+    cost += costs[bins.find(placed) else panic("it's in a bin")]
+    best += costs.min() else panic("there is a bin")
+  }
+
+  (cost, best)
+}
+
+// Counts values with a mean of 128 and a deviation of 36 in 256 bins.
+fn draw_bell_curve(edit rng: random.Rng, values: Size) -> List<Int> {
+  var counts = List.filled(256, 0)
+  for _ in 0..values {
+    normal = (-2.0 * (1.0 - rng.float()).ln()).sqrt() * (math.tau * rng.float()).cos()
+    counts[(128.0 + 36.0 * normal).round().to_int_clamped(0, 255)] += 1
+  }
+
+  counts
+}
+
+test "two samples of a bell curve blend to within 10% of the best" {
+  set_time_limit(120s)
+  var rng = random.new(each(1, 2, 3))
+  values = each(30, 100, 1000)
+  bins = on_a_line(List.filled_by(256, at => at))
+  histograms = List.filled_by(2, _ => draw_bell_curve(edit rng, values))
+  masses = settled_blend(:whole, bins, histograms, [1.0, 1.0], each(none, 1.0))
+  (cost, best) = cost_and_best(masses, bins, histograms, [1, 1])
+  expect 10 * cost <= 11 * best
 }
