@@ -7,16 +7,17 @@
 4. No plan costs less than the lower bound, and the plan I'm given costs no more than the upper bound.
 5. I'm told that my tolerance was met only when the two bounds are that close.
 6. A blend has the same total mass as each histogram in it, and no negative bin.
+7. Where the mass lies in groups that are far apart, compared with their width and any smoothing, and each of my histograms has the same amount in a group, a settled blend has that amount there too.
 
 ## Other rules
 - A price is an offer for every unit, so a unit stays unmatched whenever that is cheaper than moving it, even if the totals are equal. To leave only the surplus, set the two prices so that together they exceed every cost.
 - A blend is the histograms' barycenter: the histogram on the same bins that is cheapest to reach from all of them, by weight. It isn't the bin-by-bin mean.
 - A plan has at most one move for a pair, and no move of 0.
-- The same input always gives the same answer, even where several plans tie.
+- The same input always gives the same answer, even where several plans or blends tie.
 - `:one_part_in` is measured against whichever bound is nearer to 0. So if the cheapest cost is 0, only equal bounds meet it.
 - A negative tolerance is never met.
 - `max_sweeps` limits only the iteration. Once the simplex method has taken over, it runs until the plan is the cheapest.
 - A blend's weights needn't add up to 1. They can't be negative, or all 0.
 - Unmatched mass can't be priced in a blend, so unequal totals are always refused there.
 - A blend is settled when its histograms' plans disagree about at most one part in 10,000 of the mass.
-- A blend's bins are rounded down, and the units left over go to the largest fractions, with ties to the earlier bin.
+- Making a blend's units whole keeps mass near where it belongs, as the costs measure nearness, whatever order the bins are in. With a smoothing, each bin gets its smoothed amount, rounded up or down.

@@ -3,6 +3,7 @@
 // usual, and columns to the weighted geometric mean of what all the couplings put in that bin.
 
 import math
+import ./apportion { in_parts, parts_per_unit }
 import ./coupling { Coupling, boost_after, max_drift, overshoot }
 import ./iteration { first_smoothing }
 
@@ -16,7 +17,7 @@ const stage_limit = 1000
 const trace_mass = 1e-6
 
 // One histogram's part in the blend, and what it puts in each bin.
-type Member { weight: F64, coupling: Coupling, received: List<F64> }
+type Member { weight: F64, histogram: List<Int>, coupling: Coupling, received: List<F64> }
 
 pub type Barycenter { members: List<Member>, bins: Size, total: F64, pub readonly sweeps: Int = 0 }
 
@@ -30,7 +31,7 @@ pub fn Barycenter.new(histograms: [List<Int>], weights: [F64], costs: [List<Int>
   for at, weight in weights {
     if weight == 0.0 { continue }
     coupling = Coupling(costs, histograms[at], zeros, first_smoothing(costs))
-    members.push(Member { weight, coupling, received: zeros })
+    members.push(Member { weight, histogram: histograms[at], coupling, received: zeros })
   }
 
   Barycenter { members, bins: costs.size, total: F64(histograms[0].sum()) }
@@ -100,13 +101,23 @@ fn Barycenter.rescale_columns(edit self, boost: F64) {
   for at, edit member in @members { member.coupling.rescale_columns(steps[at]) }
 }
 
-// The blend, as the couplings now have it.
-pub fn Barycenter.shares(edit self) -> List<F64> {
+// The blend, as the couplings now have it, in parts of a unit. Every bin of every histogram is
+// shared out exactly, so that rounding errors can't carry mass from one place to another.
+pub fn Barycenter.shares(edit self) -> List<i128> {
   claim result.size == old @bins
 
   // With no boost, each coupling carries exactly its histogram's mass.
   _ = @rescale_rows(0.0)
-  @mean_received()
+  weights = in_parts(@members.map(member => member.weight), 1, parts_per_unit)
+  var shares = List<i128>.filled(@bins, 0)
+  for index, member in @members {
+    member.coupling.each_row((from, targets, masses) => {
+      amounts = in_parts(masses, member.histogram[from], Int(weights[index]))
+      for at, to in targets { shares[to] += amounts[at] }
+    })
+  }
+
+  shares
 }
 
 fn Barycenter.mean_received(self) -> List<F64> {

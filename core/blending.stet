@@ -37,7 +37,8 @@ pub fn blend(
   sharp = typical_step(costs, cost => F64(cost)) / (F64(total).ln() + 8.0)
   var barycenter = Barycenter(histograms, fractions, costs)
   is_settled = barycenter.run(options.smoothing else sharp, options.max_sweeps)
-  Blend { masses: apportion(barycenter.shares(), total), is_settled, sweeps: barycenter.sweeps }
+  masses = apportion(barycenter.shares(), total, costs)
+  Blend { masses, is_settled, sweeps: barycenter.sweeps }
 }
 
 pub spec fn is_blend_of(masses: [Int], histograms: [List<Int>]) -> Bool {

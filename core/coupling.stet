@@ -149,10 +149,19 @@ pub fn Coupling.pair_count(self) -> Int { @rows.sum(row => row.targets.size) }
 // Calls `visit` with each of those pairs' source, target and mass.
 pub fn Coupling.each_pair(self, visit: fn(Size, Size, F64)) {
   for row in @rows {
-    for at, to in row.targets {
-      visit(row.source, to, row.scale * F64(row.weights[at]) * @scales[to])
-    }
+    for at, to in row.targets { visit(row.source, to, @pair_mass(row, at)) }
   }
+}
+
+// The same, with all of one source's pairs in each call.
+pub fn Coupling.each_row(self, visit: fn(Size, [u32], [F64])) {
+  for row in @rows {
+    visit(row.source, row.targets, List.filled_by(row.targets.size, at => @pair_mass(row, at)))
+  }
+}
+
+fn Coupling.pair_mass(self, row: Row, at: Size) -> F64 {
+  row.scale * F64(row.weights[at]) * @scales[row.targets[at]]
 }
 
 // What to multiply a step by. Stepping past the exact scale takes far fewer sweeps, and for a boost
