@@ -174,3 +174,17 @@ test "two samples of a bell curve blend to within 10% of the best" {
   (cost, best) = cost_and_best(masses, bins, histograms, [1, 1])
   expect 10 * cost <= 11 * best
 }
+
+// Squared distances, with a huge cost that forbids any move that's longer than `reach`.
+fn costs_within(reach: Int, bins: [Point]) -> List<List<Int>> {
+  costs_between(bins, bins, (a, b) => {
+    if squared_distance(a, b) > reach * reach { 10.pow(18) } else { squared_distance(a, b) }
+  })
+}
+
+test "a lone unit stays put when long moves are forbidden" {
+  costs = costs_within(30, on_a_line([0, 2, 30, 32, 60, 62]))
+  histograms: List<List<Int>> = [[0, 1, 0, 2, 100_000, 0], [0, 1, 2, 0, 0, 100_000]]
+  blended = blend(histograms, [1.0, 2.0], costs, BlendOptions { smoothing: 1.0 })
+  expect blended.is_settled and blended.masses[..2] == [0, 1]
+}
