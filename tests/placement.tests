@@ -188,3 +188,13 @@ test "a lone unit stays put when long moves are forbidden" {
   blended = blend(histograms, [1.0, 2.0], costs, BlendOptions { smoothing: 1.0 })
   expect blended.is_settled and blended.masses[..2] == [0, 1]
 }
+
+test "groups keep their amounts when long moves are forbidden" (seed: u32) {
+  var rng = random.new(seed)
+  groups = draw_groups(edit rng, 30)
+  weights = groups.histograms.map(_ => F64(1 + rng.below(3)))
+  options = each(BlendOptions {}, BlendOptions { smoothing: 1.0 })
+  blended = blend(groups.histograms, weights, costs_within(each(20, 30), groups.bins), options)
+  expect blended.is_settled
+  expect groups.amounts_in(blended.masses) == groups.amounts
+}
