@@ -4,7 +4,7 @@
 // that every branch gets its share, rounded up or down. So less than one unit crosses any link, and
 // none crosses to a branch whose share is whole.
 
-import ./problem { are_masses }
+import ./problem { are_masses, cheapest_moves }
 
 // Shares are counted in fine parts, since a float can't count the units of a huge total.
 pub const parts_per_unit = 1 << 50
@@ -76,7 +76,7 @@ data Candidate { bin: Size, parent: Size, length: F64 }
 // than a unit, or else a trail of almost empty bins could join two groups before each is in one
 // piece.
 fn join_neighbors(shares: [i128], costs: [List<Int>]) -> Tree {
-  cheapest = costs.map(row => row.min() else panic("there is a bin"))
+  cheapest = cheapest_moves(costs)
   fullness = shares.map(share => F64(min(share, parts_per_unit)))
   var newest = shares.find_max_by(share => share) else panic("there is a bin")
   var tree = Tree { order: [newest], children: List.filled(shares.size, []) }

@@ -6,6 +6,8 @@ import math
 import ./apportion { in_parts, parts_per_unit }
 import ./coupling { Coupling, boost_after, max_drift, overshoot }
 import ./iteration { first_smoothing }
+import ./plan { Move, settle_fully }
+import ./problem { cheapest_moves }
 
 // The share of the mass that the couplings may still disagree about.
 const allowed_error = 1e-4
@@ -26,15 +28,35 @@ pub fn Barycenter.new(histograms: [List<Int>], weights: [F64], costs: [List<Int>
   from costs
   claim result.bins == costs.size
 
+  // A stage leaves errors in the potentials that are as large as its smoothing. If that's far above
+  // any move that's needed, they can later push mass to bins that it has no reason to visit.
+  smoothing = min(first_smoothing(costs), 16.0 * F64(dearest_move(histograms, weights, costs)))
   zeros = List.filled(costs.size, 0.0)
   var members = List<Member>()
   for at, weight in weights {
     if weight == 0.0 { continue }
-    coupling = Coupling(costs, histograms[at], zeros, first_smoothing(costs))
+    coupling = Coupling(costs, histograms[at], zeros, smoothing)
     members.push(Member { weight, histogram: histograms[at], coupling, received: zeros })
   }
 
   Barycenter { members, bins: costs.size, total: F64(histograms[0].sum()) }
+}
+
+// The most that a move costs beyond its bin's cheapest, when each histogram is greedily reshaped
+// into the heaviest. It's at least 1.
+fn dearest_move(histograms: [List<Int>], weights: [F64], costs: [List<Int>]) -> Int {
+  heaviest = histograms[weights.find_max_by(weight => weight) else panic("there is a weight")]
+  cheapest = cheapest_moves(costs)
+  var dearest = 1
+  for at, histogram in histograms {
+    if weights[at] == 0.0 { continue }
+    stays = List.filled_by(costs.size, bin => Move { from: bin, to: bin, amount: histogram[bin] })
+    for move in settle_fully(histogram, heaviest, costs, stays).moves {
+      dearest = max(dearest, costs[move.from][move.to] - cheapest[move.from])
+    }
+  }
+
+  dearest
 }
 
 // Halves the smoothing down to the one given. Returns false if the sweeps run out before the

@@ -109,6 +109,11 @@ pub fn check_costs(costs: [List<Int>], sources: Size, targets: Size) fails Refus
   if costs.any(row => row.any(cost => Cost.of(cost) is none)) { fail :cost_out_of_range }
 }
 
+// What each source's cheapest move costs.
+pub fn cheapest_moves(costs: [List<Int>]) -> List<Int> {
+  costs.map(row => row.min() else panic("there is a target"))
+}
+
 pub spec fn are_masses(masses: [Int]) -> Bool {
   every mass in masses { mass >= 0 }
 }
