@@ -198,3 +198,21 @@ test "groups keep their amounts when long moves are forbidden" (seed: u32) {
   expect blended.is_settled
   expect groups.amounts_in(blended.masses) == groups.amounts
 }
+
+const uneven = [0, 1, 2, 10, 20, 30, 40]
+
+fn peak_at(bin: Size) -> List<Int> {
+  List.filled_by(3, at => if at == bin { 900 } else { 0 }) + [100, 100, 100, 100]
+}
+
+test "a histogram on uneven bins comes back unchanged" {
+  (kind, bins, histogram) = (each(CostKind.all), on_a_line(uneven), peak_at(0))
+  expect settled_blend(kind, bins, [histogram, histogram], [1.0, 1.0]) == histogram
+  expect settled_blend(kind, bins, [histogram, histogram.reversed()], [1.0, 0.0]) == histogram
+}
+
+test "peaks in crowded bins blend to one peak between them" {
+  (kind, bins) = (each(CostKind.all), on_a_line(uneven))
+  expect settled_blend(kind, bins, [peak_at(0), peak_at(2)], [1.0; 2]) == peak_at(1)
+  expect settled_blend(kind, bins, [peak_at(0), peak_at(2), peak_at(1)], [1.0; 3]) == peak_at(1)
+}
