@@ -3,7 +3,7 @@
 pub module
 
 import ./core/best { Best }
-import ./core/blending { is_blend_of }
+import ./core/blending { is_blend_of, is_staying_cheapest, keeps_sole_histogram }
 import ./core/bounds { exact_cost, is_lower_bound }
 import ./core/plan
 import ./core/problem
@@ -76,6 +76,9 @@ pub fn blend(
   options: BlendOptions = BlendOptions {},
 ) -> Blend fails Refusal {
   claim if succeeds { is_blend_of(result.masses, histograms) }
+  claim if succeeds and options.smoothing is none and is_staying_cheapest(costs) {
+    keeps_sole_histogram(result.masses, histograms, weights)
+  }
 
   blending.blend(histograms, weights, costs, options)
 }

@@ -24,6 +24,9 @@ pub fn blend(
   options: BlendOptions,
 ) -> Blend fails Refusal {
   claim if succeeds { is_blend_of(result.masses, histograms) }
+  claim if succeeds and options.smoothing is none and is_staying_cheapest(costs) {
+    keeps_sole_histogram(result.masses, histograms, weights)
+  }
 
   fractions = fractions_of(weights, histograms.size)
   bins = costs.size
@@ -44,6 +47,20 @@ pub fn blend(
 pub spec fn is_blend_of(masses: [Int], histograms: [List<Int>]) -> Bool {
   are_masses(masses) and every histogram in histograms {
     masses.size == histogram.size and masses.sum() == histogram.sum()
+  }
+}
+
+// A tie counts, since float costs that differ can be equal on their grid.
+pub spec fn is_staying_cheapest(costs: [List<Int>]) -> Bool {
+  every from, row in costs {
+    every cost in row { row[from] <= cost }
+  }
+}
+
+// If every histogram that has any weight is the same one, the masses are that histogram.
+pub spec fn keeps_sole_histogram(masses: [Int], histograms: [List<Int>], weights: [F64]) -> Bool {
+  every sole in histograms {
+    if (every at, weight in weights { weight == 0.0 or histograms[at] == sole }) { masses == sole }
   }
 }
 

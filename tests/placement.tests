@@ -216,3 +216,60 @@ test "peaks in crowded bins blend to one peak between them" {
   expect settled_blend(kind, bins, [peak_at(0), peak_at(2)], [1.0; 2]) == peak_at(1)
   expect settled_blend(kind, bins, [peak_at(0), peak_at(2), peak_at(1)], [1.0; 3]) == peak_at(1)
 }
+
+test "a histogram comes back unchanged for any float costs that favor staying" (seed: u32) {
+  var rng = random.new(seed)
+  histogram = List.filled_by(1 + rng.below(7), _ => rng.below(1 << rng.below(60)))
+  costs = List.filled_by(histogram.size, from => {
+    var row = histogram.map(_ => (rng.float() - 0.1).ldexp(rng.below(200) - 100))
+    row[from] = (row.min() else 0.0).nextafter(-F64.infinity())
+    row
+  })
+
+  blended =
+    real.blend([histogram, histogram.reversed(), histogram], [1.0, 0.0, each(0.0, 3.0)], costs)
+  expect blended.is_settled and blended.masses == histogram
+}
+
+test "on a line, the blend is the cheapest however the bins are spaced" (
+  seed: u32,
+  kind: CostKind,
+) {
+  var rng = random.new(seed)
+  bins = on_a_line(List.filled_by(2 + rng.below(14), _ => rng.below(4 << rng.below(12))))
+  total = 1 + rng.below(200)
+  histograms = List.filled_by(2 + rng.below(3), _ => {
+    var counts = bins.map(_ => 0)
+    for _ in 0..total { counts[rng.below(bins.size)] += 1 }
+    counts
+  })
+
+  weights = histograms.map(_ => 1 + rng.below(4))
+  masses = settled_blend(kind, bins, histograms, weights.map(weight => F64(weight)))
+  (cost, best) = cost_and_best(masses, bins, histograms, weights)
+  expect cost == best
+}
+
+test "a pattern slides unblurred across crowded bins among scattered ones" (
+  seed: u32,
+  kind: CostKind,
+) {
+  var rng = random.new(seed)
+  far = 10.pow(2 + rng.below(5))
+  crowded = List<Point>.filled_by(25, at => (at / 5, at % 5))
+  scattered = List.filled_by(30, _ => (far + rng.below(far), rng.below(far)))
+  pattern = List.filled_by(3, _ => List.filled_by(3, _ => rng.below(1000)))
+  unmoved = scattered.map(_ => rng.below(1000))
+  slid =
+    [0, 2, 1].map(by => crowded.map(((x, y)) => pattern.get(x - by)?.get(y - by) else 0) + unmoved)
+  expect settled_blend(kind, crowded + scattered, slid[..2], [1.0, 1.0]) == slid[2]
+}
+
+test "groups keep their amounts when most bins are much further apart" (seed: u32, kind: CostKind) {
+  var rng = random.new(seed)
+  var groups = draw_groups(edit rng, 30)
+  groups.bins.extend(on_a_line(List.filled_by(50, at => 10_000 * (at + 1))))
+  for edit histogram in groups.histograms { histogram.grow_by(50, 0) }
+  masses = settled_blend(kind, groups.bins, groups.histograms, groups.histograms.map(_ => 1.0))
+  expect groups.amounts_in(masses) == groups.amounts
+}
