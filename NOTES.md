@@ -8,6 +8,7 @@
 5. I'm told that my tolerance was met only when the two bounds are that close.
 6. A blend has the same total mass as each histogram in it, and no negative bin.
 7. Where the mass lies in groups that are far apart, compared with their width and any smoothing, and each of my histograms has the same amount in a group, a settled blend has that amount there too.
+8. With no smoothing asked for, and where staying in a bin is cheaper than any move out of it, a histogram that is blended only with itself, or has all the weight, comes back unchanged.
 
 ## Other rules
 - A price is an offer for every unit, so a unit stays unmatched whenever that is cheaper than moving it, even if the totals are equal. To leave only the surplus, set the two prices so that together they exceed every cost.

@@ -36,6 +36,12 @@ pub fn blend(
     return Blend { masses: List.filled(bins, 0), is_settled: true, sweeps: 0 }
   }
 
+  if options.smoothing is none
+      and sole_histogram(histograms, weights) is some(at)
+      and favors_staying(costs, histograms[at]) {
+    return Blend { masses: histograms[at], is_settled: true, sweeps: 0 }
+  }
+
   // A neighbor gets exp(-step / smoothing) of a bin's mass, which this keeps far below one unit.
   sharp = typical_step(costs, cost => F64(cost)) / (F64(total).ln() + 8.0)
   var barycenter = Barycenter(histograms, fractions, costs)
@@ -62,6 +68,25 @@ pub spec fn keeps_sole_histogram(masses: [Int], histograms: [List<Int>], weights
   every sole in histograms {
     if (every at, weight in weights { weight == 0.0 or histograms[at] == sole }) { masses == sole }
   }
+}
+
+// The position of the one histogram that has any weight, though it may be listed several times.
+fn sole_histogram(histograms: [List<Int>], weights: [F64]) -> Size? {
+  first = try weights.find_where(weight => weight != 0.0)
+  for at, weight in weights {
+    if weight != 0.0 and histograms[at] != histograms[first] { return none }
+  }
+
+  first
+}
+
+// Whether none of the histogram's mass has a move that's cheaper than staying in its bin.
+fn favors_staying(costs: [List<Int>], histogram: [Int]) -> Bool {
+  for from, row in costs {
+    if histogram[from] > 0 and row.any(cost => cost < row[from]) { return false }
+  }
+
+  true
 }
 
 fn common_total(histograms: [List<Int>], bins: Size) -> Int fails Refusal {
