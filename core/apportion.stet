@@ -59,7 +59,7 @@ fn whole_units(parts: i128) -> Int { Int(parts / parts_per_unit) }
 
 fn fraction(parts: i128) -> Int { Int(parts % parts_per_unit) }
 
-fn move_up_to(edit masses: [Int], from: Size, to: Size, amount: Int) {
+pub fn move_up_to(edit masses: [Int], from: Size, to: Size, amount: Int) {
   require from < masses.size, to < masses.size, amount >= 0
   claim masses.sum() == old masses.sum()
   claim if are_masses(old masses) { are_masses(masses) }

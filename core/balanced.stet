@@ -20,21 +20,31 @@ pub type Balanced {
 
 // Returns none if a side has no mass, which leaves nothing to search for.
 pub fn Balanced.of(problem: Problem) -> Balanced? {
-  sources = positions_with_mass(problem.supply)
-  targets = positions_with_mass(problem.demand)
-  if sources.is_empty() or targets.is_empty() { return none }
+  var balanced = Balanced.between(problem.supply, problem.demand, problem.costs)
+  if balanced.sources.is_empty() or balanced.targets.is_empty() { return none }
 
-  var supply = sources.map(from => problem.supply[from])
-  var demand = targets.map(to => problem.demand[to])
-  var costs = sources.map(from => targets.map(to => problem.costs[from][to]))
   if problem.unmatched is some(prices) {
-    supply.push(problem.demand.sum())
-    demand.push(problem.supply.sum())
-    costs.push(List.filled(targets.size, prices.unreceived) + [0])
-    for edit row in costs[..sources.size] { row.push(prices.unsent) }
+    balanced.supply.push(problem.demand.sum())
+    balanced.demand.push(problem.supply.sum())
+    for edit row in balanced.costs { row.push(prices.unsent) }
+    balanced.costs.push(List.filled(balanced.targets.size, prices.unreceived) + [0])
   }
 
-  Balanced { supply, demand, costs, sources, targets, original_target_count: problem.demand.size }
+  balanced
+}
+
+// The same for masses whose totals are equal already.
+pub fn Balanced.between(supply: [Int], demand: [Int], costs: [List<Int>]) -> Balanced {
+  sources = positions_with_mass(supply)
+  targets = positions_with_mass(demand)
+  Balanced {
+    supply: sources.map(from => supply[from]),
+    demand: targets.map(to => demand[to]),
+    costs: sources.map(from => targets.map(to => costs[from][to])),
+    sources,
+    targets,
+    original_target_count: demand.size,
+  }
 }
 
 fn positions_with_mass(masses: [Int]) -> List<Size> {
@@ -50,6 +60,15 @@ fn positions_with_mass(masses: [Int]) -> List<Size> {
 pub fn Balanced.original_moves(self, moves: [Move]) -> List<Move> {
   moves.filter_map(move => {
     Move { ..move, from: try @sources.get(move.from), to: try @targets.get(move.to) }
+  })
+}
+
+// The reverse, for moves between items that have mass.
+pub fn Balanced.restated_moves(self, moves: [Move]) -> List<Move> {
+  moves.map(move => Move {
+    ..move,
+    from: @sources.partition_point(source => source < move.from),
+    to: @targets.partition_point(target => target < move.to),
   })
 }
 

@@ -8,6 +8,7 @@ import ./coupling { Coupling, boost_after, max_drift, overshoot }
 import ./iteration { first_smoothing }
 import ./plan { Move, settle_fully }
 import ./problem { cheapest_moves }
+import ./sharpening { Sender }
 
 // The share of the mass that the couplings may still disagree about.
 const allowed_error = 1e-4
@@ -140,6 +141,20 @@ pub fn Barycenter.shares(edit self) -> List<i128> {
   }
 
   shares
+}
+
+// The histograms that have any weight, with their couplings roughly rounded to whole units.
+pub fn Barycenter.senders(self) -> List<Sender> {
+  @members.map(member => {
+    var moves = List<Move>()
+    member.coupling.each_pair((from, to, mass) => {
+      if mass >= 0.5 {
+        moves.push(Move { from, to, amount: mass.round().to_int_clamped() })
+      }
+    })
+
+    Sender { weight: member.weight, histogram: member.histogram, moves }
+  })
 }
 
 fn Barycenter.mean_received(self) -> List<F64> {

@@ -4,6 +4,7 @@ import math
 import ./apportion { apportion }
 import ./barycenter { Barycenter }
 import ./problem { Refusal, are_masses, check_costs, total_of }
+import ./sharpening { sharpen }
 
 pub type Smoothing = F64 where it > 0.0 and it.is_finite()
 
@@ -46,7 +47,8 @@ pub fn blend(
   sharp = typical_step(costs, cost => F64(cost)) / (F64(total).ln() + 8.0)
   var barycenter = Barycenter(histograms, fractions, costs)
   is_settled = barycenter.run(options.smoothing else sharp, options.max_sweeps)
-  masses = apportion(barycenter.shares(), total, costs)
+  var masses = apportion(barycenter.shares(), total, costs)
+  if is_settled and options.smoothing is none { sharpen(edit masses, barycenter.senders(), costs) }
   Blend { masses, is_settled, sweeps: barycenter.sweeps }
 }
 
