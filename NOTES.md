@@ -20,5 +20,5 @@
 - `max_sweeps` limits only the iteration. Once the simplex method has taken over, it runs until the plan is the cheapest.
 - A blend's weights needn't add up to 1. They can't be negative, or all 0.
 - Unmatched mass can't be priced in a blend, so unequal totals are always refused there.
-- A blend is settled when its histograms' plans disagree about at most one part in 10,000 of the mass.
+- A blend with a smoothing is settled when its histograms' plans disagree about at most one part in 10,000 of the mass. One with none is settled if it gets through all its stages within `max_sweeps`, which doesn't limit the sharpening that follows.
 - Making a blend's units whole keeps mass near where it belongs, as the costs measure nearness, whatever order the bins are in. With a smoothing, each bin gets its smoothed amount, rounded up or down.

@@ -6,7 +6,7 @@
 pub module
 
 import math
-import ./core/blending { is_blend_of, typical_step }
+import ./core/blending { is_blend_of, sorted_steps }
 import ./core/grid { Grid }
 import ./sinkhorn { Blend, BlendOptions, Plan, Prices, Refusal, Smoothing, Tolerance }
 
@@ -78,7 +78,8 @@ pub fn blend(
 
   // Capping a cost that's this far above the smoothing leaves its move just as unused, and keeps
   // the grid fine enough for the others.
-  cap = max(typical_step(costs, cost => cost), options.smoothing else 0.0).ldexp(45)
+  steps = sorted_steps(costs, cost => cost)
+  cap = max(steps[(steps.size - 1) / 2], options.smoothing else 0.0).ldexp(45)
   reach = largest_cost(costs, cost => min(cost, cap).abs())
   grid = Grid.reaching(reach)
   smoothing = options.smoothing.map(amount => {

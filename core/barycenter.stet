@@ -13,7 +13,7 @@ import ./sharpening { Sender }
 // The share of the mass that the couplings may still disagree about.
 const allowed_error = 1e-4
 
-// A stage that stalls gives way to the next. The last stage has no such limit.
+// A stage that stalls gives way to the next.
 const stage_limit = 1000
 
 // This much of a unit is added to each bin, so that an empty one has a logarithm.
@@ -77,10 +77,42 @@ pub fn Barycenter.run(edit self, last_smoothing: F64, max_sweeps: Int) -> Bool {
   @run_stage(max_sweeps)
 }
 
-fn Barycenter.set_smoothing(edit self, smoothing: F64) {
-  for edit member in @members {
-    member.coupling.restart(member.coupling.potentials(), smoothing)
+// The same for a blend that will be sharpened, and so only has to come close. Even the last stage
+// may stall, since the couplings can take very long to agree with so little smoothing.
+pub fn Barycenter.approach(edit self, last_smoothing: F64, max_sweeps: Int) -> Bool {
+  claim @bins == old @bins
+
+  loop {
+    agrees = @run_stage(min(max_sweeps, @sweeps + stage_limit))
+    if not agrees and @sweeps >= max_sweeps { return false }
+    smoothing = @members[0].coupling.smoothing
+    if smoothing <= max(last_smoothing, @least_useful_smoothing()) { return true }
+    @set_smoothing(max(smoothing / 2.0, last_smoothing))
   }
+}
+
+// With less smoothing than this, the potentials' rounding errors would decide where mass goes.
+fn Barycenter.least_useful_smoothing(self) -> F64 {
+  var size = 0.0
+  for member in @members {
+    for bin, potential in member.coupling.potentials() {
+      size += member.weight * member.received[bin] * potential.abs()
+    }
+  }
+
+  256.0 * F64.epsilon() * size / @total
+}
+
+// A bin's potentials should have a weighted sum of 0. This restores that, since an error that was
+// nothing beside an early smoothing would draw mass to the bin at a later one.
+fn Barycenter.set_smoothing(edit self, smoothing: F64) {
+  var potentials = @members.map(member => member.coupling.potentials())
+  for bin in 0..@bins {
+    mean = math.sum_of_pairs(@members, potentials, (member, row) => member.weight * row[bin])
+    for edit row in potentials { row[bin] -= mean }
+  }
+
+  for at, edit member in @members { member.coupling.restart(potentials[at], smoothing) }
 }
 
 fn Barycenter.run_stage(edit self, max_sweeps: Int) -> Bool {

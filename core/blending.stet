@@ -10,7 +10,7 @@ pub type Smoothing = F64 where it > 0.0 and it.is_finite()
 
 pub data BlendOptions {
   // The smoothing to end with, in units of cost. More gives a softer blend, and gives it sooner.
-  // The default is too little to blur bins that are a typical step apart.
+  // Without one, the blend is sharp however its bins are spaced.
   smoothing: Smoothing? = none,
   max_sweeps: Size = 100_000,
 }
@@ -43,10 +43,13 @@ pub fn blend(
     return Blend { masses: histograms[at], is_settled: true, sweeps: 0 }
   }
 
-  // A neighbor gets exp(-step / smoothing) of a bin's mass, which this keeps far below one unit.
-  sharp = typical_step(costs, cost => F64(cost)) / (F64(total).ln() + 8.0)
   var barycenter = Barycenter(histograms, fractions, costs)
-  is_settled = barycenter.run(options.smoothing else sharp, options.max_sweeps)
+  is_settled = if options.smoothing is some(smoothing) {
+    barycenter.run(smoothing, options.max_sweeps)
+  } else {
+    barycenter.approach(sharp_smoothing(costs, total), options.max_sweeps)
+  }
+
   var masses = apportion(barycenter.shares(), total, costs)
   if is_settled and options.smoothing is none { sharpen(edit masses, barycenter.senders(), costs) }
   Blend { masses, is_settled, sweeps: barycenter.sweeps }
@@ -119,9 +122,16 @@ fn fractions_of(weights: [F64], count: Size) -> List<F64> fails Refusal {
   scaled.map(weight => weight / sum)
 }
 
-// How much more a bin's second cheapest move costs than its cheapest, as a median over the bins.
-// It's 1 if no bin's moves differ.
-pub fn typical_step<Amount: Copy>(costs: [List<Amount>], to_float: fn(Amount) -> F64) -> F64 {
+// A neighbor gets exp(-step / smoothing) of a bin's mass, which this keeps far below one unit even
+// where the bins are most crowded.
+fn sharp_smoothing(costs: [List<Int>], total: Int) -> F64 {
+  smallest_step = sorted_steps(costs, cost => F64(cost))[0]
+  smallest_step / (F64(total).ln() + 8.0)
+}
+
+// How much more each bin's second cheapest move costs than its cheapest. If no bin's moves differ,
+// there is a single step of 1.
+pub fn sorted_steps<Amount: Copy>(costs: [List<Amount>], to_float: fn(Amount) -> F64) -> List<F64> {
   var steps = List<F64>()
   for row in costs {
     floats = row.map(to_float)
@@ -129,5 +139,5 @@ pub fn typical_step<Amount: Copy>(costs: [List<Amount>], to_float: fn(Amount) ->
     if floats.filter(cost => cost > least).min() is some(next) { steps.push(next - least) }
   }
 
-  if steps.is_empty() { 1.0 } else { steps.sorted()[(steps.size - 1) / 2] }
+  if steps.is_empty() { [1.0] } else { steps.sorted() }
 }

@@ -20,6 +20,11 @@ pub fn sharpen(edit masses: [Int], take senders: List<Sender>, costs: [List<Int>
   claim masses.sum() == old masses.sum()
   claim if are_masses(old masses) { are_masses(masses) }
 
+  // Plans divide their units between twins at whim, which would keep the right ones from meeting.
+  for bin in 0..masses.size {
+    move_up_to(edit masses, bin, first_twin(bin, costs), masses[bin])
+  }
+
   for _ in 0..max_rounds {
     for edit sender in senders { sender.replan(masses, costs) }
 
@@ -32,6 +37,15 @@ pub fn sharpen(edit masses: [Int], take senders: List<Sender>, costs: [List<Int>
 
     if masses == before { return }
   }
+}
+
+// The first bin that costs the same as this one to reach from everywhere.
+fn first_twin(bin: Size, costs: [List<Int>]) -> Size {
+  for other, cost in costs[bin][..bin] {
+    if cost == costs[bin][bin] and costs.all(row => row[other] == row[bin]) { return other }
+  }
+
+  bin
 }
 
 fn Sender.replan(edit self, masses: [Int], costs: [List<Int>]) {

@@ -17,3 +17,17 @@ test sharpened {
   [0, 0, 9, 0, 0], [4, 0, 5, 0, 0], [0, 0, 4, 0, 5], 0.5  => [0, 4, 0, 5, 0]
   [4, 5, 0, 0, 0], [9, 0, 0, 0, 0], [0, 9, 0, 0, 0], 0.5  => [4, 5, 0, 0, 0]
 }
+
+test "units meet even if two bins are in the same place" {
+  places = [0, 1, 2, 2, 3, 4]
+  costs = places.map(from => places.map(to => (from - to) * (from - to)))
+  senders = [(2, 3), (3, 2)].map(((low, high)) => Sender {
+    weight: 0.5,
+    histogram: [1, 0, 0, 0, 0, 1],
+    moves: [Move { from: 0, to: low, amount: 1 }, Move { from: 5, to: high, amount: 1 }],
+  })
+
+  var masses = [0, 0, 1, 1, 0, 0]
+  sharpen(edit masses, senders, costs)
+  expect masses == [1, 0, 0, 0, 0, 1]
+}

@@ -57,8 +57,7 @@ fn cost_of_reaching(masses: [Int], histograms: [List<Int>], weights: [Int]) -> i
   total
 }
 
-// The default smoothing shares mass between two bins that are almost as good as each other.
-test "with next to no smoothing, no other histogram is cheaper to reach" (seed: u32) {
+test "with little or no smoothing, no other histogram is cheaper to reach" (seed: u32) {
   var rng = random.new(seed)
   histograms = List.filled_by(2, _ => {
     cuts = [rng.below(13), rng.below(13)].sorted()
@@ -66,7 +65,7 @@ test "with next to no smoothing, no other histogram is cheaper to reach" (seed: 
   })
 
   weights = [1 + rng.below(4), 1 + rng.below(4)]
-  options = BlendOptions { smoothing: 0.01 }
+  options = each(BlendOptions {}, BlendOptions { smoothing: 0.01 })
   blended = blend(histograms, weights.map(weight => F64(weight)), squared_distances(3), options)
   cost = cost_of_reaching(blended.masses, histograms, weights)
   for first in 0..=12 {

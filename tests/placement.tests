@@ -2,7 +2,7 @@
 
 import math
 import random
-import sinkhorn { BlendOptions, blend, costs_between }
+import sinkhorn { BlendOptions, Options, Problem, blend, costs_between, solve }
 import sinkhorn/real
 
 type Point = (Int, Int)
@@ -262,7 +262,14 @@ test "a pattern slides unblurred across crowded bins among scattered ones" (
   unmoved = scattered.map(_ => rng.below(1000))
   slid =
     [0, 2, 1].map(by => crowded.map(((x, y)) => pattern.get(x - by)?.get(y - by) else 0) + unmoved)
-  expect settled_blend(kind, crowded + scattered, slid[..2], [1.0, 1.0]) == slid[2]
+  bins = crowded + scattered
+  masses = settled_blend(kind, bins, slid[..2], [1.0, 1.0])
+
+  // Two scattered bins may be at the same point, and then either is as good.
+  for point in bins {
+    expect mass_where(masses, bins, bin => bin == point)
+      == mass_where(slid[2], bins, bin => bin == point)
+  }
 }
 
 test "groups keep their amounts when most bins are much further apart" (seed: u32, kind: CostKind) {
@@ -272,4 +279,29 @@ test "groups keep their amounts when most bins are much further apart" (seed: u3
   for edit histogram in groups.histograms { histogram.grow_by(50, 0) }
   masses = settled_blend(kind, groups.bins, groups.histograms, groups.histograms.map(_ => 1.0))
   expect groups.amounts_in(masses) == groups.amounts
+}
+
+fn cheapest_plan(supply: [Int], demand: [Int], costs: [List<Int>]) -> i128 {
+  problem = Problem(supply, demand, costs) catch _ { panic("the totals are equal") }
+  solve(problem, Options { tolerance: :absolute(0) }).upper
+}
+
+// The best blend of two histograms pairs their units off, and has each pair meet where that's
+// cheapest.
+test "two pictures blend to within 1% of the best, even if long moves are forbidden" {
+  var rng = random.new(each(1, 2))
+  bins = List<Point>.filled_by(100, at => (at / 10, at % 10))
+  first = bins.map(_ => rng.below(200))
+  second = first.reversed()
+  costs = costs_within(each(5, 20), bins)
+  meeting = costs_between(
+    costs,
+    costs,
+    (a, b) => List.filled_by(100, bin => a[bin] + b[bin]).min() else panic("there is a bin"),
+  )
+  best = cheapest_plan(first, second, meeting.map(row => row.map(cost => min(cost, 10.pow(18)))))
+
+  blended = blend([first, second], [1.0, 1.0], costs)
+  cost = cheapest_plan(first, blended.masses, costs) + cheapest_plan(second, blended.masses, costs)
+  expect blended.is_settled and 100 * cost <= 101 * best
 }
