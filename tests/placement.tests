@@ -305,3 +305,10 @@ test "two pictures blend to within 1% of the best, even if long moves are forbid
   cost = cheapest_plan(first, blended.masses, costs) + cheapest_plan(second, blended.masses, costs)
   expect blended.is_settled and 100 * cost <= 101 * best
 }
+
+test "a huge float cost doesn't blur crowded bins" {
+  bins = on_a_line([0, 1, 2, 10_000, 20_000, 30_000, 40_000])
+  var costs = costs_between(bins, bins, squared_distance_in_tenths)
+  costs[0][6] = 1e300
+  expect real.blend([peak_at(0), peak_at(2)], [1.0, 1.0], costs).masses == peak_at(1)
+}
