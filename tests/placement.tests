@@ -312,3 +312,23 @@ test "a huge float cost doesn't blur crowded bins" {
   costs[0][6] = 1e300
   expect real.blend([peak_at(0), peak_at(2)], [1.0, 1.0], costs).masses == peak_at(1)
 }
+
+test "forbidding a move that isn't needed changes no blend with float costs" (seed: u32) {
+  var rng = random.new(seed)
+  far = 10.pow(1 + rng.below(4))
+  bins = on_a_line([0, 1, 2] + List.filled_by(3 + rng.below(6), at => far * (at + 1)))
+  (crowded, sparse) = (1 + rng.below(1000), 1 + rng.below(1000))
+  slid = [0, 2, 1].map(by => {
+    List.filled_by(bins.size, at => if at == by {
+      crowded
+    } else if at == 3 + by {
+      sparse
+    } else {
+      0
+    })
+  })
+
+  var costs = costs_between(bins, bins, squared_distance_in_tenths)
+  costs[rng.below(3)][bins.size - 1] = 1.0.ldexp(40 + rng.below(980))
+  expect real.blend(slid[..2], [1.0, 1.0], costs).masses == slid[2]
+}
