@@ -6,7 +6,7 @@
 pub module
 
 import math
-import ./core/blending { is_blend_of, sorted_steps }
+import ./core/blending { is_blend_of, prohibitive_cost, sorted_steps }
 import ./core/grid { Grid }
 import ./sinkhorn { Blend, BlendOptions, Plan, Prices, Refusal, Smoothing, Tolerance }
 
@@ -75,12 +75,7 @@ pub fn blend(
   claim if succeeds { is_blend_of(result.masses, histograms) }
 
   check_finite(costs)
-
-  // Capping a cost that's this far above the smoothing leaves its move just as unused, and keeps
-  // the grid fine enough for the others.
-  steps = sorted_steps(costs, cost => cost)
-  cap = max(steps[(steps.size - 1) / 2], options.smoothing else 0.0).ldexp(45)
-  reach = largest_cost(costs, cost => min(cost, cap).abs())
+  reach = blend_reach(histograms, weights, costs, options.smoothing else 0.0)
   grid = Grid.reaching(reach)
   smoothing = options.smoothing.map(amount => {
     Smoothing(grid.steps(amount).clamp(F64.smallest_normal(), F64.max_value()))
@@ -90,6 +85,20 @@ pub fn blend(
     ..options,
     smoothing,
   })
+}
+
+// How far a blend's grid should reach. Capping a cost that's far above the smoothing and the steps
+// between bins leaves its move just as unused, and keeps the grid fine enough for the others.
+fn blend_reach(histograms: [List<Int>], weights: [F64], costs: [List<F64>], smoothing: F64) -> F64
+    fails Refusal {
+  caps = sorted_steps(costs, cost => cost).map(step => max(step, smoothing).ldexp(45))
+  (crowded_cap, typical_cap) = (caps[0], caps[(caps.size - 1) / 2])
+  reach = largest_cost(costs, cost => min(cost, typical_cap).abs())
+  if reach <= crowded_cap { return reach }
+
+  // The most crowded bins get a finer grid, so long as it still reaches the moves that matter.
+  needed = prohibitive_cost(histograms, weights, rounded_down(costs, reach))
+  Grid.reaching(reach).float_above(needed).clamp(crowded_cap, reach)
 }
 
 // A huge cost that only forbids a move makes the grid too coarse for the others. A plan that makes

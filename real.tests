@@ -103,3 +103,11 @@ test is_within {
   :one_part_in(100), -1009.0, -999.0     => false
   :one_part_in(100), 1.0, F64.infinity() => false
 }
+
+test "a blend with a huge cost is refused for the same things as any other" {
+  var costs = five_bins(1.0)
+  (costs[0][1], costs[0][4]) = (1e-9, 1e300)
+  expect blend(ends, [1.0], costs) fails :bad_weights
+  expect blend([[1], [1]], [1.0, 1.0], costs) fails :wrong_shape
+  expect blend([ends[0], [1, 0, 0, 0, 0]], [1.0, 1.0], costs) fails :unequal_totals(1000, 1)
+}

@@ -2,8 +2,8 @@
 
 import math
 import ./apportion { apportion }
-import ./barycenter { Barycenter }
-import ./problem { Refusal, are_masses, check_costs, total_of }
+import ./barycenter { Barycenter, dearest_move }
+import ./problem { Refusal, are_masses, cheapest_moves, check_costs, total_of }
 import ./sharpening { sharpen }
 
 pub type Smoothing = F64 where it > 0.0 and it.is_finite()
@@ -120,6 +120,18 @@ fn fractions_of(weights: [F64], count: Size) -> List<F64> fails Refusal {
   scaled = weights.map(weight => weight / largest)
   sum = math.sum(scaled)
   scaled.map(weight => weight / sum)
+}
+
+// A cost so far above those of the moves that a blend needs, that no dearer one has to be told from
+// it. No cost is below its negative. This refuses whatever `blend` does.
+pub fn prohibitive_cost(histograms: [List<Int>], weights: [F64], costs: [List<Int>]) -> i128
+    fails Refusal {
+  fractions = fractions_of(weights, histograms.size)
+  check_costs(costs, costs.size, costs.size)
+  _ = common_total(histograms, costs.size)
+
+  offset = cheapest_moves(costs).map(cost => cost.abs()).max() else 0
+  offset + 1_000_000 * i128(dearest_move(histograms, fractions, costs))
 }
 
 // A neighbor gets exp(-step / smoothing) of a bin's mass, which this keeps far below one unit even
