@@ -21,6 +21,13 @@ fn check_solution(name: Str, problem: Problem, options: Options = Options {}) {
   }
 }
 
+fn check_blend(name: Str, histograms: [List<Int>], weights: [F64], costs: [List<Int>]) {
+  start = Clock.monotonic()
+  blend = sinkhorn.blend(histograms, weights, costs)
+  Console.print("{name}: {blend.sweeps} sweeps in {(Clock.monotonic() - start).ms()} ms")
+  if not blend.is_settled or blend.masses.sum() != histograms[0].sum() { fail Wrong { what: name } }
+}
+
 fn squared_distance(a: (Int, Int), b: (Int, Int)) -> Int { (a.0 - b.0).pow(2) + (a.1 - b.1).pow(2) }
 
 fn main() {
@@ -45,12 +52,16 @@ fn main() {
   retouched[1023] += 1
   check_solution("two pictures that differ by one unit", Problem(picture, retouched, pixel_costs))
 
-  start = Clock.monotonic()
-  blend = sinkhorn.blend([picture, picture.reversed()], [1.0, 2.0], pixel_costs)
-  Console.print(
-    "a blend of two pictures: {blend.sweeps} sweeps in {(Clock.monotonic() - start).ms()} ms"
-  )
-  if not blend.is_settled or blend.masses.sum() != picture.sum() {
-    fail Wrong { what: "the blend" }
-  }
+  check_blend("a blend of two pictures", [picture, picture.reversed()], [1.0, 2.0], pixel_costs)
+
+  var noise = pixels.map(_ => rng.below(256))
+  noisy = List.filled_by(3, _ => {
+    rng.shuffle(edit noise)
+    copy noise
+  })
+
+  check_blend("a blend of three noisy pictures", noisy, [1.0; 3], pixel_costs)
+
+  scattered = costs_between(points[..1000], points[..1000], squared_distance)
+  check_blend("a blend on 1,000 scattered points", [masses, masses.reversed()], [1.0; 2], scattered)
 }
