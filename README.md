@@ -41,15 +41,33 @@ halfway is [0, 4, 2, 0, 0]
 The options may be left out.
 
 - **The tolerance** is `:one_part_in(1000)` by default, which is 0.1% of the whole cost, including what unmatched mass costs. `:absolute(gap)` sets it as a cost, and `:absolute(0)` asks for the cheapest plan. If `max_sweeps` (100,000) runs out first, the plan is still real and the bounds are still true.
-- **A blend** is sharp by default, and so can be jagged where mass belongs between two bins. For a picture, set `smoothing` to about the cost between two neighboring bins. It has no bounds on its cost.
+- **A blend** is sharp by default, however its bins are spaced, and so can be jagged where mass belongs between two bins. For a picture, set `smoothing` to about the cost between two neighboring bins.
 - **For costs that are floats,** `import vendor/sinkhorn/real`, which has its own `Problem`, `Options`, `solve` and `blend`. Its bounds are floats that are rounded outward, so `:absolute(0.0)` is seldom reported as met.
 - **Limits.** Masses may be 0, and costs may be negative. A problem's masses, on both sides together, have to fit in an Int. A whole cost is within ±10¹⁸, and a float has to be finite. To forbid a move, give it a huge cost.
+
+## How close a blend is
+
+A blend isn't always the very cheapest, and it comes with no bounds on its cost. This is how far above the best it was on random inputs, with squared distances and no smoothing. In a plane, the best was only worked out for two histograms.
+
+| Bins | Typically | The worst seen |
+|-|-|-|
+| On a line, evenly spaced or not | The cheapest | The cheapest |
+| Scattered in a plane | 0.1% or less | 3% |
+| A picture with several units to a pixel | 0.4% or less | 1.5% |
+| A picture with a unit to a pixel, or fewer | 3% or less | 10% |
+
+- Such sparse pictures were up to 13% above the best with plain distances, and 21% when long moves were forbidden. Forbidding those also cost a full picture of 32 by 32 about 8%.
+- In a plane, a detail with less than one part in 10,000 of the mass can be rougher than the rest.
+- With a `smoothing`, the blend is softer and costs more. Each bin gets its smoothed amount, rounded up or down so that mass stays near where it belongs.
+- A float cost that's over 3 × 10¹³ times the typical cost between neighboring bins counts as forbidding its move, and isn't told apart from a dearer one.
 
 ## How it works
 
 Sinkhorn's iteration rescales rows and columns in logarithms, and halves its smoothing at each stage. The smoothed plan is rounded by shifting mass around its cycles until none is left, and its potentials give the lower bound. If the iteration stalls short of the tolerance, as it does between histograms that are almost the same, the network simplex method finishes from the rounded plan.
 
 Time and memory grow with the number of pairs. At the default tolerance on one core, 1,000 items on each side typically take 0.3 s, and 3,000 take 3 s. The slowest inputs that were tried took 20 s and 500 MB at that size.
+
+A blend runs the same iteration with a plan for each histogram, and is rounded along a tree that joins neighboring bins. With no smoothing asked for, the stages go on until the most crowded bins are sharp. The simplex method then finds exact plans, and units are moved to any bin that makes those cheaper. Three pictures of 32 by 32 take 1 to 2 s. Three histograms on 1,000 scattered points take about 4 s, or up to 20 s if some points are far more crowded than the rest, and on 3,000 points about 45 s and 450 MB.
 
 ## What's proved
 
@@ -61,9 +79,12 @@ These hold for every call that returns.
 - With whole costs, `upper` is exactly what the plan costs, and no plan at all costs less than `lower`.
 - With whole costs, the tolerance is reported as met exactly when the bounds are that close, and then no other plan saves more than the tolerance.
 - A blend has no negative bin, and the same bins and total as each of its histograms.
+- With whole costs and no smoothing, and where no move out of a bin is cheaper than staying in it, a histogram that is blended only with itself, or has all the weight, comes back unchanged, unless the call is refused.
 
 ## What's only tested
 
 - That the search ends, doesn't panic, and gets close. It's compared with trying every plan, and with a minimum-cost flow.
 - The bounds and the tolerance for float costs.
-- That a blend has the right shape, and that good histograms aren't refused.
+- That any other blend has the right shape and is close to the cheapest, and that good histograms aren't refused.
+- That groups of bins keep their amounts in a settled blend, if they're far apart compared with their width and any smoothing, and every histogram has the same amount in each.
+- That a histogram comes back unchanged with float costs.
