@@ -111,3 +111,10 @@ test "a blend with a huge cost is refused for the same things as any other" {
   expect blend([[1], [1]], [1.0, 1.0], costs) fails :wrong_shape
   expect blend([ends[0], [1, 0, 0, 0, 0]], [1.0, 1.0], costs) fails :unequal_totals(1000, 1)
 }
+
+test "a blend keeps its total for any finite costs" (costs: [[F64; 3]; 3]) {
+  if costs.any(row => row.any(cost => not cost.is_finite())) { return }
+  options = each(BlendOptions {}, BlendOptions { smoothing: 1.0, max_sweeps: 500 })
+  masses = blend([[5, 0, 2], [1, 6, 0]], [1.0, 2.0], costs.map(row => copy row[..]), options).masses
+  expect masses.sum() == 7 and masses.all(mass => mass >= 0)
+}

@@ -124,6 +124,7 @@ test "masses, costs and weights of wildly different sizes keep their total" (see
   })
 
   weights = [1.0, 1.0.ldexp(rng.below(200) - 100)]
-  blended = blend([masses, masses.reversed()], weights, costs, BlendOptions { max_sweeps: 2000 })
+  options = each(BlendOptions { max_sweeps: 2000 }, BlendOptions {})
+  blended = blend([masses, masses.reversed()], weights, costs, options)
   expect blended.masses.sum() == masses.sum() and blended.masses.all(mass => mass >= 0)
 }
