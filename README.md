@@ -57,7 +57,7 @@ A blend isn't always the very cheapest, and it comes with no bounds on its cost.
 | A picture with a unit to a pixel, or fewer | 3% or less | 10% |
 
 - Such sparse pictures were up to 13% above the best with plain distances, and 21% when long moves were forbidden. Forbidding those also cost a full picture of 32 by 32 about 8%.
-- In a plane, a detail with less than one part in 10,000 of the mass can be rougher than the rest.
+- In a plane, a detail with less than one part in 10,000 of the mass can be rougher than the rest. So can one whose moves cost 10¹³ times less than those needed elsewhere.
 - With a `smoothing`, the blend is softer and costs more. Each bin gets its smoothed amount, rounded up or down so that mass stays near where it belongs.
 - A float cost that's over 3 × 10¹³ times the typical cost between neighboring bins counts as forbidding its move, and isn't told apart from a dearer one.
 

@@ -122,8 +122,8 @@ fn fractions_of(weights: [F64], count: Size) -> List<F64> fails Refusal {
   scaled.map(weight => weight / sum)
 }
 
-// A cost so far above those of the moves that a blend needs, that no dearer one has to be told from
-// it. No cost is below its negative. This refuses whatever `blend` does.
+// A cost so far above the moves that a blend needs that dearer ones can be capped there. It's also
+// further from 0 than any negative cost. This refuses whatever `blend` does.
 pub fn prohibitive_cost(histograms: [List<Int>], weights: [F64], costs: [List<Int>]) -> i128
     fails Refusal {
   fractions = fractions_of(weights, histograms.size)
