@@ -1,13 +1,15 @@
 // Makes a blend in whole units cheaper, where smoothing and rounding have left some of it astray.
 //
 // Each round finds a cheapest plan from each histogram to the blend. Units that meet in a bin, one
-// from each histogram, are then sent to any other bin where it costs less for them to meet.
+// from each histogram, are then sent to any other bin where it costs less for them to meet. Last,
+// units change partners where that's cheaper still.
 
 import ./apportion { move_up_to }
 import ./balanced { Balanced }
 import ./forest { improve_to_cheapest }
 import ./plan { Move, settle_fully }
 import ./problem { are_masses }
+import ./regrouping { regroup }
 
 // Most blends stop changing after two to four rounds. With huge masses, others would go on shifting
 // a few units in each.
@@ -35,8 +37,10 @@ pub fn sharpen(edit masses: [Int], take senders: List<Sender>, costs: [List<Int>
       }
     }
 
-    if masses == before { return }
+    if masses == before { break }
   }
+
+  regroup(edit masses, senders, costs)
 }
 
 // The first bin that costs the same as this one to reach from everywhere.

@@ -1,0 +1,150 @@
+// Makes a blend cheaper by changing which units meet.
+//
+// Every plan can be the cheapest for the blend, and every meeting in its best bin, while other
+// partners would meet for far less in bins that the blend doesn't use. So each histogram in turn
+// has its units dealt out afresh among the meetings, each of which then goes to its best bin. For
+// two histograms, that gives the cheapest blend there is, if every meeting takes part.
+
+import math
+import ./apportion { move_up_to }
+import ./balanced { Balanced }
+import ./forest { improve_to_cheapest }
+import ./grid { Grid }
+import ./plan { Move }
+import ./problem { are_masses, cheapest_moves }
+import ./sharpening { Sender }
+
+// Only the dearest meetings take part, since a deal tries every bin for every two of them.
+const max_meetings = 128
+
+// A round has a deal for each histogram. Later ones save little.
+const max_rounds = 3
+
+// `amount` units of each sender come to `bin` from that sender's origin, at `cost` in all.
+data Meeting { origins: List<Size>, bin: Size, amount: Int, cost: F64 }
+
+// A move's fare is its weighted cost beyond its bin's cheapest. So none is negative, and an offset
+// in the costs doesn't use up a float's precision.
+data Fares { weights: List<F64>, costs: [List<Int>], cheapest: List<Int> }
+
+// Each sender's moves have to deliver exactly the masses.
+pub fn regroup(edit masses: [Int], senders: [Sender], costs: [List<Int>]) {
+  claim masses.sum() == old masses.sum()
+  claim if are_masses(old masses) { are_masses(masses) }
+
+  weights = senders.map(sender => sender.weight)
+  fares = Fares { weights, costs, cheapest: cheapest_moves(costs) }
+  var meetings = meetings_of(senders, fares), unimproved = 0
+
+  // Dealing out one of two histograms is the same as dealing out the other.
+  turns = if senders.size == 2 { 1 } else { senders.size }
+  for turn in 0..max_rounds * turns {
+    meetings.sort_by(meeting => meeting.cost)
+    var dearest = meetings.split_off(max(0, meetings.size - max_meetings))
+    unimproved = if deal(edit masses, edit dearest, turn % turns, fares) {
+      0
+    } else {
+      unimproved + 1
+    }
+
+    if unimproved == turns { return }
+    meetings.append(dearest)
+  }
+}
+
+// Splits what arrives in each bin into meetings.
+fn meetings_of(senders: [Sender], fares: Fares) -> List<Meeting> {
+  var arrivals = senders.map(sender => sender.moves.sorted_by(move => move.to))
+  var meetings = List<Meeting>()
+  while not arrivals[0].is_empty() {
+    var moves = List<Move>()
+    for edit waiting in arrivals { moves.push(waiting.pop() else panic("the totals are equal")) }
+
+    amount = moves.map(move => move.amount).min() else panic("there is a sender")
+    for sender, move in moves {
+      if move.amount > amount {
+        arrivals[sender].push(Move { ..move, amount: move.amount - amount })
+      }
+    }
+
+    meetings.push(fares.meeting(moves.map(move => move.from), moves[0].to, amount))
+  }
+
+  meetings
+}
+
+// Deals one sender's units out among the meetings in the cheapest way. Returns false, and changes
+// nothing, if that's no cheaper than they are.
+fn deal(edit masses: [Int], edit meetings: List<Meeting>, sender: Size, fares: Fares) -> Bool {
+  claim masses.sum() == old masses.sum()
+  claim if are_masses(old masses) { are_masses(masses) }
+
+  cost = total_cost(meetings)
+  guests = meetings.map(meeting => fares.to_each_bin(meeting.origins, other => other == sender))
+  hosts = meetings.map(meeting => fares.to_each_bin(meeting.origins, other => other != sender))
+
+  // A pairing that's dearer than all the meetings together is no use, whatever it costs.
+  pairings = guests.map(guest => hosts.map(host => min(least_sum(guest, host), 2.0 * cost)))
+  moves = cheapest_deal(meetings.map(meeting => meeting.amount), pairings)
+  dealt = moves.map(move => {
+    var origins = copy meetings[move.to].origins
+    origins[sender] = meetings[move.from].origins[sender]
+    fares.meeting(origins, best_bin(guests[move.from], hosts[move.to]), move.amount)
+  })
+
+  // The margin keeps a rounding error from passing for a saving.
+  if total_cost(dealt) >= cost * (1.0 - 1e-13) { return false }
+  for at, move in moves {
+    move_up_to(edit masses, meetings[move.to].bin, dealt[at].bin, move.amount)
+  }
+
+  meetings = dealt
+  true
+}
+
+// How much of each meeting's guest should go to each meeting's hosts.
+fn cheapest_deal(amounts: [Int], pairings: [List<F64>]) -> List<Move> {
+  grid = Grid.reaching(pairings.filter_map(row => row.max()).max() else panic("there is a meeting"))
+  costs = pairings.map(row => row.map(cost => grid.steps_below(cost)))
+  stays = List.filled_by(amounts.size, at => Move { from: at, to: at, amount: amounts[at] })
+  improve_to_cheapest(Balanced.between(amounts, amounts, costs), stays).moves
+}
+
+fn total_cost(meetings: [Meeting]) -> F64 { math.sum(meetings.map(meeting => meeting.cost)) }
+
+fn least_sum(guest: [F64], host: [F64]) -> F64 {
+  require guest.size == host.size
+
+  var least = F64.infinity()
+  for bin, fare in guest {
+    if fare + host[bin] < least { least = fare + host[bin] }
+  }
+
+  least
+}
+
+fn best_bin(guest: [F64], host: [F64]) -> Size {
+  sums = List.filled_by(guest.size, bin => guest[bin] + host[bin])
+  sums.find_min_by(sum => sum) else panic("there is a bin")
+}
+
+fn Fares.meeting(self, take origins: List<Size>, bin: Size, amount: Int) -> Meeting {
+  var fare = 0.0
+  for sender, origin in origins { fare += @of(sender, origin, bin) }
+  Meeting { origins, bin, amount, cost: F64(amount) * fare }
+}
+
+// What it costs for a unit of each counted sender to get from its origin to each bin.
+fn Fares.to_each_bin(self, origins: [Size], is_counted: fn(Size) -> Bool) -> List<F64> {
+  var sums = List.filled(@costs.size, 0.0)
+  for sender, origin in origins {
+    if not is_counted(sender) { continue }
+    for bin, edit sum in sums { sum += @of(sender, origin, bin) }
+  }
+
+  sums
+}
+
+fn Fares.of(self, sender: Size, origin: Size, bin: Size) -> F64 {
+  @weights[sender] * F64(@costs[origin][bin] - @cheapest[origin])
+}

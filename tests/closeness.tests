@@ -1,0 +1,95 @@
+// How a blend of scattered units compares with the cheapest one. Costs are worked out by the model.
+
+import random { Rng }
+import sinkhorn { Problem, blend, costs_between }
+import sinkhorn/real
+import ./model { cheapest_by_flow }
+
+type Point = (Int, Int)
+type CostKind = whole | float
+
+fn squared_distances(bins: [Point]) -> List<List<Int>> {
+  costs_between(bins, bins, (a, b) => (a.0 - b.0).pow(2) + (a.1 - b.1).pow(2))
+}
+
+fn cheapest_plan(supply: [Int], demand: [Int], costs: [List<Int>]) -> i128 {
+  cheapest_by_flow(Problem(supply, demand, costs))
+}
+
+// What it costs to reach the histograms' blend from all of them, by weight.
+fn cost_of_blend(
+  kind: CostKind,
+  histograms: [List<Int>],
+  weights: [Int],
+  costs: [List<Int>],
+) -> i128 {
+  shares = weights.map(weight => F64(weight))
+  blended = match kind {
+    :whole => blend(histograms, shares, costs)
+    :float => real.blend(histograms, shares, costs.map(row => row.map(cost => F64(cost) / 100.0)))
+  }
+
+  var total: i128 = 0
+  for at, histogram in histograms {
+    total += weights[at] * cheapest_plan(histogram, blended.masses, costs)
+  }
+
+  total
+}
+
+// The best blend of two histograms pairs their units off, and has each pair meet where that's
+// cheapest.
+fn best_for_two(histograms: [List<Int>], weights: [Int], costs: [List<Int>]) -> i128 {
+  meeting = costs_between(costs, costs, (a, b) => {
+    sums = List.filled_by(a.size, bin => weights[0] * a[bin] + weights[1] * b[bin])
+    sums.min() else panic("there is a bin")
+  })
+
+  cheapest_plan(histograms[0], histograms[1], meeting)
+}
+
+fn scatter(edit rng: Rng, units: Int, bins: Size) -> List<Int> {
+  var counts = List.filled(bins, 0)
+  for _ in 0..units { counts[rng.below(bins)] += 1 }
+  counts
+}
+
+const four_bins: List<Point> = [(8, 5), (3, 5), (0, 8), (6, 9)]
+
+// Once these blended to [1, 1, 0, 0], for 45, where no unit could gain by moving alone.
+const two_pairs: List<List<Int>> = [[0, 1, 0, 1], [1, 0, 0, 1]]
+
+test "a blend of two pairs of units costs no more than either pair would" {
+  scale = each(1, 1_000_000)
+  histograms = two_pairs.map(histogram => histogram.map(mass => scale * mass))
+  cost = cost_of_blend(each(CostKind.all), histograms, [1, 1], squared_distances(four_bins))
+  expect cost == 25 * scale
+}
+
+test "nor does it among more units than can change partners" {
+  unmoved = List<Point>.filled_by(140, at => (100 + at / 12, at % 12))
+  histograms = two_pairs.map(histogram => histogram + unmoved.map(_ => 1))
+  expect cost_of_blend(:whole, histograms, [1, 1], squared_distances(four_bins + unmoved)) == 25
+}
+
+test "two clouds of up to 128 units blend to the very cheapest" (seed: u32, kind: CostKind) {
+  var rng = random.new(seed)
+  bins = List<Point>.filled_by(2 + rng.below(20), _ => (rng.below(100), rng.below(100)))
+  units = 1 + rng.below(2 << rng.below(7))
+  histograms = List.filled_by(2, _ => scatter(edit rng, units, bins.size))
+  (weights, costs) = (each([1, 1], [2, 3]), squared_distances(bins))
+  expect cost_of_blend(kind, histograms, weights, costs) == best_for_two(histograms, weights, costs)
+}
+
+test "so do they for costs that aren't distances, or that forbid moves" (seed: u32) {
+  var rng = random.new(seed)
+  (bins, units) = (2 + rng.below(8), 1 + rng.below(20))
+  costs = List.filled_by(bins, _ => {
+    List.filled_by(bins, _ => if rng.below(4) == 0 { 500_000_000 } else { rng.below(50) })
+  })
+
+  histograms = List.filled_by(2, _ => scatter(edit rng, units, bins))
+  weights = [1 + rng.below(3), 1 + rng.below(3)]
+  expect cost_of_blend(:whole, histograms, weights, costs)
+    == best_for_two(histograms, weights, costs)
+}
