@@ -8,6 +8,7 @@ pub module
 import math
 import ./core/blending { is_blend_of, prohibitive_cost, sorted_steps }
 import ./core/grid { Grid }
+import ./core/plan { has_one_move_per_pair }
 import ./sinkhorn { Blend, BlendOptions, Plan, Prices, Refusal, Smoothing, Tolerance }
 
 // `on_grid` has the masses, and the costs on the grid that reaches all of them.
@@ -41,7 +42,7 @@ pub fn Problem.new(
 }
 
 pub fn solve(problem: Problem, options: Options = Options {}) -> Solution {
-  claim result.plan.is_plan_for(problem.on_grid)
+  claim result.plan.is_plan_for(problem.on_grid) and has_one_move_per_pair(result.plan.moves)
   claim result.is_tolerance_met == is_within(options.tolerance, result.lower, result.upper)
 
   var reach = problem.costs.largest(cost => cost.abs())
@@ -114,7 +115,7 @@ fn solve_on_grid(
   reach: F64,
   options: Options,
 ) -> Solution {
-  claim result.plan.is_plan_for(on_grid)
+  claim result.plan.is_plan_for(on_grid) and has_one_move_per_pair(result.plan.moves)
 
   grid = Grid.reaching(reach)
   tolerance: Tolerance<Int> = match options.tolerance {

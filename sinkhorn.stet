@@ -5,7 +5,7 @@ pub module
 import ./core/best { Best }
 import ./core/blending { is_blend_of, is_staying_cheapest, keeps_sole_histogram }
 import ./core/bounds { exact_cost, is_lower_bound }
-import ./core/plan
+import ./core/plan { has_one_move_per_pair }
 import ./core/problem
 import ./core/search { search }
 import ./core/tolerance { are_that_close, is_within }
@@ -36,7 +36,7 @@ pub data Solution { plan: Plan, lower: i128, upper: i128, is_tolerance_met: Bool
 // Searches until the bounds are within the tolerance or the sweeps run out. Either way, the plan is
 // a real one and the bounds are true.
 pub fn solve(problem: Problem, options: Options = Options {}) -> Solution {
-  claim result.plan.is_plan_for(problem)
+  claim result.plan.is_plan_for(problem) and has_one_move_per_pair(result.plan.moves)
   claim result.upper == exact_cost(result.plan, problem)
   claim is_lower_bound(result.lower, problem)
   claim result.is_tolerance_met == are_that_close(options.tolerance, result.lower, result.upper)

@@ -2,13 +2,14 @@
 // does, this holds a real plan and true bounds.
 
 import ./bounds { Potential, exact_cost, is_lower_bound, lower_bound, max_potential, upper_bound }
-import ./plan { Move, Plan, settle }
+import ./plan { Move, Plan, has_one_move_per_pair, settle }
 import ./problem { Problem, max_cost }
 
 pub type Best { pub readonly plan: Plan, pub readonly lower: i128, pub readonly upper: i128 }
 
 pub spec fn Best.is_true_of(self, problem: Problem) -> Bool {
   @plan.is_plan_for(problem)
+    and has_one_move_per_pair(@plan.moves)
     and @upper == exact_cost(@plan, problem)
     and is_lower_bound(@lower, problem)
 }

@@ -11,16 +11,19 @@ pub data Plan { moves: List<Move>, unsent: List<Int>, unreceived: List<Int> }
 
 // Makes a real plan out of the proposed moves.
 pub fn settle(problem: Problem, proposed: [Move]) -> Plan {
-  claim result.is_plan_for(problem)
+  claim result.is_plan_for(problem) and has_one_move_per_pair(result.moves)
 
-  if problem.unmatched is none {
+  var plan = if problem.unmatched is none {
     settle_fully(problem.supply, problem.demand, problem.costs, proposed)
   } else {
     trim_to_fit(problem.supply, problem.demand, proposed)
   }
+
+  plan.moves = merge_by_pair(plan.moves, plan.unsent.size, plan.unreceived.size)
+  plan
 }
 
-// The same for equal totals, of which nothing may be left unmatched.
+// The same for equal totals, of which nothing may be left unmatched. It may repeat a pair.
 pub fn settle_fully(supply: [Int], demand: [Int], costs: [List<Int>], proposed: [Move]) -> Plan {
   require supply.all(mass => mass >= 0), demand.all(mass => mass >= 0), supply.sum() == demand.sum()
   require costs.size == supply.size, costs.all(row => row.size == demand.size)
@@ -93,6 +96,39 @@ fn Plan.add_up_to(edit self, move: Move) {
   @unreceived[move.to] -= amount
 }
 
+// Adds up the moves of each pair, and puts them in order of source and then target.
+fn merge_by_pair(moves: [Move], sources: Size, targets: Size) -> List<Move> {
+  proved require are_between(moves, sources, targets), every move in moves { move.amount > 0 }
+  claim are_between(result, sources, targets) and every move in result { move.amount > 0 }
+  claim every from in 0..sources { sent(result, from) == sent(moves, from) }
+  claim every to in 0..targets { received(result, to) == received(moves, to) }
+  claim has_one_move_per_pair(result)
+
+  sorted = moves.sorted_by(move => (move.from, move.to))
+  var merged = List<Move>()
+  for at, move in sorted {
+    invariant are_between(merged, sources, targets) and every kept in merged { kept.amount > 0 }
+    invariant every from in 0..sources { sent(merged, from) == sent(sorted[..at], from) }
+    invariant every to in 0..targets { received(merged, to) == received(sorted[..at], to) }
+    invariant every j, later in merged {
+      every i in 0..j { (merged[i].from, merged[i].to) < (later.from, later.to) }
+    }
+
+    invariant every kept in merged {
+      every j in at..sorted.size { (kept.from, kept.to) <= (sorted[j].from, sorted[j].to) }
+    }
+
+    last = merged.size - 1
+    if last >= 0 and merged[last].from == move.from and merged[last].to == move.to {
+      merged[last].amount += move.amount
+    } else {
+      merged.push(move)
+    }
+  }
+
+  merged
+}
+
 // What the claims mean by a plan.
 
 // Every unit is moved or listed as unmatched, and none is unmatched unless that has a price.
@@ -130,6 +166,14 @@ pub spec fn Plan.has_same_masses(self, other: Plan) -> Bool {
     and (every to, left in @unreceived {
       received(@moves, to) + left == received(other.moves, to) + other.unreceived[to]
     })
+}
+
+pub spec fn has_one_move_per_pair(moves: [Move]) -> Bool {
+  every at, move in moves {
+    every earlier in 0..at {
+      moves[earlier].from != move.from or moves[earlier].to != move.to
+    }
+  }
 }
 
 pub spec fn are_between(moves: [Move], sources: Int, targets: Int) -> Bool {

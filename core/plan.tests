@@ -11,7 +11,13 @@ test "moves that already fit are kept, even if they're dear" {
 test "too much is trimmed, and the rest goes to the cheapest targets" {
   problem = Problem([2, 3], [1, 2, 2], [[0, 0, 0], [0, 5, 4]])
   plan = settle(problem, [move(0, 0, 7), move(1, 1, -4), move(0, 1, 1)])
-  expect plan.moves == [move(0, 0, 1), move(0, 1, 1), move(1, 2, 2), move(1, 1, 1)]
+  expect plan.moves == [move(0, 0, 1), move(0, 1, 1), move(1, 1, 1), move(1, 2, 2)]
+}
+
+test "a pair that's proposed twice, or topped up afterward, gets one move" {
+  problem = Problem([5, 1], [5, 1], [[0, 9], [9, 0]])
+  plan = settle(problem, [move(0, 0, 1), move(1, 1, 1), move(0, 0, 2)])
+  expect plan.moves == [move(0, 0, 5), move(1, 1, 1)]
 }
 
 test "mass that has a price is left where it is" {

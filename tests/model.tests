@@ -69,6 +69,7 @@ pub fn audit(problem: Problem, plan: Plan) -> i128? {
     cost = i128(prices.unsent) * sent.sum() + i128(prices.unreceived) * received.sum()
   }
 
+  if Set.of(plan.moves.map(move => (move.from, move.to))).size != plan.moves.size { return none }
   for move in plan.moves {
     if move.amount <= 0 { return none }
     sent[move.from] += move.amount
