@@ -3,10 +3,10 @@
 pub module
 
 import ./core/best { Best }
-import ./core/blending { is_blend_of, is_staying_cheapest, keeps_sole_histogram }
+import ./core/blending { can_blend, is_blend_of, is_staying_cheapest, keeps_sole_histogram }
 import ./core/bounds { exact_cost, is_lower_bound }
 import ./core/plan { has_one_move_per_pair }
-import ./core/problem
+import ./core/problem { are_costs }
 import ./core/search { search }
 import ./core/tolerance { are_that_close, is_within }
 
@@ -75,6 +75,7 @@ pub fn blend(
   costs: [List<Int>],
   options: BlendOptions = BlendOptions {},
 ) -> Blend fails Refusal {
+  claim succeeds == (can_blend(histograms, weights, costs) and are_costs(costs))
   claim if succeeds { is_blend_of(result.masses, histograms) }
   claim if succeeds and options.smoothing is none and is_staying_cheapest(costs) {
     keeps_sole_histogram(result.masses, histograms, weights)

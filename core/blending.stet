@@ -3,7 +3,7 @@
 import math
 import ./apportion { apportion }
 import ./barycenter { Barycenter, dearest_move }
-import ./problem { Refusal, are_masses, cheapest_moves, check_costs, total_of }
+import ./problem { Refusal, are_costs, are_masses, cheapest_moves, check_costs, is_table, total_of }
 import ./sharpening { sharpen }
 
 pub type Smoothing = F64 where it > 0.0 and it.is_finite()
@@ -24,6 +24,7 @@ pub fn blend(
   costs: [List<Int>],
   options: BlendOptions,
 ) -> Blend fails Refusal {
+  claim succeeds == (can_blend(histograms, weights, costs) and are_costs(costs))
   claim if succeeds { is_blend_of(result.masses, histograms) }
   claim if succeeds and options.smoothing is none and is_staying_cheapest(costs) {
     keeps_sole_histogram(result.masses, histograms, weights)
@@ -53,6 +54,32 @@ pub fn blend(
   var masses = apportion(barycenter.shares(), total, costs)
   if is_settled and options.smoothing is none { sharpen(edit masses, barycenter.senders(), costs) }
   Blend { masses, is_settled, sweeps: barycenter.sweeps }
+}
+
+// All that a blend asks of its input, apart from each cost's being in range.
+pub spec fn can_blend<Amount: Exact>(
+  histograms: [List<Int>],
+  weights: [F64],
+  costs: [List<Amount>],
+) -> Bool {
+  are_weights(weights, histograms.size)
+    and is_table(costs, costs.size, costs.size)
+    and are_alike(histograms, costs.size)
+}
+
+spec fn are_weights(weights: [F64], count: Int) -> Bool {
+  weights.size == count
+    and (every weight in weights { 0.0 <= weight <= F64.max_value() })
+    and any weight in weights { weight > 0.0 }
+}
+
+spec fn are_alike(histograms: [List<Int>], bins: Int) -> Bool {
+  every histogram in histograms {
+    histogram.size == bins
+      and are_masses(histogram)
+      and histogram.sum() == histograms[0].sum()
+      and histogram.sum() <= Int.max_value()
+  }
 }
 
 pub spec fn is_blend_of(masses: [Int], histograms: [List<Int>]) -> Bool {
@@ -96,6 +123,7 @@ fn favors_staying(costs: [List<Int>], histogram: [Int]) -> Bool {
 
 fn common_total(histograms: [List<Int>], bins: Size) -> Int fails Refusal {
   require histograms.size > 0
+  claim succeeds == are_alike(histograms, bins)
   claim if succeeds {
     every histogram in histograms { histogram.size == bins and histogram.sum() == result }
   }
@@ -112,6 +140,8 @@ fn common_total(histograms: [List<Int>], bins: Size) -> Int fails Refusal {
 
 // Scales the weights so that they add up to 1.
 fn fractions_of(weights: [F64], count: Size) -> List<F64> fails Refusal {
+  claim succeeds == are_weights(weights, count)
+
   largest = weights.max() else 0.0
   are_valid = weights.all(weight => weight >= 0.0 and weight.is_finite())
   if weights.size != count or not are_valid or largest == 0.0 { fail :bad_weights }
@@ -123,9 +153,11 @@ fn fractions_of(weights: [F64], count: Size) -> List<F64> fails Refusal {
 }
 
 // A cost so far above the moves that a blend needs that dearer ones can be capped there. It's also
-// further from 0 than any negative cost. This refuses whatever `blend` does.
+// further from 0 than any negative cost.
 pub fn prohibitive_cost(histograms: [List<Int>], weights: [F64], costs: [List<Int>]) -> i128
     fails Refusal {
+  claim succeeds == (can_blend(histograms, weights, costs) and are_costs(costs))
+
   fractions = fractions_of(weights, histograms.size)
   check_costs(costs, costs.size, costs.size)
   _ = common_total(histograms, costs.size)

@@ -126,6 +126,6 @@ pub spec fn are_costs(costs: [List<Int>]) -> Bool {
   }
 }
 
-pub spec fn is_table(costs: [List<Int>], sources: Int, targets: Int) -> Bool {
+pub spec fn is_table<Amount: Exact>(costs: [List<Amount>], sources: Int, targets: Int) -> Bool {
   costs.size == sources and every row in costs { row.size == targets }
 }
