@@ -5,8 +5,8 @@
 
 pub module
 
-import math
 import ./core/blending { is_blend_of, prohibitive_cost, sorted_steps }
+import ./core/floats { is_at_least, specks, to_specks }
 import ./core/grid { Grid }
 import ./core/plan { has_one_move_per_pair }
 import ./sinkhorn { Blend, BlendOptions, Plan, Prices, Refusal, Smoothing, Tolerance }
@@ -43,7 +43,7 @@ pub fn Problem.new(
 
 pub fn solve(problem: Problem, options: Options = Options {}) -> Solution {
   claim result.plan.is_plan_for(problem.on_grid) and has_one_move_per_pair(result.plan.moves)
-  claim result.is_tolerance_met == is_within(options.tolerance, result.lower, result.upper)
+  claim result.is_tolerance_met == are_that_close(options.tolerance, result.lower, result.upper)
 
   var reach = problem.costs.largest(cost => cost.abs())
   var best = solve_on_grid(problem.on_grid, problem.costs, reach, options)
@@ -129,15 +129,27 @@ fn solve_on_grid(
   Solution { plan: found.plan, lower, upper, is_tolerance_met, sweeps: found.sweeps }
 }
 
-// The sums are exact, so that rounding can't close a gap.
+// The arithmetic is exact, so that rounding can't close a gap.
 fn is_within(tolerance: Tolerance<F64>, lower: F64, upper: F64) -> Bool {
+  claim result == are_that_close(tolerance, lower, upper)
+
   if not lower.is_finite() or not upper.is_finite() { return false }
+  gap = to_specks(upper).sub(to_specks(lower))
   match tolerance {
-    :absolute(gap) => math.exact_sum([upper, -lower, -gap]) <= 0.0
+    :absolute(most) if most.is_finite() => gap.compare(to_specks(most)) <= 0
+    :absolute(most) => most > 0.0
     :one_part_in(parts) => {
-      nearer = min(lower.abs(), upper.abs())
-      math.exact_dot([upper, -lower, -nearer], [F64(parts), F64(parts), 1.0]) <= 0.0
+      whole = gap.mul_int(parts)
+      whole.compare(to_specks(lower).abs()) <= 0 and whole.compare(to_specks(upper).abs()) <= 0
     }
+  }
+}
+
+spec fn are_that_close(tolerance: Tolerance<F64>, lower: F64, upper: F64) -> Bool {
+  (low, high) = (specks(lower), specks(upper))
+  lower.is_finite() and upper.is_finite() and match tolerance {
+    :absolute(gap) => is_at_least(gap, high - low)
+    :one_part_in(parts) => (high - low) * parts <= min(max(low, -low), max(high, -high))
   }
 }
 

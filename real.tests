@@ -1,3 +1,4 @@
+import math
 import random
 import ./sinkhorn { Move, costs_between }
 import ./tests/model { audit, cheapest_by_trying }
@@ -117,4 +118,22 @@ test "a blend keeps its total for any finite costs" (costs: [[F64; 3]; 3]) {
   options = each(BlendOptions {}, BlendOptions { smoothing: 1.0, max_sweeps: 500 })
   masses = blend([[5, 0, 2], [1, 6, 0]], [1.0, 2.0], costs.map(row => copy row[..]), options).masses
   expect masses.sum() == 7 and masses.all(mass => mass >= 0)
+}
+
+// The gaps that are tried are the nearest floats to the true one, where rounding would show.
+test "the tolerance agrees with exact sums" (lower: F64, other: F64, parts: sinkhorn.Parts) {
+  toward = each(-F64.infinity(), F64.infinity())
+  edge = lower + lower.abs() / F64(parts)
+  upper = each(other, edge, edge.nextafter(toward))
+  gap = each(upper - lower, (upper - lower).nextafter(toward))
+  if not lower.is_finite() or not upper.is_finite() { return }
+
+  excess = math.exact_sum([upper, -lower, -gap])
+  expect is_within(:absolute(gap), lower, upper) == (excess <= 0.0)
+
+  nearer = min(lower.abs(), upper.abs())
+  scaled_excess = math.exact_dot([upper, -lower, -nearer], [F64(parts), F64(parts), 1.0])
+  if parts <= 1 << 53 {
+    expect is_within(:one_part_in(parts), lower, upper) == (scaled_excess <= 0.0)
+  }
 }

@@ -1,9 +1,11 @@
 // The exact values of floats, so that claims can speak of them with no rounding.
 //
 // Every finite float, and every grid's step, is a whole number of specks. A speck is 2 to the power
-// of `speck_exponent`, and only claims count in them.
+// of `speck_exponent`.
 
 part proofs/floats
+
+import big
 
 pub const speck_exponent = -1080
 
@@ -47,6 +49,15 @@ pub fn split(number: F64) -> Binary {
     digits: if bits >> 63 == 1 { -size } else { size },
     exponent: max(field - 1, 0) + min_exponent,
   }
+}
+
+// The same as `specks`, for code.
+pub fn to_specks(number: F64) -> big.Integer {
+  claim result.value() == specks(number)
+
+  Binary { digits, exponent } = split(number)
+  proof powers_agree(exponent - speck_exponent)
+  big.Integer.from_int(digits).shl(exponent - speck_exponent)
 }
 
 fn join(digits: Int, exponent: Int) -> F64 {

@@ -62,3 +62,10 @@ proof fn doubling(half: Int, digits: Int, exponent: Int) {
     half * two_to_the(exponent + 1) == digits * two_to_the(exponent)
   }
 }
+
+proof fn powers_agree(exponent: Int) {
+  require exponent >= 0
+  claim big.power(2, exponent) == pow2(exponent)
+
+  if exponent > 0 { powers_agree(exponent - 1) }
+}
