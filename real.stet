@@ -6,6 +6,7 @@
 pub module
 
 import ./core/blending { is_blend_of, prohibitive_cost, sorted_steps }
+import ./core/float_costs { Costs, check_finite, largest_cost, rounded_down }
 import ./core/floats { is_at_least, specks, to_specks }
 import ./core/grid { Grid }
 import ./core/plan { has_one_move_per_pair }
@@ -14,8 +15,6 @@ import ./sinkhorn { Blend, BlendOptions, Plan, Prices, Refusal, Smoothing, Toler
 // `on_grid` has the masses, and the costs on the grid that reaches all of them.
 pub type Problem { on_grid: sinkhorn.Problem, costs: Costs }
   claim (@on_grid.unmatched is none) == (@costs.unmatched is none)
-
-data Costs { moves: List<List<F64>>, unmatched: Prices<F64>? }
 
 pub data Options { tolerance: Tolerance<F64> = :one_part_in(1000), max_sweeps: Size = 100_000 }
 
@@ -151,58 +150,4 @@ spec fn are_that_close(tolerance: Tolerance<F64>, lower: F64, upper: F64) -> Boo
     :absolute(gap) => is_at_least(gap, high - low)
     :one_part_in(parts) => (high - low) * parts <= min(max(low, -low), max(high, -high))
   }
-}
-
-fn check_finite(costs: [List<F64>]) {
-  if costs.any(row => row.any(cost => not cost.is_finite())) { fail Refusal.cost_not_finite }
-}
-
-// The largest measure of any cost, or 0 if that's larger.
-fn largest_cost(costs: [List<F64>], measure: fn(F64) -> F64) -> F64 {
-  var largest = 0.0
-  for row in costs {
-    for cost in row { largest = max(largest, measure(cost)) }
-  }
-
-  largest
-}
-
-// The same, counting the prices too.
-fn Costs.largest(self, measure: fn(F64) -> F64) -> F64 {
-  largest = largest_cost(@moves, measure)
-  prices = @unmatched else return largest
-  max(largest, max(measure(prices.unsent), measure(prices.unreceived)))
-}
-
-fn rounded_down(costs: [List<F64>], reach: F64) -> List<List<Int>> {
-  grid = Grid.reaching(reach)
-  costs.map(row => row.map(cost => grid.steps_below(min(cost, reach))))
-}
-
-// No cost grows, so a lower bound for the result is one for the floats. None may be below -reach.
-fn Costs.on_grid(self, supply: [Int], demand: [Int], reach: F64) -> sinkhorn.Problem {
-  claim if succeeds { result.supply == supply and result.demand == demand }
-  claim if succeeds { (result.unmatched is none) == (@unmatched is none) }
-
-  grid = Grid.reaching(reach)
-  unmatched = @unmatched.map(prices => Prices {
-    unsent: grid.steps_below(min(prices.unsent, reach)),
-    unreceived: grid.steps_below(min(prices.unreceived, reach)),
-  })
-
-  sinkhorn.Problem(supply, demand, rounded_down(@moves, reach), unmatched)
-}
-
-// What a plan costs, or a little more. It has a grid of its own, for just the costs that it pays.
-fn Costs.rounded_up_total(self, plan: Plan) -> F64 {
-  var paid = plan.moves.map(move => (move.amount, @moves[move.from][move.to]))
-  if @unmatched is some(prices) {
-    paid.extend([(plan.unsent.sum(), prices.unsent), (plan.unreceived.sum(), prices.unreceived)])
-  }
-
-  paid.retain(((amount, _)) => amount > 0)
-  grid = Grid.reaching(paid.map(((_, cost)) => cost.abs()).max() else 0.0)
-  var steps: i128 = 0
-  for (amount, cost) in paid { steps += i128(amount) * grid.steps_above(cost) }
-  grid.float_above(steps)
 }
