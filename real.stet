@@ -6,15 +6,17 @@
 pub module
 
 import ./core/blending { is_blend_of, prohibitive_cost, sorted_steps }
-import ./core/float_costs { Costs, check_finite, largest_cost, rounded_down }
+import ./core/float_costs {
+  Costs, check_finite, largest_cost, lower_bound_carries_over, rounded_down,
+}
 import ./core/floats { is_at_least, specks, to_specks }
 import ./core/grid { Grid }
 import ./core/plan { has_one_move_per_pair }
 import ./sinkhorn { Blend, BlendOptions, Plan, Prices, Refusal, Smoothing, Tolerance }
 
 // `on_grid` has the masses, and the costs on the grid that reaches all of them.
-pub type Problem { on_grid: sinkhorn.Problem, costs: Costs }
-  claim (@on_grid.unmatched is none) == (@costs.unmatched is none)
+pub type Problem { on_grid: sinkhorn.Problem, costs: Costs, reach: F64 }
+  claim @costs.are_no_less_than(@on_grid, Grid.reaching(@reach).step())
 
 pub data Options { tolerance: Tolerance<F64> = :one_part_in(1000), max_sweeps: Size = 100_000 }
 
@@ -33,20 +35,38 @@ pub fn Problem.new(
   }
 
   claim if succeeds { (result.on_grid.unmatched is none) == (unmatched is none) }
+  claim if succeeds {
+    identical(result.costs, Costs { moves: old costs, unmatched })
+  }
 
   all = Costs { moves: costs, unmatched }
   check_finite(all.moves)
   if unmatched is some(prices) { check_finite([[prices.unsent, prices.unreceived]]) }
-  Problem { on_grid: all.on_grid(supply, demand, all.largest(cost => cost.abs())), costs: all }
+  reach = all.largest(cost => cost.abs())
+  Problem { on_grid: all.on_grid(supply, demand, reach), costs: all, reach }
 }
 
 pub fn solve(problem: Problem, options: Options = Options {}) -> Solution {
-  claim result.plan.is_plan_for(problem.on_grid) and has_one_move_per_pair(result.plan.moves)
-  claim result.is_tolerance_met == are_that_close(options.tolerance, result.lower, result.upper)
+  claim result.is_true_of(problem.costs, problem.on_grid, options.tolerance)
 
-  var reach = problem.costs.largest(cost => cost.abs())
+  // Someone who is told that the tolerance was met never overpays by more than that.
+  claim if result.is_tolerance_met {
+    every other: Plan {
+      if other.is_plan_for(problem.on_grid) {
+        overpays_within(
+          options.tolerance,
+          problem.costs.exact_total(result.plan),
+          problem.costs.exact_total(other),
+        )
+      }
+    }
+  }
+
+  var reach = problem.reach
   var best = solve_on_grid(problem.on_grid, problem.costs, reach, options)
   while not best.is_tolerance_met and best.sweeps < options.max_sweeps {
+    invariant best.is_true_of(problem.costs, problem.on_grid, options.tolerance)
+
     needed = problem.needed_reach(best.upper)
     if not (0.0 < needed < reach / 2.0) { break }
     reach = needed
@@ -58,12 +78,32 @@ pub fn solve(problem: Problem, options: Options = Options {}) -> Solution {
     remaining = Options { ..options, max_sweeps: options.max_sweeps - best.sweeps }
     finer = solve_on_grid(capped, problem.costs, reach, remaining)
     if finer.upper < best.upper { (best.plan, best.upper) = (finer.plan, finer.upper) }
-    best.lower = max(best.lower, finer.lower)
+    if finer.lower > best.lower { best.lower = finer.lower }
     best.is_tolerance_met = is_within(options.tolerance, best.lower, best.upper)
     best.sweeps += finer.sweeps
   }
 
   best
+}
+
+spec fn Solution.is_true_of(
+  self,
+  costs: Costs,
+  masses: sinkhorn.Problem,
+  tolerance: Tolerance<F64>,
+) -> Bool {
+  @plan.is_plan_for(masses)
+    and has_one_move_per_pair(@plan.moves)
+    and is_at_least(@upper, costs.exact_total(@plan))
+    and costs.have_lower_bound(@lower, masses)
+    and @is_tolerance_met == are_that_close(tolerance, @lower, @upper)
+}
+
+spec fn overpays_within(tolerance: Tolerance<F64>, paid: Int, other: Int) -> Bool {
+  paid <= other or match tolerance {
+    :absolute(gap) => is_at_least(gap, paid - other)
+    :one_part_in(parts) => (paid - other) * parts <= max(other, -other)
+  }
 }
 
 pub fn blend(
@@ -114,7 +154,8 @@ fn solve_on_grid(
   reach: F64,
   options: Options,
 ) -> Solution {
-  claim result.plan.is_plan_for(on_grid) and has_one_move_per_pair(result.plan.moves)
+  proved require costs.are_no_less_than(on_grid, Grid.reaching(reach).step())
+  claim result.is_true_of(costs, on_grid, options.tolerance)
 
   grid = Grid.reaching(reach)
   tolerance: Tolerance<Int> = match options.tolerance {
@@ -124,6 +165,7 @@ fn solve_on_grid(
 
   found = sinkhorn.solve(on_grid, sinkhorn.Options { tolerance, max_sweeps: options.max_sweeps })
   (lower, upper) = (grid.float_below(found.lower), costs.rounded_up_total(found.plan))
+  proof lower_bound_carries_over(costs, on_grid, grid.step(), found.lower, lower)
   is_tolerance_met = is_within(options.tolerance, lower, upper)
   Solution { plan: found.plan, lower, upper, is_tolerance_met, sweeps: found.sweeps }
 }

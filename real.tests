@@ -51,6 +51,34 @@ test "the bounds are true for any finite costs" (costs: [F64; 4]) {
   expect math.exact_sum(paid + [-solution.upper]) <= 0.0
 }
 
+// With one source and one target, the cheapest plan moves either nothing or all that it can.
+test "the bounds are true for prices and large masses" (seed: u32) {
+  var rng = random.new(seed)
+  (supply, demand) = (rng.below(1 << rng.below(53)), rng.below(1 << rng.below(53)))
+  scale = rng.below(1900) - 1074
+  rates = List.filled_by(3, _ => (rng.float() - 0.2).ldexp(scale + rng.below(100)))
+  prices = Prices { unsent: rates[1], unreceived: rates[2] }
+  solution = solve(Problem([supply], [demand], [[rates[0]]], prices))
+  for moved in [0, min(supply, demand)] {
+    expect excess_over(solution.lower, [moved, supply - moved, demand - moved], rates) >= 0.0
+  }
+
+  moved = solution.plan.moves.sum(move => move.amount)
+  expect excess_over(solution.upper, [moved, supply - moved, demand - moved], rates) <= 0.0
+}
+
+fn excess_over(bound: F64, amounts: [Int], rates: [F64]) -> F64 {
+  math.exact_dot(amounts.map(amount => F64(amount)) + [-1.0], rates + [bound])
+}
+
+test "a total that overflows still has true bounds, and meets no tolerance" {
+  (most, options) = (F64.max_value(), Options { tolerance: :absolute(F64.infinity()) })
+  dear = solve(Problem([2], [2], [[most]]), options)
+  expect dear.lower == most and dear.upper == F64.infinity() and not dear.is_tolerance_met
+  cheap = solve(Problem([2], [2], [[-most]]), options)
+  expect cheap.lower == -F64.infinity() and cheap.upper == -most and not cheap.is_tolerance_met
+}
+
 test "a total that no float equals isn't reported as exact" {
   solution = solve(Problem([3], [3], [[0.1]]), Options { tolerance: :absolute(0.0) })
   expect solution.lower == 0.3 and solution.upper == 0.30000000000000004
@@ -103,6 +131,7 @@ test is_within {
   :one_part_in(100), 999.0, 1009.0       => false
   :one_part_in(100), -1009.0, -999.0     => false
   :one_part_in(100), 1.0, F64.infinity() => false
+  :one_part_in(100), 1e308, 1e308        => true
 }
 
 test "a blend with a huge cost is refused for the same things as any other" {
@@ -131,8 +160,11 @@ test "the tolerance agrees with exact sums" (lower: F64, other: F64, parts: sink
   excess = math.exact_sum([upper, -lower, -gap])
   expect is_within(:absolute(gap), lower, upper) == (excess <= 0.0)
 
+  // A product that overflowed would make the sum NaN.
+  scale = if max(lower.abs(), upper.abs()) > 1e200 { 1.0.ldexp(-64) } else { 1.0 }
   nearer = min(lower.abs(), upper.abs())
-  scaled_excess = math.exact_dot([upper, -lower, -nearer], [F64(parts), F64(parts), 1.0])
+  factors = [scale * F64(parts), scale * F64(parts), scale]
+  scaled_excess = math.exact_dot([upper, -lower, -nearer], factors)
   if parts <= 1 << 53 {
     expect is_within(:one_part_in(parts), lower, upper) == (scaled_excess <= 0.0)
   }

@@ -19,7 +19,7 @@ pub spec fn exact_cost(plan: Plan, problem: Problem) -> Int {
   moving + prices.unsent * plan.unsent.sum() + prices.unreceived * plan.unreceived.sum()
 }
 
-spec fn unit_cost(costs: [List<Int>], move: Move) -> Int {
+pub spec fn unit_cost(costs: [List<Int>], move: Move) -> Int {
   if move.from < costs.size and move.to < costs[move.from].size {
     costs[move.from][move.to]
   } else {

@@ -1,8 +1,12 @@
 // Costs that are floats, and their roundings to a grid.
 
+part proofs/float_costs
+
+import ./bounds { exact_cost, is_lower_bound }
+import ./floats { is_at_least, is_at_most, specks, specks_keep_order }
 import ./grid { Grid }
-import ./plan { Plan }
-import ./problem { Prices, Problem, Refusal }
+import ./plan { Move, Plan, are_between }
+import ./problem { Prices, Problem, Refusal, is_table }
 
 pub data Costs { moves: List<List<F64>>, unmatched: Prices<F64>? }
 
@@ -27,20 +31,26 @@ pub fn Costs.largest(self, measure: fn(F64) -> F64) -> F64 {
   max(largest, max(measure(prices.unsent), measure(prices.unreceived)))
 }
 
-pub fn rounded_down(costs: [List<F64>], reach: F64) -> List<List<Int>> {
-  grid = Grid.reaching(reach)
-  costs.map(row => row.map(cost => grid.steps_below(min(cost, reach))))
+// A cost that's above the reach is capped there. None may be below -reach.
+fn to_steps(cost: F64, reach: F64) -> Int {
+  require reach >= 0.0, cost.is_finite()
+  claim result * Grid.reaching(reach).step() <= specks(cost)
+
+  proof specks_keep_order(min(cost, reach), cost)
+  Grid.reaching(reach).steps_below(min(cost, reach))
 }
 
-// No cost grows, so a lower bound for the result is one for the floats. None may be below -reach.
+pub fn rounded_down(costs: [List<F64>], reach: F64) -> List<List<Int>> {
+  costs.map(row => row.map(cost => to_steps(cost, reach)))
+}
+
 pub fn Costs.on_grid(self, supply: [Int], demand: [Int], reach: F64) -> Problem {
   claim if succeeds { result.supply == supply and result.demand == demand }
-  claim if succeeds { (result.unmatched is none) == (@unmatched is none) }
+  claim if succeeds { @are_no_less_than(result, Grid.reaching(reach).step()) }
 
-  grid = Grid.reaching(reach)
   unmatched = @unmatched.map(prices => Prices {
-    unsent: grid.steps_below(min(prices.unsent, reach)),
-    unreceived: grid.steps_below(min(prices.unreceived, reach)),
+    unsent: to_steps(prices.unsent, reach),
+    unreceived: to_steps(prices.unreceived, reach),
   })
 
   Problem(supply, demand, rounded_down(@moves, reach), unmatched)
@@ -48,14 +58,82 @@ pub fn Costs.on_grid(self, supply: [Int], demand: [Int], reach: F64) -> Problem 
 
 // What a plan costs, or a little more. It has a grid of its own, for just the costs that it pays.
 pub fn Costs.rounded_up_total(self, plan: Plan) -> F64 {
-  var paid = plan.moves.map(move => (move.amount, @moves[move.from][move.to]))
+  proved require plan.is_sound()
+  claim is_at_least(result, @exact_total(plan))
+
+  var paid =
+    plan.moves.map(move => Payment { amount: move.amount, cost: @moves[move.from][move.to] })
+  prove exact_sum(paid) == plan.moves.sum(move => move.amount * unit_cost(@moves, move))
   if @unmatched is some(prices) {
-    paid.extend([(plan.unsent.sum(), prices.unsent), (plan.unreceived.sum(), prices.unreceived)])
+    paid.push(Payment { amount: plan.unsent.sum(), cost: prices.unsent })
+    paid.push(Payment { amount: plan.unreceived.sum(), cost: prices.unreceived })
   }
 
-  paid.retain(((amount, _)) => amount > 0)
-  grid = Grid.reaching(paid.map(((_, cost)) => cost.abs()).max() else 0.0)
-  var steps: i128 = 0
-  for (amount, cost) in paid { steps += i128(amount) * grid.steps_above(cost) }
-  grid.float_above(steps)
+  rounded_up_sum(paid)
+}
+
+data Payment { amount: Int, cost: F64 }
+
+fn rounded_up_sum(payments: [Payment]) -> F64 {
+  proved require every payment in payments { payment.amount >= 0 }
+  claim is_at_least(result, exact_sum(payments))
+
+  sizes = payments.map(payment => if payment.amount > 0 { payment.cost.abs() } else { 0.0 })
+  grid = Grid.reaching(sizes.max() else 0.0)
+  var total: i128 = 0
+  for at, payment in payments {
+    invariant total * grid.step() >= exact_sum(payments[..at])
+
+    if payment.amount == 0 { continue }
+    steps = grid.steps_above(payment.cost)
+    proof mul_monotonic(specks(payment.cost), steps * grid.step(), payment.amount)
+    total += i128(payment.amount) * steps
+  }
+
+  grid.float_above(total)
+}
+
+// What the claims mean by a cost. These count in specks, so nothing is rounded.
+
+pub spec fn Costs.exact_total(self, plan: Plan) -> Int {
+  moving = plan.moves.sum(move => move.amount * unit_cost(@moves, move))
+  prices = @unmatched else return moving
+  moving
+    + specks(prices.unsent) * plan.unsent.sum()
+    + specks(prices.unreceived) * plan.unreceived.sum()
+}
+
+spec fn unit_cost(costs: [List<F64>], move: Move) -> Int {
+  if move.from < costs.size and move.to < costs[move.from].size {
+    specks(costs[move.from][move.to])
+  } else {
+    0
+  }
+}
+
+spec fn exact_sum(payments: [Payment]) -> Int {
+  payments.sum(payment => payment.amount * specks(payment.cost))
+}
+
+// No plan for the problem's masses costs less than the bound.
+pub spec fn Costs.have_lower_bound(self, bound: F64, masses: Problem) -> Bool {
+  every plan: Plan {
+    if plan.is_plan_for(masses) { is_at_most(bound, @exact_total(plan)) }
+  }
+}
+
+// The problem has the same moves and prices, and rounding them to the step made none of them
+// dearer.
+pub spec fn Costs.are_no_less_than(self, rounded: Problem, step: Int) -> Bool {
+  is_table(@moves, rounded.supply.size, rounded.demand.size)
+    and (every from, row in rounded.costs {
+      every to, cost in row { cost * step <= specks(@moves[from][to]) }
+    })
+    and if @unmatched is some(prices) {
+      rounded.unmatched is some(steps)
+        and steps.unsent * step <= specks(prices.unsent)
+        and steps.unreceived * step <= specks(prices.unreceived)
+    } else {
+      rounded.unmatched is none
+    }
 }

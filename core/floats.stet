@@ -21,6 +21,7 @@ pub data Binary { digits: Int, exponent: Int }
 
 // A finite float's value in specks, as IEEE 754 defines it.
 pub spec fn specks(number: F64) -> Int {
+  opaque
   (field, fraction) = (Int((number.bits() >> 52) & 2047), Int(number.bits() & 0xf_ffff_ffff_ffff))
   digits = if field == 0 { fraction } else { (1 << 52) + fraction }
   (if number.bits() >> 63 == 1 { -digits } else { digits }) * two_to_the(max(field, 1) - 1075)
