@@ -67,7 +67,7 @@ pub fn solve(problem: Problem, options: Options = Options {}) -> Solution {
   while not best.is_tolerance_met and best.sweeps < options.max_sweeps {
     invariant best.is_true_of(problem.costs, problem.on_grid, options.tolerance)
 
-    needed = problem.needed_reach(best.upper)
+    needed = problem.needed_reach(best)
     if not (0.0 < needed < reach / 2.0) { break }
     reach = needed
 
@@ -142,10 +142,17 @@ fn blend_reach(histograms: [List<Int>], weights: [F64], costs: [List<F64>], smoo
 }
 
 // A huge cost that only forbids a move makes the grid too coarse for the others. A plan that makes
-// a move dearer than this can't beat one that costs `upper`, so the costs can be capped there.
-fn Problem.needed_reach(self, upper: F64) -> F64 {
+// a move dearer than this can't be the cheapest, so the costs can be capped there.
+fn Problem.needed_reach(self, best: Solution) -> F64 {
+  rebate = @costs.largest(cost => -cost)
   units = F64(@on_grid.supply.sum() + @on_grid.demand.sum()) + 1.0
-  2.0 * (upper.abs() + units * @costs.largest(cost => -cost))
+  items = F64(@on_grid.supply.size + @on_grid.demand.size) + 2.0
+
+  // Either that one move costs more than the whole of the best plan so far, or it costs more than
+  // the cycle of that plan's moves that would replace it, which visits no item twice.
+  whole_plan = best.upper.abs() + units * rebate
+  cycle = items * (@costs.largest_paid(best.plan) + rebate)
+  2.0 * min(whole_plan, cycle)
 }
 
 fn solve_on_grid(

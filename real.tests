@@ -93,6 +93,20 @@ test "a huge cost forbids a move without blurring the others" {
   expect solution.is_tolerance_met and 0.999 <= solution.lower <= solution.upper < 1.000001
 }
 
+test "nor does it blur them when the masses are huge" {
+  (huge, mass) = (each(1e18, 1e300), 10.pow(each(12, 15, 18)))
+  costs: List<List<F64>> = [[0.1, each(0.2, -0.2), huge], [0.3, 0.9, huge], [huge, huge, 0.5]]
+  solution = solve(Problem([mass, mass, mass], [mass, mass, mass], costs))
+  expect solution.plan.moves.map(move => move.to) == [1, 0, 2]
+  expect solution.is_tolerance_met
+}
+
+test "nor does it blur the prices of huge masses" {
+  prices = Prices { unsent: 5.736743372597262e-306, unreceived: 2.1449844772e-312 }
+  problem = Problem([703203762202493], [20518661959], [[3.9202818284669906e-288]], prices)
+  expect solve(problem).is_tolerance_met
+}
+
 test "a tolerance that can't be met still gives the cheapest plan" {
   options = Options { tolerance: :absolute(each(-1.0, F64.nan())) }
   solution = solve(Problem([1, 1], [1, 1], [[0.0, 0.0], [0.0, 5.0]]), options)

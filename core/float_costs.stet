@@ -61,25 +61,8 @@ pub fn Costs.rounded_up_total(self, plan: Plan) -> F64 {
   proved require plan.is_sound()
   claim is_at_least(result, @exact_total(plan))
 
-  var paid =
-    plan.moves.map(move => Payment { amount: move.amount, cost: @moves[move.from][move.to] })
-  prove exact_sum(paid) == plan.moves.sum(move => move.amount * unit_cost(@moves, move))
-  if @unmatched is some(prices) {
-    paid.push(Payment { amount: plan.unsent.sum(), cost: prices.unsent })
-    paid.push(Payment { amount: plan.unreceived.sum(), cost: prices.unreceived })
-  }
-
-  rounded_up_sum(paid)
-}
-
-data Payment { amount: Int, cost: F64 }
-
-fn rounded_up_sum(payments: [Payment]) -> F64 {
-  proved require every payment in payments { payment.amount >= 0 }
-  claim is_at_least(result, exact_sum(payments))
-
-  sizes = payments.map(payment => if payment.amount > 0 { payment.cost.abs() } else { 0.0 })
-  grid = Grid.reaching(sizes.max() else 0.0)
+  payments = @payments(plan)
+  grid = Grid.reaching(@largest_paid(plan))
   var total: i128 = 0
   for at, payment in payments {
     invariant total * grid.step() >= exact_sum(payments[..at])
@@ -91,6 +74,30 @@ fn rounded_up_sum(payments: [Payment]) -> F64 {
   }
 
   grid.float_above(total)
+}
+
+// How far from 0 the costs and prices that a plan pays are.
+pub fn Costs.largest_paid(self, plan: Plan) -> F64 {
+  paid = @payments(plan).filter(payment => payment.amount > 0)
+  paid.map(payment => payment.cost.abs()).max() else 0.0
+}
+
+data Payment { amount: Int, cost: F64 }
+
+fn Costs.payments(self, plan: Plan) -> List<Payment> {
+  claim exact_sum(result) == @exact_total(plan)
+  claim if plan.is_sound() {
+    every payment in result { payment.amount >= 0 }
+  }
+
+  var payments =
+    plan.moves.map(move => Payment { amount: move.amount, cost: @moves[move.from][move.to] })
+  if @unmatched is some(prices) {
+    payments.push(Payment { amount: plan.unsent.sum(), cost: prices.unsent })
+    payments.push(Payment { amount: plan.unreceived.sum(), cost: prices.unreceived })
+  }
+
+  payments
 }
 
 // What the claims mean by a cost. These count in specks, so nothing is rounded.
