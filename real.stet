@@ -5,9 +5,10 @@
 
 pub module
 
-import ./core/blending { is_blend_of, prohibitive_cost, sorted_steps }
+import ./core/blending { can_blend, is_blend_of, prohibitive_cost, sorted_steps }
 import ./core/float_costs {
-  Costs, check_finite, largest_cost, lower_bound_carries_over, rounded_down,
+  Costs, Reach, are_at_least, are_finite, check_finite, largest_cost, lower_bound_carries_over,
+  rounded_down,
 }
 import ./core/floats { is_at_least, specks, to_specks }
 import ./core/grid { Grid }
@@ -15,7 +16,7 @@ import ./core/plan { has_one_move_per_pair }
 import ./sinkhorn { Blend, BlendOptions, Plan, Prices, Refusal, Smoothing, Tolerance }
 
 // `on_grid` has the masses, and the costs on the grid that reaches all of them.
-pub type Problem { on_grid: sinkhorn.Problem, costs: Costs, reach: F64 }
+pub type Problem { on_grid: sinkhorn.Problem, costs: Costs, reach: Reach }
   claim @costs.are_no_less_than(@on_grid, Grid.reaching(@reach).step())
 
 pub data Options { tolerance: Tolerance<F64> = :one_part_in(1000), max_sweeps: Size = 100_000 }
@@ -30,6 +31,15 @@ pub fn Problem.new(
   unmatched: Prices<F64>? = none,
 ) -> Problem fails Refusal {
   claim if unmatched is none and old supply.sum() != old demand.sum() { fails }
+  claim succeeds
+    == (Costs { moves: old costs, unmatched }.suit(old supply, old demand)
+      and are_finite(old costs)
+      and if unmatched is some(prices) {
+        prices.unsent.is_finite() and prices.unreceived.is_finite()
+      } else {
+        true
+      })
+
   claim if succeeds {
     result.on_grid.supply == old supply and result.on_grid.demand == old demand
   }
@@ -112,6 +122,7 @@ pub fn blend(
   costs: [List<F64>],
   options: BlendOptions = BlendOptions {},
 ) -> Blend fails Refusal {
+  claim succeeds == (can_blend(histograms, weights, costs) and are_finite(costs))
   claim if succeeds { is_blend_of(result.masses, histograms) }
 
   check_finite(costs)
@@ -129,8 +140,15 @@ pub fn blend(
 
 // How far a blend's grid should reach. Capping a cost that's far above the smoothing and the steps
 // between bins leaves its move just as unused, and keeps the grid fine enough for the others.
-fn blend_reach(histograms: [List<Int>], weights: [F64], costs: [List<F64>], smoothing: F64) -> F64
+fn blend_reach(histograms: [List<Int>], weights: [F64], costs: [List<F64>], smoothing: F64) -> Reach
     fails Refusal {
+  proved require are_finite(costs)
+  claim if succeeds {
+    are_at_least(costs, -result)
+  } else {
+    not can_blend(histograms, weights, costs)
+  }
+
   caps = sorted_steps(costs, cost => cost).map(step => max(step, smoothing).ldexp(45))
   (crowded_cap, typical_cap) = (caps[0], caps[(caps.size - 1) / 2])
   reach = largest_cost(costs, cost => min(cost, typical_cap).abs())
@@ -138,7 +156,10 @@ fn blend_reach(histograms: [List<Int>], weights: [F64], costs: [List<F64>], smoo
 
   // The most crowded bins get a finer grid, so long as it still reaches the moves that matter.
   needed = prohibitive_cost(histograms, weights, rounded_down(costs, reach))
-  Grid.reaching(reach).float_above(needed).clamp(crowded_cap, reach)
+  finer = Grid.reaching(reach).float_above(needed).clamp(crowded_cap, reach)
+
+  // Only dear costs can be capped.
+  max(finer, largest_cost(costs, cost => -cost))
 }
 
 // A huge cost that only forbids a move makes the grid too coarse for the others. A plan that makes

@@ -6,16 +6,25 @@ import ./bounds { exact_cost, is_lower_bound }
 import ./floats { is_at_least, is_at_most, specks, specks_keep_order }
 import ./grid { Grid }
 import ./plan { Move, Plan, are_between }
-import ./problem { Prices, Problem, Refusal, is_table }
+import ./problem { Prices, Problem, Refusal, are_costs, are_masses, is_cost, is_table }
 
 pub data Costs { moves: List<List<F64>>, unmatched: Prices<F64>? }
 
+// How far from 0 a grid goes.
+pub type Reach = F64 where it >= 0.0
+
 pub fn check_finite(costs: [List<F64>]) {
+  claim succeeds == are_finite(costs)
+
   if costs.any(row => row.any(cost => not cost.is_finite())) { fail Refusal.cost_not_finite }
 }
 
 // The largest measure of any cost, or 0 if that's larger.
 pub fn largest_cost(costs: [List<F64>], measure: fn(F64) -> F64) -> F64 {
+  claim result.is_nan() or every row in costs {
+    every cost in row { measure(cost) <= result }
+  }
+
   var largest = 0.0
   for row in costs {
     for cost in row { largest = max(largest, measure(cost)) }
@@ -32,19 +41,24 @@ pub fn Costs.largest(self, measure: fn(F64) -> F64) -> F64 {
 }
 
 // A cost that's above the reach is capped there. None may be below -reach.
-fn to_steps(cost: F64, reach: F64) -> Int {
-  require reach >= 0.0, cost.is_finite()
+fn to_steps(cost: F64, reach: Reach) -> Int {
+  require cost.is_finite()
   claim result * Grid.reaching(reach).step() <= specks(cost)
+  claim if cost >= -reach { is_cost(result) }
 
   proof specks_keep_order(min(cost, reach), cost)
   Grid.reaching(reach).steps_below(min(cost, reach))
 }
 
-pub fn rounded_down(costs: [List<F64>], reach: F64) -> List<List<Int>> {
+pub fn rounded_down(costs: [List<F64>], reach: Reach) -> List<List<Int>> {
+  claim if are_at_least(costs, -reach) { are_costs(result) }
+  claim result.size == costs.size and every from, row in costs { result[from].size == row.size }
+
   costs.map(row => row.map(cost => to_steps(cost, reach)))
 }
 
-pub fn Costs.on_grid(self, supply: [Int], demand: [Int], reach: F64) -> Problem {
+pub fn Costs.on_grid(self, supply: [Int], demand: [Int], reach: Reach) -> Problem {
+  claim if @are_reached_by(reach) { succeeds == @suit(supply, demand) }
   claim if succeeds { result.supply == supply and result.demand == demand }
   claim if succeeds { @are_no_less_than(result, Grid.reaching(reach).step()) }
 
@@ -98,6 +112,36 @@ fn Costs.payments(self, plan: Plan) -> List<Payment> {
   }
 
   payments
+}
+
+pub spec fn are_finite(costs: [List<F64>]) -> Bool {
+  every row in costs {
+    every cost in row { cost.is_finite() }
+  }
+}
+
+pub spec fn are_at_least(costs: [List<F64>], least: F64) -> Bool {
+  every row in costs {
+    every cost in row { cost >= least }
+  }
+}
+
+spec fn Costs.are_reached_by(self, reach: Reach) -> Bool {
+  are_at_least(@moves, -reach)
+    and if @unmatched is some(prices) {
+      prices.unsent >= -reach and prices.unreceived >= -reach
+    } else {
+      true
+    }
+}
+
+// All that a problem asks of its input, apart from each cost's being finite.
+pub spec fn Costs.suit(self, supply: [Int], demand: [Int]) -> Bool {
+  are_masses(supply)
+    and are_masses(demand)
+    and supply.sum() + demand.sum() <= Int.max_value()
+    and is_table(@moves, supply.size, demand.size)
+    and (@unmatched is not none or supply.sum() == demand.sum())
 }
 
 // What the claims mean by a cost. These count in specks, so nothing is rounded.
