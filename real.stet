@@ -5,7 +5,9 @@
 
 pub module
 
-import ./core/blending { can_blend, is_blend_of, prohibitive_cost, sorted_steps }
+import ./core/blending {
+  can_blend, is_blend_of, keeps_sole_histogram, prohibitive_cost, sorted_steps,
+}
 import ./core/float_costs {
   Costs, Reach, are_at_least, are_finite, check_finite, largest_cost, lower_bound_carries_over,
   rounded_down,
@@ -124,6 +126,9 @@ pub fn blend(
 ) -> Blend fails Refusal {
   claim succeeds == (can_blend(histograms, weights, costs) and are_finite(costs))
   claim if succeeds { is_blend_of(result.masses, histograms) }
+  claim if succeeds and options.smoothing is none and is_staying_cheapest(costs) {
+    keeps_sole_histogram(result.masses, histograms, weights)
+  }
 
   check_finite(costs)
   reach = blend_reach(histograms, weights, costs, options.smoothing else 0.0)
@@ -136,6 +141,12 @@ pub fn blend(
     ..options,
     smoothing,
   })
+}
+
+spec fn is_staying_cheapest(costs: [List<F64>]) -> Bool {
+  every from, row in costs {
+    every cost in row { row[from] <= cost }
+  }
 }
 
 // How far a blend's grid should reach. Capping a cost that's far above the smoothing and the steps

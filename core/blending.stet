@@ -98,12 +98,24 @@ pub spec fn is_staying_cheapest(costs: [List<Int>]) -> Bool {
 // If every histogram that has any weight is the same one, the masses are that histogram.
 pub spec fn keeps_sole_histogram(masses: [Int], histograms: [List<Int>], weights: [F64]) -> Bool {
   every sole in histograms {
-    if (every at, weight in weights { weight == 0.0 or histograms[at] == sole }) { masses == sole }
+    if has_all_the_weight(sole, histograms, weights) { masses == sole }
   }
+}
+
+spec fn has_all_the_weight(sole: [Int], histograms: [List<Int>], weights: [F64]) -> Bool {
+  every at, weight in weights { weight == 0.0 or histograms[at] == sole }
 }
 
 // The position of the one histogram that has any weight, though it may be listed several times.
 fn sole_histogram(histograms: [List<Int>], weights: [F64]) -> Size? {
+  claim if weights.size == histograms.size and (any weight in weights { weight > 0.0 }) {
+    every sole in histograms {
+      if has_all_the_weight(sole, histograms, weights) {
+        result is some(at) and at < histograms.size and histograms[at] == sole
+      }
+    }
+  }
+
   first = try weights.find_where(weight => weight != 0.0)
   for at, weight in weights {
     if weight != 0.0 and histograms[at] != histograms[first] { return none }

@@ -44,6 +44,7 @@ pub fn Costs.largest(self, measure: fn(F64) -> F64) -> F64 {
 fn to_steps(cost: F64, reach: Reach) -> Int {
   require cost.is_finite()
   claim result * Grid.reaching(reach).step() <= specks(cost)
+  claim result == Grid.reaching(reach).whole_steps(min(cost, reach))
   claim if cost >= -reach { is_cost(result) }
 
   proof specks_keep_order(min(cost, reach), cost)
@@ -53,6 +54,17 @@ fn to_steps(cost: F64, reach: Reach) -> Int {
 pub fn rounded_down(costs: [List<F64>], reach: Reach) -> List<List<Int>> {
   claim if are_at_least(costs, -reach) { are_costs(result) }
   claim result.size == costs.size and every from, row in costs { result[from].size == row.size }
+
+  // Of two moves from one source, the cheaper never becomes the dearer.
+  claim every from, row in costs {
+    every to, cost in row {
+      every other, dearer in row {
+        if cost <= dearer { result[from][to] <= result[from][other] }
+      }
+    }
+  } by {
+    Grid.reaching(reach).keeps_order(min(cost, reach), min(dearer, reach))
+  }
 
   costs.map(row => row.map(cost => to_steps(cost, reach)))
 }

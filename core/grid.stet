@@ -1,8 +1,8 @@
 // Converts between floats and whole numbers of a small step, always rounding in a known direction.
 
 import ./floats {
-  Binary, is_at_least, is_at_most, round_down, speck_exponent, specks, specks_keep_sign, split,
-  two_to_the,
+  Binary, is_at_least, is_at_most, round_down, speck_exponent, specks, specks_keep_order,
+  specks_keep_sign, split, two_to_the,
 }
 import ./problem { is_cost }
 
@@ -39,6 +39,7 @@ pub fn Grid.steps(self, number: F64) -> F64 { number.ldexp(-@exponent) }
 // The most whole steps that don't exceed a number, which has to be within the grid's reach.
 pub fn Grid.steps_below(self, number: F64) -> Int {
   claim result * @step() <= specks(number) < (result + 1) * @step()
+  claim result == @whole_steps(number)
   claim if @reaches(number) { is_cost(result) }
 
   Binary { digits, exponent } = split(number)
@@ -78,6 +79,14 @@ pub fn Grid.float_above(self, steps: i128) -> F64 {
 
   // Negating 0 would give -0.
   if opposite == 0.0 { 0.0 } else { -opposite }
+}
+
+pub spec fn Grid.whole_steps(self, number: F64) -> Int { specks(number).floor_div(@step()) }
+
+pub proof fn Grid.keeps_order(self, low: F64, high: F64) {
+  claim if low <= high { @whole_steps(low) <= @whole_steps(high) }
+
+  specks_keep_order(low, high)
 }
 
 proof fn dropping_rounds_down(digits: Int, low: Int, dropped: Int, kept: Int, high: Int) {
