@@ -107,6 +107,19 @@ test "nor does it blur the prices of huge masses" {
   expect solve(problem).is_tolerance_met
 }
 
+test "the sweeps on every grid count toward one limit" {
+  var rng = random.new(1)
+  var costs = List.filled_by(8, _ => List.filled_by(8, _ => rng.float()))
+  costs[0][0] = 1e16
+  problem = Problem(List.filled(8, 3), List.filled(8, 3), costs)
+  full = solve(problem)
+  coarse = solve_on_grid(problem.on_grid, problem.costs, problem.reach, Options {})
+  expect full.is_tolerance_met and 0 < coarse.sweeps < full.sweeps
+
+  short = solve(problem, Options { max_sweeps: coarse.sweeps + 1 })
+  expect short.sweeps == coarse.sweeps + 1 and not short.is_tolerance_met
+}
+
 test "a tolerance that can't be met still gives the cheapest plan" {
   options = Options { tolerance: :absolute(each(-1.0, F64.nan())) }
   solution = solve(Problem([1, 1], [1, 1], [[0.0, 0.0], [0.0, 5.0]]), options)

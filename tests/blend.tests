@@ -1,6 +1,7 @@
 import random
 import sinkhorn { BlendOptions, Problem, blend, costs_between }
-import ./model { cheapest_by_flow }
+import sinkhorn/real
+import ./model { cheapest_by_flow, smoothed_blend }
 
 fn squared_distances(bins: Size) -> List<List<Int>> {
   positions = List.filled_by(bins, bin => bin)
@@ -33,6 +34,34 @@ test "more smoothing gives a softer blend" {
   }).masses
 
   expect masses.sum() == 60 and masses[3] > 0 and masses[5] < 30 and masses[7] > 0
+}
+
+test "with a smoothing, each bin gets the textbook amount, rounded up or down" (seed: u32) {
+  var rng = random.new(seed)
+  (bins, most) = (2 + rng.below(5), 10.pow(1 + rng.below(9)))
+  var masses = [1] + List.filled_by(bins - 1, _ => rng.below(most))
+  histograms = List.filled_by(1 + rng.below(3), _ => {
+    rng.shuffle(edit masses)
+    copy masses
+  })
+
+  weights = histograms.map(_ => F64(1 + rng.below(4)))
+  costs = List.filled_by(bins, _ => List.filled_by(bins, _ => rng.below(100) - 20))
+  smoothing = F64(20 + rng.below(100))
+  options = BlendOptions { smoothing }
+  floats = costs.map(row => row.map(cost => F64(cost)))
+  amounts = smoothed_blend(histograms, weights, costs, smoothing)
+  for blended in [
+    blend(histograms, weights, costs, options),
+    real.blend(histograms, weights, floats, options),
+  ] {
+    expect blended.is_settled
+
+    // A settled blend may still be out by one part in 10,000 of the mass.
+    for bin, amount in amounts {
+      expect (F64(blended.masses[bin]) - amount).abs() < 1.0 + 1e-4 * F64(masses.sum())
+    }
+  }
 }
 
 test "huge costs that forbid some moves leave the others alone" {
@@ -81,6 +110,20 @@ test "a blend that's cut short keeps its total, and says so" {
   blended =
     blend([bump(0), bump(8)], [1.0, 1.0], squared_distances(11), BlendOptions { max_sweeps })
   expect not blended.is_settled and blended.sweeps == max_sweeps and blended.masses.sum() == 60
+}
+
+test "a blend is settled with just the sweeps that it needs, and not with one fewer" {
+  (histograms, weights, costs) = ([bump(0), bump(7)], [1.0, 2.0], squared_distances(11))
+  options = each(BlendOptions {}, BlendOptions { smoothing: 0.5 })
+  full = blend(histograms, weights, costs, options)
+  exact = blend(histograms, weights, costs, BlendOptions { ..options, max_sweeps: full.sweeps })
+  short = blend(histograms, weights, costs, BlendOptions { ..options, max_sweeps: full.sweeps - 1 })
+  expect full.is_settled and exact == full
+  expect not short.is_settled and short.sweeps == full.sweeps - 1
+}
+
+test "a sole histogram does move if that's cheaper than staying" {
+  expect blend([[3, 4]], [1.0], [[5, 1], [9, 0]]).masses == [0, 7]
 }
 
 test "empty histograms, a single bin and the largest total are blended" {

@@ -1,6 +1,7 @@
 // Slow, plain answers to compare with, which use none of the package's code.
 
 import graph { Network }
+import math
 import sinkhorn { Plan, Problem }
 
 // Tries every way to place each unit, so it's only for the smallest problems.
@@ -56,6 +57,37 @@ pub fn cheapest_by_flow(problem: Problem) -> i128 {
   var cost: i128 = 0
   for at, amount in flow.edge_flows { cost += i128(amount) * edges[at].3 }
   cost
+}
+
+// The smoothed blend by the textbook iteration, with no logarithms, stages or rounding. The costs
+// have to be within a few times the smoothing, or it needs more sweeps than it's given.
+pub fn smoothed_blend(
+  histograms: [List<Int>],
+  weights: [F64],
+  costs: [List<Int>],
+  smoothing: F64,
+) -> List<F64> {
+  kernel = costs.map(row => row.map(cost => (-F64(cost) / smoothing).exp()))
+  ones = costs.map(_ => 1.0)
+  var scales = histograms.map(_ => copy ones), mean = copy ones
+  for _ in 0..500 {
+    var received = histograms.map(_ => costs.map(_ => 0.0))
+    mean = ones
+    for at, histogram in histograms {
+      for from, row in kernel {
+        share = F64(histogram[from]) / math.dot(row, scales[at])
+        for to, pull in row { received[at][to] += share * pull * scales[at][to] }
+      }
+
+      for to, mass in received[at] { mean[to] *= mass.pow(weights[at] / math.sum(weights)) }
+    }
+
+    for at, edit row in scales {
+      for to, edit scale in row { scale *= mean[to] / received[at][to] }
+    }
+  }
+
+  mean
 }
 
 // What the plan costs, or none if it breaks a rule.
