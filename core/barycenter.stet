@@ -29,9 +29,10 @@ pub fn Barycenter.new(histograms: [List<Int>], weights: [F64], costs: [List<Int>
   from costs
   claim result.bins == costs.size
 
-  // A stage leaves errors in the potentials that are as large as its smoothing. If that's far above
-  // any move that's needed, they can later push mass to bins that it has no reason to visit.
-  smoothing = min(first_smoothing(costs), 16.0 * F64(dearest_move(histograms, weights, costs)))
+  // A stage leaves errors in the potentials of several times its smoothing, and later ones needn't
+  // mend them where there is little mass. So it starts below the dearest move that's needed, or the
+  // errors could push mass to bins that it has no reason to visit.
+  smoothing = min(first_smoothing(costs), F64(dearest_move(histograms, weights, costs)) / 4.0)
   zeros = List.filled(costs.size, 0.0)
   var members = List<Member>()
   for at, weight in weights {

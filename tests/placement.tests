@@ -82,9 +82,13 @@ test "a unit stays in each corner of a picture" {
   }
 }
 
+// Half the time, some of the parts are far smaller than the others.
 fn split_in_four(edit rng: random.Rng, amount: Int) -> List<Int> {
-  cuts = List.filled_by(3, _ => rng.below(amount + 1)).sorted()
-  [cuts[0], cuts[1] - cuts[0], cuts[2] - cuts[1], amount - cuts[2]]
+  skew = [1, 20][rng.below(2)]
+  cuts = List.filled_by(3, _ => rng.below(amount + 1) >> rng.below(skew)).sorted()
+  var parts: List<Int> = [cuts[0], cuts[1] - cuts[0], cuts[2] - cuts[1], amount - cuts[2]]
+  rng.shuffle(edit parts)
+  parts
 }
 
 // Every histogram has `amounts[at]` in the few bins beside `corners[at]`.
@@ -189,12 +193,66 @@ test "a lone unit stays put when long moves are forbidden" {
   expect blended.is_settled and blended.masses[..2] == [0, 1]
 }
 
+test "a lopsided group beside a huge one loses nothing to a far, empty bin" {
+  lopsided: List<List<Int>> = [
+    [3972, 4156035, 15341112, 1585974],
+    [12610293, 3508026, 4946563, 22211],
+    [3536483, 570277, 13768267, 3212066],
+    [4574778, 2422643, 1488543, 12601129],
+  ]
+
+  huge = [81717023839526, 69610356460681, 205225407845706, 129330176987690]
+  small: List<List<Int>> = [[6, 1, 2, 4], [10, 0, 2, 1], [1, 6, 5, 1], [2, 6, 2, 3]]
+  empty: List<Point> = [
+    (68, 21),
+    (19, 13),
+    (62, 15),
+    (24, 26),
+    (11, 21),
+    (28, 8),
+    (31, 13),
+    (67, 8),
+    (75, 22),
+    (57, 20),
+    (75, 11),
+    (57, 3),
+    (81, 3),
+    (63, 8),
+    (18, 12),
+  ]
+  bins =
+    [(62, 2), (60, 1), (62, 1), (61, 0), (2, 1), (1, 0), (30, 0), (31, 1), (32, 2), (31, 0)] + empty
+  histograms = List.filled_by(4, at => {
+    lopsided[at] + [huge[at], 935843759182255 - huge[at]] + small[at] + empty.map(_ => 0)
+  })
+
+  options = BlendOptions { smoothing: 1.0 }
+  blended = blend(histograms, [1.0, 2.0, 2.0, 1.0], costs_within(20, bins), options)
+  expect blended.is_settled
+  expect mass_where(blended.masses, bins, bin => squared_distance(bin, (61, 1)) < 5 * 5) == 21087093
+}
+
 test "groups keep their amounts when long moves are forbidden" (seed: u32) {
   var rng = random.new(seed)
   groups = draw_groups(edit rng, 30)
   weights = groups.histograms.map(_ => F64(1 + rng.below(3)))
   options = each(BlendOptions {}, BlendOptions { smoothing: 1.0 })
   blended = blend(groups.histograms, weights, costs_within(each(20, 30), groups.bins), options)
+  expect blended.is_settled
+  expect groups.amounts_in(blended.masses) == groups.amounts
+}
+
+test "so do they when a float cost forbids them" (seed: u32) {
+  var rng = random.new(seed)
+  groups = draw_groups(edit rng, 30)
+  weights = groups.histograms.map(_ => F64(1 + rng.below(3)))
+  huge = 1.0.ldexp(40 + rng.below(980))
+  costs = costs_between(groups.bins, groups.bins, (a, b) => {
+    if squared_distance(a, b) > 20 * 20 { huge } else { squared_distance_in_tenths(a, b) }
+  })
+
+  options = each(BlendOptions {}, BlendOptions { smoothing: 0.01 })
+  blended = real.blend(groups.histograms, weights, costs, options)
   expect blended.is_settled
   expect groups.amounts_in(blended.masses) == groups.amounts
 }
