@@ -1,16 +1,21 @@
 const bins = [(8, 5), (3, 5), (0, 8), (6, 9)]
 
-// Regroups a blend of [1, 1, 0, 0]. Each route has a weight, and the origins of those two units.
-fn regrouped(routes: [(F64, Size, Size)], offset: Int = 0) -> List<Int> {
-  costs = bins.map(a => bins.map(b => offset + (a.0 - b.0).pow(2) + (a.1 - b.1).pow(2)))
-  senders = routes.map(((weight, first, second)) => Sender {
+// A weight, and the origins of the two units in a blend of [1, 1, 0, 0].
+type Route = (F64, Size, Size)
+
+fn sender(route: Route) -> Sender {
+  (weight, first, second) = route
+  Sender {
     weight,
     histogram: List.filled_by(4, bin => [first, second].count(origin => origin == bin)),
     moves: [Move { from: first, to: 0, amount: 1 }, Move { from: second, to: 1, amount: 1 }],
-  })
+  }
+}
 
+fn regrouped(routes: [Route], offset: Int = 0) -> List<Int> {
+  costs = bins.map(a => bins.map(b => offset + (a.0 - b.0).pow(2) + (a.1 - b.1).pow(2)))
   var masses: List<Int> = [1, 1, 0, 0]
-  regroup(edit masses, senders, costs)
+  regroup(edit masses, routes.map(sender), costs)
   masses
 }
 
@@ -29,4 +34,20 @@ test "any one of three histograms can be the one that changes partners" {
 test "a blend that ties with the cheapest is left alone" {
   expect regrouped([(0.5, 0, 0), (0.5, 1, 1)]) == [1, 1, 0, 0]
   expect regrouped([(1.0, 0, 1)]) == [1, 1, 0, 0]
+}
+
+test "when there are too many meetings, the dearest take part" {
+  places = List.filled_by(4 + max_meetings, at => bins.get(at) else (100 + at, 0))
+  costs = places.map(a => places.map(b => (a.0 - b.0).pow(2) + (a.1 - b.1).pow(2)))
+  unmoved = List.filled(max_meetings, 1)
+  stays = List.filled_by(max_meetings, at => Move { from: 4 + at, to: 4 + at, amount: 1 })
+  senders = [sender((0.49, 3, 1)), sender((0.51, 0, 3))].map(few => Sender {
+    weight: few.weight,
+    histogram: few.histogram + unmoved,
+    moves: few.moves + stays,
+  })
+
+  var masses = [1, 1, 0, 0] + unmoved
+  regroup(edit masses, senders, costs)
+  expect masses == [1, 0, 0, 1] + unmoved
 }

@@ -2,6 +2,7 @@
 
 import random
 import sinkhorn { Options, Prices, Problem, costs_between }
+import sinkhorn/real
 
 data Wrong { what: Text }
 
@@ -19,6 +20,13 @@ fn check_solution(name: Str, problem: Problem, options: Options = Options {}) {
   if sent != problem.supply or received != problem.demand or not solution.is_tolerance_met {
     fail Wrong { what: name }
   }
+}
+
+fn check_float_solution(name: Str, problem: real.Problem) {
+  start = Clock.monotonic()
+  solution = real.solve(problem)
+  Console.print("{name}: {solution.sweeps} sweeps in {(Clock.monotonic() - start).ms()} ms")
+  if not solution.is_tolerance_met { fail Wrong { what: name } }
 }
 
 fn check_blend(name: Str, histograms: [List<Int>], weights: [F64], costs: [List<Int>]) {
@@ -43,6 +51,13 @@ fn main() {
 
   prices = Prices { unsent: 1_000_000, unreceived: 1_000_000 }
   check_solution("unequal totals", Problem(masses, masses.map(mass => mass / 2), costs, prices))
+
+  distances =
+    costs.map(row => row.map(cost => if cost > 10_000.pow(2) { 1e300 } else { F64(cost).sqrt() }))
+  check_float_solution(
+    "float costs that forbid long moves",
+    real.Problem(masses, masses.reversed(), distances),
+  )
 
   pixels = List.filled_by(32 * 32, at => (at / 32, at % 32))
   pixel_costs = costs_between(pixels, pixels, squared_distance)

@@ -72,6 +72,13 @@ test "nor does it among more units than can change partners" {
   expect cost_of_blend(:whole, histograms, [1, 1], squared_distances(four_bins + unmoved)) == 25
 }
 
+test "two pictures of 128 units blend to the very cheapest" {
+  var rng = random.new(each(1, 2))
+  costs = squared_distances(List<Point>.filled_by(144, at => (at / 12, at % 12)))
+  histograms = List.filled_by(2, _ => scatter(edit rng, 128, 144))
+  expect cost_of_blend(:whole, histograms, [1, 1], costs) == best_for_two(histograms, [1, 1], costs)
+}
+
 test "two clouds of up to 128 units blend to the very cheapest" (seed: u32, kind: CostKind) {
   var rng = random.new(seed)
   bins = List<Point>.filled_by(2 + rng.below(20), _ => (rng.below(100), rng.below(100)))
