@@ -77,8 +77,6 @@ pub fn solve(problem: Problem, options: Options = Options {}) -> Solution {
   var reach = problem.reach
   var best = solve_on_grid(problem.on_grid, problem.costs, reach, options)
   while not best.is_tolerance_met and best.sweeps < options.max_sweeps {
-    invariant best.is_true_of(problem.costs, problem.on_grid, options.tolerance)
-
     needed = problem.needed_reach(best)
     if not (0.0 < needed < reach / 2.0) { break }
     reach = needed

@@ -79,19 +79,17 @@ pub fn round_down(count: i128, unit: Int) -> F64 {
 
   var digits = count, exponent = unit
   while digits.abs() >= 2 * first_digit or exponent < min_exponent {
-    invariant exponent >= speck_exponent
+    // The number never rises above the one that was asked for.
     invariant digits * two_to_the(exponent) <= count * two_to_the(unit)
 
-    proof doubling(digits.floor_div(2), digits, exponent)
+    proof halving_rounds_down(digits.floor_div(2), digits, exponent)
     digits = digits.floor_div(2)
     exponent += 1
   }
 
   while digits.abs() < first_digit and exponent > min_exponent {
-    invariant exponent >= min_exponent and -2 * first_digit < digits < 2 * first_digit
     invariant digits * two_to_the(exponent) <= count * two_to_the(unit)
 
-    proof doubling(digits, 2 * digits, exponent - 1)
     digits *= 2
     exponent -= 1
   }

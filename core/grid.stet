@@ -1,8 +1,8 @@
 // Converts between floats and whole numbers of a small step, always rounding in a known direction.
 
 import ./floats {
-  Binary, is_at_least, is_at_most, round_down, speck_exponent, specks, specks_keep_order,
-  specks_keep_sign, split, two_to_the,
+  Binary, is_at_least, is_at_most, round_down, speck_exponent, specks, specks_keep_order, split,
+  two_to_the,
 }
 import ./problem { is_cost }
 
@@ -60,7 +60,6 @@ pub fn Grid.steps_above(self, number: F64) -> Int {
   require number.is_finite()
   claim result * @step() >= specks(number)
 
-  proof specks_keep_sign(number)
   -@steps_below(-number)
 }
 
@@ -75,7 +74,6 @@ pub fn Grid.float_above(self, steps: i128) -> F64 {
   claim is_at_least(result, steps * @step())
 
   opposite = @float_below(-steps)
-  proof specks_keep_sign(opposite)
 
   // Negating 0 would give -0.
   if opposite == 0.0 { 0.0 } else { -opposite }
@@ -101,6 +99,4 @@ proof fn dropping_rounds_down(digits: Int, low: Int, dropped: Int, kept: Int, hi
   pow2_grows(dropped, high - low)
   prove kept * ratio <= digits < (kept + 1) * ratio
   pow2_of_sum(high - low, low - speck_exponent)
-  scaling_keeps_order(kept * ratio, digits, two_to_the(low))
-  scaling_keeps_order(digits, (kept + 1) * ratio, two_to_the(low))
 }

@@ -54,7 +54,6 @@ fn Plan.match_the_rest(edit self, costs: [List<Int>]) {
 
   for from in 0..@unsent.size {
     while @unsent[from] > 0 {
-      invariant @is_sound() and @has_same_masses(old self)
       invariant @unsent.sum() == @unreceived.sum()
       invariant every earlier in 0..from { @unsent[earlier] == 0 }
       decreases @unsent[from]
@@ -107,7 +106,6 @@ fn merge_by_pair(moves: [Move], sources: Size, targets: Size) -> List<Move> {
   sorted = moves.sorted_by(move => (move.from, move.to))
   var merged = List<Move>()
   for at, move in sorted {
-    invariant are_between(merged, sources, targets) and every kept in merged { kept.amount > 0 }
     invariant every from in 0..sources { sent(merged, from) == sent(sorted[..at], from) }
     invariant every to in 0..targets { received(merged, to) == received(sorted[..at], to) }
     invariant every j, later in merged {

@@ -17,7 +17,6 @@ pub proof fn lower_bound_carries_over(
     if plan.is_plan_for(rounded) { steps * step <= costs.exact_total(plan) }
   } by {
     no_plan_got_dearer(costs, rounded, step, plan)
-    mul_monotonic(steps, exact_cost(plan, rounded), step)
   }
 }
 
@@ -27,6 +26,7 @@ proof fn no_plan_got_dearer(costs: Costs, rounded: Problem, step: Int, plan: Pla
 
   no_moves_got_dearer(costs.moves, rounded.costs, step, plan.moves)
   if costs.unmatched is some(prices) and rounded.unmatched is some(steps) {
+    // Each price was rounded down too.
     mul_monotonic(steps.unsent * step, specks(prices.unsent), plan.unsent.sum())
     mul_monotonic(steps.unreceived * step, specks(prices.unreceived), plan.unreceived.sum())
   }
@@ -42,6 +42,5 @@ proof fn no_moves_got_dearer(costs: [List<F64>], rounded: [List<Int>], step: Int
 
   if moves.last() is some(move) {
     no_moves_got_dearer(costs, rounded, step, moves[..moves.size - 1])
-    mul_monotonic(bounds.unit_cost(rounded, move) * step, unit_cost(costs, move), move.amount)
   }
 }
