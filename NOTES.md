@@ -2,7 +2,7 @@
 
 ## Rules that must always hold
 1. A plan sends and receives exactly each item's mass. Mass that is left unmatched is listed, and there is none unless I priced it.
-2. No amount in a plan is negative.
+2. No amount in a plan is negative. It has at most one move for a pair, and no move of 0.
 3. Unequal totals are refused, unless I priced unmatched mass.
 4. No plan costs less than the lower bound, and the plan I'm given costs no more than the upper bound.
 5. I'm told that my tolerance was met only when the two bounds are that close.
@@ -13,7 +13,7 @@
 ## Other rules
 - A price is an offer for every unit, so a unit stays unmatched whenever that is cheaper than moving it, even if the totals are equal. To leave only the surplus, set the two prices so that together they exceed every cost.
 - A blend is the histograms' barycenter: the histogram on the same bins that is cheapest to reach from all of them, by weight. It isn't the bin-by-bin mean.
-- A plan has at most one move for a pair, and no move of 0.
+- A plan's moves are in order of source, and then of target.
 - The same input always gives the same answer, even where several plans or blends tie.
 - `:one_part_in` is measured against whichever bound is nearer to 0. So if the cheapest cost is 0, only equal bounds meet it.
 - A negative tolerance is never met.

@@ -42,21 +42,25 @@ The options may be left out.
 
 - **The tolerance** is `:one_part_in(1000)` by default, which is 0.1% of the whole cost, including what unmatched mass costs. `:absolute(gap)` sets it as a cost, and `:absolute(0)` asks for the cheapest plan. If `max_sweeps` (100,000) runs out first, the plan is still real and the bounds are still true.
 - **A blend** is sharp by default, however its bins are spaced, and so can be jagged where mass belongs between two bins. For a picture, set `smoothing` to about the cost between two neighboring bins.
-- **For costs that are floats,** `import vendor/sinkhorn/real`, which has its own `Problem`, `Options`, `solve` and `blend`. Its bounds are floats that are rounded outward, so `:absolute(0.0)` is seldom reported as met.
+- **For costs that are floats,** `import vendor/sinkhorn/real`, which has its own `Problem`, `Options`, `solve` and `blend`. Its bounds are floats that are rounded outward, so `:absolute(0.0)` is seldom reported as met. Costs are told apart to about one part in 10¹⁷ of the dearest that the plan needs, and less finely for many items. So huge masses on far cheaper moves can miss the tolerance too.
 - **Limits.** Masses may be 0, and costs may be negative. A problem's masses, on both sides together, have to fit in an Int. A whole cost is within ±10¹⁸, and a float has to be finite. To forbid a move, give it a huge cost.
 
 ## How close a blend is
 
-A blend isn't always the very cheapest, and it comes with no bounds on its cost. This is how far above the best it was on random inputs, with squared distances and no smoothing. In a plane, the best was only worked out for two histograms.
+A blend isn't always the very cheapest, and it comes with no bounds on its cost. This is how far above the best a settled one was on random inputs, with squared distances and no smoothing. They're measurements, and other inputs may do worse.
 
-| Bins | Typically | The worst seen |
+| Histograms | Typically | The worst seen |
 |-|-|-|
-| On a line, evenly spaced or not | The cheapest | The cheapest |
-| Scattered in a plane | 0.1% or less | 3% |
-| A picture with several units to a pixel | 0.4% or less | 1.5% |
-| A picture with a unit to a pixel, or fewer | 3% or less | 10% |
+| Two to four on a line, evenly spaced or not | The cheapest | The cheapest |
+| Two of up to 128 units, on any bins | The cheapest | The cheapest |
+| Two of more units, scattered in a plane | 0.4% or less | 2% |
+| Two pictures of more units, with several to a pixel | 0.7% or less | 2% |
+| Two pictures of more units, with one to a pixel or fewer | 3% or less | 5% |
+| Three to five in a plane, of 2 or 3 units | The cheapest | 5% |
 
-- Such sparse pictures were up to 13% above the best with plain distances, and 21% when long moves were forbidden. Forbidding those also cost a full picture of 32 by 32 about 8%.
+- For three or more larger histograms in a plane, the best wasn't worked out.
+- A blend that isn't the cheapest can cost more than one of its own histograms would. That's usual with plain distances, where either of two histograms with equal weights is itself a cheapest blend.
+- Forbidding long moves makes a blend of over 128 units rougher. Sparse pictures were up to 17% above the best with moves of at most 3 pixels, and a full one of 32 by 32 has been 8% above it. With moves of at most 2 pixels, some sparse blends could only be reached by a forbidden move, though the best needed none.
 - In a plane, a detail with less than one part in 10,000 of the mass can be rougher than the rest. So can one whose moves cost 10¹³ times less than those needed elsewhere.
 - With a `smoothing`, the blend is softer and costs more. Each bin gets its smoothed amount, rounded up or down so that mass stays near where it belongs.
 - A float cost that's over 3 × 10¹³ times the typical cost between neighboring bins counts as forbidding its move, and isn't told apart from a dearer one.
@@ -67,24 +71,26 @@ Sinkhorn's iteration rescales rows and columns in logarithms, and halves its smo
 
 Time and memory grow with the number of pairs. At the default tolerance on one core, 1,000 items on each side typically take 0.3 s, and 3,000 take 3 s. The slowest inputs that were tried took 20 s and 500 MB at that size.
 
-A blend runs the same iteration with a plan for each histogram, and is rounded along a tree that joins neighboring bins. With no smoothing asked for, the stages go on until the most crowded bins are sharp. The simplex method then finds exact plans, and units are moved to any bin that makes those cheaper. Three pictures of 32 by 32 take 1 to 2 s. Three histograms on 1,000 scattered points take about 4 s, or up to 20 s if some points are far more crowded than the rest, and on 3,000 points about 45 s and 450 MB.
+A blend runs the same iteration with a plan for each histogram, and is rounded along a tree that joins neighboring bins. With no smoothing asked for, the stages go on until the most crowded bins are sharp. The simplex method then finds exact plans, and units are moved to any bin that makes those cheaper. Last, the units of the 128 dearest meetings change partners wherever that saves more. Three pictures of 32 by 32 take 1 to 2 s. Three histograms on 1,000 scattered points take about 4 s, or up to 20 s if some points are far more crowded than the rest, and on 3,000 points about 45 s and 450 MB.
 
 ## What's proved
 
-These hold for every call that returns.
+These hold for every call that returns, with whole costs and with floats. A float counts at its exact value, so no rounding is left out.
 
-- A plan sends and receives exactly each item's mass, and has no negative amount. Mass is only left unmatched if it has a price, and then it's listed.
-- Unequal totals are refused unless unmatched mass has a price.
-- With whole costs, a problem within the limits above is never refused.
-- With whole costs, `upper` is exactly what the plan costs, and no plan at all costs less than `lower`.
-- With whole costs, the tolerance is reported as met exactly when the bounds are that close, and then no other plan saves more than the tolerance.
+- A plan sends and receives exactly each item's mass. It has no negative amount, no move of 0 and at most one move for a pair. Mass is only left unmatched if it has a price, and then it's listed.
+- A problem is refused exactly when a mass is negative, the table of costs has the wrong shape, a number is outside the limits above, or the totals differ and unmatched mass has no price.
+- No plan at all costs less than `lower`, and the plan that's returned costs no more than `upper`. With whole costs it costs exactly `upper`.
+- The tolerance is reported as met exactly when the bounds are finite and that close, and then no other plan saves more than the tolerance.
+- A blend is refused exactly when its input is bad. It needs a square table of costs within the limits, and histograms on those bins with no negative mass and one total that fits in an Int. Each needs a finite weight of 0 or more, and one of those has to be above 0.
 - A blend has no negative bin, and the same bins and total as each of its histograms.
-- With whole costs and no smoothing, and where no move out of a bin is cheaper than staying in it, a histogram that is blended only with itself, or has all the weight, comes back unchanged, unless the call is refused.
+- With no smoothing, and where no move out of a bin is cheaper than staying in it, a histogram that is blended only with itself, or has all the weight, comes back unchanged.
+
+The compiler also checks that the package reads no clock, random number or anything else outside its arguments, so the same input gives the same answer.
 
 ## What's only tested
 
-- That the search ends, doesn't panic, and gets close. It's compared with trying every plan, and with a minimum-cost flow.
-- The bounds and the tolerance for float costs.
-- That any other blend has the right shape and is close to the cheapest, and that good histograms aren't refused.
+- That a call ends and doesn't panic. Indexes and arithmetic that aren't proved safe are checked at run time.
+- That the bounds get close, and that `max_sweeps` is kept to. The proofs allow bounds that are far apart, and for floats infinite ones, as when a total overflows. Solutions are compared with trying every plan, and with a minimum-cost flow.
+- Where any other blend puts its mass, and when it's settled. Sharp blends are compared with the cheapest on a line, and for two histograms anywhere. Smoothed ones are compared with the textbook iteration.
 - That groups of bins keep their amounts in a settled blend, if they're far apart compared with their width and any smoothing, and every histogram has the same amount in each.
-- That a histogram comes back unchanged with float costs.
+- Which `Refusal` a bad input gets, and the table that `costs_between` makes.
