@@ -107,6 +107,13 @@ test "nor does it blur the prices of huge masses" {
   expect solve(problem).is_tolerance_met
 }
 
+test "a spare unit beside a forbidden move doesn't spoil the plan for millions" {
+  costs: List<List<F64>> = [[5.0, 6.0, 1.0], [1e300, 6.0, 1e300], [1.0, 1e300, 8.0]]
+  solution = solve(Problem([1_000_001, 0, 1_000_000], [1_000_000, 1, 1_000_000], costs))
+  expect solution.upper < 2_002_007.0
+  expect solution.is_tolerance_met
+}
+
 test "the sweeps on every grid count toward one limit" {
   var rng = random.new(1)
   var costs = List.filled_by(8, _ => List.filled_by(8, _ => rng.float()))
