@@ -114,6 +114,34 @@ test "a spare unit beside a forbidden move doesn't spoil the plan for millions" 
   expect solution.is_tolerance_met
 }
 
+// Some moves are forbidden, and the masses come from a plan that avoids them. Its amounts are of
+// very different sizes.
+fn draw_restricted_problem(edit rng: random.Rng) -> Problem {
+  (size, bulk) = (2 + rng.below(4), 10.pow(1 + rng.below(12)))
+  huge = 1.0.ldexp(40 + rng.below(980))
+  var supply = List.filled(size, 0), demand = List.filled(size, 0)
+  var costs = List.filled(size, List.filled(size, huge))
+  for from, edit row in costs {
+    for to, edit cost in row {
+      if rng.below(3) == 0 { continue }
+      cost = F64(1 + rng.below(9)) / 10.0
+      amount = [0, 0, 1, bulk][rng.below(4)]
+      supply[from] += amount
+      demand[to] += amount
+    }
+  }
+
+  Problem(supply, demand, costs)
+}
+
+test "a tolerance that floats can express is met while there are sweeps left" (seed: u32) {
+  var rng = random.new(seed)
+  tolerance: Tolerance<F64> = each(:one_part_in(10), :one_part_in(1000), :absolute(100.0))
+  for _ in 0..10 {
+    expect solve(draw_restricted_problem(edit rng), Options { tolerance }).is_tolerance_met
+  }
+}
+
 test "the sweeps on every grid count toward one limit" {
   var rng = random.new(1)
   var costs = List.filled_by(8, _ => List.filled_by(8, _ => rng.float()))
