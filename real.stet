@@ -74,18 +74,25 @@ pub fn solve(problem: Problem, options: Options = Options {}) -> Solution {
     }
   }
 
-  var reach = problem.reach
+  var reach = problem.reach, aim = options.tolerance
   var best = solve_on_grid(problem.on_grid, problem.costs, reach, options)
   while not best.is_tolerance_met and best.sweeps < options.max_sweeps {
     needed = problem.needed_reach(best)
-    if not (0.0 < needed < reach / 2.0) { break }
-    reach = needed
+    if 0.0 < needed < reach / 2.0 {
+      reach = needed
+    } else if aim != :absolute(0.0) {
+      // A plan that's close enough on the grid may still make a move whose cost was capped. The
+      // cheapest one doesn't.
+      aim = :absolute(0.0)
+    } else {
+      break
+    }
 
     capped = problem.costs.on_grid(problem.on_grid.supply, problem.on_grid.demand, reach) catch _ {
       panic("the same masses were accepted before")
     }
 
-    remaining = Options { ..options, max_sweeps: options.max_sweeps - best.sweeps }
+    remaining = Options { tolerance: aim, max_sweeps: options.max_sweeps - best.sweeps }
     finer = solve_on_grid(capped, problem.costs, reach, remaining)
     if finer.upper < best.upper { (best.plan, best.upper) = (finer.plan, finer.upper) }
     if finer.lower > best.lower { best.lower = finer.lower }
