@@ -38,6 +38,29 @@ fn check_blend(name: Str, histograms: [List<Int>], weights: [F64], costs: [List<
 
 fn squared_distance(a: (Int, Int), b: (Int, Int)) -> Int { (a.0 - b.0).pow(2) + (a.1 - b.1).pow(2) }
 
+// How long it takes to match random points. The smaller count has to divide the larger.
+fn time_shape(sources: Size, targets: Size) -> Duration {
+  var rng = random.new(1)
+  points = List.filled_by(sources + targets, _ => (rng.below(30_000), rng.below(30_000)))
+  units = max(sources, targets)
+  problem = Problem(
+    List.filled(sources, units / sources),
+    List.filled(targets, units / targets),
+    costs_between(points[..sources], points[sources..], squared_distance),
+  )
+
+  start = Clock.monotonic()
+  check_solution("{sources} to {targets} points", problem)
+  Clock.monotonic() - start
+}
+
+// Time should grow with the number of pairs, whatever the shape. These have a fifth of the square's
+// pairs, so the limit leaves a busy machine plenty of room.
+fn check_lopsided_shapes() {
+  limit = time_shape(1000, 1000) * 20
+  if time_shape(2, 100_000) > limit { fail Wrong { what: "the time for 2 sources" } }
+}
+
 fn main() {
   var rng = random.new(1)
   points = List.filled_by(2000, _ => (rng.below(30_000), rng.below(30_000)))
@@ -45,6 +68,7 @@ fn main() {
   ones = List.filled(1000, 1)
   masses = List.filled_by(1000, _ => rng.below(1000))
   check_solution("1,000 single points", Problem(ones, ones, costs))
+  check_lopsided_shapes()
 
   exact = Options { tolerance: :absolute(0) }
   check_solution("1,000 weighted points, exactly", Problem(masses, masses.reversed(), costs), exact)
