@@ -58,7 +58,14 @@ fn time_shape(sources: Size, targets: Size) -> Duration {
 // pairs, so the limit leaves a busy machine plenty of room.
 fn check_lopsided_shapes() {
   limit = time_shape(1000, 1000) * 20
-  if time_shape(2, 100_000) > limit { fail Wrong { what: "the time for 2 sources" } }
+  for few in [100, 20, 4, 2, 1] {
+    many = 200_000 / few
+    for (sources, targets) in [(many, few), (few, many)] {
+      if time_shape(sources, targets) > limit {
+        fail Wrong { what: "the time for {sources} to {targets} points" }
+      }
+    }
+  }
 }
 
 fn main() {
