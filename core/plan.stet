@@ -53,31 +53,35 @@ fn Plan.match_the_rest(edit self, costs: [List<Int>]) {
   claim @is_sound() and @has_same_masses(old self) and @is_complete()
 
   for from in 0..@unsent.size {
-    while @unsent[from] > 0 {
+    invariant @unsent.sum() == @unreceived.sum()
+    invariant every earlier in 0..from { @unsent[earlier] == 0 }
+
+    if @unsent[from] == 0 { continue }
+    targets = wanting_by_cost(costs[from], @unreceived)
+    for at, to in targets {
       invariant @unsent.sum() == @unreceived.sum()
       invariant every earlier in 0..from { @unsent[earlier] == 0 }
-      decreases @unsent[from]
+      invariant @unsent[from] == 0
+        or every other, amount in @unreceived { amount == 0 or targets[at..].has(other) }
 
-      to = cheapest_wanting(costs[from], @unreceived) else panic("the totals are equal")
+      if @unsent[from] == 0 { break }
       @add_up_to(Move { from, to, amount: @unsent[from] })
     }
   }
 }
 
-fn cheapest_wanting(costs: [Int], wanted: [Int]) -> Size? {
+// The targets that still want some mass, with the cheapest first.
+fn wanting_by_cost(costs: [Int], wanted: [Int]) -> List<Size> {
   require costs.size == wanted.size
-  claim if result is some(to) {
-    to < wanted.size and wanted[to] > 0
-  } else {
-    every amount in wanted { amount <= 0 }
-  }
+  claim every to, amount in wanted { amount <= 0 or result.has(to) }
 
-  var best: Size? = none
+  var targets = List<Size>()
   for to, amount in wanted {
-    if amount > 0 and (best.map(other => costs[to] < costs[other]) else true) { best = to }
+    if amount > 0 { targets.push(to) }
   }
 
-  best
+  targets.sort_by_int(to => costs[to])
+  targets
 }
 
 fn Plan.add_up_to(edit self, move: Move) {
