@@ -79,6 +79,21 @@ test "two pictures of 128 units blend to the very cheapest" {
   expect cost_of_blend(:whole, histograms, [1, 1], costs) == best_for_two(histograms, [1, 1], costs)
 }
 
+// Squared distances between pixels, with a huge cost for any move that's dearer than `limit`.
+fn pixel_costs(side: Size, limit: Int) -> List<List<Int>> {
+  distances = squared_distances(List<Point>.filled_by(side * side, at => (at / side, at % side)))
+  distances.map(row => row.map(cost => if cost > limit { 500_000_000 } else { cost }))
+}
+
+test "two sparse pictures meet without a forbidden move if they can" {
+  set_time_limit(120s)
+  var rng = random.new(1)
+  costs = pixel_costs(14, 2)
+  histograms = List.filled_by(2, _ => scatter(edit rng, 200, 196))
+  expect best_for_two(histograms, [1, 1], costs) < 500_000_000
+  expect cost_of_blend(:whole, histograms, [1, 1], costs) < 500_000_000
+}
+
 test "two clouds of up to 128 units blend to the very cheapest" (seed: u32, kind: CostKind) {
   var rng = random.new(seed)
   bins = List<Point>.filled_by(2 + rng.below(20), _ => (rng.below(100), rng.below(100)))
