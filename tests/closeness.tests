@@ -103,6 +103,19 @@ test "two clouds of up to 128 units blend to the very cheapest" (seed: u32, kind
   expect cost_of_blend(kind, histograms, weights, costs) == best_for_two(histograms, weights, costs)
 }
 
+test "so do two pictures of any number of units, whichever moves are forbidden" (
+  seed: u32,
+  kind: CostKind,
+) {
+  set_time_limit(120s)
+  var rng = random.new(seed)
+  costs = pixel_costs(10, [1, 2, 4, 200][rng.below(4)])
+  units = 200 << rng.below(5)
+  histograms = List.filled_by(2, _ => scatter(edit rng, units, 100))
+  weights = [1 + rng.below(3), 1 + rng.below(3)]
+  expect cost_of_blend(kind, histograms, weights, costs) == best_for_two(histograms, weights, costs)
+}
+
 test "so do they for costs that aren't distances, or that forbid moves" (seed: u32) {
   var rng = random.new(seed)
   (bins, units) = (2 + rng.below(8), 1 + rng.below(20))
