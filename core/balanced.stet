@@ -47,7 +47,7 @@ pub fn Balanced.between(supply: [Int], demand: [Int], costs: [List<Int>]) -> Bal
   }
 }
 
-fn positions_with_mass(masses: [Int]) -> List<Size> {
+pub fn positions_with_mass(masses: [Int]) -> List<Size> {
   var positions = List<Size>()
   for at, mass in masses {
     if mass > 0 { positions.push(at) }

@@ -4,7 +4,6 @@
 
 part simplex
 
-import ./balanced { Balanced }
 import ./plan { Move }
 
 // The move between an item and its parent in the forest.

@@ -1,5 +1,6 @@
 import graph { UnionFind }
 import random
+import ./balanced { Balanced }
 import ./bounds { lower_bound, upper_bound }
 import ./plan { settle }
 import ./problem { Problem }
@@ -50,7 +51,7 @@ test "from any plan, the exchanges reach one whose potentials show it to be chea
   start =
     settle(problem, List.filled_by(size, from => Move { from, to: rng.below(size), amount: 2 }))
 
-  optimum = improve_to_cheapest(balanced, start.moves)
+  optimum = improve_to_cheapest(balanced.costs, start.moves)
   plan = settle(problem, optimum.moves)
   expect plan.moves == optimum.moves
   expect upper_bound(problem, plan)

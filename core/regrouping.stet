@@ -7,7 +7,6 @@
 
 import math
 import ./apportion { move_up_to }
-import ./balanced { Balanced }
 import ./forest { improve_to_cheapest }
 import ./grid { Grid }
 import ./plan { Move }
@@ -25,15 +24,14 @@ data Meeting { origins: List<Size>, bin: Size, amount: Int, cost: F64 }
 
 // A move's fare is its weighted cost beyond its bin's cheapest. So none is negative, and an offset
 // in the costs doesn't use up a float's precision.
-data Fares { weights: List<F64>, costs: [List<Int>], cheapest: List<Int> }
+pub data Fares { weights: List<F64>, costs: [List<Int>], cheapest: List<Int> }
 
 // Each sender's moves have to deliver exactly the masses.
 pub fn regroup(edit masses: [Int], senders: [Sender], costs: [List<Int>]) {
   claim masses.sum() == old masses.sum()
   claim if are_masses(old masses) { are_masses(masses) }
 
-  weights = senders.map(sender => sender.weight)
-  fares = Fares { weights, costs, cheapest: cheapest_moves(costs) }
+  fares = Fares(senders, costs)
   var meetings = meetings_of(senders, fares), unimproved = 0
 
   // Dealing out one of two histograms is the same as dealing out the other.
@@ -107,7 +105,7 @@ fn cheapest_deal(amounts: [Int], pairings: [List<F64>]) -> List<Move> {
   grid = Grid.reaching(pairings.filter_map(row => row.max()).max() else panic("there is a meeting"))
   costs = pairings.map(row => row.map(cost => grid.steps_below(cost)))
   stays = List.filled_by(amounts.size, at => Move { from: at, to: at, amount: amounts[at] })
-  improve_to_cheapest(Balanced.between(amounts, amounts, costs), stays).moves
+  improve_to_cheapest(costs, stays).moves
 }
 
 fn total_cost(meetings: [Meeting]) -> F64 { math.sum(meetings.map(meeting => meeting.cost)) }
@@ -128,6 +126,12 @@ fn best_bin(guest: [F64], host: [F64]) -> Size {
   sums.find_min_by(sum => sum) else panic("there is a bin")
 }
 
+pub fn Fares.new(senders: [Sender], costs: [List<Int>]) -> Fares {
+  from costs
+
+  Fares { weights: senders.map(sender => sender.weight), costs, cheapest: cheapest_moves(costs) }
+}
+
 fn Fares.meeting(self, take origins: List<Size>, bin: Size, amount: Int) -> Meeting {
   var fare = 0.0
   for sender, origin in origins { fare += @of(sender, origin, bin) }
@@ -145,6 +149,6 @@ fn Fares.to_each_bin(self, origins: [Size], is_counted: fn(Size) -> Bool) -> Lis
   sums
 }
 
-fn Fares.of(self, sender: Size, origin: Size, bin: Size) -> F64 {
+pub fn Fares.of(self, sender: Size, origin: Size, bin: Size) -> F64 {
   @weights[sender] * F64(@costs[origin][bin] - @cheapest[origin])
 }

@@ -29,7 +29,7 @@ pub fn search(
   balanced = Balanced.of(problem) else return 0
   outcome = iterate(edit best, problem, balanced, tolerance, max_sweeps)
   if outcome.stalled_at is some(moves) {
-    optimum = improve_to_cheapest(balanced, moves)
+    optimum = improve_to_cheapest(balanced.costs, moves)
     best.offer_moves(problem, balanced.original_moves(optimum.moves))
     best.offer_potentials(problem, balanced.original_potentials(optimum.potentials))
   }

@@ -3,10 +3,14 @@
 // Each round finds a cheapest plan from each histogram to the blend. Units that meet in a bin, one
 // from each histogram, are then sent to any other bin where it costs less for them to meet. Last,
 // units change partners where that's cheaper still.
+//
+// Two histograms are first paired off in the cheapest way, which leaves the rounds only the details
+// that were too fine for its grid.
 
 import ./apportion { move_up_to }
 import ./balanced { Balanced }
 import ./forest { improve_to_cheapest }
+import ./pairing { pair_off }
 import ./plan { Move, settle_fully }
 import ./problem { are_masses }
 import ./regrouping { regroup }
@@ -27,6 +31,12 @@ pub fn sharpen(edit masses: [Int], take senders: List<Sender>, costs: [List<Int>
     move_up_to(edit masses, bin, first_twin(bin, costs), masses[bin])
   }
 
+  if senders.size == 2 {
+    for edit sender in senders { sender.replan(masses, costs) }
+    pair_off(edit senders, costs)
+    refill(edit masses, senders[0].moves)
+  }
+
   for _ in 0..max_rounds {
     for edit sender in senders { sender.replan(masses, costs) }
 
@@ -43,6 +53,15 @@ pub fn sharpen(edit masses: [Int], take senders: List<Sender>, costs: [List<Int>
   regroup(edit masses, senders, costs)
 }
 
+// Puts the mass where the moves deliver it. It all goes by way of the first bin, so none is lost.
+fn refill(edit masses: [Int], moves: [Move]) {
+  claim masses.sum() == old masses.sum()
+  claim if are_masses(old masses) { are_masses(masses) }
+
+  for bin in 0..masses.size { move_up_to(edit masses, bin, 0, masses[bin]) }
+  for move in moves { move_up_to(edit masses, 0, move.to, move.amount) }
+}
+
 // The first bin that costs the same as this one to reach from everywhere.
 fn first_twin(bin: Size, costs: [List<Int>]) -> Size {
   for other, cost in costs[bin][..bin] {
@@ -55,7 +74,7 @@ fn first_twin(bin: Size, costs: [List<Int>]) -> Size {
 fn Sender.replan(edit self, masses: [Int], costs: [List<Int>]) {
   problem = Balanced.between(@histogram, masses, costs)
   start = problem.restated_moves(settle_fully(@histogram, masses, costs, @moves).moves)
-  @moves = problem.original_moves(improve_to_cheapest(problem, start).moves)
+  @moves = problem.original_moves(improve_to_cheapest(problem.costs, start).moves)
 }
 
 // The bin where one of this bin's units would save the most, if it would save anything.

@@ -18,18 +18,18 @@ data Label { depth: Int, potential: i128 }
 // Relabeling takes about as long as looking through this many sources' costs.
 const sources_per_exchange = 8
 
-// The moves have to carry exactly the problem's masses.
-pub fn improve_to_cheapest(problem: Balanced, moves: [Move]) -> Optimum {
-  sources = problem.supply.size
-  var tree = Forest(sources, problem.demand.size)
-  for move in moves { tree.add(move, problem.costs[move.from][move.to]) }
-  tree.join(problem.costs)
+// Keeps what each item sends or receives, which has to be more than nothing.
+pub fn improve_to_cheapest(costs: [List<Int>], moves: [Move]) -> Optimum {
+  sources = costs.size
+  var tree = Forest(sources, costs[0].size)
+  for move in moves { tree.add(move, costs[move.from][move.to]) }
+  tree.join(costs)
 
   var labels = tree.labels(), next: Size = 0, unimproved = 0
   while unimproved < sources {
     var best: Move? = none, best_saving: i128 = 0
     for _ in 0..sources_per_exchange {
-      (to, saving) = best_target(problem.costs[next], labels[next], labels[sources..])
+      (to, saving) = best_target(costs[next], labels[next], labels[sources..])
       if saving > best_saving {
         (best, best_saving) = (Move { from: next, to, amount: 0 }, saving)
       }
@@ -39,7 +39,7 @@ pub fn improve_to_cheapest(problem: Balanced, moves: [Move]) -> Optimum {
 
     unimproved += sources_per_exchange
     move = best else continue
-    tree.exchange(move.from, sources + move.to, problem.costs[move.from][move.to], labels)
+    tree.exchange(move.from, sources + move.to, costs[move.from][move.to], labels)
     labels = tree.labels()
     unimproved = 0
   }

@@ -19,6 +19,11 @@ test "a bump slides to where the weights put it, and keeps its shape" {
   expect blended.masses == bump(start) and blended.is_settled
 }
 
+test "a bump that belongs halfway between bins is shared between them" {
+  masses = blend([bump(0), bump(7)], [1.0, 1.0], squared_distances(11)).masses
+  expect masses == [0, 0, 0, 5, 20, 25, 10, 0, 0, 0, 0]
+}
+
 test "three histograms blend too" {
   expect blend([bump(0), bump(1), bump(8)], [1.0; 3], squared_distances(11)).masses == bump(3)
 }
