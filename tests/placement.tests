@@ -364,6 +364,16 @@ test "two pictures blend to within 1% of the best, even if long moves are forbid
   expect blended.is_settled and 100 * cost <= 101 * best
 }
 
+test "two peaks meet halfway on two grids of bins that almost coincide" {
+  tenths = List.filled_by(11, at => F64(at) / 10.0)
+  bins = tenths + tenths.map(position => position + 1e-9)
+  costs = costs_between(bins, bins, (a, b) => (a - b) * (a - b))
+  peak = [100] + List.filled(21, 0)
+  blended = real.blend([peak, peak.reversed()], [1.0, 1.0], costs)
+  expect blended.is_settled
+  expect blended.masses[5] + blended.masses[16] == 100
+}
+
 test "a huge float cost doesn't blur crowded bins" {
   bins = on_a_line([0, 1, 2, 10_000, 20_000, 30_000, 40_000])
   var costs = costs_between(bins, bins, squared_distance_in_tenths)
