@@ -128,3 +128,39 @@ test "so do they for costs that aren't distances, or that forbid moves" (seed: u
   expect cost_of_blend(:whole, histograms, weights, costs)
     == best_for_two(histograms, weights, costs)
 }
+
+type FloatCosts = near_twins | log_spaced | steep | offset | mostly_forbidden
+
+fn draw_float_costs(edit rng: Rng, shape: FloatCosts, size: Size) -> List<List<F64>> {
+  (bins, scale) = (List.filled_by(size, at => F64(at)), 1.0.ldexp(rng.below(50)))
+  match shape {
+    :near_twins => {
+      places = bins.map(at => (at / 2.0).floor() + rng.float() / scale)
+      costs_between(places, places, (a, b) => (a - b).powi(2))
+    }
+    :log_spaced => costs_between(bins, bins, (a, b) => (a.exp() - b.exp()).powi(2))
+    :steep => costs_between(bins, bins, (a, b) => (3.0 * (a - b).abs()).exp())
+    :offset => costs_between(bins, bins, (a, b) => scale + (a - b).powi(2))
+    :mostly_forbidden => costs_between(bins, bins, (a, b) => {
+      if a == b or max(a, b) < 8.0 and (a - b).abs() <= 4.0 { (a - b).powi(2) } else { 1e300 }
+    })
+  }
+}
+
+test "two peaks meet in the cheapest bin, however float costs are spread" (
+  seed: u32,
+  shape: FloatCosts,
+) {
+  var rng = random.new(seed)
+  costs = draw_float_costs(edit rng, shape, 40)
+  (first, second) = (rng.below(4), rng.below(each(8, 40)))
+  weights = [F64(1 + rng.below(3)), F64(1 + rng.below(3))]
+  peaks = [first, second].map(peak => List.filled_by(40, bin => if bin == peak { 9 } else { 0 }))
+  fares =
+    List.filled_by(40, bin => weights[0] * costs[first][bin] + weights[1] * costs[second][bin])
+  least = fares.min() else panic("there is a bin")
+  for bin, mass in real.blend(peaks, weights, costs).masses {
+    // The margin is for the rounding of this test's own sums.
+    if mass > 0 { expect fares[bin] <= least * (1.0 + 2.0 * F64.epsilon()) }
+  }
+}
