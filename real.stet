@@ -5,17 +5,19 @@
 
 pub module
 
-import ./core/blending {
-  can_blend, is_blend_of, keeps_sole_histogram, prohibitive_cost, sorted_steps,
-}
+import ./core/blending { can_blend, check_input, is_blend_of, keeps_sole_histogram, smallest_step }
 import ./core/float_costs {
   Costs, Reach, are_at_least, are_finite, check_finite, largest_cost, lower_bound_carries_over,
   rounded_down,
 }
 import ./core/floats { is_at_least, specks, to_specks }
 import ./core/grid { Grid }
+import ./core/needed_cost { needed_cost }
 import ./core/plan { has_one_move_per_pair }
 import ./sinkhorn { Blend, BlendOptions, Plan, Prices, Refusal, Smoothing, Tolerance }
+
+// In a blend, a move that costs this many times more than any that's needed counts as forbidden.
+const headroom = 1e6
 
 // `on_grid` has the masses, and the costs on the grid that reaches all of them.
 pub type Problem { on_grid: sinkhorn.Problem, costs: Costs, reach: Reach }
@@ -154,8 +156,8 @@ spec fn is_staying_cheapest(costs: [List<F64>]) -> Bool {
   }
 }
 
-// How far a blend's grid should reach. Capping a cost that's far above the smoothing and the steps
-// between bins leaves its move just as unused, and keeps the grid fine enough for the others.
+// How far a blend's grid should reach. Capping a cost that's far above the smoothing and the moves
+// that are needed leaves its move just as unused, and keeps the grid fine enough for the others.
 fn blend_reach(histograms: [List<Int>], weights: [F64], costs: [List<F64>], smoothing: F64) -> Reach
     fails Refusal {
   proved require are_finite(costs)
@@ -165,14 +167,15 @@ fn blend_reach(histograms: [List<Int>], weights: [F64], costs: [List<F64>], smoo
     not can_blend(histograms, weights, costs)
   }
 
-  caps = sorted_steps(costs, cost => cost).map(step => max(step, smoothing).ldexp(45))
-  (crowded_cap, typical_cap) = (caps[0], caps[(caps.size - 1) / 2])
-  reach = largest_cost(costs, cost => min(cost, typical_cap).abs())
-  if reach <= crowded_cap { return reach }
+  // A grid that reaches this far is still fine enough for the most crowded bins.
+  fine = max(smallest_step(costs, cost => cost), smoothing).ldexp(45)
+  reach = largest_cost(costs, cost => cost.abs())
+  if reach <= fine { return reach }
 
-  // The most crowded bins get a finer grid, so long as it still reaches the moves that matter.
-  needed = prohibitive_cost(histograms, weights, rounded_down(costs, reach))
-  finer = Grid.reaching(reach).float_above(needed).clamp(crowded_cap, reach)
+  check_input(histograms, weights, rounded_down(costs, reach))
+  offset = max(0.0, costs.filter_map(row => row.min()).min() else panic("there is a cost"))
+  needed = needed_cost(histograms, weights, costs, offset, fine / headroom)
+  finer = min(offset + headroom * needed, reach)
 
   // Only dear costs can be capped.
   max(finer, largest_cost(costs, cost => -cost))

@@ -46,7 +46,7 @@ pub fn Barycenter.new(histograms: [List<Int>], weights: [F64], costs: [List<Int>
 
 // The most that a move costs beyond its bin's cheapest, when each histogram is greedily reshaped
 // into the heaviest. It's at least 1.
-pub fn dearest_move(histograms: [List<Int>], weights: [F64], costs: [List<Int>]) -> Int {
+fn dearest_move(histograms: [List<Int>], weights: [F64], costs: [List<Int>]) -> Int {
   heaviest = histograms[weights.find_max_by(weight => weight) else panic("there is a weight")]
   cheapest = cheapest_moves(costs)
   var dearest = 1

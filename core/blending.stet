@@ -2,8 +2,8 @@
 
 import math
 import ./apportion { apportion }
-import ./barycenter { Barycenter, dearest_move }
-import ./problem { Refusal, are_costs, are_masses, cheapest_moves, check_costs, is_table, total_of }
+import ./barycenter { Barycenter }
+import ./problem { Refusal, are_costs, are_masses, check_costs, is_table, total_of }
 import ./sharpening { sharpen }
 
 pub type Smoothing = F64 where it > 0.0 and it.is_finite()
@@ -164,30 +164,23 @@ fn fractions_of(weights: [F64], count: Size) -> List<F64> fails Refusal {
   scaled.map(weight => weight / sum)
 }
 
-// A cost so far above the moves that a blend needs that dearer ones can be capped there. It's also
-// further from 0 than any negative cost.
-pub fn prohibitive_cost(histograms: [List<Int>], weights: [F64], costs: [List<Int>]) -> i128
-    fails Refusal {
+pub fn check_input(histograms: [List<Int>], weights: [F64], costs: [List<Int>]) fails Refusal {
   claim succeeds == (can_blend(histograms, weights, costs) and are_costs(costs))
 
-  fractions = fractions_of(weights, histograms.size)
+  _ = fractions_of(weights, histograms.size)
   check_costs(costs, costs.size, costs.size)
   _ = common_total(histograms, costs.size)
-
-  offset = cheapest_moves(costs).map(cost => cost.abs()).max() else 0
-  offset + 1_000_000 * i128(dearest_move(histograms, fractions, costs))
 }
 
 // A neighbor gets exp(-step / smoothing) of a bin's mass, which this keeps far below one unit even
 // where the bins are most crowded.
 fn sharp_smoothing(costs: [List<Int>], total: Int) -> F64 {
-  smallest_step = sorted_steps(costs, cost => F64(cost))[0]
-  smallest_step / (F64(total).ln() + 8.0)
+  smallest_step(costs, cost => F64(cost)) / (F64(total).ln() + 8.0)
 }
 
-// How much more each bin's second cheapest move costs than its cheapest. If no bin's moves differ,
-// there is a single step of 1.
-pub fn sorted_steps<Amount: Copy>(costs: [List<Amount>], to_float: fn(Amount) -> F64) -> List<F64> {
+// The least that any bin's second cheapest move costs beyond its cheapest, or 1 if no bin's moves
+// differ.
+pub fn smallest_step<Amount: Copy>(costs: [List<Amount>], to_float: fn(Amount) -> F64) -> F64 {
   var steps = List<F64>()
   for row in costs {
     floats = row.map(to_float)
@@ -195,5 +188,5 @@ pub fn sorted_steps<Amount: Copy>(costs: [List<Amount>], to_float: fn(Amount) ->
     if floats.filter(cost => cost > least).min() is some(next) { steps.push(next - least) }
   }
 
-  if steps.is_empty() { [1.0] } else { steps.sorted() }
+  steps.min() else 1.0
 }

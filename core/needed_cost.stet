@@ -1,0 +1,62 @@
+// Finds how dear a move has to be allowed before histograms with float costs can meet.
+//
+// The table alone can't say. Costs that are far above the steps between bins may be there to forbid
+// their moves, or be ordinary ones between bins that come in close pairs.
+
+import ./floats { split }
+import ./pairing { pair_off }
+import ./plan { Move, settle_fully }
+import ./sharpening { Sender }
+
+// Each histogram that has any weight can meet the heaviest by moves that cost no more than this
+// beyond the offset. It's at least `least`, and otherwise within a factor of 2 of what is needed.
+//
+// The table's dearest cost never counts as needed. Capping it alone leaves the costs in the same
+// order, so a forbidden move that can't be avoided needn't blur the others.
+pub fn needed_cost(
+  histograms: [List<Int>],
+  weights: [F64],
+  costs: [List<F64>],
+  offset: F64,
+  least: F64,
+) -> F64 {
+  heaviest = histograms[weights.find_max_by(weight => weight) else panic("there is a weight")]
+  limits = [least] + magnitudes(costs, offset).filter(limit => limit > least)
+  too_low = limits[..limits.size - 1].partition_point(limit => {
+    tolls = costs.map(row => row.map(cost => Int(cost - offset > limit)))
+    for at, histogram in histograms {
+      if weights[at] > 0.0 and not can_meet_for_free(histogram, heaviest, tolls) { return true }
+    }
+
+    false
+  })
+
+  limits[too_low]
+}
+
+// The power of 2 that's next above each cost but the dearest, once the offset is taken off. They're
+// in order, and none is repeated.
+fn magnitudes(costs: [List<F64>], offset: F64) -> List<F64> {
+  dearest = costs.filter_map(row => row.max()).max() else panic("there is a cost")
+  var exponents = Set<Int>()
+  for row in costs {
+    for cost in row {
+      if offset < cost < dearest { exponents.add(split(cost - offset).exponent) }
+    }
+  }
+
+  // An exponent is that of the last of a float's 53 digits.
+  exponents.keys().sorted().map(exponent => 1.0.ldexp(exponent + 53))
+}
+
+fn can_meet_for_free(first: [Int], second: [Int], tolls: [List<Int>]) -> Bool {
+  stays = List.filled_by(second.size, bin => Move { from: bin, to: bin, amount: second[bin] })
+  var senders = [first, second].map(histogram => Sender {
+    weight: 1.0,
+    histogram,
+    moves: settle_fully(histogram, second, tolls, stays).moves,
+  })
+
+  pair_off(edit senders, tolls)
+  senders.all(sender => sender.moves.all(move => tolls[move.from][move.to] == 0))
+}
