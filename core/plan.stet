@@ -67,6 +67,11 @@ fn Plan.match_the_rest(edit self, costs: [List<Int>]) {
       if @unsent[from] == 0 { break }
       @add_up_to(Move { from, to, amount: @unsent[from] })
     }
+
+    // If the source had any left, no target would want any, and yet the totals are equal.
+    prove @unsent[from] == 0 or every amount in @unreceived { amount == 0 }
+    prove @unsent[from] == 0 or @unreceived.sum() == 0
+    prove @unsent[from] == 0
   }
 }
 
