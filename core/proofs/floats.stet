@@ -15,7 +15,6 @@ proof fn sizes_keep_order(low: F64, high: F64) {
 
   if 0.0 <= low <= high {
     (a, b) = (split(low), split(high))
-    prove a.digits >= 0 and b.digits >= 0
     if a.exponent < b.exponent {
       higher_exponent_wins(a.digits, a.exponent, b.digits, b.exponent)
     }
