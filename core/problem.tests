@@ -29,6 +29,13 @@ test "there is one cost in range for each pair" {
   expect Problem([1], [1], [[1]], prices) fails :cost_out_of_range
 }
 
+// The claims share max_cost with the code, so they would let it drift from what README.md says.
+test "a cost may be 10^18, and no more" {
+  sign = each(1, -1)
+  expect Problem([1], [1], [[sign * 10.pow(18)]]) succeeds
+  expect Problem([1], [1], [[sign * (10.pow(18) + 1)]]) fails :cost_out_of_range
+}
+
 test "a refusal says what is wrong" {
   expect "{Refusal.unequal_totals(3, 2)}" == "the totals 3 and 2 aren't equal"
 }
