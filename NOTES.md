@@ -1,5 +1,9 @@
 # Notes
 
+## Open questions
+- Should a blend of three or more histograms be allowed to need a forbidden move that another blend avoids? Today it can, and it's still reported as settled. Always finding the cheapest such blend is NP-hard. A blend could report its cost, which would show a forbidden move, or search harder and take several times as long.
+- Should a float cost that's hugely negative, and that the plan doesn't use, blur the others? Today it does. `solve` then says that the tolerance wasn't met, but a blend gives no sign. Telling them apart would take wider numbers, and so more time and memory in every call.
+
 ## Rules that must always hold
 1. A plan sends and receives exactly each item's mass. Mass that is left unmatched is listed, and there is none unless I priced it.
 2. No amount in a plan is negative. It has at most one move for a pair, and no move of 0.
@@ -12,7 +16,7 @@
 
 ## Other rules
 - A price is an offer for every unit, so a unit stays unmatched whenever that is cheaper than moving it, even if the totals are equal. To leave only the surplus, set the two prices so that together they exceed every cost.
-- A blend is the histograms' barycenter: the histogram on the same bins that is cheapest to reach from all of them, by weight. It isn't the bin-by-bin mean.
+- A blend is the histograms' barycenter: the histogram on the same bins that is cheapest to reach from all of them, by weight. It isn't the bin-by-bin mean. A settled blend of two, with no smoothing, is the cheapest there is, to the precision that README.md gives.
 - A plan's moves are in order of source, and then of target.
 - The same input always gives the same answer, even where several plans or blends tie.
 - `:one_part_in` is measured against whichever bound is nearer to 0. So if the cheapest cost is 0, only equal bounds meet it.
@@ -21,4 +25,4 @@
 - A blend's weights needn't add up to 1. They can't be negative, or all 0.
 - Unmatched mass can't be priced in a blend, so unequal totals are always refused there.
 - A blend with a smoothing is settled when its histograms' plans disagree about at most one part in 10,000 of the mass. One with none is settled if it gets through all its stages within `max_sweeps`, which doesn't limit the sharpening that follows.
-- Making a blend's units whole keeps mass near where it belongs, as the costs measure nearness, whatever order the bins are in. With a smoothing, each bin gets its smoothed amount, rounded up or down.
+- Making a blend's units whole keeps mass near where it belongs, as the costs measure nearness, whatever order the bins are in. With a smoothing, each bin gets the amount that the iteration settled on, rounded up or down.

@@ -42,36 +42,33 @@ The options may be left out.
 
 - **The tolerance** is `:one_part_in(1000)` by default, which is 0.1% of the whole cost, including what unmatched mass costs. `:absolute(gap)` sets it as a cost, and `:absolute(0)` asks for the cheapest plan. If `max_sweeps` (100,000) runs out first, the plan is still real and the bounds are still true.
 - **A blend** is sharp by default, however its bins are spaced, and so can be jagged where mass belongs between two bins. For a picture, set `smoothing` to about the cost between two neighboring bins.
-- **For costs that are floats,** `import vendor/sinkhorn/real`, which has its own `Problem`, `Options`, `solve` and `blend`. Its bounds are floats that are rounded outward, so `:absolute(0.0)` is seldom reported as met. Costs are told apart to about one part in 10¹⁷ of the dearest that the plan needs, and less finely for many items. So huge masses on far cheaper moves can miss the tolerance too.
+- **For costs that are floats,** `import vendor/sinkhorn/real`, which has its own `Problem`, `Options`, `solve` and `blend`. Its bounds are floats that are rounded outward, so `:absolute(0.0)` is seldom reported as met. Costs are told apart to about one part in 10¹⁷ of the dearest that the plan needs, or of the most negative cost or price even if it's unused, and less finely for many items. So a plan that's mostly of far cheaper moves can miss the tolerance too.
 - **Limits.** Masses may be 0, and costs may be negative. A problem's masses, on both sides together, have to fit in an Int. A whole cost is within ±10¹⁸, and a float has to be finite. To forbid a move, give it a huge cost.
 
 ## How close a blend is
 
-A blend isn't always the very cheapest, and it comes with no bounds on its cost. This is how far above the best a settled one was on random inputs, with squared distances and no smoothing. They're measurements, and other inputs may do worse.
+A blend of three or more histograms isn't always the very cheapest, and no blend comes with bounds on its cost. This is how far above the best a settled one was on random inputs, with squared distances and no smoothing. They're measurements, and other inputs may do worse.
 
 | Histograms | Typically | The worst seen |
 |-|-|-|
 | Two to four on a line, evenly spaced or not | The cheapest | The cheapest |
-| Two of up to 128 units, on any bins | The cheapest | The cheapest |
-| Two of more units, scattered in a plane | 0.4% or less | 2% |
-| Two pictures of more units, with several to a pixel | 0.7% or less | 2% |
-| Two pictures of more units, with one to a pixel or fewer | 3% or less | 5% |
+| Two, on any bins | The cheapest | The cheapest |
 | Three to five in a plane, of 2 or 3 units | The cheapest | 5% |
 
 - For three or more larger histograms in a plane, the best wasn't worked out.
-- A blend that isn't the cheapest can cost more than one of its own histograms would. That's usual with plain distances, where either of two histograms with equal weights is itself a cheapest blend.
-- Forbidding long moves makes a blend of over 128 units rougher. Sparse pictures were up to 17% above the best with moves of at most 3 pixels, and a full one of 32 by 32 has been 8% above it. With moves of at most 2 pixels, some sparse blends could only be reached by a forbidden move, though the best needed none.
-- In a plane, a detail with less than one part in 10,000 of the mass can be rougher than the rest. So can one whose moves cost 10¹³ times less than those needed elsewhere.
-- With a `smoothing`, the blend is softer and costs more. Each bin gets its smoothed amount, rounded up or down so that mass stays near where it belongs.
-- A float cost that's over 3 × 10¹³ times the typical cost between neighboring bins counts as forbidding its move, and isn't told apart from a dearer one.
+- A blend that isn't the cheapest can cost more than one of its own histograms would.
+- **A blend of three or more may need a forbidden move, though another blend needs none.** That happened to up to half of the sparse pictures whose units all had to go just as far as was allowed. To find out, `solve` from each histogram to the blend.
+- With three or more in a plane, a detail with less than one part in 10,000 of the mass can be rougher than the rest. In any blend, so can one whose moves cost 10¹¹ times less than those needed elsewhere, as when a forbidden move can't be avoided.
+- With a `smoothing`, the blend is softer and costs more. Each bin gets the amount that the iteration settled on, rounded up or down so that mass stays near where it belongs. That's nearly always within one part in 10,000 of the total from the exact amount, but with very unequal weights it has been 0.2% out. A smoothing far below the cost between neighboring bins may not settle.
+- A float cost may count as forbidding its move, and not be told apart from a dearer one. For that it has to be over a million times the dearest move by which each histogram can meet the heaviest, and over 3 × 10¹³ times both the smoothing and the cost between the closest bins. The table's very dearest cost may count so even if it's needed, so give every forbidden move the same one.
 
 ## How it works
 
 Sinkhorn's iteration rescales rows and columns in logarithms, and halves its smoothing at each stage. The smoothed plan is rounded by shifting mass around its cycles until none is left, and its potentials give the lower bound. If the iteration stalls short of the tolerance, as it does between histograms that are almost the same, the network simplex method finishes from the rounded plan.
 
-Time and memory grow with the number of pairs. At the default tolerance on one core, 1,000 items on each side typically take 0.3 s, and 3,000 take 3 s. The slowest inputs that were tried took 20 s and 500 MB at that size.
+Time and memory grow with the number of pairs. At the default tolerance on one core, 1,000 items on each side typically take 0.3 s, and 3,000 take 3 s. The slowest inputs that were tried took 20 s and 500 MB at that size. 10 items against 80,000 take under a second, either way round.
 
-A blend runs the same iteration with a plan for each histogram, and is rounded along a tree that joins neighboring bins. With no smoothing asked for, the stages go on until the most crowded bins are sharp. The simplex method then finds exact plans, and units are moved to any bin that makes those cheaper. Last, the units of the 128 dearest meetings change partners wherever that saves more. Three pictures of 32 by 32 take 1 to 2 s. Three histograms on 1,000 scattered points take about 4 s, or up to 20 s if some points are far more crowded than the rest, and on 3,000 points about 45 s and 450 MB.
+A blend runs the same iteration with a plan for each histogram, and is rounded along a tree that joins neighboring bins. With no smoothing asked for, the stages go on until the most crowded bins are sharp. The simplex method then finds exact plans, and for two histograms the cheapest places to meet. Units are moved to any bin that makes those cheaper. Last, the units of the 128 dearest meetings change partners wherever that saves more. Three pictures of 32 by 32 take 1 to 2 s. Three histograms on 1,000 scattered points take about 4 s, or up to 20 s if some points are far more crowded than the rest, and on 3,000 points about 45 s and 450 MB. Two on 3,000 points take about 16 s and 700 MB.
 
 ## What's proved
 
@@ -89,8 +86,8 @@ The compiler also checks that the package reads no clock, random number or anyth
 
 ## What's only tested
 
-- That a call ends and doesn't panic. Indexes and arithmetic that aren't proved safe are checked at run time.
+- That a call ends and doesn't panic, and how long it takes. Indexes and arithmetic that aren't proved safe are checked at run time.
 - That the bounds get close, and that `max_sweeps` is kept to. The proofs allow bounds that are far apart, and for floats infinite ones, as when a total overflows. Solutions are compared with trying every plan, and with a minimum-cost flow.
 - Where any other blend puts its mass, and when it's settled. Sharp blends are compared with the cheapest on a line, and for two histograms anywhere. Smoothed ones are compared with the textbook iteration.
 - That groups of bins keep their amounts in a settled blend, if they're far apart compared with their width and any smoothing, and every histogram has the same amount in each.
-- Which `Refusal` a bad input gets, and the table that `costs_between` makes.
+- Which `Refusal` a bad input gets, the order of a plan's moves, and the table that `costs_between` makes.

@@ -2,8 +2,7 @@
 //
 // Every plan can be the cheapest for the blend, and every meeting in its best bin, while other
 // partners would meet for far less in bins that the blend doesn't use. So each histogram in turn
-// has its units dealt out afresh among the meetings, each of which then goes to its best bin. For
-// two histograms, that gives the cheapest blend there is, if every meeting takes part.
+// has its units dealt out afresh among the meetings, each of which then goes to its best bin.
 
 import math
 import ./apportion { move_up_to }
