@@ -1,6 +1,7 @@
 // Blends beside a rebate, which is a negative cost.
 
-import sinkhorn { BlendOptions, costs_between }
+import random
+import sinkhorn { BlendOptions, blend, costs_between }
 import sinkhorn/real
 
 const positions = [0.0, 1.0, 2.0, 1000.0, 1001.0, 1002.0, 5000.0, 5001.0]
@@ -30,4 +31,95 @@ test "a blend beside an ordinary rebate is right, and settled" {
   spare = each(0, 1)
   blended = real.blend(two_groups(spare), [1.0, 1.0], costs_with(1e6), options)
   expect blended.masses == [0, 4, 0, 0, 6, 0, 0, spare] and blended.is_settled
+}
+
+// Two peaks in the first 9 of 11 bins, whose blend belongs halfway between them. Any spare units
+// start in bin 9, and belong in bin 10 if that move has a rebate.
+data Peaks { histograms: List<List<Int>>, halfway: List<Int> }
+
+fn draw_peaks(edit rng: random.Rng) -> Peaks {
+  (first, stride, spare) = (rng.below(3), 1 + rng.below(3), rng.below(3))
+  Peaks {
+    histograms: [first, first + 2 * stride].map(bin => peak_at(bin) + [spare, 0]),
+    halfway: peak_at(first + stride) + [0, spare],
+  }
+}
+
+fn peak_at(bin: Int) -> List<Int> {
+  List.filled_by(9, at => if at == bin { 7 } else { 0 })
+}
+
+fn squared_distances(bins: Size) -> List<List<Int>> {
+  List.filled_by(bins, from => List.filled_by(bins, to => (from - to) * (from - to)))
+}
+
+test "settled peaks meet halfway beside any float rebate, and a modest one settles" (seed: u32) {
+  var rng = random.new(seed)
+  peaks = draw_peaks(edit rng)
+  unit = 1.0.ldexp(rng.below(400) - 200)
+  offset = each(0.0, 1.0, -1.0).ldexp(rng.below(44))
+  rebate = 1.0.ldexp(rng.below(each(80, 800)))
+  var costs = squared_distances(11).map(row => row.map(cost => unit * (offset + F64(cost))))
+  costs[9][10] = unit * (offset - rebate)
+  if rng.below(2) == 0 { costs[10][0] = F64.max_value() }
+
+  options = each(BlendOptions {}, BlendOptions { smoothing: 0.1 * unit, max_sweeps: 5000 })
+  blended = real.blend(peaks.histograms, [1.0, 1.0], costs, options)
+  expect if blended.is_settled { blended.masses == peaks.halfway } else { rebate > 1e13 }
+}
+
+test "so do they beside any whole rebate, which only blurs a smoothed blend that earns it" (
+  seed: u32,
+) {
+  var rng = random.new(seed)
+  peaks = draw_peaks(edit rng)
+  rebate = 1 + rng.below(10.pow(each(3, 13, 16, 18)))
+  var costs = squared_distances(11)
+  costs[9][10] = -rebate
+
+  options = each(BlendOptions {}, BlendOptions { smoothing: 0.1, max_sweeps: 5000 })
+  may_blur = options.smoothing is not none and peaks.halfway[10] > 0 and rebate > 10.pow(13)
+  blended = blend(peaks.histograms, [1.0, 1.0], costs, options)
+  expect if blended.is_settled { blended.masses == peaks.halfway } else { may_blur }
+}
+
+// Once a rebate outweighs every other cost, all the mass that can earn it does.
+test "a whole rebate that's already decisive changes no settled blend by growing" (seed: u32) {
+  var rng = random.new(seed)
+  masses = List.filled_by(5, _ => 1 + rng.below(100))
+  histograms = [masses, masses.reversed()]
+  (from, to) = (rng.below(5), rng.below(5))
+  options = BlendOptions { smoothing: 1.0, max_sweeps: 5000 }
+  var costs = squared_distances(5)
+  costs[from][to] = -1000
+  modest = blend(histograms, [1.0, 2.0], costs, options)
+  expect modest.is_settled
+
+  costs[from][to] = -(10.pow(each(13, 16, 17, 18)))
+  huge = blend(histograms, [1.0, 2.0], costs, options)
+  for bin, mass in modest.masses {
+    // One may be rounded up, and the other down.
+    if huge.is_settled { expect (huge.masses[bin] - mass).abs() <= 1 }
+  }
+}
+
+// A unit earns just as much in either histogram's bin, so the distances decide among those.
+test "a rebate for staying in any bin leaves each group its amount in a settled blend" (seed: u32) {
+  var rng = random.new(seed), order = List.filled_by(8, bin => bin)
+  rng.shuffle(edit order)
+  rebate = 10.0.powi(rng.below(40))
+  var costs = costs_between(order, order, (a, b) => {
+    if a == b { -rebate } else { (positions[a] - positions[b]).powi(2) }
+  })
+
+  if rng.below(2) == 0 {
+    costs = costs.map(row => row.map(cost => if cost > 1e7 { 1e300 } else { cost }))
+  }
+
+  histograms = [[3, 0, 0, 5, 0, 0, 0, 0], [0, 0, 3, 0, 0, 5, 0, 0]].map(
+    masses => order.map(bin => masses[bin])
+  )
+  blended = real.blend(histograms, [1.0, 1.0], costs)
+  in_first = List.filled_by(8, at => if order[at] < 3 { blended.masses[at] } else { 0 }).sum()
+  expect if blended.is_settled { in_first == 3 } else { rebate > 1e13 }
 }
