@@ -2,7 +2,6 @@
 
 ## Open questions
 - Should a blend of three or more histograms be allowed to need a forbidden move that another blend avoids? Today it can, and it's still reported as settled. Always finding the cheapest such blend is NP-hard. A blend could report its cost, which would show a forbidden move, or search harder and take several times as long.
-- Should a float cost that's hugely negative, and that the plan doesn't use, blur the others? Today it does. `solve` then says that the tolerance wasn't met, but a blend gives no sign. Telling them apart would take wider numbers, and so more time and memory in every call.
 
 ## Rules that must always hold
 1. A plan sends and receives exactly each item's mass. Mass that is left unmatched is listed, and there is none unless I priced it.
@@ -11,7 +10,7 @@
 4. No plan costs less than the lower bound, and the plan I'm given costs no more than the upper bound.
 5. I'm told that my tolerance was met only when the two bounds are that close.
 6. A blend has the same total mass as each histogram in it, and no negative bin.
-7. Where the mass lies in groups that are far apart, compared with their width and any smoothing, and each of my histograms has the same amount in a group, a settled blend has that amount there too.
+7. Where the mass lies in groups that are far apart, compared with their width and any smoothing, and each of my histograms has the same amount in a group, a settled blend has that amount there too, however negative a cost inside one of them is.
 8. With no smoothing asked for, and where staying in a bin is cheaper than any move out of it, a histogram that is blended only with itself, or has all the weight, comes back unchanged.
 
 ## Other rules
@@ -24,5 +23,5 @@
 - `max_sweeps` limits only the iteration. Once the simplex method has taken over, it runs until the plan is the cheapest.
 - A blend's weights needn't add up to 1. They can't be negative, or all 0.
 - Unmatched mass can't be priced in a blend, so unequal totals are always refused there.
-- A blend with a smoothing is settled when its histograms' plans disagree about at most one part in 10,000 of the mass. One with none is settled if it gets through all its stages within `max_sweeps`, which doesn't limit the sharpening that follows.
+- A blend with a smoothing is settled when its histograms' plans disagree about at most one part in 10,000 of the mass. One with none is settled if it gets through all its stages within `max_sweeps`, which doesn't limit the sharpening that follows. Neither is settled beside a negative cost that's past the limits in README.md.
 - Making a blend's units whole keeps mass near where it belongs, as the costs measure nearness, whatever order the bins are in. With a smoothing, each bin gets the amount that the iteration settled on, rounded up or down.

@@ -62,6 +62,15 @@ A blend of three or more histograms isn't always the very cheapest, and no blend
 - With a `smoothing`, the blend is softer and costs more. Each bin gets the amount that the iteration settled on, rounded up or down so that mass stays near where it belongs. That's nearly always within one part in 10,000 of the total from the exact amount, but with very unequal weights it has been 0.2% out. A smoothing far below the cost between neighboring bins may not settle.
 - A float cost may count as forbidding its move, and not be told apart from a dearer one. For that it has to be over a million times the dearest move by which each histogram can meet the heaviest, and over 3 × 10¹³ times both the smoothing and the cost between the closest bins. The table's very dearest cost may count so even if it's needed, so give every forbidden move the same one.
 
+## Negative costs in a blend
+
+A blend beside an ordinary rebate is settled like any other. A huge one isn't refused, but if it blurs the costs that decide the blend, `is_settled` is false. The total is then still right, but the mass may be anywhere.
+
+- **The limit is 2⁴⁵, or about 3.5 × 10¹³, times the cost between the closest bins,** or times the smoothing if that's more. So with squared distances between bins that are 1 apart, -10¹³ is fine and -10¹⁴ isn't.
+- Where bins almost coincide, the limit is higher. It's never under a million times the dearest move by which each histogram can meet the heaviest, leaving out the table's very dearest cost and an offset that all the costs share. If every bin has a huge rebate, all the other moves count as needed.
+- With floats, it applies with or without a smoothing, and whether or not the move is used. It doesn't apply to empty histograms, or to a sole one that comes back unchanged.
+- With whole costs, it applies only with a smoothing, and to a move out of a bin that has some of the blended mass.
+
 ## How it works
 
 Sinkhorn's iteration rescales rows and columns in logarithms, and halves its smoothing at each stage. The smoothed plan is rounded by shifting mass around its cycles until none is left, and its potentials give the lower bound. If the iteration stalls short of the tolerance, as it does between histograms that are almost the same, the network simplex method finishes from the rounded plan.

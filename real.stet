@@ -5,7 +5,10 @@
 
 pub module
 
-import ./core/blending { can_blend, check_input, is_blend_of, keeps_sole_histogram, smallest_step }
+import ./core/blending {
+  can_blend, check_input, is_blend_of, keeps_sole_histogram, kept_histogram, smallest_step,
+}
+import ./core/blurring { fine_reach, headroom, is_blurred_by, least_charge }
 import ./core/float_costs {
   Costs, Reach, are_at_least, are_finite, check_finite, largest_cost, lower_bound_carries_over,
   rounded_down,
@@ -15,9 +18,6 @@ import ./core/grid { Grid }
 import ./core/needed_cost { needed_cost }
 import ./core/plan { has_one_move_per_pair }
 import ./sinkhorn { Blend, BlendOptions, Plan, Prices, Refusal, Smoothing, Tolerance }
-
-// In a blend, a move that costs this many times more than any that's needed counts as forbidden.
-const headroom = 1e6
 
 // `on_grid` has the masses, and the costs on the grid that reaches all of them.
 pub type Problem { on_grid: sinkhorn.Problem, costs: Costs, reach: Reach }
@@ -144,10 +144,23 @@ pub fn blend(
     Smoothing(grid.steps(amount).clamp(F64.smallest_normal(), F64.max_value()))
   })
 
-  sinkhorn.blend(histograms, weights, rounded_down(costs, reach), BlendOptions {
-    ..options,
-    smoothing,
-  })
+  on_grid = BlendOptions { ..options, smoothing }
+  blended = blending.blend(histograms, weights, rounded_down(costs, reach), on_grid)
+  is_settled = blended.is_settled and not is_blurred(histograms, weights, costs, options)
+  Blend { ..blended, is_settled }
+}
+
+// The grid reaches every rebate, so even one that no mass can earn may blur the other costs.
+fn is_blurred(
+  histograms: [List<Int>],
+  weights: [F64],
+  costs: [List<F64>],
+  options: BlendOptions,
+) -> Bool {
+  if kept_histogram(histograms, weights, costs, options) is not none { return false }
+
+  rebate = largest_cost(costs, cost => -cost)
+  is_blurred_by(rebate, histograms, weights, costs, options.smoothing else 0.0)
 }
 
 spec fn is_staying_cheapest(costs: [List<F64>]) -> Bool {
@@ -167,13 +180,12 @@ fn blend_reach(histograms: [List<Int>], weights: [F64], costs: [List<F64>], smoo
     not can_blend(histograms, weights, costs)
   }
 
-  // A grid that reaches this far is still fine enough for the most crowded bins.
-  fine = max(smallest_step(costs, cost => cost), smoothing).ldexp(45)
+  fine = fine_reach(costs, smoothing)
   reach = largest_cost(costs, cost => cost.abs())
   if reach <= fine { return reach }
 
   check_input(histograms, weights, rounded_down(costs, reach))
-  offset = max(0.0, costs.filter_map(row => row.min()).min() else panic("there is a cost"))
+  offset = least_charge(costs)
   needed = needed_cost(histograms, weights, costs, offset, fine / headroom)
   finer = min(offset + headroom * needed, reach)
 

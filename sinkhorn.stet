@@ -3,7 +3,10 @@
 pub module
 
 import ./core/best { Best }
-import ./core/blending { can_blend, is_blend_of, is_staying_cheapest, keeps_sole_histogram }
+import ./core/blending {
+  can_blend, is_blend_of, is_staying_cheapest, keeps_sole_histogram, largest_rebate,
+}
+import ./core/blurring { is_blurred_by }
 import ./core/bounds { exact_cost, is_lower_bound }
 import ./core/plan { has_one_move_per_pair }
 import ./core/problem { are_costs }
@@ -81,7 +84,25 @@ pub fn blend(
     keeps_sole_histogram(result.masses, histograms, weights)
   }
 
-  blending.blend(histograms, weights, costs, options)
+  blended = blending.blend(histograms, weights, costs, options)
+  is_settled = blended.is_settled and not is_blurred(histograms, weights, costs, options)
+  Blend { ..blended, is_settled }
+}
+
+// Whole costs are only rounded in the iteration, which never sees an empty bin's moves. Without a
+// smoothing, its answer is then sharpened by the exact costs.
+fn is_blurred(
+  histograms: [List<Int>],
+  weights: [F64],
+  costs: [List<Int>],
+  options: BlendOptions,
+) -> Bool {
+  smoothing = options.smoothing else return false
+  rebate = largest_rebate(histograms, weights, costs)
+  if rebate == 0 { return false }
+
+  floats = costs.map(row => row.map(cost => F64(cost)))
+  is_blurred_by(F64(rebate), histograms, weights, floats, smoothing)
 }
 
 // Makes the table of costs between two lists of items, such as points or the middles of bins.

@@ -3,7 +3,7 @@
 import math
 import ./apportion { apportion }
 import ./barycenter { Barycenter }
-import ./problem { Refusal, are_costs, are_masses, check_costs, is_table, total_of }
+import ./problem { Refusal, are_costs, are_masses, cheapest_moves, check_costs, is_table, total_of }
 import ./sharpening { sharpen }
 
 pub type Smoothing = F64 where it > 0.0 and it.is_finite()
@@ -15,7 +15,8 @@ pub data BlendOptions {
   max_sweeps: Size = 100_000,
 }
 
-// If `is_settled` is false, the sweeps ran out. The total is still right, but the shape is rough.
+// If `is_settled` is false, the sweeps ran out or a negative cost was too large. The total is still
+// right, but the mass may be in the wrong bins.
 pub data Blend { masses: List<Int>, is_settled: Bool, sweeps: Int }
 
 pub fn blend(
@@ -38,9 +39,7 @@ pub fn blend(
     return Blend { masses: List.filled(bins, 0), is_settled: true, sweeps: 0 }
   }
 
-  if options.smoothing is none
-      and sole_histogram(histograms, weights) is some(at)
-      and favors_staying(costs, histograms[at]) {
+  if kept_histogram(histograms, weights, costs, options) is some(at) {
     return Blend { masses: histograms[at], is_settled: true, sweeps: 0 }
   }
 
@@ -106,6 +105,17 @@ spec fn has_all_the_weight(sole: [Int], histograms: [List<Int>], weights: [F64])
   every at, weight in weights { weight == 0.0 or histograms[at] == sole }
 }
 
+// The position of a histogram that is the blend as it stands, so that nothing need be worked out.
+pub fn kept_histogram<Amount: Ordered>(
+  histograms: [List<Int>],
+  weights: [F64],
+  costs: [List<Amount>],
+  options: BlendOptions,
+) -> Size? {
+  at = try sole_histogram(histograms, weights)
+  if options.smoothing is none and favors_staying(costs, histograms[at]) { at } else { none }
+}
+
 // The position of the one histogram that has any weight, though it may be listed several times.
 fn sole_histogram(histograms: [List<Int>], weights: [F64]) -> Size? {
   claim if weights.size == histograms.size and (any weight in weights { weight > 0.0 }) {
@@ -125,12 +135,25 @@ fn sole_histogram(histograms: [List<Int>], weights: [F64]) -> Size? {
 }
 
 // Whether none of the histogram's mass has a move that's cheaper than staying in its bin.
-fn favors_staying(costs: [List<Int>], histogram: [Int]) -> Bool {
+fn favors_staying<Amount: Ordered>(costs: [List<Amount>], histogram: [Int]) -> Bool {
   for from, row in costs {
     if histogram[from] > 0 and row.any(cost => cost < row[from]) { return false }
   }
 
   true
+}
+
+// How far below 0 the costs go, for the moves that any of the blended mass could make.
+pub fn largest_rebate(histograms: [List<Int>], weights: [F64], costs: [List<Int>]) -> Int {
+  cheapest = cheapest_moves(costs)
+  var rebate = 0
+  for at, histogram in histograms {
+    for bin, mass in histogram {
+      if weights[at] > 0.0 and mass > 0 { rebate = max(rebate, -cheapest[bin]) }
+    }
+  }
+
+  rebate
 }
 
 fn common_total(histograms: [List<Int>], bins: Size) -> Int fails Refusal {

@@ -20,15 +20,9 @@ pub fn needed_cost(
   offset: F64,
   least: F64,
 ) -> F64 {
-  heaviest = histograms[weights.find_max_by(weight => weight) else panic("there is a weight")]
   limits = [least] + magnitudes(costs, offset).filter(limit => limit > least)
   too_low = limits[..limits.size - 1].partition_point(limit => {
-    tolls = costs.map(row => row.map(cost => Int(cost - offset > limit)))
-    for at, histogram in histograms {
-      if weights[at] > 0.0 and not can_meet_for_free(histogram, heaviest, tolls) { return true }
-    }
-
-    false
+    not can_meet(histograms, weights, costs, offset, limit)
   })
 
   limits[too_low]
@@ -37,7 +31,7 @@ pub fn needed_cost(
 // The power of 2 that's next above each cost but the dearest, once the offset is taken off. They're
 // in order, and none is repeated.
 fn magnitudes(costs: [List<F64>], offset: F64) -> List<F64> {
-  dearest = costs.filter_map(row => row.max()).max() else panic("there is a cost")
+  dearest = dearest_cost(costs)
   var exponents = Set<Int>()
   for row in costs {
     for cost in row {
@@ -47,6 +41,28 @@ fn magnitudes(costs: [List<F64>], offset: F64) -> List<F64> {
 
   // An exponent is that of the last of a float's 53 digits.
   exponents.keys().sorted().map(exponent => 1.0.ldexp(exponent + 53))
+}
+
+pub fn dearest_cost(costs: [List<F64>]) -> F64 {
+  costs.filter_map(row => row.max()).max() else panic("there is a cost")
+}
+
+// Whether each histogram that has any weight can meet the heaviest by moves that cost no more than
+// the limit beyond the offset.
+pub fn can_meet(
+  histograms: [List<Int>],
+  weights: [F64],
+  costs: [List<F64>],
+  offset: F64,
+  limit: F64,
+) -> Bool {
+  heaviest = histograms[weights.find_max_by(weight => weight) else panic("there is a weight")]
+  tolls = costs.map(row => row.map(cost => Int(cost - offset > limit)))
+  for at, histogram in histograms {
+    if weights[at] > 0.0 and not can_meet_for_free(histogram, heaviest, tolls) { return false }
+  }
+
+  true
 }
 
 fn can_meet_for_free(first: [Int], second: [Int], tolls: [List<Int>]) -> Bool {

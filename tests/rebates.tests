@@ -60,7 +60,7 @@ test "settled peaks meet halfway beside any float rebate, and a modest one settl
   offset = each(0.0, 1.0, -1.0).ldexp(rng.below(44))
   rebate = 1.0.ldexp(rng.below(each(80, 800)))
   var costs = squared_distances(11).map(row => row.map(cost => unit * (offset + F64(cost))))
-  costs[9][10] = unit * (offset - rebate)
+  costs[9][10] = unit * (min(offset, 0.0) - rebate)
   if rng.below(2) == 0 { costs[10][0] = F64.max_value() }
 
   options = each(BlendOptions {}, BlendOptions { smoothing: 0.1 * unit, max_sweeps: 5000 })
@@ -122,4 +122,65 @@ test "a rebate for staying in any bin leaves each group its amount in a settled 
   blended = real.blend(histograms, [1.0, 1.0], costs)
   in_first = List.filled_by(8, at => if order[at] < 3 { blended.masses[at] } else { 0 }).sum()
   expect if blended.is_settled { in_first == 3 } else { rebate > 1e13 }
+}
+
+test "the limit is 2^45 times the cost between the closest bins, or the smoothing if that's more" {
+  (options, limit) =
+    each((BlendOptions {}, 1.0.ldexp(45)), (BlendOptions { smoothing: 8.0 }, 8.0.ldexp(45)))
+  expect real.blend(two_groups(0), [1.0, 1.0], costs_with(limit), options).is_settled
+  expect not real.blend(two_groups(0), [1.0, 1.0], costs_with(limit + 1.0), options).is_settled
+}
+
+test "bins that almost coincide don't make an ordinary rebate or offset too large" {
+  tenths = List.filled_by(11, at => F64(at) / 10.0)
+  bins = tenths + tenths.map(position => position + 1e-7)
+  offset = each(0.0, -0.04, -5.0, 5.0)
+  var costs = costs_between(bins, bins, (a, b) => offset + (a - b) * (a - b))
+  costs[3][4] -= each(0.0, 1.0, 1e5)
+  peak = [100] + List.filled(21, 0)
+  blended = real.blend([peak, peak.reversed()], [1.0, 1.0], costs)
+  expect blended.is_settled and blended.masses[5] + blended.masses[16] == 100
+}
+
+test "costs that are all negative blur nothing, at any scale" {
+  scale = each(1e-200, 1.0, 1e200)
+  likeness = squared_distances(9).map(row => row.map(cost => -scale * (-F64(cost) / 4.0).exp()))
+  blended = real.blend([peak_at(0), peak_at(2)], [1.0, 1.0], likeness)
+  expect blended.is_settled and blended.masses == peak_at(1)
+}
+
+test "a huge rebate blurs a blend that can't avoid a forbidden move too" {
+  costs = costs_with(1e30).map(row => row.map(cost => if cost > 4.0 { 1e300 } else { cost }))
+  histograms: List<List<Int>> = [[5, 0, 0, 5, 0, 0, 0, 0], [0, 0, 4, 0, 0, 6, 0, 0]]
+  expect not real.blend(histograms, [1.0, 1.0], costs).is_settled
+}
+
+test "a huge rebate leaves a blend settled if there's nothing to decide" {
+  var costs = costs_with(1e30)
+  (sole, empty) = (two_groups(0)[0], List.filled(8, 0))
+  expect real.blend([empty, empty], [1.0, 1.0], costs).is_settled
+  kept = real.blend([sole, sole], [1.0, 1.0], costs)
+  expect kept.is_settled and kept.masses == sole
+
+  // Now the first bin's mass should move, by a margin that the rebate hides.
+  costs[0][0] = 2.0
+  expect not real.blend([sole, sole], [1.0, 1.0], costs).is_settled
+}
+
+test "a forbidden move blurs nothing where every bin has an ordinary rebate" {
+  rebate = each(1.0, 1e3, 1e6, 1e9, 1e13)
+  var costs = squared_distances(5).map(row => row.map(cost => F64(cost)))
+  for bin, edit row in costs { row[bin] = -rebate }
+
+  // The peaks can't reach each other's bins, so neither can stay and earn it.
+  (costs[0][4], costs[4][0]) = (1e300, 1e300)
+  blended = real.blend([[7, 0, 0, 0, 0], [0, 0, 0, 0, 7]], [1.0, 1.0], costs)
+  expect blended.is_settled and blended.masses == [0, 0, 7, 0, 0]
+}
+
+test "nor does it where one small rebate stands out from a huge offset" {
+  var costs = squared_distances(9).map(row => row.map(cost => 1e14 + F64(cost)))
+  (costs[7][8], costs[8][0]) = (-1.0, 1e300)
+  blended = real.blend([peak_at(2), peak_at(4)], [1.0, 1.0], costs)
+  expect blended.is_settled and blended.masses == peak_at(3)
 }

@@ -1,0 +1,70 @@
+// Tells when a huge cost blurs the ones that decide a blend. A dear cost can be capped, but the
+// arithmetic has to reach as far as any rebate, which is a negative cost.
+
+import ./blending { smallest_step }
+import ./float_costs { largest_cost }
+import ./needed_cost { can_meet, dearest_cost }
+
+// A blend tells two costs apart beside one that's 2 to this power times their difference.
+const resolved_digits = 45
+
+// A cost dwarfs those that are this many times nearer to 0.
+pub const headroom = 1e6
+
+// Whether the rebate hides the step between the closest bins, and also dwarfs the dearest move that
+// the histograms need. Bins that almost coincide needn't be told apart if their mass has far to go.
+pub fn is_blurred_by(
+  rebate: F64,
+  histograms: [List<Int>],
+  weights: [F64],
+  costs: [List<F64>],
+  smoothing: F64,
+) -> Bool {
+  if rebate <= smoothing.ldexp(resolved_digits) { return false }
+
+  (offset, dwarfed) = (shared_offset(costs, rebate), rebate / headroom)
+  dwarfs_all = dearest_allowed(costs, offset) <= dwarfed
+
+  // If every bin has such a rebate, it mustn't pass for the step between them.
+  step = smallest_step(costs, cost => {
+    if dwarfs_all and cost - offset < -dwarfed { offset } else { cost }
+  })
+
+  rebate > step.ldexp(resolved_digits)
+    and (dwarfs_all or can_meet(histograms, weights, costs, offset, dwarfed))
+    and not can_meet(histograms, weights, costs, offset, -dwarfed)
+}
+
+// A grid that reaches this far is still fine enough for the most crowded bins.
+pub fn fine_reach(costs: [List<F64>], smoothing: F64) -> F64 {
+  fine = max(smallest_step(costs, cost => cost), smoothing).ldexp(resolved_digits)
+  rebate = largest_cost(costs, cost => -cost)
+  if rebate == 0.0 { return fine }
+
+  // A rebate in every bin would pass for the step between them. That may cost the grid a few
+  // digits, but past those it's the forbidding cost that has to give way.
+  without_rebates =
+    max(smallest_step(costs, cost => max(cost, 0.0)), smoothing).ldexp(resolved_digits)
+  min(fine, max(256.0 * max(without_rebates, rebate), headroom * dearest_allowed(costs, 0.0)))
+}
+
+// The least cost that isn't a rebate, or 0 if that may be one that only forbids its moves.
+pub fn least_charge(costs: [List<F64>]) -> F64 {
+  dearest = dearest_cost(costs)
+  costs.filter_map(row => row.filter(cost => 0.0 <= cost < dearest).min()).min() else 0.0
+}
+
+// The most that a move costs beyond the offset, but for the dearest cost, which may only forbid.
+fn dearest_allowed(costs: [List<F64>], offset: F64) -> F64 {
+  dearest = dearest_cost(costs)
+  largest_cost(costs, cost => if cost == dearest { 0.0 } else { cost - offset })
+}
+
+// What every move costs, going by the cost of staying that's nearest to 0. One that's about as
+// large as the rebate may be a rebate itself, and a grid that reaches the rebate keeps all its
+// digits.
+fn shared_offset(costs: [List<F64>], rebate: F64) -> F64 {
+  stays = List.filled_by(costs.size, bin => costs[bin][bin])
+  offset = stays.min_by(cost => cost.abs()) else panic("there is a bin")
+  if offset.abs() < rebate / 64.0 { offset } else { 0.0 }
+}
