@@ -184,3 +184,23 @@ test "nor does it where one small rebate stands out from a huge offset" {
   blended = real.blend([peak_at(2), peak_at(4)], [1.0, 1.0], costs)
   expect blended.is_settled and blended.masses == peak_at(3)
 }
+
+// Only a blend with two units in the first group lets both histograms earn the rebate.
+test "a rebate both ways doesn't draw a far group's mass into a settled blend" {
+  var costs = costs_with(0.0)
+  (costs[0][1], costs[1][0]) = (-1e9, -1e9)
+  blended = real.blend([[1, 0, 0, 1, 0, 0, 0, 0], [0, 1, 0, 0, 0, 1, 0, 0]], [1.0, 1.0], costs)
+  expect blended.masses[..3].sum() == 1 or not blended.is_settled
+}
+
+test "nor does a lopsided group lose mass by earning one, with a smoothing" {
+  bins = [0, 1, 2, 1000, 1001]
+  var costs = costs_between(bins, bins, (a, b) => (a - b) * (a - b))
+  costs[0][1] = -1_000_000_000
+  histograms: List<List<Int>> = [
+    [10_000_000, 0, 0, 100, 0],
+    [4_260_000, 520_000, 5_220_000, 100, 0],
+  ]
+  blended = blend(histograms, [1.0, 1.0], costs, BlendOptions { smoothing: 1.0 })
+  expect blended.masses[3..].sum() == 100 or not blended.is_settled
+}
