@@ -257,6 +257,44 @@ test "so do they when a float cost forbids them" (seed: u32) {
   expect groups.amounts_in(blended.masses) == groups.amounts
 }
 
+// Squared distances, but for a rebate on one move inside a group, and perhaps on the way back.
+fn Groups.costs_with(self, edit rng: random.Rng, rebate: F64) -> List<List<F64>> {
+  corner = @corners[rng.below(@corners.size)]
+  inside =
+    List.filled_by(@bins.size, at => at).filter(at => squared_distance(@bins[at], corner) <= 8)
+  (from, to) = (inside[rng.below(inside.size)], inside[rng.below(inside.size)])
+  var costs = costs_between(@bins, @bins, (a, b) => F64(squared_distance(a, b)))
+  costs[from][to] = -rebate
+  if rng.below(2) == 0 { costs[to][from] = -rebate }
+  costs
+}
+
+test "beside a rebate within the limit, a blend is settled just if its groups keep their amounts" (
+  seed: u32,
+) {
+  set_time_limit(120s)
+  var rng = random.new(seed)
+  groups = draw_groups(edit rng, each(30, 3000))
+  weights = groups.histograms.map(_ => F64(1 + rng.below(3)))
+  rebate = 10.0.powi(rng.below(14))
+  costs = groups.costs_with(edit rng, rebate)
+    .map(row => row.map(cost => cost.to_int() else panic("it's whole")))
+  options = each(BlendOptions {}, BlendOptions { smoothing: 1.0 })
+  blended = blend(groups.histograms, weights, costs, options)
+  expect blended.is_settled == (groups.amounts_in(blended.masses) == groups.amounts)
+}
+
+test "groups keep their amounts in a settled blend, however negative a float cost is" (seed: u32) {
+  set_time_limit(120s)
+  var rng = random.new(seed)
+  groups = draw_groups(edit rng, each(30, 3000))
+  weights = groups.histograms.map(_ => F64(1 + rng.below(3)))
+  rebate = 1.0.ldexp(rng.below([80, 1024][rng.below(2)]))
+  options = each(BlendOptions {}, BlendOptions { smoothing: 1.0, max_sweeps: 5000 })
+  blended = real.blend(groups.histograms, weights, groups.costs_with(edit rng, rebate), options)
+  if blended.is_settled { expect groups.amounts_in(blended.masses) == groups.amounts }
+}
+
 const uneven = [0, 1, 2, 10, 20, 30, 40]
 
 fn peak_at(bin: Size) -> List<Int> {
