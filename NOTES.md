@@ -2,6 +2,7 @@
 
 ## Open questions
 - Should a blend of three or more histograms be allowed to need a forbidden move that another blend avoids? Today it can, and it's still reported as settled. Always finding the cheapest such blend is NP-hard. A blend could report its cost, which would show a forbidden move, or search harder and take several times as long.
+- Should a blend be settled if rebates really pay for moving mass between far-apart groups? A move and its way back that both cost -1e9 can do that, and the blend that breaks rule 7 is then the cheapest. Today it's returned, and isn't settled.
 
 ## Rules that must always hold
 1. A plan sends and receives exactly each item's mass. Mass that is left unmatched is listed, and there is none unless I priced it.
@@ -23,5 +24,5 @@
 - `max_sweeps` limits only the iteration. Once the simplex method has taken over, it runs until the plan is the cheapest.
 - A blend's weights needn't add up to 1. They can't be negative, or all 0.
 - Unmatched mass can't be priced in a blend, so unequal totals are always refused there.
-- A blend with a smoothing is settled when its histograms' plans disagree about at most one part in 10,000 of the mass. One with none is settled if it gets through all its stages within `max_sweeps`, which doesn't limit the sharpening that follows. Neither is settled beside a negative cost that's past the limits in README.md.
+- A blend with a smoothing is settled when its histograms' plans disagree about at most one part in 10,000 of the mass. One with none is settled if it gets through all its stages within `max_sweeps`, which doesn't limit the sharpening that follows. Neither is settled beside a negative cost that's past the limits in README.md, or that has moved mass between far-apart groups.
 - Making a blend's units whole keeps mass near where it belongs, as the costs measure nearness, whatever order the bins are in. With a smoothing, each bin gets the amount that the iteration settled on, rounded up or down.

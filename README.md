@@ -71,6 +71,8 @@ A blend beside an ordinary rebate is settled like any other. A huge one isn't re
 - With floats, it applies with or without a smoothing, and whether or not the move is used. It doesn't apply to empty histograms, or to a sole one that comes back unchanged.
 - With whole costs, it applies only with a smoothing, and to a move out of a bin that has some of the blended mass.
 
+A smaller rebate can still move mass between groups that are far apart, though every histogram has the same amount in each. Several rebates may pay for the trip, and with a smoothing one may mix a small group with a huge one. Such a blend isn't settled either. Groups count as far apart if every move between them costs over 16 times the dearest within any, plus from 8 to 52 times the smoothing, which is more for a larger total.
+
 ## How it works
 
 Sinkhorn's iteration rescales rows and columns in logarithms, and halves its smoothing at each stage. The smoothed plan is rounded by shifting mass around its cycles until none is left, and its potentials give the lower bound. If the iteration stalls short of the tolerance, as it does between histograms that are almost the same, the network simplex method finishes from the rounded plan.

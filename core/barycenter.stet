@@ -44,21 +44,28 @@ pub fn Barycenter.new(histograms: [List<Int>], weights: [F64], costs: [List<Int>
   Barycenter { members, bins: costs.size, total: F64(histograms[0].sum()) }
 }
 
-// The most that a move costs beyond its bin's cheapest, when each histogram is greedily reshaped
-// into the heaviest. It's at least 1.
+// The most that a greedy move costs beyond its bin's cheapest. It's at least 1.
 fn dearest_move(histograms: [List<Int>], weights: [F64], costs: [List<Int>]) -> Int {
-  heaviest = histograms[weights.find_max_by(weight => weight) else panic("there is a weight")]
   cheapest = cheapest_moves(costs)
   var dearest = 1
-  for at, histogram in histograms {
-    if weights[at] == 0.0 { continue }
-    stays = List.filled_by(costs.size, bin => Move { from: bin, to: bin, amount: histogram[bin] })
-    for move in settle_fully(histogram, heaviest, costs, stays).moves {
-      dearest = max(dearest, costs[move.from][move.to] - cheapest[move.from])
-    }
+  for move in greedy_moves(histograms, weights, costs) {
+    dearest = max(dearest, costs[move.from][move.to] - cheapest[move.from])
   }
 
   dearest
+}
+
+// The moves that greedily reshape each histogram that has any weight into the heaviest.
+pub fn greedy_moves(histograms: [List<Int>], weights: [F64], costs: [List<Int>]) -> List<Move> {
+  heaviest = histograms[weights.find_max_by(weight => weight) else panic("there is a weight")]
+  var moves = List<Move>()
+  for at, histogram in histograms {
+    if weights[at] == 0.0 { continue }
+    stays = List.filled_by(costs.size, bin => Move { from: bin, to: bin, amount: histogram[bin] })
+    moves.append(settle_fully(histogram, heaviest, costs, stays).moves)
+  }
+
+  moves
 }
 
 // Halves the smoothing down to the one given. Returns false if the sweeps run out before the

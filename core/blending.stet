@@ -3,6 +3,7 @@
 import math
 import ./apportion { apportion }
 import ./barycenter { Barycenter }
+import ./groups { keeps_groups }
 import ./problem { Refusal, are_costs, are_masses, cheapest_moves, check_costs, is_table, total_of }
 import ./sharpening { sharpen }
 
@@ -44,7 +45,7 @@ pub fn blend(
   }
 
   var barycenter = Barycenter(histograms, fractions, costs)
-  is_settled = if options.smoothing is some(smoothing) {
+  var is_settled = if options.smoothing is some(smoothing) {
     barycenter.run(smoothing, options.max_sweeps)
   } else {
     barycenter.approach(sharp_smoothing(costs, total), options.max_sweeps)
@@ -52,6 +53,11 @@ pub fn blend(
 
   var masses = apportion(barycenter.shares(), total, costs)
   if is_settled and options.smoothing is none { sharpen(edit masses, barycenter.senders(), costs) }
+  if is_settled and largest_rebate(histograms, fractions, costs) > 0 {
+    spread = (options.smoothing else 0.0) * negligible_tail(total)
+    is_settled = keeps_groups(masses, histograms, fractions, costs, spread)
+  }
+
   Blend { masses, is_settled, sweeps: barycenter.sweeps }
 }
 
@@ -195,11 +201,14 @@ pub fn check_input(histograms: [List<Int>], weights: [F64], costs: [List<Int>]) 
   _ = common_total(histograms, costs.size)
 }
 
-// A neighbor gets exp(-step / smoothing) of a bin's mass, which this keeps far below one unit even
-// where the bins are most crowded.
+// With this little smoothing, no unit strays to a neighbor even where the bins are most crowded.
 fn sharp_smoothing(costs: [List<Int>], total: Int) -> F64 {
-  smallest_step(costs, cost => F64(cost)) / (F64(total).ln() + 8.0)
+  smallest_step(costs, cost => F64(cost)) / negligible_tail(total)
 }
+
+// A move gets exp(-cost / smoothing) of a bin's mass. That's far below one unit if it costs this
+// many times the smoothing.
+fn negligible_tail(total: Int) -> F64 { F64(total).ln() + 8.0 }
 
 // The least that any bin's second cheapest move costs beyond its cheapest, or 1 if no bin's moves
 // differ.

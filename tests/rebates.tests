@@ -204,3 +204,13 @@ test "nor does a lopsided group lose mass by earning one, with a smoothing" {
   blended = blend(histograms, [1.0, 1.0], costs, BlendOptions { smoothing: 1.0 })
   expect blended.masses[3..].sum() == 100 or not blended.is_settled
 }
+
+test "rebates may draw mass from a group that isn't far, and the blend is settled" {
+  var costs = squared_distances(7)
+  (costs[0][1], costs[1][0]) = (-1000, -1000)
+  for (third, is_near) in [(5, true), (6, false)] {
+    histograms = [0, 1].map(first => List.filled_by(7, bin => Int(bin == first or bin == third)))
+    blended = blend(histograms, [1.0, 1.0], costs)
+    expect blended.masses == [1, 1, 0, 0, 0, 0, 0] and blended.is_settled == is_near
+  }
+}
