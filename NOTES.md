@@ -1,7 +1,6 @@
 # Notes
 
 ## Open questions
-- Should a blend of three or more histograms be allowed to need a forbidden move that another blend avoids? Today it can, and it's still reported as settled. Always finding the cheapest such blend is NP-hard. A blend could report its cost, which would show a forbidden move, or search harder and take several times as long.
 - Should a blend be settled if rebates really pay for moving mass between far-apart groups? A move and its way back that both cost -1e9 can do that, and the blend that breaks rule 7 is then the cheapest. Today it's returned, and isn't settled.
 
 ## Rules that must always hold
@@ -13,10 +12,13 @@
 6. A blend has the same total mass as each histogram in it, and no negative bin.
 7. Where the mass lies in groups that are far apart, compared with their width and any smoothing, and each of my histograms has the same amount in a group, a settled blend has that amount there too, however negative a cost inside one of them is.
 8. With no smoothing asked for, and where staying in a bin is cheaper than any move out of it, a histogram that is blended only with itself, or has all the weight, comes back unchanged.
+9. No plan from one of my histograms to the blend costs less than that histogram's lower bound, and there is one that costs no more than its upper bound.
 
 ## Other rules
 - A price is an offer for every unit, so a unit stays unmatched whenever that is cheaper than moving it, even if the totals are equal. To leave only the surplus, set the two prices so that together they exceed every cost.
 - A blend is the histograms' barycenter: the histogram on the same bins that is cheapest to reach from all of them, by weight. It isn't the bin-by-bin mean. A settled blend of two, with no smoothing, is the cheapest there is, to the precision that README.md gives.
+- A huge cost is only a cost. A blend of three or more may need a forbidden move that another blend avoids, and still be settled.
+- A blend's `max_sweeps` doesn't limit the search for its bounds, and its `sweeps` doesn't count that search.
 - A plan's moves are in order of source, and then of target.
 - The same input always gives the same answer, even where several plans or blends tie.
 - `:one_part_in` is measured against whichever bound is nearer to 0. So if the cheapest cost is 0, only equal bounds meet it.
