@@ -11,13 +11,14 @@ import ./core/blending {
 import ./core/blurring { fine_reach, headroom, is_blurred_by, least_charge }
 import ./core/float_costs {
   Costs, Reach, are_at_least, are_finite, check_finite, largest_cost, lower_bound_carries_over,
-  rounded_down,
+  moving_total, rounded_down,
 }
-import ./core/floats { is_at_least, specks, to_specks }
+import ./core/floats { is_at_least, is_at_most, specks, to_specks }
 import ./core/grid { Grid }
 import ./core/needed_cost { needed_cost }
 import ./core/plan { has_one_move_per_pair }
-import ./sinkhorn { Blend, BlendOptions, Plan, Prices, Refusal, Smoothing, Tolerance }
+import ./core/problem { can_reshape, reshaping }
+import ./sinkhorn { BlendOptions, Plan, Prices, Refusal, Smoothing, Tolerance }
 
 // `on_grid` has the masses, and the costs on the grid that reaches all of them.
 pub type Problem { on_grid: sinkhorn.Problem, costs: Costs, reach: Reach }
@@ -27,6 +28,12 @@ pub data Options { tolerance: Tolerance<F64> = :one_part_in(1000), max_sweeps: S
 
 // The cheapest cost, and this plan's, are both from `lower` to `upper`.
 pub data Solution { plan: Plan, lower: F64, upper: F64, is_tolerance_met: Bool, sweeps: Int }
+
+// The cheapest cost of reshaping a histogram into a blend is from `lower` to `upper`.
+pub data Bounds { lower: F64, upper: F64 }
+
+// The same as sinkhorn's, but for the type of its bounds.
+pub data Blend { masses: List<Int>, bounds: List<Bounds>, is_settled: Bool, sweeps: Int }
 
 pub fn Problem.new(
   take supply: List<Int>,
@@ -90,7 +97,7 @@ pub fn solve(problem: Problem, options: Options = Options {}) -> Solution {
       break
     }
 
-    capped = problem.costs.on_grid(problem.on_grid.supply, problem.on_grid.demand, reach) catch _ {
+    capped = problem.costs.regrid(problem.on_grid, reach) catch _ {
       panic("the same masses were accepted before")
     }
 
@@ -137,6 +144,12 @@ pub fn blend(
     keeps_sole_histogram(result.masses, histograms, weights)
   }
 
+  claim if succeeds {
+    result.bounds.size == histograms.size and every at, histogram in histograms {
+      result.bounds[at].are_true_of(histogram, result.masses, costs)
+    }
+  }
+
   check_finite(costs)
   reach = blend_reach(histograms, weights, costs, options.smoothing else 0.0)
   grid = Grid.reaching(reach)
@@ -145,9 +158,33 @@ pub fn blend(
   })
 
   on_grid = BlendOptions { ..options, smoothing }
-  blended = blending.blend(histograms, weights, rounded_down(costs, reach), on_grid)
-  is_settled = blended.is_settled and not is_blurred(histograms, weights, costs, options)
-  Blend { ..blended, is_settled }
+  placed = blending.place(histograms, weights, rounded_down(costs, reach), on_grid)
+  Blend {
+    bounds: histograms.map(histogram => bounds_between(histogram, placed.masses, costs)),
+    is_settled: placed.is_settled and not is_blurred(histograms, weights, costs, options),
+    sweeps: placed.sweeps,
+    masses: placed.masses,
+  }
+}
+
+// This starts again from the floats, since the blend's grid may have capped a move that's needed.
+fn bounds_between(histogram: [Int], masses: [Int], costs: [List<F64>]) -> Bounds {
+  proved require can_reshape(histogram, masses, costs), are_finite(costs)
+  claim result.are_true_of(histogram, masses, costs)
+
+  reach = largest_cost(costs, cost => cost.abs())
+  on_grid = reshaping(histogram, masses, rounded_down(costs, reach))
+  solution = solve(Problem { on_grid, costs: Costs { moves: costs, unmatched: none }, reach })
+  Bounds { lower: solution.lower, upper: solution.upper }
+}
+
+spec fn Bounds.are_true_of(self, histogram: [Int], masses: [Int], costs: [List<F64>]) -> Bool {
+  (every plan: Plan {
+    if plan.reshapes(histogram, masses) { is_at_most(@lower, moving_total(plan, costs)) }
+  })
+    and any plan: Plan {
+      plan.reshapes(histogram, masses) and is_at_least(@upper, moving_total(plan, costs))
+    }
 }
 
 // The grid reaches every rebate, so even one that no mass can earn may blur the other costs.
@@ -197,7 +234,7 @@ fn blend_reach(histograms: [List<Int>], weights: [F64], costs: [List<F64>], smoo
 // a move dearer than this can't be the cheapest, so the costs can be capped there.
 fn Problem.needed_reach(self, best: Solution) -> F64 {
   rebate = @costs.largest(cost => -cost)
-  units = F64(@on_grid.supply.sum() + @on_grid.demand.sum()) + 1.0
+  units = F64(i128(@on_grid.supply.sum()) + @on_grid.demand.sum()) + 1.0
   items = F64(@on_grid.supply.size + @on_grid.demand.size) + 2.0
 
   // Either that one move costs more than the whole of the best plan so far, or it costs more than

@@ -7,9 +7,9 @@ import ./core/blending {
   can_blend, is_blend_of, is_staying_cheapest, keeps_sole_histogram, largest_rebate,
 }
 import ./core/blurring { is_blurred_by }
-import ./core/bounds { exact_cost, is_lower_bound }
+import ./core/bounds { exact_cost, is_lower_bound, moving_cost }
 import ./core/plan { has_one_move_per_pair }
-import ./core/problem { are_costs }
+import ./core/problem { are_costs, can_reshape, reshaping }
 import ./core/search { search }
 import ./core/tolerance { are_that_close, is_within }
 
@@ -17,7 +17,6 @@ pub type Smoothing = blending.Smoothing
 
 pub type Parts = tolerance.Parts
 
-pub type Blend = blending.Blend
 pub type BlendOptions = blending.BlendOptions
 pub type Move = plan.Move
 pub type Plan = plan.Plan
@@ -70,6 +69,19 @@ spec fn overpays_within(tolerance: Tolerance<Int>, paid: Int, other: Int) -> Boo
   }
 }
 
+// The cheapest cost of reshaping a histogram into a blend is from `lower` to `upper`.
+pub data Bounds { lower: i128, upper: i128 }
+
+pub data Blend {
+  masses: List<Int>,
+  // Each histogram has one, in order. Neither its weight nor the smoothing enters into the cost.
+  bounds: List<Bounds>,
+  // If this is false, the sweeps ran out or a negative cost was too large. The total and the bounds
+  // are still right, but the mass may be in the wrong bins.
+  is_settled: Bool,
+  sweeps: Int,
+}
+
 // The weighted average of histograms that have the same bins and the same total. It's the histogram
 // that is cheapest to reach from all of them, so two bumps blend into one bump between them.
 pub fn blend(
@@ -84,9 +96,36 @@ pub fn blend(
     keeps_sole_histogram(result.masses, histograms, weights)
   }
 
-  blended = blending.blend(histograms, weights, costs, options)
-  is_settled = blended.is_settled and not is_blurred(histograms, weights, costs, options)
-  Blend { ..blended, is_settled }
+  claim if succeeds {
+    result.bounds.size == histograms.size and every at, histogram in histograms {
+      result.bounds[at].are_true_of(histogram, result.masses, costs)
+    }
+  }
+
+  placed = blending.place(histograms, weights, costs, options)
+  Blend {
+    bounds: histograms.map(histogram => bounds_between(histogram, placed.masses, costs)),
+    is_settled: placed.is_settled and not is_blurred(histograms, weights, costs, options),
+    sweeps: placed.sweeps,
+    masses: placed.masses,
+  }
+}
+
+fn bounds_between(histogram: [Int], masses: [Int], costs: [List<Int>]) -> Bounds {
+  proved require can_reshape(histogram, masses, costs), are_costs(costs)
+  claim result.are_true_of(histogram, masses, costs)
+
+  solution = solve(reshaping(histogram, masses, costs))
+  Bounds { lower: solution.lower, upper: solution.upper }
+}
+
+spec fn Bounds.are_true_of(self, histogram: [Int], masses: [Int], costs: [List<Int>]) -> Bool {
+  (every plan: Plan {
+    if plan.reshapes(histogram, masses) { @lower <= moving_cost(plan, costs) }
+  })
+    and any plan: Plan {
+      plan.reshapes(histogram, masses) and moving_cost(plan, costs) <= @upper
+    }
 }
 
 // Whole costs are only rounded in the iteration, which never sees an empty bin's moves. Without a

@@ -16,16 +16,15 @@ pub data BlendOptions {
   max_sweeps: Size = 100_000,
 }
 
-// If `is_settled` is false, the sweeps ran out or a negative cost was too large. The total is still
-// right, but the mass may be in the wrong bins.
-pub data Blend { masses: List<Int>, is_settled: Bool, sweeps: Int }
+// Where a blend puts its mass, before its cost is known.
+pub data Placement { masses: List<Int>, is_settled: Bool, sweeps: Int }
 
-pub fn blend(
+pub fn place(
   histograms: [List<Int>],
   weights: [F64],
   costs: [List<Int>],
   options: BlendOptions,
-) -> Blend fails Refusal {
+) -> Placement fails Refusal {
   claim succeeds == (can_blend(histograms, weights, costs) and are_costs(costs))
   claim if succeeds { is_blend_of(result.masses, histograms) }
   claim if succeeds and options.smoothing is none and is_staying_cheapest(costs) {
@@ -37,11 +36,11 @@ pub fn blend(
   check_costs(costs, bins, bins)
   total = common_total(histograms, bins)
   if total == 0 {
-    return Blend { masses: List.filled(bins, 0), is_settled: true, sweeps: 0 }
+    return Placement { masses: List.filled(bins, 0), is_settled: true, sweeps: 0 }
   }
 
   if kept_histogram(histograms, weights, costs, options) is some(at) {
-    return Blend { masses: histograms[at], is_settled: true, sweeps: 0 }
+    return Placement { masses: histograms[at], is_settled: true, sweeps: 0 }
   }
 
   var barycenter = Barycenter(histograms, fractions, costs)
@@ -58,7 +57,7 @@ pub fn blend(
     is_settled = keeps_groups(masses, histograms, fractions, costs, spread)
   }
 
-  Blend { masses, is_settled, sweeps: barycenter.sweeps }
+  Placement { masses, is_settled, sweeps: barycenter.sweeps }
 }
 
 // All that a blend asks of its input, apart from each cost's being in range.

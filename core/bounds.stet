@@ -14,9 +14,13 @@ pub type Potential = Int where -max_potential <= it <= max_potential
 
 // What a plan's moves cost, along with its unmatched mass.
 pub spec fn exact_cost(plan: Plan, problem: Problem) -> Int {
-  moving = plan.moves.sum(move => move.amount * unit_cost(problem.costs, move))
+  moving = moving_cost(plan, problem.costs)
   prices = problem.unmatched else return moving
   moving + prices.unsent * plan.unsent.sum() + prices.unreceived * plan.unreceived.sum()
+}
+
+pub spec fn moving_cost(plan: Plan, costs: [List<Int>]) -> Int {
+  plan.moves.sum(move => move.amount * unit_cost(costs, move))
 }
 
 pub spec fn unit_cost(costs: [List<Int>], move: Move) -> Int {

@@ -6,7 +6,7 @@ import ./bounds { exact_cost, is_lower_bound }
 import ./floats { is_at_least, is_at_most, specks, specks_keep_order }
 import ./grid { Grid }
 import ./plan { Move, Plan, are_between }
-import ./problem { Prices, Problem, Refusal, are_costs, are_masses, is_cost, is_table }
+import ./problem { Prices, Problem, Refusal, are_costs, are_masses, is_cost, is_table, with_costs }
 
 pub data Costs { moves: List<List<F64>>, unmatched: Prices<F64>? }
 
@@ -74,12 +74,25 @@ pub fn Costs.on_grid(self, supply: [Int], demand: [Int], reach: Reach) -> Proble
   claim if succeeds { result.supply == supply and result.demand == demand }
   claim if succeeds { @are_no_less_than(result, Grid.reaching(reach).step()) }
 
-  unmatched = @unmatched.map(prices => Prices {
+  Problem(supply, demand, rounded_down(@moves, reach), @rounded_prices(reach))
+}
+
+// The same, for the masses of a problem that's on another grid.
+pub fn Costs.regrid(self, masses: Problem, reach: Reach) -> Problem {
+  claim if succeeds {
+    result.supply == masses.supply and result.demand == masses.demand
+  }
+
+  claim if succeeds { @are_no_less_than(result, Grid.reaching(reach).step()) }
+
+  with_costs(masses, rounded_down(@moves, reach), @rounded_prices(reach))
+}
+
+fn Costs.rounded_prices(self, reach: Reach) -> Prices<Int>? {
+  @unmatched.map(prices => Prices {
     unsent: to_steps(prices.unsent, reach),
     unreceived: to_steps(prices.unreceived, reach),
   })
-
-  Problem(supply, demand, rounded_down(@moves, reach), unmatched)
 }
 
 // What a plan costs, or a little more. It has a grid of its own, for just the costs that it pays.
@@ -159,11 +172,15 @@ pub spec fn Costs.suit(self, supply: [Int], demand: [Int]) -> Bool {
 // What the claims mean by a cost. These count in specks, so nothing is rounded.
 
 pub spec fn Costs.exact_total(self, plan: Plan) -> Int {
-  moving = plan.moves.sum(move => move.amount * unit_cost(@moves, move))
+  moving = moving_total(plan, @moves)
   prices = @unmatched else return moving
   moving
     + specks(prices.unsent) * plan.unsent.sum()
     + specks(prices.unreceived) * plan.unreceived.sum()
+}
+
+pub spec fn moving_total(plan: Plan, costs: [List<F64>]) -> Int {
+  plan.moves.sum(move => move.amount * unit_cost(costs, move))
 }
 
 spec fn unit_cost(costs: [List<F64>], move: Move) -> Int {

@@ -144,6 +144,10 @@ pub spec fn Plan.is_plan_for(self, problem: Problem) -> Bool {
     and (problem.unmatched is not none or @is_complete())
 }
 
+pub spec fn Plan.reshapes(self, histogram: [Int], masses: [Int]) -> Bool {
+  @accounts_for(histogram, masses) and @is_complete()
+}
+
 pub spec fn Plan.accounts_for(self, supply: [Int], demand: [Int]) -> Bool {
   @is_sound()
     and @unsent.size == supply.size

@@ -39,10 +39,12 @@ pub type Problem {
   pub readonly unmatched: Prices<Int>?,
 }
   claim are_masses(@supply) and are_masses(@demand)
-  claim @supply.sum() + @demand.sum() <= Int.max_value()
+  claim @supply.sum() <= Int.max_value()
   claim is_table(@costs, @supply.size, @demand.size) and are_costs(@costs)
   claim if @unmatched is some(prices) {
-    is_cost(prices.unsent) and is_cost(prices.unreceived)
+    is_cost(prices.unsent)
+      and is_cost(prices.unreceived)
+      and @supply.sum() + @demand.sum() <= Int.max_value()
   } else {
     @supply.sum() == @demand.sum()
   }
@@ -87,6 +89,45 @@ pub fn Problem.new(
   }
 
   Problem { supply, demand, costs, unmatched }
+}
+
+// The problem of reshaping a histogram into its blend. With nothing unmatched, the search never
+// adds up the two sides, so each may have all that an Int holds.
+pub fn reshaping(histogram: [Int], masses: [Int], take costs: List<List<Int>>) -> Problem {
+  proved require can_reshape(histogram, masses, costs), are_costs(costs)
+  claim result.supply == histogram and result.demand == masses
+  claim result.costs == old costs and result.unmatched is none
+
+  Problem { supply: histogram, demand: masses, costs, unmatched: none }
+}
+
+// The same masses at other costs. Unlike `Problem.new`, this accepts those of any reshaping.
+pub fn with_costs(problem: Problem, take costs: List<List<Int>>, unmatched: Prices<Int>?) -> Problem
+    fails Refusal {
+  claim if succeeds {
+    result.supply == problem.supply and result.demand == problem.demand
+  }
+
+  claim if succeeds { result.costs == old costs and result.unmatched == unmatched }
+
+  if problem.unmatched is not none or unmatched is not none {
+    return Problem(problem.supply, problem.demand, costs, unmatched)
+  }
+
+  check_costs(costs, problem.supply.size, problem.demand.size)
+  reshaping(problem.supply, problem.demand, costs)
+}
+
+pub spec fn can_reshape<Amount: Exact>(
+  histogram: [Int],
+  masses: [Int],
+  costs: [List<Amount>],
+) -> Bool {
+  are_masses(histogram)
+    and are_masses(masses)
+    and histogram.sum() == masses.sum()
+    and histogram.sum() <= Int.max_value()
+    and is_table(costs, histogram.size, masses.size)
 }
 
 pub fn total_of(masses: [Int]) -> Int fails Refusal {

@@ -56,15 +56,13 @@ test "with a smoothing, each bin gets the textbook amount, rounded up or down" (
   options = BlendOptions { smoothing }
   floats = costs.map(row => row.map(cost => F64(cost)))
   amounts = smoothed_blend(histograms, weights, costs, smoothing)
-  for blended in [
-    blend(histograms, weights, costs, options),
-    real.blend(histograms, weights, floats, options),
-  ] {
-    expect blended.is_settled
-
+  whole = blend(histograms, weights, costs, options)
+  float = real.blend(histograms, weights, floats, options)
+  expect whole.is_settled and float.is_settled
+  for blended in [whole.masses, float.masses] {
     // A settled blend may still be out by one part in 10,000 of the mass.
     for bin, amount in amounts {
-      expect (F64(blended.masses[bin]) - amount).abs() < 1.0 + 1e-4 * F64(masses.sum())
+      expect (F64(blended[bin]) - amount).abs() < 1.0 + 1e-4 * F64(masses.sum())
     }
   }
 }

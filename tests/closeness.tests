@@ -24,14 +24,15 @@ fn cost_of_blend(
   costs: [List<Int>],
 ) -> i128 {
   shares = weights.map(weight => F64(weight))
-  blended = match kind {
-    :whole => blend(histograms, shares, costs)
-    :float => real.blend(histograms, shares, costs.map(row => row.map(cost => F64(cost) / 100.0)))
+  masses = match kind {
+    :whole => blend(histograms, shares, costs).masses
+    :float =>
+      real.blend(histograms, shares, costs.map(row => row.map(cost => F64(cost) / 100.0))).masses
   }
 
   var total: i128 = 0
   for at, histogram in histograms {
-    total += weights[at] * cheapest_plan(histogram, blended.masses, costs)
+    total += weights[at] * cheapest_plan(histogram, masses, costs)
   }
 
   total

@@ -29,18 +29,20 @@ fn settled_blend(
     options.smoothing = if kind is :float { amount / 100.0 } else { amount }
   }
 
-  blended = match kind {
-    :whole => blend(histograms, weights, costs_between(bins, bins, squared_distance), options)
-    :float => real.blend(
-      histograms,
-      weights,
-      costs_between(bins, bins, squared_distance_in_tenths),
-      options,
-    )
+  (masses, is_settled) = match kind {
+    :whole => {
+      blended = blend(histograms, weights, costs_between(bins, bins, squared_distance), options)
+      (blended.masses, blended.is_settled)
+    }
+    :float => {
+      costs = costs_between(bins, bins, squared_distance_in_tenths)
+      blended = real.blend(histograms, weights, costs, options)
+      (blended.masses, blended.is_settled)
+    }
   }
 
-  if not blended.is_settled { panic("the blend should settle") }
-  blended.masses
+  if not is_settled { panic("the blend should settle") }
+  masses
 }
 
 fn units_at(points: [Point], bins: [Point]) -> List<Int> {

@@ -1,8 +1,9 @@
 // Blends beside a rebate, which is a negative cost.
 
 import random
-import sinkhorn { BlendOptions, blend, costs_between }
+import sinkhorn { BlendOptions, Problem, blend, costs_between }
 import sinkhorn/real
+import ./model { cheapest_by_flow }
 
 const positions = [0.0, 1.0, 2.0, 1000.0, 1001.0, 1002.0, 5000.0, 5001.0]
 
@@ -26,11 +27,28 @@ test "a blend beside a huge rebate is right, or isn't settled" {
   expect blended.masses.sum() == 10 + spare
 }
 
+test "its bounds are true of the costs that were given" {
+  options = each(BlendOptions {}, BlendOptions { smoothing: 0.1 })
+  blended = real.blend(two_groups(0), [1.0, 1.0], costs_with(each(1e20, 1e30, 1e300)), options)
+
+  // No plan can earn the rebate, so the model needn't know of it.
+  whole = costs_with(0.0).map(row => row.map(cost => cost.to_int() else panic("it's whole")))
+  for at, histogram in two_groups(0) {
+    cheapest = F64(cheapest_by_flow(Problem(histogram, blended.masses, whole)))
+    expect blended.bounds[at].lower <= cheapest <= blended.bounds[at].upper
+  }
+}
+
 test "a blend beside an ordinary rebate is right, and settled" {
   options = each(BlendOptions {}, BlendOptions { smoothing: 0.1 })
   spare = each(0, 1)
   blended = real.blend(two_groups(spare), [1.0, 1.0], costs_with(1e6), options)
   expect blended.masses == [0, 4, 0, 0, 6, 0, 0, spare] and blended.is_settled
+}
+
+test "and its bounds are close" {
+  bounds = real.blend(two_groups(0), [1.0, 1.0], costs_with(1e6)).bounds[each(0, 1)]
+  expect bounds.lower <= 10.0 <= bounds.upper and bounds.upper - bounds.lower <= 0.01
 }
 
 // Two peaks in the first 9 of 11 bins, whose blend belongs halfway between them. Any spare units
