@@ -1,7 +1,7 @@
 // Solves and blends at a realistic size, checks the answers, and prints how long they took.
 
 import random
-import sinkhorn { Options, Prices, Problem, costs_between }
+import sinkhorn { Blend, Options, Prices, Problem, costs_between }
 import sinkhorn/real
 
 data Wrong { what: Text }
@@ -29,11 +29,41 @@ fn check_float_solution(name: Str, problem: real.Problem) {
   if not solution.is_tolerance_met { fail Wrong { what: name } }
 }
 
-fn check_blend(name: Str, histograms: [List<Int>], weights: [F64], costs: [List<Int>]) {
+fn check_blend(name: Str, histograms: [List<Int>], weights: [F64], costs: [List<Int>]) -> Blend {
   start = Clock.monotonic()
   blend = sinkhorn.blend(histograms, weights, costs)
   Console.print("{name}: {blend.sweeps} sweeps in {(Clock.monotonic() - start).ms()} ms")
   if not blend.is_settled or blend.masses.sum() != histograms[0].sum() { fail Wrong { what: name } }
+  if blend.bounds.any(bounds => 1000 * (bounds.upper - bounds.lower) > bounds.lower) {
+    fail Wrong { what: "the bounds of {name}" }
+  }
+
+  blend
+}
+
+// Each picture has a unit beside each of the same 300 pixels, so they could all meet there. The
+// blend needn't find that, but its bounds have to say what solving would.
+fn check_sparse_pictures() {
+  var rng = random.new(1)
+  pixels = List.filled_by(24 * 24, at => (at / 24, at % 24))
+  costs = costs_between(pixels, pixels, (a, b) => {
+    if squared_distance(a, b) > 1 { 1_000_000_000 } else { squared_distance(a, b) }
+  })
+
+  centers = List.filled_by(300, _ => 24 * (1 + rng.below(22)) + 1 + rng.below(22))
+  pictures = List.filled_by(3, _ => {
+    var picture = pixels.map(_ => 0)
+    for center in centers { picture[center + [-24, -1, 1, 24][rng.below(4)]] += 1 }
+    picture
+  })
+
+  blend = check_blend("a blend of three sparse pictures", pictures, [1.0; 3], costs)
+  for at, bounds in blend.bounds {
+    solution = sinkhorn.solve(Problem(pictures[at], blend.masses, copy costs))
+    if (bounds.lower, bounds.upper) != (solution.lower, solution.upper) {
+      fail Wrong { what: "the cost of sparse picture {at}" }
+    }
+  }
 }
 
 fn squared_distance(a: (Int, Int), b: (Int, Int)) -> Int { (a.0 - b.0).pow(2) + (a.1 - b.1).pow(2) }
@@ -98,7 +128,7 @@ fn main() {
   retouched[1023] += 1
   check_solution("two pictures that differ by one unit", Problem(picture, retouched, pixel_costs))
 
-  check_blend("a blend of two pictures", [picture, picture.reversed()], [1.0, 2.0], pixel_costs)
+  _ = check_blend("a blend of two pictures", [picture, picture.reversed()], [1.0, 2.0], pixel_costs)
 
   var noise = pixels.map(_ => rng.below(256))
   noisy = List.filled_by(3, _ => {
@@ -106,8 +136,14 @@ fn main() {
     copy noise
   })
 
-  check_blend("a blend of three noisy pictures", noisy, [1.0; 3], pixel_costs)
+  _ = check_blend("a blend of three noisy pictures", noisy, [1.0; 3], pixel_costs)
+  check_sparse_pictures()
 
   scattered = costs_between(points[..1000], points[..1000], squared_distance)
-  check_blend("a blend on 1,000 scattered points", [masses, masses.reversed()], [1.0; 2], scattered)
+  _ = check_blend(
+    "a blend on 1,000 scattered points",
+    [masses, masses.reversed()],
+    [1.0; 2],
+    scattered,
+  )
 }
