@@ -18,6 +18,7 @@ fn main() {
 
   blend = sinkhorn.blend([[4, 2, 0, 0, 0], [0, 0, 4, 2, 0]], [1.0, 1.0], costs)
   if blend.is_settled { Console.print("halfway is {blend.masses}") }
+  for bounds in blend.bounds { Console.print("reaching it costs {bounds.lower} to {bounds.upper}") }
 }
 ```
 ```text
@@ -26,6 +27,8 @@ fn main() {
 2 from 1 to 4
 the cheapest cost is from 70 to 70
 halfway is [0, 4, 2, 0, 0]
+reaching it costs 6 to 6
+reaching it costs 6 to 6
 ```
 
 ## Calls
@@ -36,18 +39,19 @@ halfway is [0, 4, 2, 0, 0]
 | `Problem(supply, demand, costs)` | Checks the input, and fails with a `Refusal` if the totals differ or anything else is wrong. |
 | `Problem(supply, demand, costs, Prices { unsent: 2, unreceived: 50 })` | Lets any unit go unmatched at that price, so the totals may differ. The plan lists those units in `unsent` and `unreceived`. |
 | `solve(problem, Options { tolerance, max_sweeps })` | Returns `plan`, `lower`, `upper`, `is_tolerance_met` and `sweeps`. |
-| `blend(histograms, weights, costs, BlendOptions { smoothing, max_sweeps })` | Returns the weighted average as `masses`, with `is_settled` and `sweeps`. The histograms need the same bins and the same total. |
+| `blend(histograms, weights, costs, BlendOptions { smoothing, max_sweeps })` | Returns the weighted average as `masses`, with `bounds`, `is_settled` and `sweeps`. The histograms need the same bins and the same total. |
 
 The options may be left out.
 
 - **The tolerance** is `:one_part_in(1000)` by default, which is 0.1% of the whole cost, including what unmatched mass costs. `:absolute(gap)` sets it as a cost, and `:absolute(0)` asks for the cheapest plan. If `max_sweeps` (100,000) runs out first, the plan is still real and the bounds are still true.
 - **A blend** is sharp by default, however its bins are spaced, and so can be jagged where mass belongs between two bins. For a picture, set `smoothing` to about the cost between two neighboring bins.
-- **For costs that are floats,** `import vendor/sinkhorn/real`, which has its own `Problem`, `Options`, `solve` and `blend`. Its bounds are floats that are rounded outward, so `:absolute(0.0)` is seldom reported as met. Costs are told apart to about one part in 10¹⁷ of the dearest that the plan needs, or of the most negative cost or price even if it's unused, and less finely for many items. So a plan that's mostly of far cheaper moves can miss the tolerance too.
-- **Limits.** Masses may be 0, and costs may be negative. A problem's masses, on both sides together, have to fit in an Int. A whole cost is within ±10¹⁸, and a float has to be finite. To forbid a move, give it a huge cost.
+- **A blend's `bounds`** have a `lower` and an `upper` for each histogram, in order, even if its weight is 0. They bound the cheapest cost of reshaping that histogram into `masses`, by the costs that you gave, with no weight or smoothing. They're what `solve` gives with its default options, settled or not, and take as long to find.
+- **For costs that are floats,** `import vendor/sinkhorn/real`, which has its own `Problem`, `Options`, `solve`, `Blend` and `blend`. Its bounds are floats that are rounded outward, so `:absolute(0.0)` is seldom reported as met. Costs are told apart to about one part in 10¹⁷ of the dearest that the plan needs, or of the most negative cost or price even if it's unused, and less finely for many items. So a plan that's mostly of far cheaper moves can miss the tolerance too.
+- **Limits.** Masses may be 0, and costs may be negative. A problem's masses, on both sides together, have to fit in an Int, and so does a blend's total. A whole cost is within ±10¹⁸, and a float has to be finite. To forbid a move, give it a huge cost.
 
 ## How close a blend is
 
-A blend of three or more histograms isn't always the very cheapest, and no blend comes with bounds on its cost. This is how far above the best a settled one was on random inputs, with squared distances and no smoothing. They're measurements, and other inputs may do worse.
+A blend of three or more histograms isn't always the very cheapest, and its `bounds` say only what it costs itself. This is how far above the best a settled one was on random inputs, with squared distances and no smoothing. They're measurements, and other inputs may do worse.
 
 | Histograms | Typically | The worst seen |
 |-|-|-|
@@ -57,7 +61,7 @@ A blend of three or more histograms isn't always the very cheapest, and no blend
 
 - For three or more larger histograms in a plane, the best wasn't worked out.
 - A blend that isn't the cheapest can cost more than one of its own histograms would.
-- **A blend of three or more may need a forbidden move, though another blend needs none.** That happened to up to half of the sparse pictures whose units all had to go just as far as was allowed. To find out, `solve` from each histogram to the blend.
+- **A blend of three or more may need a forbidden move, though another blend needs none.** It's still settled, since a huge cost is only a cost, so look for that cost in its `bounds`. Expect it of sparse pictures whose units have to go as far as is allowed. With three 24 by 24 pictures of 300 units, and every move beyond one pixel forbidden, it happened in ten tries out of ten.
 - With three or more in a plane, a detail with less than one part in 10,000 of the mass can be rougher than the rest. In any blend, so can one whose moves cost 10¹¹ times less than those needed elsewhere, as when a forbidden move can't be avoided.
 - With a `smoothing`, the blend is softer and costs more. Each bin gets the amount that the iteration settled on, rounded up or down so that mass stays near where it belongs. That's nearly always within one part in 10,000 of the total from the exact amount, but with very unequal weights it has been 0.2% out. A smoothing far below the cost between neighboring bins may not settle.
 - A float cost may count as forbidding its move, and not be told apart from a dearer one. For that it has to be over a million times the dearest move by which each histogram can meet the heaviest, and over 3 × 10¹³ times both the smoothing and the cost between the closest bins. The table's very dearest cost may count so even if it's needed, so give every forbidden move the same one.
@@ -79,7 +83,7 @@ Sinkhorn's iteration rescales rows and columns in logarithms, and halves its smo
 
 Time and memory grow with the number of pairs. At the default tolerance on one core, 1,000 items on each side typically take 0.3 s, and 3,000 take 3 s. The slowest inputs that were tried took 20 s and 500 MB at that size. 10 items against 80,000 take under a second, either way round.
 
-A blend runs the same iteration with a plan for each histogram, and is rounded along a tree that joins neighboring bins. With no smoothing asked for, the stages go on until the most crowded bins are sharp. The simplex method then finds exact plans, and for two histograms the cheapest places to meet. Units are moved to any bin that makes those cheaper. Last, the units of the 128 dearest meetings change partners wherever that saves more. Three pictures of 32 by 32 take 1 to 2 s. Three histograms on 1,000 scattered points take about 4 s, or up to 20 s if some points are far more crowded than the rest, and on 3,000 points about 45 s and 450 MB. Two on 3,000 points take about 16 s and 700 MB.
+A blend runs the same iteration with a plan for each histogram, and is rounded along a tree that joins neighboring bins. With no smoothing asked for, the stages go on until the most crowded bins are sharp. The simplex method then finds exact plans, and for two histograms the cheapest places to meet. Units are moved to any bin that makes those cheaper. Last, the units of the 128 dearest meetings change partners wherever that saves more. Before their bounds, three pictures of 32 by 32 take 1 to 2 s. Three histograms on 1,000 scattered points take about 4 s, or up to 20 s if some points are far more crowded than the rest, and on 3,000 points about 45 s and 450 MB. Two on 3,000 points take about 16 s and 700 MB. The bounds then add one `solve` for each histogram, which takes 0.3 to 0.8 s on 1,000 bins and about 5 s on 3,000.
 
 ## What's proved
 
@@ -91,6 +95,7 @@ These hold for every call that returns, with whole costs and with floats. A floa
 - The tolerance is reported as met exactly when the bounds are finite and that close, and then no other plan saves more than the tolerance.
 - A blend is refused exactly when its input is bad. It needs a square table of costs within the limits, and histograms on those bins with no negative mass and one total that fits in an Int. Each needs a finite weight of 0 or more, and one of those has to be above 0.
 - A blend has no negative bin, and the same bins and total as each of its histograms.
+- A blend has bounds for each histogram, settled or not. No plan from that histogram to the blend costs less than `lower`, and there is one that costs no more than `upper`.
 - With no smoothing, and where no move out of a bin is cheaper than staying in it, a histogram that is blended only with itself, or has all the weight, comes back unchanged.
 
 The compiler also checks that the package reads no clock, random number or anything else outside its arguments, so the same input gives the same answer.
@@ -98,7 +103,8 @@ The compiler also checks that the package reads no clock, random number or anyth
 ## What's only tested
 
 - That a call ends and doesn't panic, and how long it takes. Indexes and arithmetic that aren't proved safe are checked at run time.
-- That the bounds get close, and that `max_sweeps` is kept to. The proofs allow bounds that are far apart, and for floats infinite ones, as when a total overflows. Solutions are compared with trying every plan, and with a minimum-cost flow.
+- That the bounds get close, and that `max_sweeps` is kept to. The proofs allow bounds that are far apart, and for floats infinite ones, as when a total overflows. Solutions are compared with trying every plan, and with a minimum-cost flow. So are a blend's bounds.
 - Where any other blend puts its mass, and when it's settled. Sharp blends are compared with the cheapest on a line, and for two histograms anywhere. Smoothed ones are compared with the textbook iteration.
-- That groups of bins keep their amounts in a settled blend, if they're far apart compared with their width and any smoothing, and every histogram has the same amount in each.
+- That groups of bins keep their amounts in a settled blend, if they're far apart compared with their width and any smoothing, and every histogram has the same amount in each. Where the blend could earn a rebate, that's also checked on every call.
+- That a blend is right beside a negative cost within the limit, and isn't settled beside one that's past it.
 - Which `Refusal` a bad input gets, the order of a plan's moves, and the table that `costs_between` makes.
