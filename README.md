@@ -71,7 +71,7 @@ A blend of three or more histograms isn't always the very cheapest, and its `bou
 A blend beside an ordinary rebate is settled like any other. A huge one isn't refused, but if it blurs the costs that decide the blend, `is_settled` is false. The total is then still right, but the mass may be anywhere.
 
 - **The limit is 2⁴⁵, or about 3.5 × 10¹³, times the cost between the closest bins,** or times the smoothing if that's more. So with squared distances between bins that are 1 apart, -10¹³ is fine and -10¹⁴ isn't.
-- Where bins almost coincide, the limit is higher. It's never under a million times the dearest move by which each histogram can meet the heaviest, leaving out the table's very dearest cost and an offset that all the costs share. If every bin has a huge rebate, all the other moves count as needed.
+- Where bins almost coincide, the limit is higher. It's never under a million times the size of the dearest move by which each histogram can meet the heaviest, leaving out the table's very dearest cost and an offset that all the costs share. If every bin has a huge rebate, all the other moves count as needed.
 - With floats, it applies with or without a smoothing, and whether or not the move is used. It doesn't apply to empty histograms, or to a sole one that comes back unchanged.
 - With whole costs, it applies only with a smoothing, and to a move out of a bin that has some of the blended mass.
 
@@ -105,6 +105,6 @@ The compiler also checks that the package reads no clock, random number or anyth
 - That a call ends and doesn't panic, and how long it takes. Indexes and arithmetic that aren't proved safe are checked at run time.
 - That the bounds get close, and that `max_sweeps` is kept to. The proofs allow bounds that are far apart, and for floats infinite ones, as when a total overflows. Solutions are compared with trying every plan, and with a minimum-cost flow. So are a blend's bounds.
 - Where any other blend puts its mass, and when it's settled. Sharp blends are compared with the cheapest on a line, and for two histograms anywhere. Smoothed ones are compared with the textbook iteration.
-- That groups of bins keep their amounts in a settled blend, if they're far apart compared with their width and any smoothing, and every histogram has the same amount in each. Where the blend could earn a rebate, that's also checked on every call.
+- That groups of bins keep their amounts in a settled blend, if they're far apart compared with their width and any smoothing, and every histogram has the same amount in each. Where the blend could earn a rebate, that's also checked on every call, for groups as far apart as the section on negative costs says.
 - That a blend is right beside a negative cost within the limit, and isn't settled beside one that's past it.
 - Which `Refusal` a bad input gets, the order of a plan's moves, and the table that `costs_between` makes.

@@ -5,9 +5,7 @@
 
 pub module
 
-import ./core/blending {
-  can_blend, check_input, is_blend_of, keeps_sole_histogram, kept_histogram, smallest_step,
-}
+import ./core/blending { can_blend, check_input, is_blend_of, keeps_sole_histogram, kept_histogram }
 import ./core/blurring { fine_reach, headroom, is_blurred_by, least_charge }
 import ./core/float_costs {
   Costs, Reach, are_at_least, are_finite, check_finite, largest_cost, lower_bound_carries_over,

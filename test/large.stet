@@ -59,7 +59,7 @@ fn check_sparse_pictures() {
 
   blend = check_blend("a blend of three sparse pictures", pictures, [1.0; 3], costs)
   for at, bounds in blend.bounds {
-    solution = sinkhorn.solve(Problem(pictures[at], blend.masses, copy costs))
+    solution = sinkhorn.solve(Problem(pictures[at], copy blend.masses, copy costs))
     if (bounds.lower, bounds.upper) != (solution.lower, solution.upper) {
       fail Wrong { what: "the cost of sparse picture {at}" }
     }
