@@ -1,0 +1,65 @@
+// Routes, which say what pairs can be used and how much each can carry.
+
+import ./problem { Refusal }
+
+// A way from a source to a target, which are positions in the supply and the demand. It carries at
+// most `limit` units, and `cost` is for each of them.
+pub data Route<Amount> { from: Int, to: Int, cost: Amount, limit: Int? = none }
+
+pub fn check_routes(routes: [Route<Int>], sources: Size, targets: Size) fails Refusal {
+  claim succeeds == are_routes(routes, sources, targets)
+  claim if fails :bad_route(at) {
+    is_first_bad_route(routes, at, sources, targets)
+  } else {
+    succeeds
+  }
+
+  var pairs = Set<(Int, Int)>()
+  for at, route in routes {
+    invariant every earlier in 0..at { is_good_route(routes, earlier, sources, targets) }
+    invariant every earlier in 0..at { pairs.has((routes[earlier].from, routes[earlier].to)) }
+    invariant every pair in pairs {
+      any earlier in 0..at {
+        routes[earlier].from == pair.0 and routes[earlier].to == pair.1
+      }
+    }
+
+    is_between_items = 0 <= route.from < sources and 0 <= route.to < targets
+    is_negative = route.limit is some(limit) and limit < 0
+    if not is_between_items or is_negative or pairs.has((route.from, route.to)) {
+      fail :bad_route(at)
+    }
+
+    pairs.add((route.from, route.to))
+  }
+}
+
+pub spec fn are_routes<Amount: Plain>(routes: [Route<Amount>], sources: Int, targets: Int) -> Bool {
+  every at in 0..routes.size { is_good_route(routes, at, sources, targets) }
+}
+
+pub spec fn is_first_bad_route<Amount: Plain>(
+  routes: [Route<Amount>],
+  at: Int,
+  sources: Int,
+  targets: Int,
+) -> Bool {
+  0 <= at < routes.size
+    and not is_good_route(routes, at, sources, targets)
+    and every earlier in 0..at { is_good_route(routes, earlier, sources, targets) }
+}
+
+spec fn is_good_route<Amount: Plain>(
+  routes: [Route<Amount>],
+  at: Int,
+  sources: Int,
+  targets: Int,
+) -> Bool {
+  route = routes.get(at) else return false
+  0 <= route.from < sources
+    and 0 <= route.to < targets
+    and (route.limit else 0) >= 0
+    and every earlier in 0..at {
+      routes[earlier].from != route.from or routes[earlier].to != route.to
+    }
+}
