@@ -6,6 +6,12 @@ import ./problem { Refusal }
 // most `limit` units, and `cost` is for each of them.
 pub data Route<Amount> { from: Int, to: Int, cost: Amount, limit: Int? = none }
 
+// The most that a route could carry, given its limit and the masses at its ends.
+pub fn capacity(route: Route<Int>, supply: [Int], demand: [Int]) -> Int {
+  most = min(supply[route.from], demand[route.to])
+  min(most, route.limit else most)
+}
+
 pub fn check_routes(routes: [Route<Int>], sources: Size, targets: Size) fails Refusal {
   claim succeeds == are_routes(routes, sources, targets)
   claim if fails :bad_route(at) {
