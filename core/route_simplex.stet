@@ -1,0 +1,111 @@
+// Finds the cheapest plan along routes by the network simplex method, which keeps exchanging one of
+// the tree's links for an edge that saves something.
+//
+// Sinkhorn's iteration moves mass only one route further on each sweep, which is too slow where the
+// items have few routes. The constants here were found by timing.
+
+import ./network { Network }
+import ./route_tree { Tree }
+
+// The edges are split into stretches, and a few of each are read before each exchange.
+const stretch_count = 16
+const edges_per_look = 12
+
+// After a cycle this long, or where savings are scarce, the next saving is likely to be close by.
+const long_cycle = 2000
+const nearby_edges = 400
+
+// `best` is remembered, since it often still saves something after another edge's exchange.
+data Stretch { start: Size, end: Size, next: Size, best: Size }
+
+data Offer { edge: Size, saving: i128 }
+
+// A load for each route, and the charges on the sources and targets that bound the cheapest cost.
+// If the sweeps ran out, mass may be left unmatched even though it has no price.
+pub data Proposal { loads: List<Int>, sources: List<i128>, targets: List<i128>, sweeps: Int }
+
+// A sweep reads every edge once.
+pub fn propose(network: Network, max_sweeps: Size) -> Proposal {
+  var tree = Tree(network)
+  sweeps = improve(edit tree, network, max_sweeps)
+  potentials = List.filled_by(network.surpluses.size, item => tree.potential(item))
+  Proposal {
+    loads: network.original_loads(tree.loads(network)),
+    sources: potentials[..network.sources].map(potential => -potential),
+    targets: potentials[network.sources..],
+    sweeps,
+  }
+}
+
+fn improve(edit tree: Tree, network: Network, max_sweeps: Size) -> Int {
+  edges = network.edges.size
+  if edges == 0 { return 0 }
+
+  count = min(edges, stretch_count)
+  var stretches = List.filled_by(count, at => {
+    start = at * edges / count
+    Stretch { start, end: (at + 1) * edges / count, next: start, best: start }
+  })
+
+  looks_per_sweep = edges.ceil_div(count * edges_per_look)
+  var nearby = Nearby { is_listed: network.edges_at.map(_ => false) }, looks = 0, idle_looks = 0
+  while idle_looks < looks_per_sweep and looks / looks_per_sweep < max_sweeps {
+    looks += 1
+    var best = Offer { edge: 0, saving: 0 }
+    for edit stretch in stretches { best.keep_better(stretch.look(tree)) }
+    if idle_looks == 0 and (best.saving == 0 or tree.latest_cycle_size() > long_cycle) {
+      nearby.look(network, tree, edit best)
+    }
+
+    if best.saving == 0 {
+      idle_looks += 1
+      continue
+    }
+
+    cut = tree.exchange(best.edge, network.limits[best.edge])
+    nearby.start_from([cut, network.edges[best.edge].from, network.edges[best.edge].to])
+    idle_looks = 0
+  }
+
+  looks.ceil_div(looks_per_sweep)
+}
+
+fn Offer.keep_better(edit self, other: Offer) {
+  if other.saving > @saving { self = other }
+}
+
+fn Stretch.look(edit self, tree: Tree) -> Offer {
+  var best = Offer { edge: @best, saving: max(tree.saving(@best), 0) }
+  stop = min(@next + edges_per_look, @end)
+  for edge in @next..stop { best.keep_better(Offer { edge, saving: tree.saving(edge) }) }
+  @next = if stop == @end { @start } else { stop }
+  @best = best.edge
+  best
+}
+
+// A breadth-first search from where the tree last changed.
+type Nearby { items: List<Size> = [], is_listed: List<Bool> }
+
+fn Nearby.start_from(edit self, items: [Size]) {
+  while @items.pop() is some(item) { @is_listed[item] = false }
+  for item in items { @add(item) }
+}
+
+fn Nearby.add(edit self, item: Size) {
+  if not replace(edit @is_listed[item], true) { @items.push(item) }
+}
+
+fn Nearby.look(edit self, network: Network, tree: Tree, edit best: Offer) {
+  var done = 0, edges_read = 0
+  while done < @items.size and edges_read < nearby_edges {
+    item = @items[done]
+    done += 1
+    edges = network.edges_at[item]
+    if edges.size > nearby_edges { continue }
+    edges_read += edges.size
+    for edge in edges {
+      best.keep_better(Offer { edge, saving: tree.saving(edge) })
+      @add(network.edges[edge].other_end(item))
+    }
+  }
+}
