@@ -1,10 +1,12 @@
 // The two bounds on the cheapest cost. Both are worked out in whole numbers, so no rounding in the
 // search can make either of them wrong.
 
-part proofs/bounds
+part route_bounds, proofs/bounds, proofs/route_bounds
 
-import ./plan { Move, Plan, are_between, received, sent }
+import big
+import ./plan { Move, Plan, are_along, are_between, keeps_to, load, received, route_loads, sent }
 import ./problem { Problem, max_cost }
+import ./routes { Route, are_routes, capacity }
 
 // Two useful potentials differ by at most two costs, so this leaves room to spare.
 pub const max_potential = 3 * max_cost

@@ -26,3 +26,17 @@ test "the largest masses, costs and potentials don't overflow" {
   expect upper_bound(problem, settle(problem, [])) == i128(mass) * cost
   expect lower_bound(problem, [each(-max_potential, max_potential)]) <= i128(mass) * cost
 }
+
+test "a route that costs less than its charges is refunded on all that it could carry" {
+  (limit, refunded) = each((3, 3), (9, 5))
+  routes = [Route { from: 0, to: 0, cost: 1, limit }]
+  expect net_charge([5], [6], routes, [10], [0]) == i128(5 * 10 - 9 * refunded)
+  expect cost_along([Move { from: 0, to: 0, amount: 3 }], routes) == 3
+}
+
+test "huge charges may cancel, and give no bound if they don't" {
+  (mass, huge) = (1 << 60, i128(1) << 100)
+  routes = [Route { from: 0, to: 0, cost: 1 }]
+  expect net_charge([mass], [mass], routes, [huge + 1], [-huge]) == i128(mass)
+  expect net_charge([mass], [mass], routes, [0], [-huge]) is none
+}

@@ -2,6 +2,7 @@
 // were proposed.
 
 import ./problem { Problem, are_masses, is_table }
+import ./routes { Route, are_routes }
 
 // Moves an amount from a source to a target, which are positions in the supply and the demand.
 pub data Move { from: Size, to: Size, amount: Int }
@@ -32,6 +33,46 @@ pub fn settle_fully(supply: [Int], demand: [Int], costs: [List<Int>], proposed: 
   var plan = trim_to_fit(supply, demand, proposed)
   plan.match_the_rest(costs)
   plan
+}
+
+// Puts as much of its proposed load on each route as its limit and the masses allow.
+pub fn load_routes(supply: [Int], demand: [Int], routes: [Route<Int>], loads: [Int]) -> Plan {
+  require loads.size == routes.size
+  proved require are_masses(supply), are_masses(demand)
+  proved require are_routes(routes, supply.size, demand.size)
+  claim result.accounts_for(supply, demand) and has_one_move_per_pair(result.moves)
+  claim keeps_to(result.moves, routes)
+
+  var plan = Plan { moves: [], unsent: supply, unreceived: demand }
+  for at, route in routes {
+    invariant plan.accounts_for(supply, demand) and has_one_move_per_pair(plan.moves)
+    invariant are_along(plan.moves, routes[..at])
+    invariant every later in at..routes.size { load(plan.moves, routes[later].from, routes[later].to) == 0 }
+    invariant are_within_limits(plan.moves, routes)
+
+    amount = min(loads[at], route.limit else loads[at])
+    plan.add_up_to(Move { from: route.from, to: route.to, amount })
+  }
+
+  plan.moves.sort_by(move => (move.from, move.to))
+  plan
+}
+
+// What the moves put on each route.
+pub fn route_loads<Amount: Plain>(moves: [Move], routes: [Route<Amount>]) -> List<Int> {
+  claim result.size == routes.size
+  claim every at, route in routes { result[at] == load(moves, route.from, route.to) }
+
+  var loads = Map<(Int, Int), Int>()
+  for at, move in moves {
+    invariant every route in routes {
+      (loads.get((route.from, route.to)) else 0) == load(moves[..at], route.from, route.to)
+    }
+
+    loads.get_or_insert((move.from, move.to), 0) += move.amount
+  }
+
+  routes.map(route => loads.get((route.from, route.to)) else 0)
 }
 
 // Makes as much of each move as its source still has and its target still wants.
@@ -179,6 +220,22 @@ pub spec fn Plan.has_same_masses(self, other: Plan) -> Bool {
     })
 }
 
+pub spec fn keeps_to<Amount: Plain>(moves: [Move], routes: [Route<Amount>]) -> Bool {
+  are_along(moves, routes) and are_within_limits(moves, routes)
+}
+
+pub spec fn are_along<Amount: Plain>(moves: [Move], routes: [Route<Amount>]) -> Bool {
+  every move in moves {
+    any route in routes { route.from == move.from and route.to == move.to }
+  }
+}
+
+spec fn are_within_limits<Amount: Plain>(moves: [Move], routes: [Route<Amount>]) -> Bool {
+  every route in routes {
+    if route.limit is some(limit) { load(moves, route.from, route.to) <= limit }
+  }
+}
+
 pub spec fn has_one_move_per_pair(moves: [Move]) -> Bool {
   every at, move in moves {
     every earlier in 0..at {
@@ -197,4 +254,8 @@ pub spec fn sent(moves: [Move], from: Int) -> Int {
 
 pub spec fn received(moves: [Move], to: Int) -> Int {
   moves.sum(move => if move.to == to { move.amount } else { 0 })
+}
+
+pub spec fn load(moves: [Move], from: Int, to: Int) -> Int {
+  moves.sum(move => if move.from == from and move.to == to { move.amount } else { 0 })
 }

@@ -25,3 +25,17 @@ test "mass that has a price is left where it is" {
   plan = settle(problem, [move(0, 0, 2)])
   expect plan == Plan { moves: [move(0, 0, 2)], unsent: [3], unreceived: [1] }
 }
+
+test "loads are cut down to the limits and masses, and their moves are put in order" {
+  routes = [
+    Route { from: 1, to: 0, cost: 1 },
+    Route { from: 0, to: 1, cost: 1, limit: 2 },
+    Route { from: 1, to: 1, cost: 1, limit: 0 },
+    Route { from: 0, to: 0, cost: 1 },
+  ]
+
+  plan = load_routes([5, 5], [4, 6], routes, [9, 9, 9, -1])
+  expect plan.moves == [Move { from: 0, to: 1, amount: 2 }, Move { from: 1, to: 0, amount: 4 }]
+  expect plan.unsent == [3, 1] and plan.unreceived == [0, 4]
+  expect route_loads(plan.moves, routes) == [4, 2, 0, 0]
+}

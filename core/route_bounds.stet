@@ -1,0 +1,78 @@
+// What the bounds need for routes.
+
+part of bounds
+
+pub spec fn routing_cost(moves: [Move], routes: [Route<Int>]) -> Int {
+  routes.sum(route => load(moves, route.from, route.to) * route.cost)
+}
+
+fn cost_along(moves: [Move], routes: [Route<Int>]) -> i128 {
+  claim result == routing_cost(moves, routes)
+
+  loads = route_loads(moves, routes)
+  var total: i128 = 0
+  for at, route in routes {
+    invariant total == routing_cost(moves, routes[..at])
+
+    total += i128(loads[at]) * route.cost
+  }
+
+  total
+}
+
+// Charges each unit that an item sends or receives. Where a route costs less than its two charges,
+// the difference is refunded on all that it could carry. No plan's moves then cost less than their
+// units were charged.
+//
+// A charge can be as much as a whole path of routes costs, so a term may not fit in an i128 though
+// the total does. If that doesn't fit either, this returns none.
+pub fn net_charge(
+  supply: [Int],
+  demand: [Int],
+  routes: [Route<Int>],
+  sources: [i128],
+  targets: [i128],
+) -> i128? {
+  require sources.size == supply.size, targets.size == demand.size
+  proved require are_routes(routes, supply.size, demand.size)
+  claim if result is some(total) {
+    every plan: Plan {
+      if plan.accounts_for(supply, demand) and keeps_to(plan.moves, routes) {
+        total
+          <= routing_cost(plan.moves, routes)
+            + dot(plan.unsent, exact(sources))
+            + dot(plan.unreceived, exact(targets))
+      }
+    }
+  } by {
+    no_routing_is_cheaper(supply, demand, routes, exact(sources), exact(targets), plan)
+  }
+
+  var refunds = big.Integer.from_int(0)
+  for at, route in routes {
+    invariant refunds.value()
+      == routes[..at].sum(done => refund(done, supply, demand, exact(sources), exact(targets)))
+
+    excess = sources[route.from] + targets[route.to] - route.cost
+    if excess > 0 {
+      refunds = refunds.add(big.Integer.from_i128(excess).mul_int(capacity(route, supply, demand)))
+    }
+  }
+
+  wide_charge(supply, sources).add(wide_charge(demand, targets)).sub(refunds).to_i128()
+}
+
+fn wide_charge(masses: [Int], charges: [i128]) -> big.Integer {
+  require masses.size == charges.size
+  claim result.value() == dot(masses, exact(charges))
+
+  var total = big.Integer.from_int(0)
+  for at, mass in masses {
+    invariant total.value()
+      == range_list(0, at).sum(done => item(masses, done) * item(exact(charges), done))
+
+    total = total.add(big.Integer.from_i128(charges[at]).mul_int(mass))
+  }
+
+  total
+}
