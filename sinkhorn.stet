@@ -11,6 +11,7 @@ import ./core/bounds { exact_cost, is_lower_bound, moving_cost }
 import ./core/plan { has_one_move_per_pair }
 import ./core/problem { are_costs, can_reshape, reshaping }
 import ./core/search { search }
+import ./core/shortfall
 import ./core/tolerance { are_that_close, is_within }
 
 pub type Smoothing = blending.Smoothing
@@ -23,6 +24,7 @@ pub type Plan = plan.Plan
 pub type Problem = problem.Problem
 pub type Prices<Amount> = problem.Prices<Amount>
 pub type Refusal = problem.Refusal
+pub type Shortfall = shortfall.Shortfall
 pub type Tolerance<Amount> = tolerance.Tolerance<Amount>
 
 pub data Options {

@@ -11,7 +11,9 @@ pub const no_limit = Int.max_value()
 
 pub data Edge { from: u32, to: u32, cost: Int }
 
-pub fn Edge.other_end(self, item: Size) -> Size { if @from == item { @to } else { @from } }
+pub fn Edge.other_end(self, item: Size) -> Size {
+  if @from == item { @to } else { @from }
+}
 
 pub type Network {
   pub readonly sources: Size,

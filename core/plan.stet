@@ -47,7 +47,10 @@ pub fn load_routes(supply: [Int], demand: [Int], routes: [Route<Int>], loads: [I
   for at, route in routes {
     invariant plan.accounts_for(supply, demand) and has_one_move_per_pair(plan.moves)
     invariant are_along(plan.moves, routes[..at])
-    invariant every later in at..routes.size { load(plan.moves, routes[later].from, routes[later].to) == 0 }
+    invariant every later in at..routes.size {
+      load(plan.moves, routes[later].from, routes[later].to) == 0
+    }
+
     invariant are_within_limits(plan.moves, routes)
 
     amount = min(loads[at], route.limit else loads[at])

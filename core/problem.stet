@@ -1,5 +1,7 @@
 // What the user asks for, checked once so that no other module has to.
 
+import ./shortfall { Shortfall }
+
 // The limit leaves room in an Int for the sums of a few costs that the lower bound works with.
 pub const max_cost = 1_000_000_000_000_000_000
 
@@ -18,6 +20,7 @@ pub type Refusal =
   | bad_weights
   // Holds the position of the first bad route in the list.
   | bad_route(Int)
+  | impossible(Shortfall)
 
 Refusal is Shown {
   fn text(self) -> Text {
@@ -30,6 +33,7 @@ Refusal is Shown {
       :cost_not_finite => "a cost or a price is infinite, or isn't a number"
       :bad_weights => "each histogram needs a finite weight of 0 or more, and they can't all be 0"
       :bad_route(at) => "route {at} has an unknown item or a negative limit, or repeats a pair"
+      :impossible(shortfall) => shortfall.text()
     }
   }
 }

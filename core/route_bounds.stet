@@ -20,13 +20,58 @@ fn cost_along(moves: [Move], routes: [Route<Int>]) -> i128 {
   total
 }
 
+// What some of the items have to send, less what they want and what their routes could carry to the
+// others. The flags say which items those are, and any choice gives a true bound.
+pub fn least_unsent(
+  supply: [Int],
+  demand: [Int],
+  routes: [Route<Int>],
+  source_flags: [Bool],
+  target_flags: [Bool],
+) -> i128 {
+  proved require are_routes(routes, supply.size, demand.size)
+  claim always_leaves(result, supply, demand, routes)
+
+  free = routes.map(route => Route { ..route, cost: 0 })
+  sources: List<i128> = source_flags.map(is_chosen => if is_chosen { 1 } else { 0 })
+  targets: List<i128> = target_flags.map(is_chosen => if is_chosen { -1 } else { 0 })
+  units = net_charge(supply, demand, free, sources, targets) else panic("these charges are small")
+
+  prove every plan: Plan {
+    if plan.accounts_for(supply, demand) and keeps_to(plan.moves, routes) {
+      units <= plan.unsent.sum()
+    }
+  } by {
+    prove keeps_to(plan.moves, free)
+    prove routing_cost(plan.moves, free) == 0
+    charges_fit_price(plan.unsent, exact(sources), 1)
+    charges_fit_price(plan.unreceived, exact(targets), 0)
+  }
+
+  units
+}
+
+// Every delivery that keeps to the routes leaves at least this many units behind.
+pub spec fn always_leaves<Amount: Plain>(
+  units: Int,
+  supply: [Int],
+  demand: [Int],
+  routes: [Route<Amount>],
+) -> Bool {
+  every plan: Plan {
+    if plan.accounts_for(supply, demand) and keeps_to(plan.moves, routes) {
+      units <= plan.unsent.sum()
+    }
+  }
+}
+
 // Charges each unit that an item sends or receives. Where a route costs less than its two charges,
 // the difference is refunded on all that it could carry. No plan's moves then cost less than their
 // units were charged.
 //
 // A charge can be as much as a whole path of routes costs, so a term may not fit in an i128 though
 // the total does. If that doesn't fit either, this returns none.
-pub fn net_charge(
+fn net_charge(
   supply: [Int],
   demand: [Int],
   routes: [Route<Int>],

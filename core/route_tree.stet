@@ -155,7 +155,9 @@ fn Tree.rehang(edit self, cut: Size, edge: Size, parent: u32, room: Room, shift:
 
 fn Tree.turn_edge(edit self, at: Size, start: u32) {
   edge = @edges[at]
-  if edge.from != start { @edges[at] = Edge { from: edge.to, to: edge.from, cost: -edge.cost } }
+  if edge.from != start {
+    @edges[at] = Edge { from: edge.to, to: edge.from, cost: -edge.cost }
+  }
 }
 
 // What each of the network's edges carries.
