@@ -10,6 +10,8 @@ import ./core/blurring { is_blurred_by }
 import ./core/bounds { exact_cost, is_lower_bound, moving_cost }
 import ./core/plan { has_one_move_per_pair }
 import ./core/problem { are_costs, can_reshape, reshaping }
+import ./core/route_search { search_routes }
+import ./core/routes
 import ./core/search { search }
 import ./core/shortfall
 import ./core/tolerance { are_that_close, is_within }
@@ -24,12 +26,13 @@ pub type Plan = plan.Plan
 pub type Problem = problem.Problem
 pub type Prices<Amount> = problem.Prices<Amount>
 pub type Refusal = problem.Refusal
+pub type Route<Amount> = routes.Route<Amount>
 pub type Shortfall = shortfall.Shortfall
 pub type Tolerance<Amount> = tolerance.Tolerance<Amount>
 
 pub data Options {
   tolerance: Tolerance<Int> = :one_part_in(1000),
-  // A sweep rescales every row and every column once.
+  // A sweep rescales every row and every column once. With routes, it looks at each of them once.
   max_sweeps: Size = 100_000,
 }
 
@@ -58,10 +61,20 @@ pub fn solve(problem: Problem, options: Options = Options {}) -> Solution {
     }
   }
 
-  var best = Best(problem)
-  sweeps = search(edit best, problem, options.tolerance, options.max_sweeps)
+  (best, sweeps) = if problem.routes is none {
+    search_table(problem, options)
+  } else {
+    search_routes(problem, options.max_sweeps)
+  }
+
   is_tolerance_met = is_within(options.tolerance, best.lower, best.upper)
   Solution { plan: best.plan, lower: best.lower, upper: best.upper, is_tolerance_met, sweeps }
+}
+
+fn search_table(problem: Problem, options: Options) -> (Best, Int) {
+  var best = Best(problem)
+  sweeps = search(edit best, problem, options.tolerance, options.max_sweeps)
+  (best, sweeps)
 }
 
 spec fn overpays_within(tolerance: Tolerance<Int>, paid: Int, other: Int) -> Bool {

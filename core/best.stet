@@ -1,9 +1,11 @@
 // The best answer so far. The search can only offer it moves and potentials, so whatever the search
 // does, this holds a real plan and true bounds.
 
-import ./bounds { Potential, exact_cost, is_lower_bound, lower_bound, max_potential, upper_bound }
-import ./plan { Move, Plan, has_one_move_per_pair, settle }
-import ./problem { Problem, max_cost }
+import ./bounds {
+  Potential, exact_cost, is_lower_bound, lower_bound, max_potential, route_lower_bound, upper_bound,
+}
+import ./plan { Move, Plan, has_one_move_per_pair, settle, settle_loads }
+import ./problem { Problem, max_cost, routes_of }
 
 pub type Best { pub readonly plan: Plan, pub readonly lower: i128, pub readonly upper: i128 }
 
@@ -23,10 +25,37 @@ pub fn Best.new(problem: Problem) -> Best {
   Best { lower: lower_bound(problem, level), upper: upper_bound(problem, plan), plan }
 }
 
+// A first answer for routes. Its lower bound sends each source's mass by its cheapest open route.
+pub fn Best.of_loads(problem: Problem, loads: [Int]) -> Best {
+  claim result.is_true_of(problem)
+
+  var cheapest = problem.supply.map(_ => i128(max_cost))
+  for route in routes_of(problem) {
+    if route.limit != 0 { cheapest[route.from] = min(cheapest[route.from], route.cost) }
+  }
+
+  lower = route_lower_bound(problem, cheapest, problem.demand.map(_ => i128(0)))
+    else panic("no charge is more than a cost")
+  plan = settle_loads(problem, loads)
+  Best { lower, upper: upper_bound(problem, plan), plan }
+}
+
 pub fn Best.offer_moves(edit self, problem: Problem, moves: [Move]) {
   claim if (old self).is_true_of(problem) { @is_true_of(problem) }
 
-  plan = settle(problem, moves)
+  @offer_plan(problem, settle(problem, moves))
+}
+
+pub fn Best.offer_loads(edit self, problem: Problem, loads: [Int]) {
+  claim if (old self).is_true_of(problem) { @is_true_of(problem) }
+
+  @offer_plan(problem, settle_loads(problem, loads))
+}
+
+fn Best.offer_plan(edit self, problem: Problem, take plan: Plan) {
+  proved require plan.is_plan_for(problem), has_one_move_per_pair(plan.moves)
+  claim if (old self).is_true_of(problem) { @is_true_of(problem) }
+
   cost = upper_bound(problem, plan)
   if cost >= @upper { return }
   @plan = plan
@@ -38,4 +67,10 @@ pub fn Best.offer_potentials(edit self, problem: Problem, potentials: [Potential
   claim if (old self).is_true_of(problem) { @is_true_of(problem) }
 
   @lower = max(@lower, lower_bound(problem, potentials))
+}
+
+pub fn Best.offer_charges(edit self, problem: Problem, sources: [i128], targets: [i128]) {
+  claim if (old self).is_true_of(problem) { @is_true_of(problem) }
+
+  if route_lower_bound(problem, sources, targets) is some(bound) { @lower = max(@lower, bound) }
 }

@@ -5,7 +5,7 @@ part route_bounds, proofs/bounds, proofs/route_bounds
 
 import big
 import ./plan { Move, Plan, are_along, are_between, keeps_to, load, received, route_loads, sent }
-import ./problem { Problem, max_cost }
+import ./problem { Problem, max_cost, routes_of }
 import ./routes { Route, are_routes, capacity }
 
 // Two useful potentials differ by at most two costs, so this leaves room to spare.
@@ -16,7 +16,12 @@ pub type Potential = Int where -max_potential <= it <= max_potential
 
 // What a plan's moves cost, along with its unmatched mass.
 pub spec fn exact_cost(plan: Plan, problem: Problem) -> Int {
-  moving = moving_cost(plan, problem.costs)
+  moving = if problem.routes is some(routes) {
+    routing_cost(plan.moves, routes)
+  } else {
+    moving_cost(plan, problem.costs)
+  }
+
   prices = problem.unmatched else return moving
   moving + prices.unsent * plan.unsent.sum() + prices.unreceived * plan.unreceived.sum()
 }
@@ -45,8 +50,12 @@ pub fn upper_bound(problem: Problem, plan: Plan) -> i128 {
   claim result == exact_cost(plan, problem)
 
   var moving: i128 = 0
-  for move in plan.moves {
-    moving += i128(move.amount) * problem.costs[move.from][move.to]
+  if problem.routes is some(routes) {
+    moving = cost_along(plan.moves, routes)
+  } else {
+    for move in plan.moves {
+      moving += i128(move.amount) * problem.costs[move.from][move.to]
+    }
   }
 
   prices = problem.unmatched else return moving
@@ -57,7 +66,7 @@ pub fn upper_bound(problem: Problem, plan: Plan) -> i128 {
 // charges exceeding the cost of any move. Every plan then costs at least what is charged in all.
 // Any proposal gives a true bound, and a good one gives a close bound.
 pub fn lower_bound(problem: Problem, proposed: [Potential]) -> i128 {
-  require proposed.size == problem.demand.size
+  require problem.routes is none, proposed.size == problem.demand.size
   claim is_lower_bound(result, problem)
 
   // Nor may a unit be charged more than it would cost to leave it unmatched.

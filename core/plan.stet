@@ -1,7 +1,7 @@
 // Whole-unit plans, and the one way to make them, which accounts for every unit whatever moves
 // were proposed.
 
-import ./problem { Problem, are_masses, is_table }
+import ./problem { Problem, are_masses, is_table, routes_of }
 import ./routes { Route, are_routes }
 
 // Moves an amount from a source to a target, which are positions in the supply and the demand.
@@ -12,6 +12,7 @@ pub data Plan { moves: List<Move>, unsent: List<Int>, unreceived: List<Int> }
 
 // Makes a real plan out of the proposed moves.
 pub fn settle(problem: Problem, proposed: [Move]) -> Plan {
+  require problem.routes is none
   claim result.is_plan_for(problem) and has_one_move_per_pair(result.moves)
 
   var plan = if problem.unmatched is none {
@@ -35,8 +36,19 @@ pub fn settle_fully(supply: [Int], demand: [Int], costs: [List<Int>], proposed: 
   plan
 }
 
+// Makes a real plan out of a load for each route. Unless unmatched mass has a price, the loads have
+// to carry everything.
+pub fn settle_loads(problem: Problem, loads: [Int]) -> Plan {
+  claim result.is_plan_for(problem) and has_one_move_per_pair(result.moves)
+
+  plan = load_routes(problem.supply, problem.demand, routes_of(problem), loads)
+  is_complete = plan.unsent.all(left => left == 0) and plan.unreceived.all(left => left == 0)
+  if problem.unmatched is none and not is_complete { panic("the loads leave mass behind") }
+  plan
+}
+
 // Puts as much of its proposed load on each route as its limit and the masses allow.
-pub fn load_routes(supply: [Int], demand: [Int], routes: [Route<Int>], loads: [Int]) -> Plan {
+fn load_routes(supply: [Int], demand: [Int], routes: [Route<Int>], loads: [Int]) -> Plan {
   require loads.size == routes.size
   proved require are_masses(supply), are_masses(demand)
   proved require are_routes(routes, supply.size, demand.size)
@@ -182,10 +194,12 @@ fn merge_by_pair(moves: [Move], sources: Size, targets: Size) -> List<Move> {
 
 // What the claims mean by a plan.
 
-// Every unit is moved or listed as unmatched, and none is unmatched unless that has a price.
+// Every unit is moved or listed as unmatched, and none is unmatched unless that has a price. If
+// there are routes, it keeps to them.
 pub spec fn Plan.is_plan_for(self, problem: Problem) -> Bool {
   @accounts_for(problem.supply, problem.demand)
     and (problem.unmatched is not none or @is_complete())
+    and if problem.routes is some(routes) { keeps_to(@moves, routes) } else { true }
 }
 
 pub spec fn Plan.reshapes(self, histogram: [Int], masses: [Int]) -> Bool {

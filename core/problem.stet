@@ -1,6 +1,8 @@
 // What the user asks for, checked once so that no other module has to.
 
-import ./shortfall { Shortfall }
+import ./plan { Plan, keeps_to }
+import ./routes { Route, are_routes, check_routes, is_first_bad_route }
+import ./shortfall { Shortfall, find_shortfall }
 
 // The limit leaves room in an Int for the sums of a few costs that the lower bound works with.
 pub const max_cost = 1_000_000_000_000_000_000
@@ -38,16 +40,22 @@ Refusal is Shown {
   }
 }
 
-// `costs[from][to]` is the cost of moving one unit from a source to a target.
+// `costs[from][to]` is the cost of moving one unit from a source to a target. If there are routes,
+// they have the costs instead, and that table is empty.
 pub type Problem {
   pub readonly supply: List<Int>,
   pub readonly demand: List<Int>,
   pub readonly costs: List<List<Int>>,
+  pub readonly routes: List<Route<Int>>? = none,
   pub readonly unmatched: Prices<Int>?,
 }
   claim are_masses(@supply) and are_masses(@demand)
   claim @supply.sum() <= Int.max_value()
-  claim is_table(@costs, @supply.size, @demand.size) and are_costs(@costs)
+  claim if @routes is some(routes) {
+    are_routes(routes, @supply.size, @demand.size) and are_route_costs(routes)
+  } else {
+    is_table(@costs, @supply.size, @demand.size) and are_costs(@costs)
+  }
   claim if @unmatched is some(prices) {
     is_cost(prices.unsent)
       and is_cost(prices.unreceived)
@@ -80,13 +88,77 @@ pub fn Problem.new(
     result.supply == old supply
       and result.demand == old demand
       and result.costs == old costs
+      and result.routes is none
       and result.unmatched == unmatched
   }
 
+  check_masses(supply, demand)
+  check_costs(costs, supply.size, demand.size)
+  check_unmatched(supply.sum(), demand.sum(), unmatched)
+  Problem { supply, demand, costs, unmatched }
+}
+
+// A problem in which only the listed pairs can be used. With no prices, it's refused as
+// `:impossible` if the routes can't carry everything.
+pub fn Problem.with_routes(
+  supply: [Int],
+  demand: [Int],
+  routes: [Route<Int>],
+  unmatched: Prices<Int>? = none,
+) -> Problem fails Refusal {
+  claim (succeeds or fails :impossible(_)) == is_route_input(supply, demand, routes, unmatched)
+  claim if fails :bad_route(at) { is_first_bad_route(routes, at, supply.size, demand.size) }
+  claim if fails :impossible(shortfall) {
+    unmatched is none and shortfall.is_true_of(supply, demand, routes)
+  }
+
+  // Nobody is turned away who could have had a plan.
+  claim if fails :impossible(_) {
+    every plan: Plan {
+      not (plan.reshapes(supply, demand) and keeps_to(plan.moves, routes))
+    }
+  }
+
+  claim if succeeds {
+    result.supply == supply
+      and result.demand == demand
+      and result.has_routes(routes)
+      and result.unmatched == unmatched
+  }
+
+  problem = assumed_possible(supply, demand, routes, unmatched)
+  if unmatched is none and find_shortfall(supply, demand, routes) is some(shortfall) {
+    fail :impossible(shortfall)
+  }
+
+  problem
+}
+
+// The same, without asking whether the routes can carry everything.
+pub fn assumed_possible(
+  supply: [Int],
+  demand: [Int],
+  routes: [Route<Int>],
+  unmatched: Prices<Int>?,
+) -> Problem fails Refusal {
+  check_masses(supply, demand)
+  if routes.any(route => Cost.of(route.cost) is none) { fail :cost_out_of_range }
+  check_unmatched(supply.sum(), demand.sum(), unmatched)
+  check_routes(routes, supply.size, demand.size)
+  Problem { supply, demand, costs: [], routes, unmatched }
+}
+
+pub fn routes_of(problem: Problem) -> [Route<Int>] {
+  problem.routes else panic("this problem has a table")
+}
+
+fn check_masses(supply: [Int], demand: [Int]) fails Refusal {
   supplied = total_of(supply)
   demanded = total_of(demand)
   if supplied > Int.max_value() - demanded { fail :too_much_mass }
-  check_costs(costs, supply.size, demand.size)
+}
+
+fn check_unmatched(supplied: Int, demanded: Int, unmatched: Prices<Int>?) fails Refusal {
   if unmatched is some(prices) {
     if Cost.of(prices.unsent) is none or Cost.of(prices.unreceived) is none {
       fail :cost_out_of_range
@@ -94,8 +166,28 @@ pub fn Problem.new(
   } else if supplied != demanded {
     fail :unequal_totals(supplied, demanded)
   }
+}
 
-  Problem { supply, demand, costs, unmatched }
+spec fn is_route_input(
+  supply: [Int],
+  demand: [Int],
+  routes: [Route<Int>],
+  unmatched: Prices<Int>?,
+) -> Bool {
+  are_masses(supply)
+    and are_masses(demand)
+    and supply.sum() + demand.sum() <= Int.max_value()
+    and are_routes(routes, supply.size, demand.size)
+    and are_route_costs(routes)
+    and if unmatched is some(prices) {
+      is_cost(prices.unsent) and is_cost(prices.unreceived)
+    } else {
+      supply.sum() == demand.sum()
+    }
+}
+
+pub spec fn Problem.has_routes(self, routes: [Route<Int>]) -> Bool {
+  @routes is some(listed) and listed == routes
 }
 
 // The problem of reshaping a histogram into its blend. With nothing unmatched, the search never
@@ -103,7 +195,7 @@ pub fn Problem.new(
 pub fn reshaping(histogram: [Int], masses: [Int], take costs: List<List<Int>>) -> Problem {
   proved require can_reshape(histogram, masses, costs), are_costs(costs)
   claim result.supply == histogram and result.demand == masses
-  claim result.costs == old costs and result.unmatched is none
+  claim result.costs == old costs and result.routes is none and result.unmatched is none
 
   Problem { supply: histogram, demand: masses, costs, unmatched: none }
 }
@@ -115,7 +207,9 @@ pub fn with_costs(problem: Problem, take costs: List<List<Int>>, unmatched: Pric
     result.supply == problem.supply and result.demand == problem.demand
   }
 
-  claim if succeeds { result.costs == old costs and result.unmatched == unmatched }
+  claim if succeeds {
+    result.costs == old costs and result.routes is none and result.unmatched == unmatched
+  }
 
   if problem.unmatched is not none or unmatched is not none {
     return Problem(problem.supply, problem.demand, costs, unmatched)
@@ -172,6 +266,10 @@ pub spec fn are_costs(costs: [List<Int>]) -> Bool {
   every row in costs {
     every cost in row { is_cost(cost) }
   }
+}
+
+spec fn are_route_costs(routes: [Route<Int>]) -> Bool {
+  every route in routes { is_cost(route.cost) }
 }
 
 pub spec fn is_table<Amount: Exact>(costs: [List<Amount>], sources: Int, targets: Int) -> Bool {

@@ -20,6 +20,30 @@ fn cost_along(moves: [Move], routes: [Route<Int>]) -> i128 {
   total
 }
 
+// Any charges on the sources and targets give a true bound, and good ones give a close bound. It's
+// none if it's too far from 0 to hold.
+pub fn route_lower_bound(problem: Problem, sources: [i128], targets: [i128]) -> i128? {
+  claim if result is some(bound) { is_lower_bound(bound, problem) }
+
+  // A unit may not be charged more than it would cost to leave it unmatched.
+  sending = capped(sources, problem.unmatched?.unsent)
+  receiving = capped(targets, problem.unmatched?.unreceived)
+  bound = try net_charge(problem.supply, problem.demand, routes_of(problem), sending, receiving)
+
+  prove every plan: Plan {
+    if plan.is_plan_for(problem) { bound <= exact_cost(plan, problem) }
+  } by {
+    charges_fit_unmatched(problem, exact(sending), exact(receiving), plan)
+  }
+
+  bound
+}
+
+fn capped(charges: [i128], price: Int?) -> List<i128> {
+  most = price else return copy charges
+  charges.map(charge => min(charge, most))
+}
+
 // What some of the items have to send, less what they want and what their routes could carry to the
 // others. The flags say which items those are, and any choice gives a true bound.
 pub fn least_unsent(

@@ -23,12 +23,19 @@ pub Shortfall is Shown {
   }
 }
 
+pub spec fn Shortfall.is_true_of<Amount: Plain>(
+  self,
+  supply: [Int],
+  demand: [Int],
+  routes: [Route<Amount>],
+) -> Bool {
+  @units > 0 and always_leaves(@units, supply, demand, routes)
+}
+
 // The totals have to be equal. Returns none if the routes can carry everything.
 pub fn find_shortfall(supply: [Int], demand: [Int], routes: [Route<Int>]) -> Shortfall? {
   proved require are_routes(routes, supply.size, demand.size)
-  claim if result is some(shortfall) {
-    shortfall.units > 0 and always_leaves(shortfall.units, supply, demand, routes)
-  }
+  claim if result is some(shortfall) { shortfall.is_true_of(supply, demand, routes) }
 
   delivery = Delivery.fullest(supply, demand, routes, routes.map(_ => 0))
   units = delivery.left_behind()

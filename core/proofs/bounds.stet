@@ -9,7 +9,7 @@ spec fn dot(masses: [Int], charges: [Int]) -> Int {
 }
 
 proof fn no_plan_is_cheaper(problem: Problem, sources: [Int], targets: [Int], plan: Plan) {
-  require plan.is_plan_for(problem)
+  require problem.routes is none, plan.is_plan_for(problem)
   require sources.size == problem.supply.size, targets.size == problem.demand.size
   require every from, row in problem.costs {
     every to, cost in row { sources[from] + targets[to] <= cost }
@@ -25,6 +25,24 @@ proof fn no_plan_is_cheaper(problem: Problem, sources: [Int], targets: [Int], pl
   charged_at_sources(plan.moves, sources, problem.supply, plan.unsent)
   charged_at_targets(plan.moves, targets, problem.demand, plan.unreceived)
   charges_fit_moves(plan.moves, sources, targets, problem.costs)
+  charges_fit_unmatched(problem, sources, targets, plan)
+}
+
+proof fn charges_fit_unmatched(problem: Problem, sources: [Int], targets: [Int], plan: Plan) {
+  require plan.is_plan_for(problem)
+  require sources.size == problem.supply.size, targets.size == problem.demand.size
+  require if problem.unmatched is some(prices) {
+    (every charge in sources { charge <= prices.unsent })
+      and every charge in targets { charge <= prices.unreceived }
+  }
+
+  claim dot(plan.unsent, sources) + dot(plan.unreceived, targets)
+    <= if problem.unmatched is some(prices) {
+      prices.unsent * plan.unsent.sum() + prices.unreceived * plan.unreceived.sum()
+    } else {
+      0
+    }
+
   if problem.unmatched is some(prices) {
     charges_fit_price(plan.unsent, sources, prices.unsent)
     charges_fit_price(plan.unreceived, targets, prices.unreceived)
