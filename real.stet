@@ -8,15 +8,16 @@ pub module
 import ./core/blending { can_blend, check_input, is_blend_of, keeps_sole_histogram, kept_histogram }
 import ./core/blurring { fine_reach, headroom, is_blurred_by, least_charge }
 import ./core/float_costs {
-  Costs, Reach, are_at_least, are_finite, check_finite, largest_cost, lower_bound_carries_over,
-  moving_total, rounded_down,
+  Costs, Reach, alike_routes_share_moves, are_at_least, are_finite, check_finite, grids_share_plans,
+  largest_cost, lower_bound_carries_over, moving_total, rounded_down, rounded_routes,
 }
 import ./core/floats { is_at_least, is_at_most, specks, to_specks }
 import ./core/grid { Grid }
 import ./core/needed_cost { needed_cost }
-import ./core/plan { has_one_move_per_pair }
-import ./core/problem { can_reshape, reshaping }
-import ./sinkhorn { BlendOptions, Plan, Prices, Refusal, Smoothing, Tolerance }
+import ./core/plan { has_one_move_per_pair, keeps_to }
+import ./core/problem { are_masses, can_reshape, reshaping }
+import ./core/routes { are_routes, is_first_bad_route }
+import ./sinkhorn { BlendOptions, Plan, Prices, Refusal, Route, Smoothing, Tolerance }
 
 // `on_grid` has the masses, and the costs on the grid that reaches all of them.
 pub type Problem { on_grid: sinkhorn.Problem, costs: Costs, reach: Reach }
@@ -65,6 +66,73 @@ pub fn Problem.new(
   Problem { on_grid: all.on_grid(supply, demand, reach), costs: all, reach }
 }
 
+pub fn Problem.with_routes(
+  supply: [Int],
+  demand: [Int],
+  routes: [Route<F64>],
+  unmatched: Prices<F64>? = none,
+) -> Problem fails Refusal {
+  claim (succeeds or fails :impossible(_)) == is_route_input(supply, demand, routes, unmatched)
+  claim if fails :bad_route(at) { is_first_bad_route(routes, at, supply.size, demand.size) }
+  claim if fails :impossible(shortfall) {
+    unmatched is none and shortfall.is_true_of(supply, demand, routes)
+  }
+
+  // Nobody is turned away who could have had a plan.
+  claim if fails :impossible(_) {
+    every plan: Plan {
+      not (plan.reshapes(supply, demand) and keeps_to(plan.moves, routes))
+    }
+  }
+
+  claim if succeeds {
+    identical(result.costs, Costs { moves: [], routes, unmatched })
+  }
+
+  claim if succeeds {
+    every plan: Plan {
+      plan.is_plan_for(result.on_grid)
+        == (plan.accounts_for(supply, demand)
+          and (unmatched is not none or plan.is_complete())
+          and keeps_to(plan.moves, routes))
+    }
+  }
+
+  if routes.any(route => not route.cost.is_finite()) { fail :cost_not_finite }
+  if unmatched is some(prices) { check_finite([[prices.unsent, prices.unreceived]]) }
+  all = Costs { moves: [], routes, unmatched }
+  reach = all.largest(cost => cost.abs())
+  rounded = rounded_routes(routes, reach)
+  prove every plan: Plan {
+    keeps_to(plan.moves, rounded) == keeps_to(plan.moves, routes)
+  } by {
+    alike_routes_share_moves(rounded, routes, plan.moves)
+  }
+
+  prove are_routes(rounded, supply.size, demand.size)
+    == are_routes(routes, supply.size, demand.size)
+  on_grid = sinkhorn.Problem.with_routes(supply, demand, rounded, all.rounded_prices(reach))
+  Problem { on_grid, costs: all, reach }
+}
+
+spec fn is_route_input(
+  supply: [Int],
+  demand: [Int],
+  routes: [Route<F64>],
+  unmatched: Prices<F64>?,
+) -> Bool {
+  are_masses(supply)
+    and are_masses(demand)
+    and supply.sum() + demand.sum() <= Int.max_value()
+    and are_routes(routes, supply.size, demand.size)
+    and (every route in routes { route.cost.is_finite() })
+    and if unmatched is some(prices) {
+      prices.unsent.is_finite() and prices.unreceived.is_finite()
+    } else {
+      supply.sum() == demand.sum()
+    }
+}
+
 pub fn solve(problem: Problem, options: Options = Options {}) -> Solution {
   claim result.is_true_of(problem.costs, problem.on_grid, options.tolerance)
 
@@ -87,9 +155,9 @@ pub fn solve(problem: Problem, options: Options = Options {}) -> Solution {
     needed = problem.needed_reach(best)
     if 0.0 < needed < reach / 2.0 {
       reach = needed
-    } else if aim != :absolute(0.0) {
+    } else if aim != :absolute(0.0) and problem.costs.routes is none {
       // A plan that's close enough on the grid may still make a move whose cost was capped. The
-      // cheapest one doesn't.
+      // cheapest one doesn't, and with routes that's the one that was found.
       aim = :absolute(0.0)
     } else {
       break
@@ -99,6 +167,13 @@ pub fn solve(problem: Problem, options: Options = Options {}) -> Solution {
       panic("the same masses were accepted before")
     }
 
+    proof grids_share_plans(
+      problem.costs,
+      problem.on_grid,
+      Grid.reaching(problem.reach),
+      capped,
+      Grid.reaching(reach),
+    )
     remaining = Options { tolerance: aim, max_sweeps: options.max_sweeps - best.sweeps }
     finer = solve_on_grid(capped, problem.costs, reach, remaining)
     if finer.upper < best.upper { (best.plan, best.upper) = (finer.plan, finer.upper) }

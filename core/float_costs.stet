@@ -2,13 +2,17 @@
 
 part proofs/float_costs
 
-import ./bounds { exact_cost, is_lower_bound }
+import ./bounds { exact_cost, is_lower_bound, routing_cost }
 import ./floats { is_at_least, is_at_most, specks, specks_keep_order }
 import ./grid { Grid }
-import ./plan { Move, Plan, are_between }
-import ./problem { Prices, Problem, Refusal, are_costs, are_masses, is_cost, is_table, with_costs }
+import ./plan { Move, Plan, are_between, keeps_to, load, route_loads }
+import ./problem {
+  Prices, Problem, Refusal, are_costs, are_masses, assumed_possible, is_cost, is_table, with_costs,
+}
+import ./routes { Route, are_alike }
 
-pub data Costs { moves: List<List<F64>>, unmatched: Prices<F64>? }
+// If there are routes, they have the costs, and the table of moves is empty.
+pub data Costs { moves: List<List<F64>>, routes: List<Route<F64>>? = none, unmatched: Prices<F64>? }
 
 // How far from 0 a grid goes.
 pub type Reach = F64 where it >= 0.0
@@ -33,11 +37,28 @@ pub fn largest_cost(costs: [List<F64>], measure: fn(F64) -> F64) -> F64 {
   largest
 }
 
-// The same, counting the prices too.
+// The same, counting the open routes and the prices too.
 pub fn Costs.largest(self, measure: fn(F64) -> F64) -> F64 {
-  largest = largest_cost(@moves, measure)
+  largest = if @routes is some(routes) {
+    largest_open(routes, measure)
+  } else {
+    largest_cost(@moves, measure)
+  }
+
   prices = @unmatched else return largest
   max(largest, max(measure(prices.unsent), measure(prices.unreceived)))
+}
+
+fn largest_open(routes: [Route<F64>], measure: fn(F64) -> F64) -> F64 {
+  claim result.is_nan()
+    or every route in routes { route.limit == 0 or measure(route.cost) <= result }
+
+  var largest = 0.0
+  for route in routes {
+    if route.limit != 0 { largest = max(largest, measure(route.cost)) }
+  }
+
+  largest
 }
 
 // A cost that's above the reach is capped there. None may be below -reach.
@@ -69,7 +90,21 @@ pub fn rounded_down(costs: [List<F64>], reach: Reach) -> List<List<Int>> {
   costs.map(row => row.map(cost => to_steps(cost, reach)))
 }
 
+// The grid needn't reach a closed route's cost, since no plan pays it.
+pub fn rounded_routes(routes: [Route<F64>], reach: Reach) -> List<Route<Int>> {
+  claim are_rounded_from(result, routes, Grid.reaching(reach).step())
+  claim every at, route in routes {
+    if route.limit == 0 or route.cost >= -reach { is_cost(result[at].cost) }
+  }
+
+  routes.map(route => {
+    cost = if route.limit == 0 { 0 } else { to_steps(route.cost, reach) }
+    Route { from: route.from, to: route.to, cost, limit: route.limit }
+  })
+}
+
 pub fn Costs.on_grid(self, supply: [Int], demand: [Int], reach: Reach) -> Problem {
+  require @routes is none
   claim if @are_reached_by(reach) { succeeds == @suit(supply, demand) }
   claim if succeeds { result.supply == supply and result.demand == demand }
   claim if succeeds { @are_no_less_than(result, Grid.reaching(reach).step()) }
@@ -85,10 +120,19 @@ pub fn Costs.regrid(self, masses: Problem, reach: Reach) -> Problem {
 
   claim if succeeds { @are_no_less_than(result, Grid.reaching(reach).step()) }
 
+  if @routes is some(routes) {
+    return assumed_possible(
+      masses.supply,
+      masses.demand,
+      rounded_routes(routes, reach),
+      @rounded_prices(reach),
+    )
+  }
+
   with_costs(masses, rounded_down(@moves, reach), @rounded_prices(reach))
 }
 
-fn Costs.rounded_prices(self, reach: Reach) -> Prices<Int>? {
+pub fn Costs.rounded_prices(self, reach: Reach) -> Prices<Int>? {
   @unmatched.map(prices => Prices {
     unsent: to_steps(prices.unsent, reach),
     unreceived: to_steps(prices.unreceived, reach),
@@ -129,11 +173,32 @@ fn Costs.payments(self, plan: Plan) -> List<Payment> {
     every payment in result { payment.amount >= 0 }
   }
 
-  var payments =
+  var payments = if @routes is some(routes) {
+    route_payments(plan.moves, routes)
+  } else {
     plan.moves.map(move => Payment { amount: move.amount, cost: @moves[move.from][move.to] })
+  }
+
   if @unmatched is some(prices) {
     payments.push(Payment { amount: plan.unsent.sum(), cost: prices.unsent })
     payments.push(Payment { amount: plan.unreceived.sum(), cost: prices.unreceived })
+  }
+
+  payments
+}
+
+fn route_payments(moves: [Move], routes: [Route<F64>]) -> List<Payment> {
+  claim exact_sum(result) == routing_total(moves, routes)
+  claim if every move in moves { move.amount > 0 } {
+    every payment in result { payment.amount >= 0 }
+  }
+
+  loads = route_loads(moves, routes)
+  var payments = List<Payment>()
+  for at, route in routes {
+    invariant exact_sum(payments) == routing_total(moves, routes[..at])
+
+    payments.push(Payment { amount: loads[at], cost: route.cost })
   }
 
   payments
@@ -172,7 +237,12 @@ pub spec fn Costs.suit(self, supply: [Int], demand: [Int]) -> Bool {
 // What the claims mean by a cost. These count in specks, so nothing is rounded.
 
 pub spec fn Costs.exact_total(self, plan: Plan) -> Int {
-  moving = moving_total(plan, @moves)
+  moving = if @routes is some(routes) {
+    routing_total(plan.moves, routes)
+  } else {
+    moving_total(plan, @moves)
+  }
+
   prices = @unmatched else return moving
   moving
     + specks(prices.unsent) * plan.unsent.sum()
@@ -181,6 +251,10 @@ pub spec fn Costs.exact_total(self, plan: Plan) -> Int {
 
 pub spec fn moving_total(plan: Plan, costs: [List<F64>]) -> Int {
   plan.moves.sum(move => move.amount * unit_cost(costs, move))
+}
+
+spec fn routing_total(moves: [Move], routes: [Route<F64>]) -> Int {
+  routes.sum(route => load(moves, route.from, route.to) * specks(route.cost))
 }
 
 spec fn unit_cost(costs: [List<F64>], move: Move) -> Int {
@@ -205,10 +279,7 @@ pub spec fn Costs.have_lower_bound(self, bound: F64, masses: Problem) -> Bool {
 // The problem has the same moves and prices, and rounding them to the step made none of them
 // dearer.
 pub spec fn Costs.are_no_less_than(self, rounded: Problem, step: Int) -> Bool {
-  is_table(@moves, rounded.supply.size, rounded.demand.size)
-    and (every from, row in rounded.costs {
-      every to, cost in row { cost * step <= specks(@moves[from][to]) }
-    })
+  @moves_are_no_less_than(rounded, step)
     and if @unmatched is some(prices) {
       rounded.unmatched is some(steps)
         and steps.unsent * step <= specks(prices.unsent)
@@ -216,4 +287,22 @@ pub spec fn Costs.are_no_less_than(self, rounded: Problem, step: Int) -> Bool {
     } else {
       rounded.unmatched is none
     }
+}
+
+spec fn Costs.moves_are_no_less_than(self, rounded: Problem, step: Int) -> Bool {
+  if @routes is some(routes) {
+    return rounded.routes is some(steps) and are_rounded_from(steps, routes, step)
+  }
+
+  rounded.routes is none
+    and is_table(@moves, rounded.supply.size, rounded.demand.size)
+    and every from, row in rounded.costs {
+      every to, cost in row { cost * step <= specks(@moves[from][to]) }
+    }
+}
+
+spec fn are_rounded_from(rounded: [Route<Int>], routes: [Route<F64>], step: Int) -> Bool {
+  are_alike(rounded, routes) and every at, route in routes {
+    route.limit == 0 or rounded[at].cost * step <= specks(route.cost)
+  }
 }

@@ -69,3 +69,10 @@ spec fn is_good_route<Amount: Plain>(
       routes[earlier].from != route.from or routes[earlier].to != route.to
     }
 }
+
+// The two lists differ only in their costs.
+pub spec fn are_alike(whole: [Route<Int>], floats: [Route<F64>]) -> Bool {
+  whole.size == floats.size and every at, route in floats {
+    whole[at].from == route.from and whole[at].to == route.to and whole[at].limit == route.limit
+  }
+}

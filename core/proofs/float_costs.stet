@@ -20,11 +20,42 @@ pub proof fn lower_bound_carries_over(
   }
 }
 
+// Rounding the costs to another grid doesn't change which plans there are.
+pub proof fn grids_share_plans(
+  costs: Costs,
+  first: Problem,
+  first_grid: Grid,
+  second: Problem,
+  second_grid: Grid,
+) {
+  require costs.are_no_less_than(first, first_grid.step()),
+    costs.are_no_less_than(second, second_grid.step())
+  require first.supply == second.supply, first.demand == second.demand
+  claim every plan: Plan { plan.is_plan_for(first) == plan.is_plan_for(second) } by {
+    if costs.routes is some(routes)
+        and first.routes is some(coarse)
+        and second.routes is some(fine) {
+      alike_routes_share_moves(coarse, routes, plan.moves)
+      alike_routes_share_moves(fine, routes, plan.moves)
+    }
+  }
+}
+
+pub proof fn alike_routes_share_moves(whole: [Route<Int>], floats: [Route<F64>], moves: [Move]) {
+  require are_alike(whole, floats)
+  claim keeps_to(moves, whole) == keeps_to(moves, floats)
+}
+
 proof fn no_plan_got_dearer(costs: Costs, rounded: Problem, step: Int, plan: Plan) {
   require costs.are_no_less_than(rounded, step), plan.is_plan_for(rounded)
   claim exact_cost(plan, rounded) * step <= costs.exact_total(plan)
 
-  no_moves_got_dearer(costs.moves, rounded.costs, step, plan.moves)
+  if costs.routes is some(routes) and rounded.routes is some(whole) {
+    no_routes_got_dearer(routes, whole, step, plan.moves)
+  } else {
+    no_moves_got_dearer(costs.moves, rounded.costs, step, plan.moves)
+  }
+
   if costs.unmatched is some(prices) and rounded.unmatched is some(steps) {
     // Each price was rounded down too.
     mul_monotonic(steps.unsent * step, specks(prices.unsent), plan.unsent.sum())
@@ -42,5 +73,27 @@ proof fn no_moves_got_dearer(costs: [List<F64>], rounded: [List<Int>], step: Int
 
   if moves.last() is some(move) {
     no_moves_got_dearer(costs, rounded, step, moves[..moves.size - 1])
+  }
+}
+
+proof fn no_routes_got_dearer(
+  routes: [Route<F64>],
+  rounded: [Route<Int>],
+  step: Int,
+  moves: [Move],
+) {
+  require are_rounded_from(rounded, routes, step), every move in moves { move.amount >= 0 }
+  require every route in routes {
+    if route.limit == 0 { load(moves, route.from, route.to) <= 0 }
+  }
+
+  claim routing_cost(moves, rounded) * step <= routing_total(moves, routes)
+
+  if routes.last() is some(route) {
+    last = routes.size - 1
+    no_routes_got_dearer(routes[..last], rounded[..last], step, moves)
+    carried = load(moves, route.from, route.to)
+    prove carried >= 0
+    prove carried * rounded[last].cost * step <= carried * specks(route.cost)
   }
 }

@@ -1,0 +1,83 @@
+import random
+import sinkhorn { Prices, Route, Shortfall }
+import sinkhorn/real { Options, Problem, Solution, solve }
+import ./route_model { draw_small }
+
+fn route(from: Int, to: Int, cost: F64, limit: Int? = none) -> Route<F64> {
+  Route { from, to, cost, limit }
+}
+
+fn moves(solution: Solution) -> List<(Int, Int, Int)> {
+  solution.plan.moves.map(move => (move.from, move.to, move.amount))
+}
+
+fn square() -> List<Route<F64>> {
+  [route(0, 0, 0.5), route(0, 1, -1.25, 1), route(1, 0, 0.25), route(1, 1, 2.0)]
+}
+
+test "a rebate is earned only up to its route's limit" {
+  solution = solve(Problem.with_routes([3, 1], [2, 2], square()))
+  expect moves(solution) == [(0, 0, 2), (0, 1, 1), (1, 1, 1)]
+  expect solution.lower <= 1.75 <= solution.upper and solution.is_tolerance_met
+}
+
+test "neither a huge cost nor a closed route's rebate blurs the other routes" {
+  other = each(route(0, 2, 1e300), route(0, 2, 1e18, 1), route(0, 2, -1e300, 0))
+  routes = [
+    route(0, 0, 0.1),
+    route(0, 1, 0.2),
+    route(1, 0, 0.3),
+    route(1, 1, 0.9),
+    route(2, 2, 0.5),
+    route(2, 0, 0.1),
+    other,
+  ]
+  solution = solve(Problem.with_routes([1, 1, 1], [1, 1, 1], routes))
+  expect moves(solution) == [(0, 1, 1), (1, 0, 1), (2, 2, 1)]
+  expect solution.is_tolerance_met and 0.999 <= solution.lower <= solution.upper < 1.000001
+}
+
+test "it refuses what isn't finite, and then whatever whole costs are refused for" {
+  bad = each(F64.nan(), F64.infinity(), -F64.infinity())
+  expect Problem.with_routes([1], [2], [route(0, 5, bad, 0)]) fails :cost_not_finite
+  prices = Prices { unsent: 1.0, unreceived: bad }
+  expect Problem.with_routes([1], [1], [], prices) fails :cost_not_finite
+
+  repeated = square() + [route(0, 0, 1.0)]
+  expect Problem.with_routes([3, 1], [2, 3], repeated) fails :unequal_totals(4, 5)
+  expect Problem.with_routes([3, 1], [0, 4], repeated) fails :bad_route(4)
+  expect Problem.with_routes([3, 1], [0, 4], square()) fails :impossible(Shortfall {
+    units: 2,
+    sources: [0],
+    targets: [1],
+  })
+}
+
+// Whole costs times a power of two are exact as floats, so the cheapest cost is known exactly.
+test "the bounds close on the cheapest cost at any scale" (seed: u32) {
+  var rng = random.new(seed)
+  input = draw_small(edit rng, 1000, each(false, true))
+  unit = 1.0.ldexp(each(-1074, -10, 1000))
+  routes = input.routes.map(it => route(it.from, it.to, F64(it.cost) * unit, it.limit))
+  prices = input.prices.map(it => Prices {
+    unsent: F64(it.unsent) * unit,
+    unreceived: F64(it.unreceived) * unit,
+  })
+
+  cheapest = input.cheapest() else {
+    expect Problem.with_routes(input.supply, input.demand, routes) fails :impossible(_)
+    return
+  }
+
+  problem = Problem.with_routes(input.supply, input.demand, routes, prices)
+  exact = Options { tolerance: :absolute(0.0) }
+  solution = solve(problem, exact)
+  expect input.audit(solution.plan) == cheapest and solution.is_tolerance_met
+  expect solution.lower == F64(cheapest) * unit and solution.upper == solution.lower
+  expect solve(Problem.with_routes(input.supply, input.demand, routes.reversed(), prices), exact)
+    == solution
+
+  hurried = solve(problem, Options { max_sweeps: 0 })
+  paid = input.audit(hurried.plan) else panic("the plan breaks a rule")
+  expect hurried.lower <= solution.lower and F64(paid) * unit <= hurried.upper
+}
