@@ -1,5 +1,6 @@
-import random
-import sinkhorn { Options, Problem, solve }
+import graph { Network }
+import random { Rng }
+import sinkhorn { Options, Prices, Problem, Route, solve }
 import ./route_model { Input, draw_small }
 
 const exact = Options { tolerance: :absolute(0) }
@@ -35,4 +36,67 @@ test "it finds the plan or the shortfall that trying every delivery finds" (seed
       _ = problem_of(input) catch :impossible(shortfall) { expect shortfall == input.shortfall() }
     }
   }
+}
+
+// The masses come from a plan, which fills many of the routes that have limits.
+fn draw_possible(edit rng: Rng) -> Input {
+  (sources, targets) = (1 + rng.below(30), 1 + rng.below(30))
+  (bulk, dearest) = ([2, 10, 1_000_000][rng.below(3)], [1, 3, 1_000_000][rng.below(3)])
+  var input = Input { supply: List.filled(sources, 0), demand: List.filled(targets, 0), routes: [] }
+  sparseness = 1 + rng.below(8)
+  for from in 0..sources {
+    for to in 0..targets {
+      if rng.below(sparseness) > 0 { continue }
+      amount = rng.below(bulk)
+      limit: Int? = if rng.below(2) == 0 { amount + rng.below(2) } else { none }
+      input.routes.push(Route { from, to, cost: rng.below(dearest), limit })
+      input.supply[from] += amount
+      input.demand[to] += amount
+    }
+  }
+
+  input
+}
+
+// Asks the graph library how many units can be moved, and at what cost.
+fn fullest_by_flow(input: Input) -> (Int, i128) {
+  first_target = input.supply.size
+  start = first_target + input.demand.size
+  var edges: List<(Int, Int, Int, Int)> = input.routes.map(route => {
+    (route.from, first_target + route.to, route.limit else input.supply[route.from], route.cost)
+  })
+
+  for from, mass in input.supply { edges.push((start, from, mass, 0)) }
+  for to, mass in input.demand { edges.push((first_target + to, start + 1, mass, 0)) }
+  network =
+    Network.from_edges(start + 2, edges.map(edge => (edge.0, edge.1))) else panic("bad edge")
+  costs = edges.map(edge => u32(edge.3))
+  flow =
+    network.min_cost_flow(start, start + 1, edges.map(edge => u32(edge.2)), costs, Int.max_value())
+  (flow.total, flow.cost(costs))
+}
+
+test "it agrees with a minimum-cost flow" (seed: u32) {
+  var rng = random.new(seed)
+  var input = draw_possible(edit rng)
+  expect_cheapest(input, fullest_by_flow(input).1)
+
+  rng.shuffle(edit input.demand)
+  (moved, cost) = fullest_by_flow(input)
+  _ = problem_of(input) catch :impossible(shortfall) {
+    expect shortfall.units == input.supply.sum() - moved
+    return
+  }
+
+  expect solve(problem_of(input), exact).upper == cost
+}
+
+test "reordering the routes changes nothing, even where plans tie" (seed: u32) {
+  var rng = random.new(seed)
+  var input = draw_possible(edit rng)
+  if rng.below(2) == 0 { input.prices = Prices { unsent: 0, unreceived: 1 } }
+  options = Options { max_sweeps: [0, 3, 100_000][rng.below(3)] }
+  solution = solve(problem_of(input), options)
+  rng.shuffle(edit input.routes)
+  expect solve(problem_of(input), options) == solution
 }

@@ -1,0 +1,166 @@
+// Solves problems with many routes, checks the answers, and prints how long they took.
+
+import random { Rng }
+import sinkhorn { Plan, Prices, Problem, Route, Solution }
+import sinkhorn/real
+
+const size = 20_000
+
+// The aim is ten seconds, and this leaves a busy machine room.
+const time_limit = 30s
+
+data Wrong { what: Text }
+
+data Input { supply: List<Int>, demand: List<Int>, routes: List<Route<Int>> }
+
+fn report(name: Str, start: MonotonicTime, is_right: Bool) {
+  taken = Clock.monotonic() - start
+  Console.print("{name}: {taken.ms()} ms")
+  if not is_right { fail Wrong { what: name } }
+  if taken > time_limit { fail Wrong { what: "the time for {name}" } }
+}
+
+fn Input.allows(self, plan: Plan) -> Bool {
+  limits = Map.of(@routes, route => ((route.from, route.to), route.limit else Int.max_value()))
+  var sent = copy plan.unsent, received = copy plan.unreceived
+  for move in plan.moves {
+    limit = limits.get((move.from, move.to)) else return false
+    if move.amount > limit { return false }
+    sent[move.from] += move.amount
+    received[move.to] += move.amount
+  }
+
+  sent == @supply and received == @demand
+}
+
+fn check_solution(name: Str, input: Input, prices: Prices<Int>? = none) -> ignorable Solution {
+  start = Clock.monotonic()
+  solution = sinkhorn.solve(Problem.with_routes(input.supply, input.demand, input.routes, prices))
+  report(name, start, solution.is_tolerance_met and input.allows(solution.plan))
+  solution
+}
+
+fn check_float_solution(name: Str, input: Input, cost: fn(Int) -> F64) {
+  routes =
+    input.routes.map(it => Route { from: it.from, to: it.to, cost: cost(it.cost), limit: it.limit })
+  start = Clock.monotonic()
+  solution = real.solve(real.Problem.with_routes(input.supply, input.demand, routes))
+  report(name, start, solution.is_tolerance_met and input.allows(solution.plan))
+}
+
+// Returns how many units are left behind.
+fn check_refusal(name: Str, input: Input) -> Int {
+  start = Clock.monotonic()
+  _ = Problem.with_routes(input.supply, input.demand, input.routes) catch :impossible(shortfall) {
+    report(name, start, "{shortfall}".size < 100)
+    return shortfall.units
+  }
+
+  fail Wrong { what: name }
+}
+
+// Joins each of some scattered targets to its nearest sources, at the squared distance.
+fn nearest_routes(edit rng: Rng, sources: Size, targets: Size, count: Size) -> List<Route<Int>> {
+  points = List.filled_by(sources + targets, _ => (rng.below(100_000), rng.below(100_000)))
+  var routes = List<Route<Int>>()
+  for to, (x, y) in points[sources..] {
+    var nearest = List<Route<Int>>()
+    for from, source in points[..sources] {
+      cost = (source.0 - x) * (source.0 - x) + (source.1 - y) * (source.1 - y)
+      if nearest.size == count and cost >= nearest[count - 1].cost { continue }
+      nearest.insert(nearest.partition_point(route => route.cost <= cost), Route { from, to, cost })
+      nearest.truncate(count)
+    }
+
+    routes.append(nearest)
+  }
+
+  routes
+}
+
+// Joins each source to the next ten targets round a ring.
+fn ring_routes(limit: Int?) -> List<Route<Int>> {
+  List.filled_by(10 * size, at => {
+    (from, step) = (at / 10, at % 10)
+    Route { from, to: (from + step) % size, cost: step * step, limit }
+  })
+}
+
+// Uneven masses that the routes can carry, with limits that leave little room if `is_limited`.
+fn with_drawn_loads(
+  edit rng: Rng,
+  sources: Size,
+  targets: Size,
+  routes: [Route<Int>],
+  is_limited: Bool = false,
+) -> Input {
+  var input = Input { supply: List.filled(sources, 0), demand: List.filled(targets, 0), routes }
+  for edit route in input.routes {
+    amount = rng.below(100)
+    input.supply[route.from] += amount
+    input.demand[route.to] += amount
+    if is_limited { route.limit = amount + rng.below(30) }
+  }
+
+  input
+}
+
+fn check_scattered_points(edit rng: Rng) {
+  routes = nearest_routes(edit rng, size, size, 10)
+  possible = with_drawn_loads(edit rng, size, size, routes)
+  check_solution("scattered points", possible)
+  check_solution(
+    "the same with limits",
+    with_drawn_loads(edit rng, size, size, routes, is_limited: true),
+  )
+  check_solution("the same with low prices", possible, Prices {
+    unsent: 400_000,
+    unreceived: 600_000,
+  })
+
+  check_float_solution("the same with floats", possible, cost => F64(cost).sqrt())
+
+  masses = List.filled_by(size, _ => 1 + rng.below(1000))
+  impossible = Input { supply: masses, demand: masses.reversed(), routes }
+  units = check_refusal("scattered points that are refused", impossible)
+
+  // At this price, the cheapest plan is a fullest delivery.
+  priced = check_solution("the same with high prices", impossible, Prices {
+    unsent: 0,
+    unreceived: 10.pow(18),
+  })
+
+  if priced.plan.unsent.sum() != units { fail Wrong { what: "the units left behind" } }
+}
+
+fn check_rings(edit rng: Rng) {
+  tens = List.filled(size, 10)
+  even =
+    check_solution("an even ring", Input { supply: tens, demand: tens, routes: ring_routes(4) })
+  if not (even.lower <= 240_000 <= even.upper) { fail Wrong { what: "the even ring's bounds" } }
+
+  check_solution("an uneven ring", with_drawn_loads(edit rng, size, size, ring_routes(none)))
+
+  // Here mass has to be passed along by thousands of items.
+  bumpy = List.filled_by(size, _ => 1000 + rng.below(100))
+  check_solution("a bumpy ring", Input {
+    supply: bumpy,
+    demand: bumpy.reversed(),
+    routes: ring_routes(none),
+  })
+
+  sloping = List.filled_by(size, at => 1_000_000_000 - at)
+  check_solution("a sloping ring", Input {
+    supply: sloping,
+    demand: sloping.reversed(),
+    routes: ring_routes(none),
+  })
+}
+
+fn main() {
+  var rng = random.new(1)
+  routes = nearest_routes(edit rng, 1000, 10_000, 5)
+  check_solution("1,000 depots and 10,000 shops", with_drawn_loads(edit rng, 1000, 10_000, routes))
+  check_scattered_points(edit rng)
+  check_rings(edit rng)
+}
