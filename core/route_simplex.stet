@@ -48,12 +48,15 @@ fn improve(edit tree: Tree, network: Network, max_sweeps: Size) -> Int {
   })
 
   looks_per_sweep = edges.ceil_div(count * edges_per_look)
-  var nearby = Nearby { is_listed: network.edges_at.map(_ => false) }, looks = 0, idle_looks = 0
+  var nearby = Nearby { is_listed: network.edges_at.map(_ => false) }
+  var looks = 0
+  var idle_looks = 0
+  var cycle_length = 0
   while idle_looks < looks_per_sweep and looks / looks_per_sweep < max_sweeps {
     looks += 1
     var best = Offer { edge: 0, saving: 0 }
     for edit stretch in stretches { best.keep_better(stretch.look(tree)) }
-    if idle_looks == 0 and (best.saving == 0 or tree.latest_cycle_size() > long_cycle) {
+    if idle_looks == 0 and (best.saving == 0 or cycle_length > long_cycle) {
       nearby.look(network, tree, edit best)
     }
 
@@ -62,9 +65,9 @@ fn improve(edit tree: Tree, network: Network, max_sweeps: Size) -> Int {
       continue
     }
 
-    cut = tree.exchange(best.edge, network.limits[best.edge])
-    nearby.start_from([cut, network.edges[best.edge].from, network.edges[best.edge].to])
-    idle_looks = 0
+    exchange = tree.exchange(best.edge, network.limits[best.edge])
+    nearby.start_from([exchange.item, network.edges[best.edge].from, network.edges[best.edge].to])
+    (idle_looks, cycle_length) = (0, exchange.length)
   }
 
   looks.ceil_div(looks_per_sweep)

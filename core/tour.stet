@@ -29,7 +29,7 @@ pub inline fn Tour.potential(self, item: Size) -> i128 {
 }
 
 // Takes out a link, which has to part `near` from `far`, and puts it back between those two. The
-// potentials on the side of `near` rise by `shift`, which is quickest if that's the smaller side.
+// potentials on the side of `near` rise by `shift`, or those on the other side fall by it.
 pub fn Tour.move_link(edit self, link: Size, near: Size, far: Size, shift: i128) {
   stop = @bases.size + 2 * link
   first = @cut_before(stop)
@@ -42,16 +42,30 @@ pub fn Tour.move_link(edit self, link: Size, near: Size, far: Size, shift: i128)
 
   @splice(first, @cut_before(near))
   @splice(second, @cut_before(far))
-  var at = @pieces[first].next
-  while at != first {
-    @pieces[at].offset += shift
-    at = @pieces[at].next
-  }
-
+  if @is_shorter(first, second) { @shift_ring(first, shift) } else { @shift_ring(second, -shift) }
   @splice(first, second)
 
   // Tidying visits every stop, so it waits until there are about eight times as many pieces.
   if @pieces.size * @pieces.size > 64 * @stops.size { @tidy() }
+}
+
+// Whether the first piece's ring has no more pieces than the second's.
+fn Tour.is_shorter(self, first: Size, second: Size) -> Bool {
+  var left = @pieces[first].next, right = @pieces[second].next
+  while left != first and right != second {
+    (left, right) = (@pieces[left].next, @pieces[right].next)
+  }
+
+  left == first
+}
+
+// The starting piece has only a link's stop, so it can be left out.
+fn Tour.shift_ring(edit self, start: Size, shift: i128) {
+  var at = @pieces[start].next
+  while at != start {
+    @pieces[at].offset += shift
+    at = @pieces[at].next
+  }
 }
 
 // These return the piece that follows the cut.
@@ -86,7 +100,9 @@ fn Tour.splice(edit self, first: Size, second: Size) {
 }
 
 fn Tour.tidy(edit self) {
-  for item in 0..@bases.size { @bases[item] = @potential(item) }
+  // Only differences matter, so this keeps the potentials from drifting out of range together.
+  drift = @potential(@bases.size - 1)
+  for item in 0..@bases.size { @bases[item] = @potential(item) - drift }
 
   var stops = List<u32>(), at: Size = 0
   stops.reserve(@stops.size)

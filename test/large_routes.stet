@@ -161,6 +161,14 @@ fn main() {
   var rng = random.new(1)
   routes = nearest_routes(edit rng, 1000, 10_000, 5)
   check_solution("1,000 depots and 10,000 shops", with_drawn_loads(edit rng, 1000, 10_000, routes))
+  for (sources, targets) in [(10, size), (size, 10), (450, 450)] {
+    all = nearest_routes(edit rng, sources, targets, sources)
+    check_solution(
+      "every route from {sources} to {targets} points",
+      with_drawn_loads(edit rng, sources, targets, all),
+    )
+  }
+
   check_scattered_points(edit rng)
   check_rings(edit rng)
 }
