@@ -1,6 +1,6 @@
 # sinkhorn
 
-A Stet package that finds a cheap way to reshape one histogram or point cloud into another. You give it whole-number masses and a cost between any two items. It returns a plan in whole units, with an upper and a lower bound on the cheapest cost. It also blends histograms.
+A Stet package that finds a cheap way to reshape one histogram or point cloud into another. You give it whole-number masses and a cost between any two items, or a list of the routes between them. It returns a plan in whole units, with an upper and a lower bound on the cheapest cost. It also blends histograms.
 
 Add it with `stet add PATH_TO_THIS_FOLDER vendor/sinkhorn`. demo/main.stet is a program to start from.
 
@@ -38,6 +38,7 @@ reaching it costs 6 to 6
 | `costs_between(sources, targets, cost)` | Makes the table of costs, with a row for each source. |
 | `Problem(supply, demand, costs)` | Checks the input, and fails with a `Refusal` if the totals differ or anything else is wrong. |
 | `Problem(supply, demand, costs, Prices { unsent: 2, unreceived: 50 })` | Lets any unit go unmatched at that price, so the totals may differ. The plan lists those units in `unsent` and `unreceived`. |
+| `Problem.with_routes(supply, demand, routes)` | The same for a list of `Route { from, to, cost, limit }`, in place of a table. It may end with `Prices` too. |
 | `solve(problem, Options { tolerance, max_sweeps })` | Returns `plan`, `lower`, `upper`, `is_tolerance_met` and `sweeps`. |
 | `blend(histograms, weights, costs, BlendOptions { smoothing, max_sweeps })` | Returns the weighted average as `masses`, with `bounds`, `is_settled` and `sweeps`. The histograms need the same bins and the same total. |
 
@@ -47,7 +48,63 @@ The options may be left out.
 - **A blend** is sharp by default, however its bins are spaced, and so can be jagged where mass belongs between two bins. For a picture, set `smoothing` to about the cost between two neighboring bins.
 - **A blend's `bounds`** have a `lower` and an `upper` for each histogram, in order, even if its weight is 0. They bound the cheapest cost of reshaping that histogram into `masses`, by the costs that you gave, with no weight or smoothing. They're what `solve` gives with its default options, settled or not, and take as long to find.
 - **For costs that are floats,** `import vendor/sinkhorn/real`, which has its own `Problem`, `Options`, `solve`, `Blend` and `blend`. Its bounds are floats that are rounded outward, so `:absolute(0.0)` is seldom reported as met. Costs are told apart to about one part in 10¹⁷ of the dearest that the plan needs, or of the most negative cost or price even if it's unused, and less finely for many items. So a plan that's mostly of far cheaper moves can miss the tolerance too.
-- **Limits.** Masses may be 0, and costs may be negative. A problem's masses, on both sides together, have to fit in an Int, and so does a blend's total. A whole cost is within ±10¹⁸, and a float has to be finite. To forbid a move, give it a huge cost.
+- **Limits.** Masses may be 0, and costs may be negative. A problem's masses, on both sides together, have to fit in an Int, and so does a blend's total. A whole cost is within ±10¹⁸, and a float has to be finite. To forbid a move, list routes without it. In a table or a blend, give it a huge cost, which a plan still pays if it has to.
+
+## Routes
+
+List the routes in any order. A pair that isn't listed is never used, a route carries at most its `limit` if it has one, and a limit of 0 closes it. `real.Problem.with_routes` takes the same `Route` with float costs. Blends don't take routes.
+
+```stet
+import vendor/sinkhorn { Problem, Route }
+
+fn main() {
+  routes = [
+    Route { from: 0, to: 0, cost: 1, limit: 3 },
+    Route { from: 0, to: 1, cost: 4 },
+    Route { from: 1, to: 1, cost: 2 },
+  ]
+
+  for demand in [[3, 7], [5, 5]] {
+    problem = Problem.with_routes([5, 5], demand, routes) catch :impossible(shortfall) {
+      Console.print("{shortfall}")
+      Console.print("add a route from one of {shortfall.sources} to one of {shortfall.targets}")
+      continue
+    }
+
+    solution = sinkhorn.solve(problem)
+    for move in solution.plan.moves { Console.print("{move.amount} from {move.from} to {move.to}") }
+    Console.print("the cheapest cost is from {solution.lower} to {solution.upper}")
+  }
+}
+```
+```text
+3 from 0 to 0
+2 from 0 to 1
+5 from 1 to 1
+the cheapest cost is from 21 to 21
+the routes can't carry 2 units from 2 sources to 1 target
+add a route from one of [0, 1] to one of [0]
+```
+
+- **`:bad_route(at)`** names the first route, counting from 0, whose source or target doesn't exist, whose limit is negative, or whose pair was listed earlier. A table's refusals come before it.
+- **`:impossible(shortfall)`** means that there are no prices and the routes can't carry everything. A delivery is fullest if it moves as many units as the masses, routes and limits allow, and `units` is how many it leaves behind. `sources` has every source that some fullest delivery leaves with mass in hand, and `targets` every target that some fullest delivery leaves short, both in rising order. A new route or a higher limit between any two of those helps. With prices, what can't be carried is listed and paid for instead.
+- **`solve`** takes the same options, and goes on to the cheapest plan whatever the tolerance. A sweep looks at each route once, and a few hundred are usually enough. If `max_sweeps` runs out first, the plan still keeps to the routes, but the bounds may be far apart.
+- A problem with routes has them in `problem.routes`, and its `costs` is empty.
+
+Memory grows with the items and routes, and was under 100 MB for all of these. The times are on one core, and include `Problem.with_routes`. test/large_routes.stet measures them. After the first row, each has 20,000 items on each side and 200,000 routes.
+
+| Problem | Time |
+|-|-|
+| 1,000 depots and 10,000 shops, with five routes to each shop | 0.2 s |
+| Scattered points that are joined to their ten nearest, with uneven masses | 1.1 s |
+| The same with floats | 1.0 s |
+| The same with prices | 0.5 to 0.6 s |
+| The same with a tight limit on every route | 2.4 s |
+| The same with impossible masses, refused | 0.4 s |
+| A ring with even masses and limits | 0.2 s |
+| A ring with uneven masses | 0.8 to 1.5 s |
+
+Some 600 other inputs of that size were tried, and most took under 3 s. The slowest had many equal costs and a tight limit on every route. They took 8 s, or 12 s with floats and a price of 10³⁰, since such a problem is solved twice.
 
 ## How close a blend is
 
@@ -81,16 +138,21 @@ A smaller rebate can still move mass between groups that are far apart, though e
 
 Sinkhorn's iteration rescales rows and columns in logarithms, and halves its smoothing at each stage. The smoothed plan is rounded by shifting mass around its cycles until none is left, and its potentials give the lower bound. If the iteration stalls short of the tolerance, as it does between histograms that are almost the same, the network simplex method finishes from the rounded plan.
 
-Time and memory grow with the number of pairs. At the default tolerance on one core, 1,000 items on each side typically take 0.3 s, and 3,000 take 3 s. The slowest inputs that were tried took 20 s and 500 MB at that size. 10 items against 80,000 take under a second, either way round.
+With a table, time and memory grow with the number of pairs. At the default tolerance on one core, 1,000 items on each side typically take 0.3 s, and 3,000 take 3 s. The slowest inputs that were tried took 20 s and 500 MB at that size. 10 items against 80,000 take under a second, either way round.
 
-A blend runs the same iteration with a plan for each histogram, and is rounded along a tree that joins neighboring bins. With no smoothing asked for, the stages go on until the most crowded bins are sharp. The simplex method then finds exact plans, and for two histograms the cheapest places to meet. Units are moved to any bin that makes those cheaper. Last, the units of the 128 dearest meetings change partners wherever that saves more. Before their bounds, three pictures of 32 by 32 take 1 to 2 s. Three histograms on 1,000 scattered points take about 4 s, or up to 20 s if some points are far more crowded than the rest, and on 3,000 points about 45 s and 450 MB. Two on 3,000 points take about 16 s and 700 MB. The bounds then add one `solve` for each histogram, which takes 0.3 to 0.8 s on 1,000 bins and about 5 s on 3,000.
+With routes, the iteration isn't used. A maximum flow says whether the problem is possible, and the network simplex method then finds the cheapest plan, whose potentials give the lower bound.
+
+A blend runs the table's iteration with a plan for each histogram, and is rounded along a tree that joins neighboring bins. With no smoothing asked for, the stages go on until the most crowded bins are sharp. The simplex method then finds exact plans, and for two histograms the cheapest places to meet. Units are moved to any bin that makes those cheaper. Last, the units of the 128 dearest meetings change partners wherever that saves more. Before their bounds, three pictures of 32 by 32 take 1 to 2 s. Three histograms on 1,000 scattered points take about 4 s, or up to 20 s if some points are far more crowded than the rest, and on 3,000 points about 45 s and 450 MB. Two on 3,000 points take about 16 s and 700 MB. The bounds then add one `solve` for each histogram, which takes 0.3 to 0.8 s on 1,000 bins and about 5 s on 3,000.
 
 ## What's proved
 
 These hold for every call that returns, with whole costs and with floats. A float counts at its exact value, so no rounding is left out.
 
 - A plan sends and receives exactly each item's mass. It has no negative amount, no move of 0 and at most one move for a pair. Mass is only left unmatched if it has a price, and then it's listed.
-- A problem is refused exactly when a mass is negative, the table of costs has the wrong shape, a number is outside the limits above, or the totals differ and unmatched mass has no price.
+- With routes, a plan uses only those, each within its limit, and "plan" below means one that does. That the search left no unpriced mass behind is checked on every call, which panics if it did.
+- A problem with a table is refused exactly when a mass is negative, the table of costs has the wrong shape, a number is outside the limits above, or the totals differ and unmatched mass has no price.
+- Apart from being impossible, a problem with routes is refused exactly when its masses, numbers or totals are bad in those ways, or a route is bad. A route that's named is the first bad one.
+- A problem is refused as impossible only if it has no prices and no plan exists, and every delivery then leaves at least `units` behind. That's checked on every such refusal, by a proved test that panics if the search was wrong.
 - No plan at all costs less than `lower`, and the plan that's returned costs no more than `upper`. With whole costs it costs exactly `upper`.
 - The tolerance is reported as met exactly when the bounds are finite and that close, and then no other plan saves more than the tolerance.
 - A blend is refused exactly when its input is bad. It needs a square table of costs within the limits, and histograms on those bins with no negative mass and one total that fits in an Int. Each needs a finite weight of 0 or more, and one of those has to be above 0.
@@ -104,6 +166,8 @@ The compiler also checks that the package reads no clock, random number or anyth
 
 - That a call ends and doesn't panic, and how long it takes. Indexes and arithmetic that aren't proved safe are checked at run time.
 - That the bounds get close, and that `max_sweeps` is kept to. The proofs allow bounds that are far apart, and for floats infinite ones, as when a total overflows. Solutions are compared with trying every plan, and with a minimum-cost flow. So are a blend's bounds.
+- That every impossible problem is refused, that some delivery leaves only `units` behind, and which sources and targets are listed. Those are compared with trying every delivery.
+- That routes with whole costs get the cheapest plan, and that reordering routes doesn't change the solution.
 - Where any other blend puts its mass, and when it's settled. Sharp blends are compared with the cheapest on a line, and for two histograms anywhere. Smoothed ones are compared with the textbook iteration.
 - That groups of bins keep their amounts in a settled blend, if they're far apart compared with their width and any smoothing, and every histogram has the same amount in each. Where the blend could earn a rebate, that's also checked on every call, for groups as far apart as the section on negative costs says.
 - That a blend is right beside a negative cost within the limit, and isn't settled beside one that's past it.
