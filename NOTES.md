@@ -26,7 +26,7 @@ None.
 - `:one_part_in` is measured against whichever bound is nearer to 0. So if the cheapest cost is 0, only equal bounds meet it.
 - A negative tolerance is never met.
 - With a table, `max_sweeps` limits only the iteration. Once the simplex method has taken over, it runs until the plan is the cheapest.
-- With routes, the search goes on to the cheapest plan whatever my tolerance, and only `max_sweeps` stops it sooner.
+- With routes and whole costs, the search goes on to the cheapest plan whatever my tolerance, and only `max_sweeps` stops it sooner.
 - Reordering my routes doesn't change the solution.
 - A problem with routes is refused first for whatever a table would be, then for its first bad route, and last as impossible. A closed route, or one to an empty item, is checked like any other.
 - A blend's weights needn't add up to 1. They can't be negative, or all 0.

@@ -88,7 +88,7 @@ add a route from one of [0, 1] to one of [0]
 
 - **`:bad_route(at)`** names the first route, counting from 0, whose source or target doesn't exist, whose limit is negative, or whose pair was listed earlier. A table's refusals come before it.
 - **`:impossible(shortfall)`** means that there are no prices and the routes can't carry everything. A delivery is fullest if it moves as many units as the masses, routes and limits allow, and `units` is how many it leaves behind. `sources` has every source that some fullest delivery leaves with mass in hand, and `targets` every target that some fullest delivery leaves short, both in rising order. A new route or a higher limit between any two of those helps. With prices, what can't be carried is listed and paid for instead.
-- **`solve`** takes the same options, and goes on to the cheapest plan whatever the tolerance. A sweep looks at each route once, and a few hundred are usually enough. If `max_sweeps` runs out first, the plan still keeps to the routes, but the bounds may be far apart.
+- **`solve`** takes the same options, and goes on to the cheapest plan whatever the tolerance, as far as floats can be told apart. A sweep looks at each route once, and a few hundred are usually enough. If `max_sweeps` runs out first, the plan still keeps to the routes, but the bounds may be far apart.
 - A problem with routes has them in `problem.routes`, and its `costs` is empty.
 
 Memory grows with the items and routes, and was under 100 MB for all of these. The times are on one core, and include `Problem.with_routes`. test/large_routes.stet measures them. After the first row, each has 20,000 items on each side and 200,000 routes.
@@ -104,7 +104,7 @@ Memory grows with the items and routes, and was under 100 MB for all of these. T
 | A ring with even masses and limits | 0.2 s |
 | A ring with uneven masses | 0.8 to 1.5 s |
 
-Some 600 other inputs of that size were tried, and most took under 3 s. The slowest had many equal costs and a tight limit on every route. They took 8 s, or 12 s with floats and a price of 10³⁰, since such a problem is solved twice.
+Some 600 other inputs of up to that size were tried, and most took under 3 s. The slowest had many equal costs and a tight limit on every route. They took 8 s, or 12 s with floats and a price of 10³⁰, since such a problem is solved twice.
 
 ## How close a blend is
 

@@ -8,8 +8,8 @@ pub module
 import ./core/blending { can_blend, check_input, is_blend_of, keeps_sole_histogram, kept_histogram }
 import ./core/blurring { fine_reach, headroom, is_blurred_by, least_charge }
 import ./core/float_costs {
-  Costs, Reach, alike_routes_share_moves, are_at_least, are_finite, check_finite, grids_share_plans,
-  largest_cost, lower_bound_carries_over, moving_total, rounded_down, rounded_routes,
+  Costs, Reach, are_at_least, are_finite, check_finite, grids_share_plans, largest_cost,
+  lower_bound_carries_over, moving_total, rounded_down, rounded_routes,
 }
 import ./core/floats { is_at_least, is_at_most, specks, to_specks }
 import ./core/grid { Grid }
@@ -105,12 +105,8 @@ pub fn Problem.with_routes(
   rounded = rounded_routes(routes, reach)
   prove every plan: Plan {
     keeps_to(plan.moves, rounded) == keeps_to(plan.moves, routes)
-  } by {
-    alike_routes_share_moves(rounded, routes, plan.moves)
   }
 
-  prove are_routes(rounded, supply.size, demand.size)
-    == are_routes(routes, supply.size, demand.size)
   on_grid = sinkhorn.Problem.with_routes(supply, demand, rounded, all.rounded_prices(reach))
   Problem { on_grid, costs: all, reach }
 }

@@ -66,8 +66,7 @@ pub fn least_unsent(
       units <= plan.unsent.sum()
     }
   } by {
-    prove keeps_to(plan.moves, free)
-    prove routing_cost(plan.moves, free) == 0
+    // An unsent unit is charged at most 1, and an unreceived one at most 0.
     charges_fit_price(plan.unsent, exact(sources), 1)
     charges_fit_price(plan.unreceived, exact(targets), 0)
   }

@@ -1,8 +1,8 @@
 // Finds the cheapest plan along routes by the network simplex method, which keeps exchanging one of
 // the tree's links for an edge that saves something.
 //
-// Sinkhorn's iteration moves mass only one route further on each sweep, which is too slow where the
-// items have few routes. The constants here were found by timing.
+// Sinkhorn's iteration isn't used, since it spreads a change only one route further on each sweep,
+// and a path can have thousands. The constants here were found by timing.
 
 import ./network { Network }
 import ./route_tree { Tree }

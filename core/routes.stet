@@ -22,7 +22,6 @@ pub fn check_routes(routes: [Route<Int>], sources: Size, targets: Size) fails Re
 
   var pairs = Set<(Int, Int)>()
   for at, route in routes {
-    invariant every earlier in 0..at { is_good_route(routes, earlier, sources, targets) }
     invariant every earlier in 0..at { pairs.has((routes[earlier].from, routes[earlier].to)) }
     invariant every pair in pairs {
       any earlier in 0..at {

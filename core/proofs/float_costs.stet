@@ -35,13 +35,14 @@ pub proof fn grids_share_plans(
     if costs.routes is some(routes)
         and first.routes is some(coarse)
         and second.routes is some(fine) {
+      // Both lists have the pairs and limits of the user's.
       alike_routes_share_moves(coarse, routes, plan.moves)
       alike_routes_share_moves(fine, routes, plan.moves)
     }
   }
 }
 
-pub proof fn alike_routes_share_moves(whole: [Route<Int>], floats: [Route<F64>], moves: [Move]) {
+proof fn alike_routes_share_moves(whole: [Route<Int>], floats: [Route<F64>], moves: [Move]) {
   require are_alike(whole, floats)
   claim keeps_to(moves, whole) == keeps_to(moves, floats)
 }

@@ -53,10 +53,6 @@ proof fn no_routing_is_cheaper(
   } by {
     refund_covers_route(supply, demand, route, sources, targets, plan)
   }
-
-  prove routes.sum(route => charged(plan.moves, route, sources, targets))
-    <= routing_cost(plan.moves, routes)
-      + routes.sum(route => refund(route, supply, demand, sources, targets))
 }
 
 proof fn refund_covers_route(
@@ -73,13 +69,6 @@ proof fn refund_covers_route(
   claim charged(plan.moves, route, sources, targets)
     <= load(plan.moves, route.from, route.to) * route.cost
       + refund(route, supply, demand, sources, targets)
-
-  carried = load(plan.moves, route.from, route.to)
-  prove 0 <= carried
-  prove carried <= sent(plan.moves, route.from)
-  prove carried <= received(plan.moves, route.to)
-  excess = max(charge_on(route.from, route.to, sources, targets) - route.cost, 0)
-  mul_monotonic(carried, most_load(route, supply, demand), excess)
 }
 
 // Each move is along just one route, so the charges can be added up route by route.
