@@ -100,3 +100,23 @@ test "reordering the routes changes nothing, even where plans tie" (seed: u32) {
   rng.shuffle(edit input.routes)
   expect solve(problem_of(input), options) == solution
 }
+
+test "masses, limits and costs of wildly different sizes are solved exactly" (seed: u32) {
+  var rng = random.new(seed)
+  size = 1 + rng.below(7)
+  var input = Input { supply: List.filled(size, 0), demand: List.filled(size, 0), routes: [] }
+  for pair in 0..size * size {
+    if rng.below(2) == 0 { continue }
+    amount = rng.below(1 << [1, 56, rng.below(57)][rng.below(3)])
+    cost = (2 * rng.below(2) - 1) * 10.pow([18, rng.below(19)][rng.below(2)])
+    limits: List<Int?> = [none, amount, amount + 1, Int.max_value() - rng.below(2)]
+    route = Route { from: pair / size, to: pair % size, cost, limit: limits[rng.below(4)] }
+    input.routes.push(route)
+    input.supply[route.from] += amount
+    input.demand[route.to] += amount
+  }
+
+  price = 10.pow(18)
+  input.prices = each(none, Prices { unsent: (rng.below(3) - 1) * price, unreceived: price })
+  expect_cheapest(input, solve(problem_of(input), exact).lower)
+}
