@@ -2,7 +2,7 @@
 // were proposed.
 
 import ./problem { Problem, are_masses, is_table, routes_of }
-import ./routes { Route, are_routes }
+import ./routes { Route, are_routes, loading_order }
 
 // Moves an amount from a source to a target, which are positions in the supply and the demand.
 pub data Move { from: Size, to: Size, amount: Int }
@@ -47,7 +47,8 @@ pub fn settle_loads(problem: Problem, loads: [Int]) -> Plan {
   plan
 }
 
-// Puts as much of its proposed load on each route as its limit and the masses allow.
+// Puts as much of its proposed load on each route as its limit and the masses allow. Which
+// loads are cut down doesn't depend on the order of the list.
 fn load_routes(supply: [Int], demand: [Int], routes: [Route<Int>], loads: [Int]) -> Plan {
   require loads.size == routes.size
   proved require are_masses(supply), are_masses(demand)
@@ -56,20 +57,15 @@ fn load_routes(supply: [Int], demand: [Int], routes: [Route<Int>], loads: [Int])
   claim keeps_to(result.moves, routes)
 
   var plan = Plan { moves: [], unsent: supply, unreceived: demand }
-  for at, route in routes {
+  for at in loading_order(routes) {
     invariant plan.accounts_for(supply, demand) and has_one_move_per_pair(plan.moves)
-    invariant are_along(plan.moves, routes[..at])
-    invariant every later in at..routes.size {
-      load(plan.moves, routes[later].from, routes[later].to) == 0
-    }
+    invariant keeps_to(plan.moves, routes)
 
-    invariant are_within_limits(plan.moves, routes)
-
+    route = routes[at]
     amount = min(loads[at], route.limit else loads[at])
     plan.add_up_to(Move { from: route.from, to: route.to, amount })
   }
 
-  plan.moves.sort_by(move => (move.from, move.to))
   plan
 }
 

@@ -12,6 +12,13 @@ pub fn capacity(route: Route<Int>, supply: [Int], demand: [Int]) -> Int {
   min(most, route.limit else most)
 }
 
+// The routes' positions, in order of source and then target.
+pub fn loading_order(routes: [Route<Int>]) -> List<Size> {
+  var order = List.filled_by(routes.size, at => Size(at))
+  order.sort_by(at => (routes[at].from, routes[at].to))
+  order
+}
+
 pub fn check_routes(routes: [Route<Int>], sources: Size, targets: Size) fails Refusal {
   claim succeeds == are_routes(routes, sources, targets)
   claim if fails :bad_route(at) {

@@ -95,6 +95,7 @@ test "reordering the routes changes nothing, even where plans tie" (seed: u32) {
   var rng = random.new(seed)
   var input = draw_possible(edit rng)
   if rng.below(2) == 0 { input.prices = Prices { unsent: 0, unreceived: 1 } }
+  if input.prices is not none and rng.below(2) == 0 { rng.shuffle(edit input.demand) }
   options = Options { max_sweeps: [0, 3, 100_000][rng.below(3)] }
   solution = solve(problem_of(input), options)
   rng.shuffle(edit input.routes)

@@ -70,6 +70,14 @@ test "with prices and no sweeps, mass is moved only if that's cheaper than leavi
   expect solve(problem, Options { max_sweeps: 0 }).upper == total
 }
 
+test "with prices and no sweeps, the order of the list doesn't decide who sends" {
+  routes: List<Route<Int>> = [route(0, 0, 1), route(1, 0, 2)]
+  prices = Prices { unsent: 9, unreceived: 9 }
+  problem = Problem.with_routes([2, 2], [3], each(routes, routes.reversed()), prices)
+  solution = solve(problem, Options { max_sweeps: 0 })
+  expect moves(solution) == [(0, 0, 2), (1, 0, 1)] and solution.upper == 13
+}
+
 test "no mass needs no routes" {
   masses = List.filled(each(0, 1), 0)
   solution = solve(Problem.with_routes(masses, masses, []), exact)
