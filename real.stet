@@ -14,7 +14,7 @@ import ./core/float_costs {
 import ./core/floats { is_at_least, is_at_most, specks, to_specks }
 import ./core/grid { Grid }
 import ./core/needed_cost { needed_cost }
-import ./core/plan { has_one_move_per_pair, keeps_to }
+import ./core/plan { has_one_move_per_pair }
 import ./core/problem { are_masses, can_reshape, reshaping }
 import ./core/routes { are_routes, is_first_bad_route }
 import ./sinkhorn { BlendOptions, Plan, Prices, Refusal, Route, Smoothing, Tolerance }
@@ -81,7 +81,7 @@ pub fn Problem.with_routes(
   // Nobody is turned away who could have had a plan.
   claim if fails :impossible(_) {
     every plan: Plan {
-      not (plan.reshapes(supply, demand) and keeps_to(plan.moves, routes))
+      not (plan.reshapes(supply, demand) and plan.keeps_to(routes))
     }
   }
 
@@ -94,7 +94,7 @@ pub fn Problem.with_routes(
       plan.is_plan_for(result.on_grid)
         == (plan.accounts_for(supply, demand)
           and (unmatched is not none or plan.is_complete())
-          and keeps_to(plan.moves, routes))
+          and plan.keeps_to(routes))
     }
   }
 
@@ -103,9 +103,7 @@ pub fn Problem.with_routes(
   all = Costs { moves: [], routes, unmatched }
   reach = all.largest(cost => cost.abs())
   rounded = rounded_routes(routes, reach)
-  prove every plan: Plan {
-    keeps_to(plan.moves, rounded) == keeps_to(plan.moves, routes)
-  }
+  prove every plan: Plan { plan.keeps_to(rounded) == plan.keeps_to(routes) }
 
   on_grid = sinkhorn.Problem.with_routes(supply, demand, rounded, all.rounded_prices(reach))
   Problem { on_grid, costs: all, reach }

@@ -4,7 +4,7 @@
 part route_bounds, proofs/bounds, proofs/route_bounds
 
 import big
-import ./plan { Move, Plan, are_along, are_between, keeps_to, load, received, route_loads, sent }
+import ./plan { Move, Plan, are_between, carried, moved, received, sent }
 import ./problem { Problem, max_cost, routes_of }
 import ./routes { Route, are_routes, capacity }
 
@@ -17,7 +17,7 @@ pub type Potential = Int where -max_potential <= it <= max_potential
 // What a plan's moves cost, along with its unmatched mass.
 pub spec fn exact_cost(plan: Plan, problem: Problem) -> Int {
   moving = if problem.routes is some(routes) {
-    routing_cost(plan.moves, routes)
+    routing_cost(plan.loads, routes)
   } else {
     moving_cost(plan, problem.costs)
   }
@@ -51,7 +51,7 @@ pub fn upper_bound(problem: Problem, plan: Plan) -> i128 {
 
   var moving: i128 = 0
   if problem.routes is some(routes) {
-    moving = cost_along(plan.moves, routes)
+    moving = cost_along(plan.loads, routes)
   } else {
     for move in plan.moves {
       moving += i128(move.amount) * problem.costs[move.from][move.to]

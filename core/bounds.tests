@@ -31,7 +31,7 @@ test "a route that costs less than its charges is refunded on all that it could 
   (limit, refunded) = each((3, 3), (9, 5))
   routes = [Route { from: 0, to: 0, cost: 1, limit }]
   expect net_charge([5], [6], routes, [10], [0]) == i128(5 * 10 - 9 * refunded)
-  expect cost_along([Move { from: 0, to: 0, amount: 3 }], routes) == 3
+  expect cost_along([3], routes) == 3
 }
 
 test "huge charges may cancel, and give no bound if they don't" {

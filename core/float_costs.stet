@@ -5,7 +5,7 @@ part proofs/float_costs
 import ./bounds { exact_cost, is_lower_bound, routing_cost }
 import ./floats { is_at_least, is_at_most, specks, specks_keep_order }
 import ./grid { Grid }
-import ./plan { Move, Plan, are_between, keeps_to, load, route_loads }
+import ./plan { Move, Plan, are_between, are_within_limits }
 import ./problem {
   Prices, Problem, Refusal, are_costs, are_masses, assumed_possible, is_cost, is_table, with_costs,
 }
@@ -174,7 +174,7 @@ fn Costs.payments(self, plan: Plan) -> List<Payment> {
   }
 
   var payments = if @routes is some(routes) {
-    route_payments(plan.moves, routes)
+    route_payments(plan.loads, routes)
   } else {
     plan.moves.map(move => Payment { amount: move.amount, cost: @moves[move.from][move.to] })
   }
@@ -187,16 +187,16 @@ fn Costs.payments(self, plan: Plan) -> List<Payment> {
   payments
 }
 
-fn route_payments(moves: [Move], routes: [Route<F64>]) -> List<Payment> {
-  claim exact_sum(result) == routing_total(moves, routes)
-  claim if every move in moves { move.amount > 0 } {
+fn route_payments(loads: [Int], routes: [Route<F64>]) -> List<Payment> {
+  require loads.size == routes.size
+  claim exact_sum(result) == routing_total(loads, routes)
+  claim if are_masses(loads) {
     every payment in result { payment.amount >= 0 }
   }
 
-  loads = route_loads(moves, routes)
   var payments = List<Payment>()
   for at, route in routes {
-    invariant exact_sum(payments) == routing_total(moves, routes[..at])
+    invariant exact_sum(payments) == routing_total(loads, routes[..at])
 
     payments.push(Payment { amount: loads[at], cost: route.cost })
   }
@@ -238,7 +238,7 @@ pub spec fn Costs.suit(self, supply: [Int], demand: [Int]) -> Bool {
 
 pub spec fn Costs.exact_total(self, plan: Plan) -> Int {
   moving = if @routes is some(routes) {
-    routing_total(plan.moves, routes)
+    routing_total(plan.loads, routes)
   } else {
     moving_total(plan, @moves)
   }
@@ -253,8 +253,8 @@ pub spec fn moving_total(plan: Plan, costs: [List<F64>]) -> Int {
   plan.moves.sum(move => move.amount * unit_cost(costs, move))
 }
 
-spec fn routing_total(moves: [Move], routes: [Route<F64>]) -> Int {
-  routes.sum(route => load(moves, route.from, route.to) * specks(route.cost))
+spec fn routing_total(loads: [Int], routes: [Route<F64>]) -> Int {
+  range_list(0, routes.size).sum(at => (loads.get(at) else 0) * specks(routes[at].cost))
 }
 
 spec fn unit_cost(costs: [List<F64>], move: Move) -> Int {

@@ -8,7 +8,8 @@ import ./routes { Route, are_routes, loading_order }
 pub data Move { from: Size, to: Size, amount: Int }
 
 // `unsent` has what stays at each source, and `unreceived` has what each target goes without.
-pub data Plan { moves: List<Move>, unsent: List<Int>, unreceived: List<Int> }
+// `loads` has what each route carries, in the order that they were listed. A table has none.
+pub data Plan { moves: List<Move>, unsent: List<Int>, unreceived: List<Int>, loads: List<Int> = [] }
 
 // Makes a real plan out of the proposed moves.
 pub fn settle(problem: Problem, proposed: [Move]) -> Plan {
@@ -54,36 +55,19 @@ fn load_routes(supply: [Int], demand: [Int], routes: [Route<Int>], loads: [Int])
   proved require are_masses(supply), are_masses(demand)
   proved require are_routes(routes, supply.size, demand.size)
   claim result.accounts_for(supply, demand) and has_one_move_per_pair(result.moves)
-  claim keeps_to(result.moves, routes)
+  claim result.keeps_to(routes)
 
-  var plan = Plan { moves: [], unsent: supply, unreceived: demand }
+  var plan = Plan { moves: [], unsent: supply, unreceived: demand, loads: routes.map(_ => 0) }
   for at in loading_order(routes) {
     invariant plan.accounts_for(supply, demand) and has_one_move_per_pair(plan.moves)
-    invariant keeps_to(plan.moves, routes)
+    invariant plan.keeps_to(routes)
 
     route = routes[at]
     amount = min(loads[at], route.limit else loads[at])
-    plan.add_up_to(Move { from: route.from, to: route.to, amount })
+    plan.loads[at] = plan.add_up_to(Move { from: route.from, to: route.to, amount })
   }
 
   plan
-}
-
-// What the moves put on each route.
-pub fn route_loads<Amount: Plain>(moves: [Move], routes: [Route<Amount>]) -> List<Int> {
-  claim result.size == routes.size
-  claim every at, route in routes { result[at] == load(moves, route.from, route.to) }
-
-  var loads = Map<(Int, Int), Int>()
-  for at, move in moves {
-    invariant every route in routes {
-      (loads.get((route.from, route.to)) else 0) == load(moves[..at], route.from, route.to)
-    }
-
-    loads.get_or_insert((move.from, move.to), 0) += move.amount
-  }
-
-  routes.map(route => loads.get((route.from, route.to)) else 0)
 }
 
 // Makes as much of each move as its source still has and its target still wants.
@@ -141,19 +125,21 @@ fn wanting_by_cost(costs: [Int], wanted: [Int]) -> List<Size> {
   targets
 }
 
-fn Plan.add_up_to(edit self, move: Move) {
+// Returns how much of the move was made.
+fn Plan.add_up_to(edit self, move: Move) -> ignorable Int {
   require move.from < @unsent.size, move.to < @unreceived.size
   proved require @is_sound()
   spec added = max(0, min(move.amount, min(old @unsent[move.from], old @unreceived[move.to])))
-  claim @is_sound() and @has_same_masses(old self)
+  claim result == added and @is_sound() and @has_same_masses(old self)
   claim @unsent == (old @unsent).with_item_at(move.from, old @unsent[move.from] - added)
   claim @unreceived == (old @unreceived).with_item_at(move.to, old @unreceived[move.to] - added)
 
   amount = min(move.amount, min(@unsent[move.from], @unreceived[move.to]))
-  if amount <= 0 { return }
+  if amount <= 0 { return 0 }
   @moves.push(Move { ..move, amount })
   @unsent[move.from] -= amount
   @unreceived[move.to] -= amount
+  amount
 }
 
 // Adds up the moves of each pair, and puts them in order of source and then target.
@@ -195,7 +181,7 @@ fn merge_by_pair(moves: [Move], sources: Size, targets: Size) -> List<Move> {
 pub spec fn Plan.is_plan_for(self, problem: Problem) -> Bool {
   @accounts_for(problem.supply, problem.demand)
     and (problem.unmatched is not none or @is_complete())
-    and if problem.routes is some(routes) { keeps_to(@moves, routes) } else { true }
+    and if problem.routes is some(routes) { @keeps_to(routes) } else { true }
 }
 
 pub spec fn Plan.reshapes(self, histogram: [Int], masses: [Int]) -> Bool {
@@ -214,6 +200,7 @@ pub spec fn Plan.accounts_for(self, supply: [Int], demand: [Int]) -> Bool {
 pub spec fn Plan.is_sound(self) -> Bool {
   are_masses(@unsent)
     and are_masses(@unreceived)
+    and are_masses(@loads)
     and are_between(@moves, @unsent.size, @unreceived.size)
     and every move in @moves { move.amount > 0 }
 }
@@ -233,20 +220,16 @@ pub spec fn Plan.has_same_masses(self, other: Plan) -> Bool {
     })
 }
 
-pub spec fn keeps_to<Amount: Plain>(moves: [Move], routes: [Route<Amount>]) -> Bool {
-  are_along(moves, routes) and are_within_limits(moves, routes)
-}
-
-pub spec fn are_along<Amount: Plain>(moves: [Move], routes: [Route<Amount>]) -> Bool {
-  every move in moves {
-    any route in routes { route.from == move.from and route.to == move.to }
+// Each route is within its limit, and a pair's routes carry exactly what is moved between the two.
+pub spec fn Plan.keeps_to<Amount: Plain>(self, routes: [Route<Amount>]) -> Bool {
+  are_within_limits(@loads, routes) and every from: Int {
+    every to: Int { moved(@moves, from, to) == carried(@loads, routes, from, to) }
   }
 }
 
-spec fn are_within_limits<Amount: Plain>(moves: [Move], routes: [Route<Amount>]) -> Bool {
-  every route in routes {
-    if route.limit is some(limit) { load(moves, route.from, route.to) <= limit }
-  }
+pub spec fn are_within_limits<Amount: Plain>(loads: [Int], routes: [Route<Amount>]) -> Bool {
+  loads.size == routes.size
+    and every at, route in routes { 0 <= loads[at] <= (route.limit else loads[at]) }
 }
 
 pub spec fn has_one_move_per_pair(moves: [Move]) -> Bool {
@@ -269,6 +252,17 @@ pub spec fn received(moves: [Move], to: Int) -> Int {
   moves.sum(move => if move.to == to { move.amount } else { 0 })
 }
 
-pub spec fn load(moves: [Move], from: Int, to: Int) -> Int {
+pub spec fn moved(moves: [Move], from: Int, to: Int) -> Int {
   moves.sum(move => if move.from == from and move.to == to { move.amount } else { 0 })
+}
+
+pub spec fn carried<Amount: Plain>(
+  loads: [Int],
+  routes: [Route<Amount>],
+  from: Int,
+  to: Int,
+) -> Int {
+  range_list(0, routes.size).sum(at => {
+    if routes[at].from == from and routes[at].to == to { loads.get(at) else 0 } else { 0 }
+  })
 }

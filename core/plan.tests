@@ -37,5 +37,5 @@ test "loads are cut down to the limits and masses, and their moves are put in or
   plan = load_routes([5, 5], [4, 6], routes, [9, 9, 9, -1])
   expect plan.moves == [Move { from: 0, to: 1, amount: 2 }, Move { from: 1, to: 0, amount: 4 }]
   expect plan.unsent == [3, 1] and plan.unreceived == [0, 4]
-  expect route_loads(plan.moves, routes) == [4, 2, 0, 0]
+  expect plan.loads == [4, 2, 0, 0]
 }

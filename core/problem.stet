@@ -1,6 +1,6 @@
 // What the user asks for, checked once so that no other module has to.
 
-import ./plan { Plan, keeps_to }
+import ./plan { Plan }
 import ./routes { Route, are_routes, check_routes, is_first_bad_route }
 import ./shortfall { Shortfall, find_shortfall }
 
@@ -115,7 +115,7 @@ pub fn Problem.with_routes(
   // Nobody is turned away who could have had a plan.
   claim if fails :impossible(_) {
     every plan: Plan {
-      not (plan.reshapes(supply, demand) and keeps_to(plan.moves, routes))
+      not (plan.reshapes(supply, demand) and plan.keeps_to(routes))
     }
   }
 

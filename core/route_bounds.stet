@@ -2,21 +2,16 @@
 
 part of bounds
 
-pub spec fn routing_cost(moves: [Move], routes: [Route<Int>]) -> Int {
-  routes.sum(route => load(moves, route.from, route.to) * route.cost)
+pub spec fn routing_cost(loads: [Int], routes: [Route<Int>]) -> Int {
+  range_list(0, routes.size).sum(at => item(loads, at) * routes[at].cost)
 }
 
-fn cost_along(moves: [Move], routes: [Route<Int>]) -> i128 {
-  claim result == routing_cost(moves, routes)
+fn cost_along(loads: [Int], routes: [Route<Int>]) -> i128 {
+  require loads.size == routes.size
+  claim result == routing_cost(loads, routes)
 
-  loads = route_loads(moves, routes)
   var total: i128 = 0
-  for at, route in routes {
-    invariant total == routing_cost(moves, routes[..at])
-
-    total += i128(loads[at]) * route.cost
-  }
-
+  for at, route in routes { total += i128(loads[at]) * route.cost }
   total
 }
 
@@ -62,9 +57,7 @@ pub fn least_unsent(
   units = net_charge(supply, demand, free, sources, targets) else panic("these charges are small")
 
   prove every plan: Plan {
-    if plan.accounts_for(supply, demand) and keeps_to(plan.moves, routes) {
-      units <= plan.unsent.sum()
-    }
+    if plan.accounts_for(supply, demand) and plan.keeps_to(routes) { units <= plan.unsent.sum() }
   } by {
     // An unsent unit is charged at most 1, and an unreceived one at most 0.
     charges_fit_price(plan.unsent, exact(sources), 1)
@@ -82,9 +75,7 @@ pub spec fn always_leaves<Amount: Plain>(
   routes: [Route<Amount>],
 ) -> Bool {
   every plan: Plan {
-    if plan.accounts_for(supply, demand) and keeps_to(plan.moves, routes) {
-      units <= plan.unsent.sum()
-    }
+    if plan.accounts_for(supply, demand) and plan.keeps_to(routes) { units <= plan.unsent.sum() }
   }
 }
 
@@ -105,9 +96,9 @@ fn net_charge(
   proved require are_routes(routes, supply.size, demand.size)
   claim if result is some(total) {
     every plan: Plan {
-      if plan.accounts_for(supply, demand) and keeps_to(plan.moves, routes) {
+      if plan.accounts_for(supply, demand) and plan.keeps_to(routes) {
         total
-          <= routing_cost(plan.moves, routes)
+          <= routing_cost(plan.loads, routes)
             + dot(plan.unsent, exact(sources))
             + dot(plan.unreceived, exact(targets))
       }

@@ -91,14 +91,17 @@ test "it agrees with a minimum-cost flow" (seed: u32) {
   expect solve(problem_of(input), exact).upper == cost
 }
 
-test "reordering the routes changes nothing, even where plans tie" (seed: u32) {
+test "reordering the routes changes only their positions, even where plans tie" (seed: u32) {
   var rng = random.new(seed)
   var input = draw_possible(edit rng)
   if rng.below(2) == 0 { input.prices = Prices { unsent: 0, unreceived: 1 } }
   if input.prices is not none and rng.below(2) == 0 { rng.shuffle(edit input.demand) }
   options = Options { max_sweeps: [0, 3, 100_000][rng.below(3)] }
-  solution = solve(problem_of(input), options)
-  rng.shuffle(edit input.routes)
+  var solution = solve(problem_of(input), options)
+  var order = List.filled_by(input.routes.size, at => at)
+  rng.shuffle(edit order)
+  input.routes = order.map(at => input.routes[at])
+  solution.plan.loads = order.map(at => solution.plan.loads[at])
   expect solve(problem_of(input), options) == solution
 }
 

@@ -18,6 +18,7 @@ fn square() -> List<Route<F64>> {
 test "a rebate is earned only up to its route's limit" {
   solution = solve(Problem.with_routes([3, 1], [2, 2], square()))
   expect moves(solution) == [(0, 0, 2), (0, 1, 1), (1, 1, 1)]
+  expect solution.plan.loads == [2, 1, 0, 1]
   expect solution.lower <= 1.75 <= solution.upper and solution.is_tolerance_met
 }
 
@@ -74,8 +75,10 @@ test "the bounds close on the cheapest cost at any scale" (seed: u32) {
   solution = solve(problem, exact)
   expect input.audit(solution.plan) == cheapest and solution.is_tolerance_met
   expect solution.lower == F64(cheapest) * unit and solution.upper == solution.lower
-  expect solve(Problem.with_routes(input.supply, input.demand, routes.reversed(), prices), exact)
-    == solution
+  var turned =
+    solve(Problem.with_routes(input.supply, input.demand, routes.reversed(), prices), exact)
+  turned.plan.loads.reverse()
+  expect turned == solution
 
   hurried = solve(problem, Options { max_sweeps: 0 })
   paid = input.audit(hurried.plan) else panic("the plan breaks a rule")

@@ -1,7 +1,7 @@
 // Slow, plain answers for problems with routes, which use none of the package's code.
 
 import random { Rng }
-import sinkhorn { Plan, Prices, Route, Shortfall }
+import sinkhorn { Move, Plan, Prices, Route, Shortfall }
 
 pub data Input {
   supply: List<Int>,
@@ -61,17 +61,20 @@ pub fn Input.shortfall(self) -> Shortfall {
 
 fn positions(masses: [Int]) -> List<Int> { List.filled_by(masses.size, at => at) }
 
-// What the plan costs, or none if it breaks a rule or its moves are out of order.
+// What the plan costs, or none if it breaks a rule or its moves aren't its loads in order of pair.
 pub fn Input.audit(self, plan: Plan) -> i128? {
-  var delivery = Delivery { unsent: @supply, unreceived: @demand }, last = (-1, -1)
-  for move in plan.moves {
-    route = try @routes.first_where(it => it.from == move.from and it.to == move.to)
-    if move.amount <= 0 or move.amount > (route.limit else move.amount) { return none }
-    if (route.from, route.to) <= last { return none }
-    last = (route.from, route.to)
-    delivery = delivery.with_load(route, move.amount)
+  if plan.loads.size != @routes.size { return none }
+  var delivery = Delivery { unsent: @supply, unreceived: @demand }, moved = Map<(Int, Int), Int>()
+  for at, route in @routes {
+    load = plan.loads[at]
+    if load < 0 or load > (route.limit else load) { return none }
+    if load == 0 { continue }
+    moved.get_or_insert((route.from, route.to), 0) += load
+    delivery = delivery.with_load(route, load)
   }
 
+  moves = moved.map(((from, to), amount) => Move { from, to, amount })
+  if plan.moves != moves.sorted_by(move => (move.from, move.to)) { return none }
   if delivery.unsent != plan.unsent or delivery.unreceived != plan.unreceived { return none }
   if (plan.unsent + plan.unreceived).any(amount => amount < 0) { return none }
   delivery.total(@prices)

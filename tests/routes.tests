@@ -26,6 +26,7 @@ test "only listed routes are used, even with no sweeps" {
   problem = Problem.with_routes([5, 5], [3, 4, 3], zigzag())
   solution = solve(problem, exact)
   expect moves(solution) == [(0, 0, 3), (0, 1, 2), (1, 1, 2), (1, 2, 3)]
+  expect solution.plan.loads == [3, 3, 2, 2]
   expect_exactly(solution, 24)
 
   hurried = solve(problem, Options { ..exact, max_sweeps: 0 })
@@ -40,8 +41,11 @@ test "a limit sends mass a dearer way, and a limit of 0 closes its route" {
 
   closed = solve(Problem.with_routes([5, 5], [5, 5], [route(0, 0, 1, 0)] + others), exact)
   expect moves(closed) == [(0, 1, 5), (1, 0, 5)]
+  expect closed.plan.loads == [0, 5, 5, 0]
   expect_exactly(closed, 45)
 }
+
+test "a table's plan has no loads" { expect solve(Problem([5], [5], [[1]])).plan.loads.is_empty() }
 
 fn shortfall_of(supply: [Int], demand: [Int], routes: [Route<Int>]) -> Shortfall? {
   _ = Problem.with_routes(supply, demand, routes) catch :impossible(shortfall) { return shortfall }

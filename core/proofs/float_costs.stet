@@ -36,15 +36,15 @@ pub proof fn grids_share_plans(
         and first.routes is some(coarse)
         and second.routes is some(fine) {
       // Both lists have the pairs and limits of the user's.
-      alike_routes_share_moves(coarse, routes, plan.moves)
-      alike_routes_share_moves(fine, routes, plan.moves)
+      alike_routes_share_plans(coarse, routes, plan)
+      alike_routes_share_plans(fine, routes, plan)
     }
   }
 }
 
-proof fn alike_routes_share_moves(whole: [Route<Int>], floats: [Route<F64>], moves: [Move]) {
+proof fn alike_routes_share_plans(whole: [Route<Int>], floats: [Route<F64>], plan: Plan) {
   require are_alike(whole, floats)
-  claim keeps_to(moves, whole) == keeps_to(moves, floats)
+  claim plan.keeps_to(whole) == plan.keeps_to(floats)
 }
 
 proof fn no_plan_got_dearer(costs: Costs, rounded: Problem, step: Int, plan: Plan) {
@@ -52,7 +52,7 @@ proof fn no_plan_got_dearer(costs: Costs, rounded: Problem, step: Int, plan: Pla
   claim exact_cost(plan, rounded) * step <= costs.exact_total(plan)
 
   if costs.routes is some(routes) and rounded.routes is some(whole) {
-    no_routes_got_dearer(routes, whole, step, plan.moves)
+    no_routes_got_dearer(routes, whole, step, plan.loads)
   } else {
     no_moves_got_dearer(costs.moves, rounded.costs, step, plan.moves)
   }
@@ -81,20 +81,14 @@ proof fn no_routes_got_dearer(
   routes: [Route<F64>],
   rounded: [Route<Int>],
   step: Int,
-  moves: [Move],
+  loads: [Int],
 ) {
-  require are_rounded_from(rounded, routes, step), every move in moves { move.amount >= 0 }
-  require every route in routes {
-    if route.limit == 0 { load(moves, route.from, route.to) <= 0 }
-  }
-
-  claim routing_cost(moves, rounded) * step <= routing_total(moves, routes)
+  require are_rounded_from(rounded, routes, step), are_within_limits(loads, rounded)
+  claim routing_cost(loads, rounded) * step <= routing_total(loads, routes)
 
   if routes.last() is some(route) {
     last = routes.size - 1
-    no_routes_got_dearer(routes[..last], rounded[..last], step, moves)
-    carried = load(moves, route.from, route.to)
-    prove carried >= 0
-    prove carried * rounded[last].cost * step <= carried * specks(route.cost)
+    no_routes_got_dearer(routes[..last], rounded[..last], step, loads[..last])
+    prove loads[last] * rounded[last].cost * step <= loads[last] * specks(route.cost)
   }
 }
