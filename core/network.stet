@@ -39,7 +39,11 @@ pub fn Network.new(
     if capacity(route, supply, demand) > 0 { positions.push(at) }
   }
 
-  positions.sort_by(at => (routes[at].from, routes[at].to))
+  positions.sort_by(at => {
+    route = routes[at]
+    (route.from, route.to, route.cost, route.limit else no_limit)
+  })
+
   spare = supply.size + demand.size
   var network = Network {
     sources: supply.size,

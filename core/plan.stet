@@ -48,8 +48,8 @@ pub fn settle_loads(problem: Problem, loads: [Int]) -> Plan {
   plan
 }
 
-// Puts as much of its proposed load on each route as its limit and the masses allow. Which
-// loads are cut down doesn't depend on the order of the list.
+// Moves as much of each pair's proposed loads as its limits and the masses allow, by its cheapest
+// routes. Which pairs are cut down doesn't depend on the order of the list.
 fn load_routes(supply: [Int], demand: [Int], routes: [Route<Int>], loads: [Int]) -> Plan {
   require loads.size == routes.size
   proved require are_masses(supply), are_masses(demand)
@@ -58,16 +58,28 @@ fn load_routes(supply: [Int], demand: [Int], routes: [Route<Int>], loads: [Int])
   claim result.keeps_to(routes)
 
   var plan = Plan { moves: [], unsent: supply, unreceived: demand, loads: routes.map(_ => 0) }
+  var waiting = totals_by_pair(loads, routes)
   for at in loading_order(routes) {
-    invariant plan.accounts_for(supply, demand) and has_one_move_per_pair(plan.moves)
-    invariant plan.keeps_to(routes)
+    invariant plan.accounts_for(supply, demand) and plan.keeps_to(routes)
 
     route = routes[at]
-    amount = min(loads[at], route.limit else loads[at])
+    edit left = waiting.get((route.from, route.to)) else continue
+    amount = min(left, route.limit else left)
     plan.loads[at] = plan.add_up_to(Move { from: route.from, to: route.to, amount })
+    left -= plan.loads[at]
   }
 
+  plan.moves = merge_by_pair(plan.moves, supply.size, demand.size)
   plan
+}
+
+fn totals_by_pair(loads: [Int], routes: [Route<Int>]) -> Map<(Int, Int), Int> {
+  var totals = Map<(Int, Int), Int>()
+  for at, route in routes {
+    if loads[at] > 0 { totals.get_or_insert((route.from, route.to), 0) += loads[at] }
+  }
+
+  totals
 }
 
 // Makes as much of each move as its source still has and its target still wants.

@@ -39,3 +39,16 @@ test "loads are cut down to the limits and masses, and their moves are put in or
   expect plan.unsent == [3, 1] and plan.unreceived == [0, 4]
   expect plan.loads == [4, 2, 0, 0]
 }
+
+test "a pair's loads go to its cheapest routes, and make one move" {
+  routes = [
+    Route { from: 0, to: 0, cost: 3 },
+    Route { from: 0, to: 0, cost: 2, limit: 2 },
+    Route { from: 0, to: 0, cost: 1, limit: 0 },
+    Route { from: 0, to: 0, cost: 2, limit: 4 },
+  ]
+
+  expect load_routes([9], [9], routes, [1, 0, 0, 4]).loads == [0, 2, 0, 3]
+  plan = load_routes([9], [7], routes, [9, 0, 0, 0])
+  expect plan.loads == [1, 2, 0, 4] and plan.moves == [move(0, 0, 7)]
+}

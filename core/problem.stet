@@ -34,7 +34,7 @@ Refusal is Shown {
       :cost_out_of_range => "a cost or a price is further from 0 than {max_cost}"
       :cost_not_finite => "a cost or a price is infinite, or isn't a number"
       :bad_weights => "each histogram needs a finite weight of 0 or more, and they can't all be 0"
-      :bad_route(at) => "route {at} has an unknown item or a negative limit, or repeats a pair"
+      :bad_route(at) => "route {at} has an unknown item or a negative limit"
       :impossible(shortfall) => shortfall.text()
     }
   }

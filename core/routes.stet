@@ -3,7 +3,7 @@
 import ./problem { Refusal }
 
 // A way from a source to a target, which are positions in the supply and the demand. It carries at
-// most `limit` units, and `cost` is for each of them.
+// most `limit` units, and `cost` is for each of them. A pair may have several.
 pub data Route<Amount> { from: Int, to: Int, cost: Amount, limit: Int? = none }
 
 // The most that a route could carry, given its limit and the masses at its ends.
@@ -12,10 +12,11 @@ pub fn capacity(route: Route<Int>, supply: [Int], demand: [Int]) -> Int {
   min(most, route.limit else most)
 }
 
-// The routes' positions, in order of source and then target.
+// The routes' positions, in order of source and then target. A pair's cheapest route comes first,
+// and of two that cost the same, the one that's listed earlier.
 pub fn loading_order(routes: [Route<Int>]) -> List<Size> {
   var order = List.filled_by(routes.size, at => Size(at))
-  order.sort_by(at => (routes[at].from, routes[at].to))
+  order.sort_by(at => (routes[at].from, routes[at].to, routes[at].cost))
   order
 }
 
@@ -27,22 +28,10 @@ pub fn check_routes(routes: [Route<Int>], sources: Size, targets: Size) fails Re
     succeeds
   }
 
-  var pairs = Set<(Int, Int)>()
   for at, route in routes {
-    invariant every earlier in 0..at { pairs.has((routes[earlier].from, routes[earlier].to)) }
-    invariant every pair in pairs {
-      any earlier in 0..at {
-        routes[earlier].from == pair.0 and routes[earlier].to == pair.1
-      }
-    }
-
     is_between_items = 0 <= route.from < sources and 0 <= route.to < targets
     is_negative = route.limit is some(limit) and limit < 0
-    if not is_between_items or is_negative or pairs.has((route.from, route.to)) {
-      fail :bad_route(at)
-    }
-
-    pairs.add((route.from, route.to))
+    if not is_between_items or is_negative { fail :bad_route(at) }
   }
 }
 
@@ -68,12 +57,7 @@ spec fn is_good_route<Amount: Plain>(
   targets: Int,
 ) -> Bool {
   route = routes.get(at) else return false
-  0 <= route.from < sources
-    and 0 <= route.to < targets
-    and (route.limit else 0) >= 0
-    and every earlier in 0..at {
-      routes[earlier].from != route.from or routes[earlier].to != route.to
-    }
+  0 <= route.from < sources and 0 <= route.to < targets and (route.limit else 0) >= 0
 }
 
 // The two lists differ only in their costs.

@@ -44,9 +44,9 @@ test "it refuses what isn't finite, and then whatever whole costs are refused fo
   prices = Prices { unsent: 1.0, unreceived: bad }
   expect Problem.with_routes([1], [1], [], prices) fails :cost_not_finite
 
-  repeated = square() + [route(0, 0, 1.0)]
-  expect Problem.with_routes([3, 1], [2, 3], repeated) fails :unequal_totals(4, 5)
-  expect Problem.with_routes([3, 1], [0, 4], repeated) fails :bad_route(4)
+  negative = square() + [route(0, 0, 1.0, -1)]
+  expect Problem.with_routes([3, 1], [2, 3], negative) fails :unequal_totals(4, 5)
+  expect Problem.with_routes([3, 1], [0, 4], negative) fails :bad_route(4)
   expect Problem.with_routes([3, 1], [0, 4], square()) fails :impossible(Shortfall {
     units: 2,
     sources: [0],

@@ -90,7 +90,7 @@ test "no mass needs no routes" {
 }
 
 test "a bad route is refused by its position" {
-  bad = each(route(0, 3, 1), route(1, 0, 1, -1), route(0, 0, 7))
+  bad = each(route(0, 3, 1), route(1, 0, 1, -1), route(0, 0, 7, -1))
   expect Problem.with_routes([5, 5], [3, 4, 3], zigzag() + [bad]) fails :bad_route(4)
 
   // These masses are impossible too.
@@ -131,4 +131,64 @@ test "a priced side may have all that an Int holds" {
   (supply, demand) = each((Int.max_value(), 0), (0, Int.max_value()))
   problem = Problem.with_routes([supply], [demand], [route(0, 0, 1)], prices)
   expect_exactly(solve(problem, exact), i128(Int.max_value()) * 3)
+}
+
+fn expect_loads(problem: Problem, loads: [Int], cost: i128) {
+  solution = solve(problem, exact)
+  expect solution.plan.loads == loads
+  expect_exactly(solution, cost)
+}
+
+test "the cheaper of two carriers is taken, even with no sweeps" {
+  problem = Problem.with_routes([5], [5], [route(0, 0, 4), route(0, 0, 2)])
+  expect_loads(problem, [0, 5], 10)
+  expect solve(problem, Options { max_sweeps: 0 }).plan.loads == [0, 5]
+}
+
+test "a dearer carrier that isn't needed changes nothing" {
+  problem = Problem.with_routes([5, 5], [3, 4, 3], zigzag() + [route(0, 0, 7)])
+  expect_loads(problem, [3, 3, 2, 2, 0], 24)
+
+  hurried = solve(problem, Options { ..exact, max_sweeps: 0 })
+  expect hurried.plan.loads == [3, 3, 2, 2, 0] and hurried.upper == 24
+}
+
+test "a limit of 0 closes only its own route" {
+  others: List<Route<Int>> = [route(0, 0, 1, 0), route(0, 1, 4), route(1, 0, 5), route(1, 1, 1)]
+  expect_loads(Problem.with_routes([5, 5], [5, 5], others + [route(0, 0, 6)]), [0, 0, 0, 5, 5], 35)
+  expect_loads(Problem.with_routes([5, 5], [5, 5], others + [route(0, 0, 9)]), [0, 5, 5, 0, 0], 45)
+}
+
+test "of two carriers that cost the same, the earlier is taken" {
+  (first, second) = each((4, 9), (9, 4))
+  routes = [route(0, 0, 3, first), route(0, 0, 3, second)]
+  expect_loads(Problem.with_routes([4], [4], routes), [4, 0], 12)
+}
+
+test "a pair's limits add up" {
+  routes = [route(0, 0, 1, 2), route(0, 0, 3, 1)]
+  expect shortfall_of([5], [5], routes) == Shortfall { units: 2, sources: [0], targets: [0] }
+  expect_loads(Problem.with_routes([3], [3], routes), [2, 1], 5)
+  expect moves(solve(Problem.with_routes([3], [3], routes))) == [(0, 0, 3)]
+}
+
+test "a carrier that costs more than the prices isn't used, though the cheaper one is full" {
+  prices = Prices { unsent: 1, unreceived: 5 }
+  problem = Problem.with_routes([6], [4], [route(0, 0, 9), route(0, 0, 2, 3)], prices)
+  expect_loads(problem, [0, 3], 14)
+  plan = solve(problem, exact).plan
+  expect plan.unsent == [3] and plan.unreceived == [1]
+}
+
+test "a bad route is named, and not the repeated pair before it" {
+  routes = [route(0, 0, 1), route(0, 0, 2), route(0, 0, 3, -1)]
+  expect Problem.with_routes([5], [5], routes) fails :bad_route(2)
+}
+
+test "a pair's limits may add up to more than an Int holds" {
+  (most, mass) = (Int.max_value(), Int.max_value() / 2)
+  routes = [route(0, 0, 3), route(0, 0, 2, most), route(0, 0, 2, most - 1), route(0, 0, 1, 1)]
+  problem = Problem.with_routes([mass], [mass], routes)
+  expect_loads(problem, [0, mass - 1, 0, 1], 2 * mass - 1)
+  expect solve(problem, Options { max_sweeps: 0 }).plan.loads == [0, mass - 1, 0, 1]
 }
