@@ -14,7 +14,7 @@ import ./core/float_costs {
 import ./core/floats { is_at_least, is_at_most, specks, to_specks }
 import ./core/grid { Grid }
 import ./core/needed_cost { needed_cost }
-import ./core/plan { has_one_move_per_pair }
+import ./core/plan { has_one_move_per_pair, settle_loads }
 import ./core/problem { are_masses, can_reshape, reshaping }
 import ./core/routes { are_routes, is_first_bad_route }
 import ./sinkhorn { BlendOptions, Plan, Prices, Refusal, Route, Smoothing, Tolerance }
@@ -326,7 +326,11 @@ fn solve_on_grid(
     :one_part_in(parts) => :one_part_in(parts)
   }
 
-  found = sinkhorn.solve(on_grid, sinkhorn.Options { tolerance, max_sweeps: options.max_sweeps })
+  var found =
+    sinkhorn.solve(on_grid, sinkhorn.Options { tolerance, max_sweeps: options.max_sweeps })
+
+  // Two of a pair's routes may cost the same on the grid, though one of the floats is cheaper.
+  if costs.routes is some(routes) { found.plan = settle_loads(on_grid, routes, found.plan.loads) }
   (lower, upper) = (grid.float_below(found.lower), costs.rounded_up_total(found.plan))
   proof lower_bound_carries_over(costs, on_grid, grid.step(), found.lower, lower)
   is_tolerance_met = is_within(options.tolerance, lower, upper)

@@ -36,7 +36,7 @@ pub fn Best.of_loads(problem: Problem, loads: [Int]) -> Best {
 
   lower = route_lower_bound(problem, cheapest, problem.demand.map(_ => i128(0)))
     else panic("no charge is more than a cost")
-  plan = settle_loads(problem, loads)
+  plan = settle_loads(problem, routes_of(problem), loads)
   Best { lower, upper: upper_bound(problem, plan), plan }
 }
 
@@ -49,7 +49,7 @@ pub fn Best.offer_moves(edit self, problem: Problem, moves: [Move]) {
 pub fn Best.offer_loads(edit self, problem: Problem, loads: [Int]) {
   claim if (old self).is_true_of(problem) { @is_true_of(problem) }
 
-  @offer_plan(problem, settle_loads(problem, loads))
+  @offer_plan(problem, settle_loads(problem, routes_of(problem), loads))
 }
 
 fn Best.offer_plan(edit self, problem: Problem, take plan: Plan) {

@@ -1,8 +1,8 @@
 // Whole-unit plans, and the one way to make them, which accounts for every unit whatever moves
 // were proposed.
 
-import ./problem { Problem, are_masses, is_table, routes_of }
-import ./routes { Route, are_routes, loading_order }
+import ./problem { Problem, are_masses, is_table }
+import ./routes { Route, are_alike, are_routes, loading_order }
 
 // Moves an amount from a source to a target, which are positions in the supply and the demand.
 pub data Move { from: Size, to: Size, amount: Int }
@@ -38,11 +38,16 @@ pub fn settle_fully(supply: [Int], demand: [Int], costs: [List<Int>], proposed: 
 }
 
 // Makes a real plan out of a load for each route. Unless unmatched mass has a price, the loads have
-// to carry everything.
-pub fn settle_loads(problem: Problem, loads: [Int]) -> Plan {
+// to carry everything. The routes are the problem's, with the costs that say which is cheaper.
+pub fn settle_loads<Amount: Plain + Ordered>(
+  problem: Problem,
+  routes: [Route<Amount>],
+  loads: [Int],
+) -> Plan {
+  proved require problem.routes is some(whole) and are_alike(whole, routes)
   claim result.is_plan_for(problem) and has_one_move_per_pair(result.moves)
 
-  plan = load_routes(problem.supply, problem.demand, routes_of(problem), loads)
+  plan = load_routes(problem.supply, problem.demand, routes, loads)
   is_complete = plan.unsent.all(left => left == 0) and plan.unreceived.all(left => left == 0)
   if problem.unmatched is none and not is_complete { panic("the loads leave mass behind") }
   plan
@@ -50,7 +55,12 @@ pub fn settle_loads(problem: Problem, loads: [Int]) -> Plan {
 
 // Moves as much of each pair's proposed loads as its limits and the masses allow, by its cheapest
 // routes. Which pairs are cut down doesn't depend on the order of the list.
-fn load_routes(supply: [Int], demand: [Int], routes: [Route<Int>], loads: [Int]) -> Plan {
+fn load_routes<Amount: Plain + Ordered>(
+  supply: [Int],
+  demand: [Int],
+  routes: [Route<Amount>],
+  loads: [Int],
+) -> Plan {
   require loads.size == routes.size
   proved require are_masses(supply), are_masses(demand)
   proved require are_routes(routes, supply.size, demand.size)
@@ -73,7 +83,7 @@ fn load_routes(supply: [Int], demand: [Int], routes: [Route<Int>], loads: [Int])
   plan
 }
 
-fn totals_by_pair(loads: [Int], routes: [Route<Int>]) -> Map<(Int, Int), Int> {
+fn totals_by_pair<Amount: Plain>(loads: [Int], routes: [Route<Amount>]) -> Map<(Int, Int), Int> {
   var totals = Map<(Int, Int), Int>()
   for at, route in routes {
     if loads[at] > 0 { totals.get_or_insert((route.from, route.to), 0) += loads[at] }

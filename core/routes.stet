@@ -14,7 +14,7 @@ pub fn capacity(route: Route<Int>, supply: [Int], demand: [Int]) -> Int {
 
 // The routes' positions, in order of source and then target. A pair's cheapest route comes first,
 // and of two that cost the same, the one that's listed earlier.
-pub fn loading_order(routes: [Route<Int>]) -> List<Size> {
+pub fn loading_order<Amount: Plain + Ordered>(routes: [Route<Amount>]) -> List<Size> {
   var order = List.filled_by(routes.size, at => Size(at))
   order.sort_by(at => (routes[at].from, routes[at].to, routes[at].cost))
   order
@@ -61,8 +61,8 @@ spec fn is_good_route<Amount: Plain>(
 }
 
 // The two lists differ only in their costs.
-pub spec fn are_alike(whole: [Route<Int>], floats: [Route<F64>]) -> Bool {
-  whole.size == floats.size and every at, route in floats {
+pub spec fn are_alike<Amount: Plain>(whole: [Route<Int>], others: [Route<Amount>]) -> Bool {
+  whole.size == others.size and every at, route in others {
     whole[at].from == route.from and whole[at].to == route.to and whole[at].limit == route.limit
   }
 }

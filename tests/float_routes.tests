@@ -22,8 +22,34 @@ test "a rebate is earned only up to its route's limit" {
   expect solution.lower <= 1.75 <= solution.upper and solution.is_tolerance_met
 }
 
+test "the cheaper of two carriers is taken" {
+  routes = [route(0, 0, 0.75)] + square()[1..] + [route(0, 0, 0.5)]
+  solution = solve(Problem.with_routes([3, 1], [2, 2], routes))
+  expect solution.plan.loads == [0, 1, 0, 1, 2]
+  expect solution.lower <= 1.75 <= solution.upper and solution.is_tolerance_met
+}
+
+test "the cheaper carrier is taken even where the search can't tell the two apart" {
+  (cheap, dear) = each((0.1, 0.2), (-0.2, -0.1), (1.0, 1.0 + F64.epsilon()), (0.0, 5e-324))
+  routes = [route(0, 0, dear), route(0, 0, cheap, 2), route(1, 1, each(1e300, -1e300))]
+  options = Options { max_sweeps: each(0, 1, 100_000) }
+  expect solve(Problem.with_routes([3, 1], [3, 1], routes), options).plan.loads == [1, 2, 1]
+}
+
+test "the two zeros cost the same, so the earlier is taken" {
+  zero = each(0.0, -0.0)
+  routes = [route(0, 0, zero), route(0, 0, -zero)]
+  expect solve(Problem.with_routes([3], [3], routes)).plan.loads == [3, 0]
+}
+
 test "neither a huge cost nor a closed route's rebate blurs the other routes" {
-  other = each(route(0, 2, 1e300), route(0, 2, 1e18, 1), route(0, 2, -1e300, 0))
+  other = each(
+    route(0, 2, 1e300),
+    route(0, 2, 1e18, 1),
+    route(0, 2, -1e300, 0),
+    route(0, 1, 1e300),
+    route(0, 1, -1e300, 0),
+  )
   routes = [
     route(0, 0, 0.1),
     route(0, 1, 0.2),
