@@ -1,7 +1,7 @@
 import graph { Network }
 import random { Rng }
 import sinkhorn { Options, Prices, Problem, Route, solve }
-import ./route_model { Input, draw_small }
+import ./route_model { Input, draw_small, repeat_pairs }
 
 const exact = Options { tolerance: :absolute(0) }
 
@@ -24,9 +24,11 @@ fn expect_cheapest(input: Input, cheapest: i128) {
 
 test "it finds the plan or the shortfall that trying every delivery finds" (seed: u32) {
   var rng = random.new(seed)
+  has_repeats = each(false, true)
   for reach in [0, 1, 3, 10, 1000, 10.pow(18)] {
     for is_priced in [false, true] {
-      input = draw_small(edit rng, reach, is_priced)
+      var input = draw_small(edit rng, reach, is_priced)
+      if has_repeats { repeat_pairs(edit rng, edit input.routes, reach) }
       if input.cheapest() is some(cheapest) {
         expect_cheapest(input, cheapest)
         continue
@@ -38,15 +40,17 @@ test "it finds the plan or the shortfall that trying every delivery finds" (seed
   }
 }
 
-// The masses come from a plan, which fills many of the routes that have limits.
-fn draw_possible(edit rng: Rng) -> Input {
-  (sources, targets) = (1 + rng.below(30), 1 + rng.below(30))
+// The masses come from a plan, which fills many of the routes that have limits. With more
+// carriers for a pair, there are fewer items.
+fn draw_possible(edit rng: Rng, carriers: Size = 1) -> Input {
+  (sources, targets) = (1 + rng.below(30 / carriers), 1 + rng.below(30 / carriers))
   (bulk, dearest) = ([2, 10, 1_000_000][rng.below(3)], [1, 3, 1_000_000][rng.below(3)])
   var input = Input { supply: List.filled(sources, 0), demand: List.filled(targets, 0), routes: [] }
   sparseness = 1 + rng.below(8)
   for from in 0..sources {
-    for to in 0..targets {
+    for listing in 0..targets * carriers {
       if rng.below(sparseness) > 0 { continue }
+      to = listing % targets
       amount = rng.below(bulk)
       limit: Int? = if rng.below(2) == 0 { amount + rng.below(2) } else { none }
       input.routes.push(Route { from, to, cost: rng.below(dearest), limit })
@@ -78,7 +82,7 @@ fn fullest_by_flow(input: Input) -> (Int, i128) {
 
 test "it agrees with a minimum-cost flow" (seed: u32) {
   var rng = random.new(seed)
-  var input = draw_possible(edit rng)
+  var input = draw_possible(edit rng, each(1, 5))
   expect_cheapest(input, fullest_by_flow(input).1)
 
   rng.shuffle(edit input.demand)
@@ -105,12 +109,44 @@ test "reordering the routes changes only their positions, even where plans tie" 
   expect solve(problem_of(input), options) == solution
 }
 
+// What is carried between each pair at each cost.
+fn carried_by_cost(input: Input, loads: [Int]) -> Map<(Int, Int, Int), Int> {
+  var carried = Map<(Int, Int, Int), Int>()
+  for at, route in input.routes {
+    carried.get_or_insert((route.from, route.to, route.cost), 0) += loads[at]
+  }
+
+  carried
+}
+
+test "reordering repeated pairs changes only which of two equals is taken" (seed: u32) {
+  var rng = random.new(seed)
+  var input = draw_possible(edit rng, 5)
+  if rng.below(2) == 0 {
+    input.prices = Prices { unsent: 0, unreceived: 1 + rng.below(3) }
+  }
+
+  if input.prices is not none and rng.below(2) == 0 { rng.shuffle(edit input.demand) }
+  options = Options { max_sweeps: each(0, 1, 3, 100_000) }
+  var first = solve(problem_of(input), options)
+  carried = carried_by_cost(input, first.plan.loads)
+
+  rng.shuffle(edit input.routes)
+  second = solve(problem_of(input), options)
+  expect input.audit(second.plan) == second.upper
+  expect carried_by_cost(input, second.plan.loads) == carried
+  first.plan.loads = second.plan.loads
+  expect second == first
+}
+
 test "masses, limits and costs of wildly different sizes are solved exactly" (seed: u32) {
   var rng = random.new(seed)
   size = 1 + rng.below(7)
   var input = Input { supply: List.filled(size, 0), demand: List.filled(size, 0), routes: [] }
-  for pair in 0..size * size {
+  has_repeats = each(false, true)
+  for listing in 0..size * size {
     if rng.below(2) == 0 { continue }
+    pair = if has_repeats { rng.below(listing + 1) } else { listing }
     amount = rng.below(1 << [1, 56, rng.below(57)][rng.below(3)])
     cost = (2 * rng.below(2) - 1) * 10.pow([18, rng.below(19)][rng.below(2)])
     limits: List<Int?> = [none, amount, amount + 1, Int.max_value() - rng.below(2)]

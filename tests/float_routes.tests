@@ -1,7 +1,7 @@
 import random
 import sinkhorn { Prices, Route, Shortfall }
 import sinkhorn/real { Options, Problem, Solution, solve }
-import ./route_model { draw_small }
+import ./route_model { draw_small, repeat_pairs }
 
 fn route(from: Int, to: Int, cost: F64, limit: Int? = none) -> Route<F64> {
   Route { from, to, cost, limit }
@@ -109,4 +109,37 @@ test "the bounds close on the cheapest cost at any scale" (seed: u32) {
   hurried = solve(problem, Options { max_sweeps: 0 })
   paid = input.audit(hurried.plan) else panic("the plan breaks a rule")
   expect hurried.lower <= solution.lower and F64(paid) * unit <= hurried.upper
+}
+
+// Beside a huge cost that has to be paid, the search rounds many of the other costs to the same.
+test "repeated pairs keep their rules, in any order and however coarse the search is" (seed: u32) {
+  var rng = random.new(seed)
+  var input = draw_small(edit rng, 5, each(false, true))
+  repeat_pairs(edit rng, edit input.routes, 5)
+  far = each(0, 1 << 62)
+  input.routes.push(Route { from: input.supply.size, to: input.demand.size, cost: far, limit: 1 })
+  input.supply.push(1)
+  input.demand.push(1)
+  routes = input.routes.map(it => route(it.from, it.to, F64(it.cost), it.limit))
+  prices = input.prices.map(it => Prices { unsent: F64(it.unsent), unreceived: F64(it.unreceived) })
+
+  cheapest = input.cheapest() else {
+    expect Problem.with_routes(input.supply, input.demand, routes) fails :impossible(_)
+    return
+  }
+
+  for max_sweeps in [0, 1, 100_000] {
+    options = Options { max_sweeps }
+    solution = solve(Problem.with_routes(input.supply, input.demand, routes, prices), options)
+    paid = input.audit(solution.plan) else panic("the plan breaks a rule")
+    expect solution.lower <= F64(cheapest) and F64(paid) <= solution.upper
+    if max_sweeps > 1 {
+      expect solution.is_tolerance_met and (far > 0 or paid == cheapest)
+    }
+
+    var turned =
+      solve(Problem.with_routes(input.supply, input.demand, routes.reversed(), prices), options)
+    turned.plan.loads = solution.plan.loads
+    expect turned == solution
+  }
 }

@@ -69,6 +69,7 @@ pub fn Input.audit(self, plan: Plan) -> i128? {
     load = plan.loads[at]
     if load < 0 or load > (route.limit else load) { return none }
     if load == 0 { continue }
+    if @has_better_route(at, plan) { return none }
     moved.get_or_insert((route.from, route.to), 0) += load
     delivery = delivery.with_load(route, load)
   }
@@ -78,6 +79,18 @@ pub fn Input.audit(self, plan: Plan) -> i128? {
   if delivery.unsent != plan.unsent or delivery.unreceived != plan.unreceived { return none }
   if (plan.unsent + plan.unreceived).any(amount => amount < 0) { return none }
   delivery.total(@prices)
+}
+
+// Whether a route for the same pair has room, and is cheaper, or as cheap and listed earlier.
+fn Input.has_better_route(self, at: Size, plan: Plan) -> Bool {
+  taken = @routes[at]
+  for other, route in @routes {
+    if route.from != taken.from or route.to != taken.to { continue }
+    is_better = route.cost < taken.cost or route.cost == taken.cost and other < at
+    if is_better and route.limit != plan.loads[other] { return true }
+  }
+
+  false
 }
 
 // A few units and routes, with costs as far from 0 as `reach`. Unless it's priced, its totals are
@@ -111,6 +124,20 @@ pub fn draw_small(edit rng: Rng, reach: Int, is_priced: Bool) -> Input {
   }
 
   input
+}
+
+// Lists a few of a small problem's pairs again, often at the same cost.
+pub fn repeat_pairs(edit rng: Rng, edit routes: List<Route<Int>>, reach: Int) {
+  if routes.is_empty() { return }
+  for _ in 0..1 + rng.below(4) {
+    edit first = routes[rng.below(routes.size)]
+    if rng.below(2) == 0 { first.limit = 1 }
+    cost = if rng.below(3) == 0 { first.cost } else { draw_cost(edit rng, reach) }
+    limit: Int? = if rng.below(2) == 0 { rng.below(3) } else { none }
+    routes.push(Route { ..first, cost, limit })
+  }
+
+  rng.shuffle(edit routes)
 }
 
 fn draw_cost(edit rng: Rng, reach: Int) -> Int { rng.below(2 * reach + 1) - reach }
