@@ -21,16 +21,17 @@ fn report(name: Str, start: MonotonicTime, is_right: Bool) {
 }
 
 fn Input.allows(self, plan: Plan) -> Bool {
-  limits = Map.of(@routes, route => ((route.from, route.to), route.limit else Int.max_value()))
-  var sent = copy plan.unsent, received = copy plan.unreceived
-  for move in plan.moves {
-    limit = limits.get((move.from, move.to)) else return false
-    if move.amount > limit { return false }
-    sent[move.from] += move.amount
-    received[move.to] += move.amount
+  var sent = copy plan.unsent, received = copy plan.unreceived, carried = Map<(Int, Int), Int>()
+  for at, route in @routes {
+    load = plan.loads[at]
+    if load < 0 or load > (route.limit else load) { return false }
+    if load > 0 { carried.get_or_insert((route.from, route.to), 0) += load }
+    sent[route.from] += load
+    received[route.to] += load
   }
 
-  sent == @supply and received == @demand
+  moved = Map.of(plan.moves, move => ((Int(move.from), Int(move.to)), move.amount))
+  sent == @supply and received == @demand and moved == carried
 }
 
 fn check_solution(name: Str, input: Input, prices: Prices<Int>? = none) -> ignorable Solution {
@@ -157,6 +158,23 @@ fn check_rings(edit rng: Rng) {
   })
 }
 
+// Lists each route several times, at up to double its cost.
+fn with_carriers(edit rng: Rng, routes: [Route<Int>], carriers: Size) -> List<Route<Int>> {
+  List.filled_by(routes.size * carriers, at => {
+    route = routes[at % routes.size]
+    Route { ..route, cost: route.cost + rng.below(route.cost + 1) }
+  })
+}
+
+fn check_carriers(edit rng: Rng) {
+  for (points, nearest, carriers) in [(size, 5, 2), (100, 10, 200), (1, 1, 10 * size)] {
+    routes = with_carriers(edit rng, nearest_routes(edit rng, points, points, nearest), carriers)
+    input = with_drawn_loads(edit rng, points, points, routes, is_limited: true)
+    check_solution("{carriers} carriers for each pair", input)
+    check_float_solution("the same with floats", input, cost => F64(cost).sqrt())
+  }
+}
+
 fn main() {
   var rng = random.new(1)
   routes = nearest_routes(edit rng, 1000, 10_000, 5)
@@ -171,4 +189,5 @@ fn main() {
 
   check_scattered_points(edit rng)
   check_rings(edit rng)
+  check_carriers(edit rng)
 }
