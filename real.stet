@@ -187,6 +187,7 @@ spec fn Solution.is_true_of(
 ) -> Bool {
   @plan.is_plan_for(masses)
     and has_one_move_per_pair(@plan.moves)
+    and (if costs.routes is some(routes) { @plan.takes_cheapest(routes) } else { true })
     and is_at_least(@upper, costs.exact_total(@plan))
     and costs.have_lower_bound(@lower, masses)
     and @is_tolerance_met == are_that_close(tolerance, @lower, @upper)

@@ -44,6 +44,7 @@ pub data Solution { plan: Plan, lower: i128, upper: i128, is_tolerance_met: Bool
 // a real one and the bounds are true.
 pub fn solve(problem: Problem, options: Options = Options {}) -> Solution {
   claim result.plan.is_plan_for(problem) and has_one_move_per_pair(result.plan.moves)
+  claim if problem.routes is some(routes) { result.plan.takes_cheapest(routes) }
   claim result.upper == exact_cost(result.plan, problem)
   claim is_lower_bound(result.lower, problem)
   claim result.is_tolerance_met == are_that_close(options.tolerance, result.lower, result.upper)

@@ -12,6 +12,7 @@ pub type Best { pub readonly plan: Plan, pub readonly lower: i128, pub readonly 
 pub spec fn Best.is_true_of(self, problem: Problem) -> Bool {
   @plan.is_plan_for(problem)
     and has_one_move_per_pair(@plan.moves)
+    and (if problem.routes is some(routes) { @plan.takes_cheapest(routes) } else { true })
     and @upper == exact_cost(@plan, problem)
     and is_lower_bound(@lower, problem)
 }
@@ -54,6 +55,7 @@ pub fn Best.offer_loads(edit self, problem: Problem, loads: [Int]) {
 
 fn Best.offer_plan(edit self, problem: Problem, take plan: Plan) {
   proved require plan.is_plan_for(problem), has_one_move_per_pair(plan.moves)
+  proved require if problem.routes is some(routes) { plan.takes_cheapest(routes) }
   claim if (old self).is_true_of(problem) { @is_true_of(problem) }
 
   cost = upper_bound(problem, plan)

@@ -2,7 +2,7 @@
 // were proposed.
 
 import ./problem { Problem, are_masses, is_table }
-import ./routes { Route, are_alike, are_routes, loading_order }
+import ./routes { Route, are_alike, are_routes, is_preferred, loading_order }
 
 // Moves an amount from a source to a target, which are positions in the supply and the demand.
 pub data Move { from: Size, to: Size, amount: Int }
@@ -46,6 +46,7 @@ pub fn settle_loads<Amount: Plain + Ordered>(
 ) -> Plan {
   proved require problem.routes is some(whole) and are_alike(whole, routes)
   claim result.is_plan_for(problem) and has_one_move_per_pair(result.moves)
+  claim result.takes_cheapest(routes)
 
   plan = load_routes(problem.supply, problem.demand, routes, loads)
   is_complete = plan.unsent.all(left => left == 0) and plan.unreceived.all(left => left == 0)
@@ -65,22 +66,62 @@ fn load_routes<Amount: Plain + Ordered>(
   proved require are_masses(supply), are_masses(demand)
   proved require are_routes(routes, supply.size, demand.size)
   claim result.accounts_for(supply, demand) and has_one_move_per_pair(result.moves)
-  claim result.keeps_to(routes)
+  claim result.keeps_to(routes) and result.takes_cheapest(routes)
 
   var plan = Plan { moves: [], unsent: supply, unreceived: demand, loads: routes.map(_ => 0) }
   var waiting = totals_by_pair(loads, routes)
-  for at in loading_order(routes) {
+  order = loading_order(routes)
+  for done, at in order {
     invariant plan.accounts_for(supply, demand) and plan.keeps_to(routes)
+    invariant every later in done..order.size { plan.loads[order[later]] == 0 }
+    invariant plan.takes_cheapest(routes)
+
+    // A route has room only if nothing more can go between its pair.
+    invariant every earlier in 0..done {
+      passed = routes[order[earlier]]
+      passed.limit == plan.loads[order[earlier]]
+        or (waiting.get((passed.from, passed.to)) else 0) <= 0
+        or plan.unsent[passed.from] == 0
+        or plan.unreceived[passed.to] == 0
+    }
 
     route = routes[at]
     edit left = waiting.get((route.from, route.to)) else continue
-    amount = min(left, route.limit else left)
-    plan.loads[at] = plan.add_up_to(Move { from: route.from, to: route.to, amount })
-    left -= plan.loads[at]
+    left -= plan.load_up_to(routes, at, left)
   }
 
   plan.moves = merge_by_pair(plan.moves, supply.size, demand.size)
   plan
+}
+
+// Puts as much of an amount on an empty route as its limit and the masses allow, and returns that.
+fn Plan.load_up_to<Amount: Plain>(
+  edit self,
+  routes: [Route<Amount>],
+  at: Size,
+  amount: Int,
+) -> Int {
+  proved require @is_sound(), @keeps_to(routes), are_routes(routes, @unsent.size, @unreceived.size)
+  proved require at < routes.size and @loads[at] == 0
+  claim @is_sound() and @has_same_masses(old self) and @keeps_to(routes)
+  claim @loads == (old @loads).with_item_at(at, result)
+
+  route = routes[at]
+  spec before = self
+  added = @add_up_to(Move {
+    from: route.from,
+    to: route.to,
+    amount: min(amount, route.limit else amount),
+  })
+
+  @loads[at] = added
+  prove every from: Int {
+    every to: Int { moved(@moves, from, to) == carried(@loads, routes, from, to) }
+  } by {
+    carried_after_loading(before.loads, routes, at, added, from, to)
+  }
+
+  added
 }
 
 fn totals_by_pair<Amount: Plain>(loads: [Int], routes: [Route<Amount>]) -> Map<(Int, Int), Int> {
@@ -170,6 +211,10 @@ fn merge_by_pair(moves: [Move], sources: Size, targets: Size) -> List<Move> {
   claim are_between(result, sources, targets) and every move in result { move.amount > 0 }
   claim every from in 0..sources { sent(result, from) == sent(moves, from) }
   claim every to in 0..targets { received(result, to) == received(moves, to) }
+  claim every from: Int {
+    every to: Int { moved(result, from, to) == moved(moves, from, to) }
+  }
+
   claim has_one_move_per_pair(result)
 
   sorted = moves.sorted_by(move => (move.from, move.to))
@@ -177,6 +222,10 @@ fn merge_by_pair(moves: [Move], sources: Size, targets: Size) -> List<Move> {
   for at, move in sorted {
     invariant every from in 0..sources { sent(merged, from) == sent(sorted[..at], from) }
     invariant every to in 0..targets { received(merged, to) == received(sorted[..at], to) }
+    invariant every from: Int {
+      every to: Int { moved(merged, from, to) == moved(sorted[..at], from, to) }
+    }
+
     invariant every j, later in merged {
       every i in 0..j { (merged[i].from, merged[i].to) < (later.from, later.to) }
     }
@@ -249,6 +298,15 @@ pub spec fn Plan.keeps_to<Amount: Plain>(self, routes: [Route<Amount>]) -> Bool 
   }
 }
 
+// A route carries something only if each one that's preferred to it is full.
+pub spec fn Plan.takes_cheapest<Amount: Plain + Ordered>(self, routes: [Route<Amount>]) -> Bool {
+  @loads.size == routes.size and every taken, load in @loads {
+    every other, route in routes {
+      if load > 0 and is_preferred(routes, other, taken) { route.limit == @loads[other] }
+    }
+  }
+}
+
 pub spec fn are_within_limits<Amount: Plain>(loads: [Int], routes: [Route<Amount>]) -> Bool {
   loads.size == routes.size
     and every at, route in routes { 0 <= loads[at] <= (route.limit else loads[at]) }
@@ -287,4 +345,18 @@ pub spec fn carried<Amount: Plain>(
   range_list(0, routes.size).sum(at => {
     if routes[at].from == from and routes[at].to == to { loads.get(at) else 0 } else { 0 }
   })
+}
+
+proof fn carried_after_loading<Amount: Plain>(
+  loads: [Int],
+  routes: [Route<Amount>],
+  at: Int,
+  load: Int,
+  from: Int,
+  to: Int,
+) {
+  require loads.size == routes.size, 0 <= at < loads.size, loads[at] == 0
+  claim carried(loads.with_item_at(at, load), routes, from, to)
+    == carried(loads, routes, from, to)
+      + if routes[at].from == from and routes[at].to == to { load } else { 0 }
 }

@@ -15,6 +15,8 @@ pub fn capacity(route: Route<Int>, supply: [Int], demand: [Int]) -> Int {
 // The routes' positions, in order of source and then target. A pair's cheapest route comes first,
 // and of two that cost the same, the one that's listed earlier.
 pub fn loading_order<Amount: Plain + Ordered>(routes: [Route<Amount>]) -> List<Size> {
+  claim is_loading_order(result, routes)
+
   var order = List.filled_by(routes.size, at => Size(at))
   order.sort_by(at => (routes[at].from, routes[at].to, routes[at].cost))
   order
@@ -58,6 +60,33 @@ spec fn is_good_route<Amount: Plain>(
 ) -> Bool {
   route = routes.get(at) else return false
   0 <= route.from < sources and 0 <= route.to < targets and (route.limit else 0) >= 0
+}
+
+// Both routes serve one pair, and the first is cheaper, or as cheap and listed earlier.
+pub spec fn is_preferred<Amount: Plain + Ordered>(
+  routes: [Route<Amount>],
+  first: Int,
+  second: Int,
+) -> Bool {
+  a = routes.get(first) else return false
+  b = routes.get(second) else return false
+  a.from == b.from and a.to == b.to and (a.cost < b.cost or a.cost == b.cost and first < second)
+}
+
+// Each position comes once, and never before one that's preferred to it.
+pub spec fn is_loading_order<Amount: Plain + Ordered>(
+  order: [Size],
+  routes: [Route<Amount>],
+) -> Bool {
+  (every at in order { at < routes.size })
+    and (every at in 0..routes.size {
+      any listed in order { listed == at }
+    })
+    and every j, later in order {
+      every i in 0..j {
+        order[i] != later and not is_preferred(routes, later, order[i])
+      }
+    }
 }
 
 // The two lists differ only in their costs.
