@@ -67,6 +67,8 @@ proof fn load_fits_masses(supply: [Int], demand: [Int], routes: [Route<Int>], pl
 
   route = routes[at]
   prove plan.loads[at] <= carried(plan.loads, routes, route.from, route.to)
+
+  // What a pair moves is part of what its source sends, and of what its target receives.
   prove moved(plan.moves, route.from, route.to) <= sent(plan.moves, route.from)
   prove moved(plan.moves, route.from, route.to) <= received(plan.moves, route.to)
 }
@@ -90,10 +92,6 @@ proof fn refunds_cover_routes(
     charge = charge_on(route.from, route.to, sources, targets)
     prove item(loads, last) * charge
       <= item(loads, last) * route.cost + refund(route, supply, demand, sources, targets)
-    prove charged(loads, routes, sources, targets)
-      == charged(loads, routes[..last], sources, targets) + item(loads, last) * charge
-    prove routing_cost(loads, routes)
-      == routing_cost(loads, routes[..last]) + item(loads, last) * route.cost
   }
 }
 
@@ -146,10 +144,6 @@ proof fn charged_by_route(
     one_more_pair_carried(plan.loads, routes, sources, targets, from, to - 1)
   } else if from > 0 {
     charged_by_route(plan, routes, sources, targets, target_count, from - 1, target_count)
-    prove moves_charged(plan.moves, sources, targets, from, 0)
-      == moves_charged(plan.moves, sources, targets, from - 1, target_count)
-    prove loads_charged(plan.loads, routes, sources, targets, from, 0)
-      == loads_charged(plan.loads, routes, sources, targets, from - 1, target_count)
   }
 }
 
