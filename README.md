@@ -86,12 +86,40 @@ the routes can't carry 2 units from 2 sources to 1 target
 add a route from one of [0, 1] to one of [0]
 ```
 
-- **`:bad_route(at)`** names the first route, counting from 0, whose source or target doesn't exist, whose limit is negative, or whose pair was listed earlier. A table's refusals come before it.
+List a pair as often as you like, such as once for each carrier. Each listing is a route with its own cost and limit, and `plan.loads` says what each one carries.
+
+```stet
+import vendor/sinkhorn { Problem, Route }
+
+fn main() {
+  routes = [
+    Route { from: 0, to: 0, cost: 4 },
+    Route { from: 0, to: 0, cost: 2, limit: 3 },
+    Route { from: 0, to: 0, cost: 7 },
+  ]
+
+  solution = sinkhorn.solve(Problem.with_routes([5], [5], routes))
+  for at, units in solution.plan.loads {
+    if units > 0 { Console.print("route {at} carries {units} at {routes[at].cost} each") }
+  }
+
+  Console.print("that costs {solution.upper}")
+}
+```
+```text
+route 0 carries 2 at 4 each
+route 1 carries 3 at 2 each
+that costs 14
+```
+
+- **`plan.loads`** has an amount for every route, in the order of your list, whether or not a pair is repeated. It's 0 for a route that isn't used, and a table's plan has no loads. `plan.moves` has one move for a pair, with the total of its routes.
+- **Of a pair's routes,** the cheapest that has room is always taken, even if the sweeps run out. Of two that cost the same, the one listed earlier is.
+- **`:bad_route(at)`** names the first route, counting from 0, whose source or target doesn't exist, or whose limit is negative. A table's refusals come before it.
 - **`:impossible(shortfall)`** means that there are no prices and the routes can't carry everything. A delivery is fullest if it moves as many units as the masses, routes and limits allow, and `units` is how many it leaves behind. `sources` has every source that some fullest delivery leaves with mass in hand, and `targets` every target that some fullest delivery leaves short, both in rising order. A new route or a higher limit between any two of those helps. With prices, what can't be carried is listed and paid for instead.
 - **`solve`** takes the same options, and goes on to the cheapest plan whatever the tolerance, as far as floats can be told apart. A sweep looks at each route once, and a few hundred are usually enough. If `max_sweeps` runs out first, the plan still keeps to the routes, but the bounds may be far apart.
 - A problem with routes has them in `problem.routes`, and its `costs` is empty.
 
-Memory grows with the items and routes, and was under 100 MB for all of these. The times are on one core, and include `Problem.with_routes`. test/large_routes.stet measures them. After the first row, each has 20,000 items on each side and 200,000 routes.
+Memory grows with the items and routes, and was under 100 MB for all of these. The times are on one core, and include `Problem.with_routes`. test/large_routes.stet measures them. Apart from the first row and the last, each has 20,000 items on each side and 200,000 routes.
 
 | Problem | Time |
 |-|-|
@@ -103,6 +131,8 @@ Memory grows with the items and routes, and was under 100 MB for all of these. T
 | The same with impossible masses, refused | 0.4 s |
 | A ring with even masses and limits | 0.2 s |
 | A ring with uneven masses | 0.8 to 1.5 s |
+| Scattered points with two carriers to each of their five nearest, and tight limits | 1.4 to 2 s |
+| Just one pair, with 200,000 carriers and tight limits | 4 to 5 s |
 
 Some 600 other inputs of up to that size were tried, and most took under 3 s. The slowest had many equal costs and a tight limit on every route. They took 8 s, or 12 s with floats and a price of 10³⁰, since such a problem is solved twice.
 
@@ -140,7 +170,7 @@ Sinkhorn's iteration rescales rows and columns in logarithms, and halves its smo
 
 With a table, time and memory grow with the number of pairs. At the default tolerance on one core, 1,000 items on each side typically take 0.3 s, and 3,000 take 3 s. The slowest inputs that were tried took 20 s and 500 MB at that size. 10 items against 80,000 take under a second, either way round.
 
-With routes, the iteration isn't used. A maximum flow says whether the problem is possible, and the network simplex method then finds the cheapest plan, whose potentials give the lower bound.
+With routes, the iteration isn't used. A maximum flow says whether the problem is possible, and the network simplex method then finds the cheapest plan, whose potentials give the lower bound. Last, what each pair moves is put on its routes in order of cost.
 
 A blend runs the table's iteration with a plan for each histogram, and is rounded along a tree that joins neighboring bins. With no smoothing asked for, the stages go on until the most crowded bins are sharp. The simplex method then finds exact plans, and for two histograms the cheapest places to meet. Units are moved to any bin that makes those cheaper. Last, the units of the 128 dearest meetings change partners wherever that saves more. Before their bounds, three pictures of 32 by 32 take 1 to 2 s. Three histograms on 1,000 scattered points take about 4 s, or up to 20 s if some points are far more crowded than the rest, and on 3,000 points about 45 s and 450 MB. Two on 3,000 points take about 16 s and 700 MB. The bounds then add one `solve` for each histogram, which takes 0.3 to 0.8 s on 1,000 bins and about 5 s on 3,000.
 
@@ -149,7 +179,8 @@ A blend runs the table's iteration with a plan for each histogram, and is rounde
 These hold for every call that returns, with whole costs and with floats. A float counts at its exact value, so no rounding is left out.
 
 - A plan sends and receives exactly each item's mass. It has no negative amount, no move of 0 and at most one move for a pair. Mass is only left unmatched if it has a price, and then it's listed.
-- With routes, a plan uses only those, each within its limit, and "plan" below means one that does. That the search left no unpriced mass behind is checked on every call, which panics if it did.
+- With routes, each one's load is from 0 to its own limit, and a pair's loads add up to exactly what the plan moves between the two. "Plan" below means one that keeps to that, and each unit pays for the route that it goes by. That the search left no unpriced mass behind is checked on every call, which panics if it did.
+- In the plan that's returned, a route carries something only if every cheaper route for its pair is full, and so is every earlier one that costs the same.
 - A problem with a table is refused exactly when a mass is negative, the table of costs has the wrong shape, a number is outside the limits above, or the totals differ and unmatched mass has no price.
 - Apart from being impossible, a problem with routes is refused exactly when its masses, numbers or totals are bad in those ways, or a route is bad. A route that's named is the first bad one.
 - A problem is refused as impossible only if it has no prices and no plan exists, and every delivery then leaves at least `units` behind. That's checked on every such refusal, by a proved test that panics if the search was wrong.
@@ -167,8 +198,8 @@ The compiler also checks that the package reads no clock, random number or anyth
 - That a call ends and doesn't panic, and how long it takes. Indexes and arithmetic that aren't proved safe are checked at run time.
 - That the bounds get close, and that `max_sweeps` is kept to. The proofs allow bounds that are far apart, and for floats infinite ones, as when a total overflows. Solutions are compared with trying every plan, and with a minimum-cost flow. So are a blend's bounds.
 - That every impossible problem is refused, that some delivery leaves only `units` behind, and which sources and targets are listed. Those are compared with trying every delivery.
-- That routes with whole costs get the cheapest plan, and that reordering routes doesn't change the solution.
+- That routes with whole costs get the cheapest plan, and that reordering routes changes only their positions, and which of a pair's equally cheap routes is taken.
 - Where any other blend puts its mass, and when it's settled. Sharp blends are compared with the cheapest on a line, and for two histograms anywhere. Smoothed ones are compared with the textbook iteration.
 - That groups of bins keep their amounts in a settled blend, if they're far apart compared with their width and any smoothing, and every histogram has the same amount in each. Where the blend could earn a rebate, that's also checked on every call, for groups as far apart as the section on negative costs says.
 - That a blend is right beside a negative cost within the limit, and isn't settled beside one that's past it.
-- Which `Refusal` a bad input gets, the order of a plan's moves, and the table that `costs_between` makes.
+- Which `Refusal` a bad input gets, the order of a plan's moves, that a table's plan has no loads, and the table that `costs_between` makes.
