@@ -1,0 +1,41 @@
+# Reviews
+
+## 2027-01-08, at 5943d52
+
+Three bugs: two take minutes where seconds would do, and one breaks a promise in README.md. No plan broke a mass or a limit, no bound was false, and nothing panicked.
+
+### What was tried
+
+Everything went through a separate program that imports the package, made by `stet build`. Times are on one core of a shared machine.
+
+- 60,000 random tables and lists of routes, whole and float, against an independent minimum-cost flow in exact arithmetic. They had repeated pairs, ties, prices, few or no sweeps, masses up to 10¹⁶ and whole costs up to ±10¹⁸. Each list was also shuffled.
+- 6,000 small lists of routes, possible or not, checking each shortfall by adding every missing route in turn.
+- 42,000 random blends, checking sharp ones against the cheapest for two histograms and on a line, and that far-apart groups keep their amounts.
+- Empty input, the largest masses and limits, and the largest and smallest floats.
+- About 100 large inputs for time: many carriers for a pair, chains and rings, long thin tables either way round, and blends of up to 1,000 histograms.
+
+### Bugs
+
+**1. A chain of depots with many carriers for each pair takes four minutes.**
+
+- Input: 200 sources and 200 targets of 1,000,000 units each, with 5,000 more at source 0 and at target 199. Each `a` has a route `a→a` at 0. It also has 500 routes to `a + 1` and 500 to `a - 1`, where those exist, which cost 1, 2, … 500. Each of those has a limit of 10, except the dearest, which has none. That's 199,200 routes, with whole costs, no prices and the default options.
+- Right answer: 5,000 units pass along each of the 199 links, for 249,247,500, in seconds. README.md says that a few hundred sweeps are usually enough, and gives 12 s as the slowest at 200,000 routes. The same chain with 1,000 depots, 100 carriers and 1,000 extra units takes 4 s.
+- What it did: gave that answer after **235 s** and 91,817 sweeps. With 50, 100, 150 or 300 depots and about as many routes, it took 165 to 250 s. With 200 depots, 600 carriers and 6,000 extra units, the default sweeps ran out after 295 s, with bounds of **0 to 358,797,000** and the tolerance not met.
+
+**2. A long thin table takes minutes once unmatched mass has a price.**
+
+- Input: 80,000 sources, where source `i` has `1 + i % 100` units at the point `(7919 * i % 1009, (31 * i * i + i) % 1013)`. There are 10 targets, where target `j` wants 405,000 units at `(383 * j % 1009, (211 * j * j + 97) % 1013)`. Costs are whole squared distances, with `Prices { unsent: 10_000_000, unreceived: 0 }` and the default options. That's how NOTES.md says to leave only the surplus.
+- Right answer: bounds around 147,026,968,028, in seconds. README.md says "10 items against 80,000 take under a second, either way round". With sources and targets swapped, it takes 4 s, and with all its pairs listed as routes, 6 s. With no prices and targets of 404,000, it takes 1.5 s.
+- What it did: gave the right answer after **98 s**. With either price at 10⁹ and the other at 0, it took 150 to 185 s. With both at 10⁹ it took 129 s, and with the sides then swapped it was stopped unfinished at 250 s.
+
+**3. With floats, listing a very dear route that's never used loses the cheapest plan.**
+
+- Input: supply [1,1] and demand [1,1], with 0→0 at 1000.0, 0→1 at 1000.5, 1→0 at 1000.5, 1→1 at 1000.0 and a second 0→0 at 1e18. The options are the default.
+- Right answer: routes 0 and 3, for 2000, as it gives without the last route. README.md says that with routes, `solve` "goes on to the cheapest plan whatever the tolerance, as far as floats can be told apart", and that they're told apart to one part in 10¹⁷ of the dearest that the plan needs. Here that's 1000.
+- What it did: took routes 1 and 2, for **2001**. With costs of 1.0, 9.0, 9.0, 1.0 and 1e30, and `:absolute(20.0)`, it pays **18 in place of 2**. The bounds are true and the plan is within the tolerance, so this is the least of the three. NOTES.md makes the promise only for whole costs.
+
+### Known gaps that could hurt, for the owner to decide
+
+- **A settled blend of three can need a forbidden move, even with three units.** Take a 4 by 4 picture whose bin is `4 * x + y`, where staying costs 0, a step of one pixel 1, and any other move 10⁹. Blend units in bins {6, 8, 8}, {0, 8, 9} and {0, 4, 13} with equal weights. It gives {0, 8, 9}, settled, which costs the first histogram 1,000,000,001. The blend {4, 5, 12} costs each of them 3. Only `bounds` shows it. Should such a blend count as settled?
+- **A huge float price that has to be paid hides every route's cost, and the tolerance is still met.** Take supply [1,1,1] and demand [1,1], with 0→0 and 1→1 at 1.0, and 0→1 and 1→0 at 9.0. With both prices at 1e9, the moves cost 2. At 1e30 they cost 18. Someone who picks a huge price just to leave the surplus gets no warning.
+- **A huge float rebate does the same even if nothing can earn it.** In that problem, make the supply [1,1,0], drop the prices and add 2→0 at -1e30. The moves cost 18, though here the tolerance is reported as not met.
