@@ -178,18 +178,22 @@ A blend runs the table's iteration with a plan for each histogram, and is rounde
 
 These hold for every call that returns, with whole costs and with floats. A float counts at its exact value, so no rounding is left out.
 
-- A plan sends and receives exactly each item's mass. It has no negative amount, no move of 0 and at most one move for a pair. Mass is only left unmatched if it has a price, and then it's listed.
-- With routes, each one's load is from 0 to its own limit, and a pair's loads add up to exactly what the plan moves between the two. "Plan" below means one that keeps to that, and each unit pays for the route that it goes by. That the search left no unpriced mass behind is checked on every call, which panics if it did.
+- A plan sends and receives exactly each item's mass, apart from what it lists as unmatched. It has no negative amount, no move of 0 and at most one move for a pair. With a table, mass is only left unmatched if it has a price.
+- With routes, a plan uses only those, and each carries from 0 to its own limit. A pair's loads add up to exactly what the plan moves between the two. The rules below count only such plans, and each unit pays for the route that it goes by.
 - In the plan that's returned, a route carries something only if every cheaper route for its pair is full, and so is every earlier one that costs the same.
 - A problem with a table is refused exactly when a mass is negative, the table of costs has the wrong shape, a number is outside the limits above, or the totals differ and unmatched mass has no price.
-- Apart from being impossible, a problem with routes is refused exactly when its masses, numbers or totals are bad in those ways, or a route is bad. A route that's named is the first bad one.
-- A problem is refused as impossible only if it has no prices and no plan exists, and every delivery then leaves at least `units` behind. That's checked on every such refusal, by a proved test that panics if the search was wrong.
+- A problem with routes is always refused for such masses, numbers or totals, or for a bad route. The only other refusal is `:impossible`. A route that's named is the first bad one.
 - No plan at all costs less than `lower`, and the plan that's returned costs no more than `upper`. With whole costs it costs exactly `upper`.
 - The tolerance is reported as met exactly when the bounds are finite and that close, and then no other plan saves more than the tolerance.
 - A blend is refused exactly when its input is bad. It needs a square table of costs within the limits, and histograms on those bins with no negative mass and one total that fits in an Int. Each needs a finite weight of 0 or more, and one of those has to be above 0.
 - A blend has no negative bin, and the same bins and total as each of its histograms.
 - A blend has bounds for each histogram, settled or not. No plan from that histogram to the blend costs less than `lower`, and there is one that costs no more than `upper`.
 - With no smoothing, and where no move out of a bin is cheaper than staying in it, a histogram that is blended only with itself, or has all the weight, comes back unchanged.
+
+Two more rules for routes are checked on every call. The checks are proved, but the searches behind them aren't. If a search broke one of these rules, the call would panic.
+
+- A plan leaves mass unmatched only if that has a price.
+- A problem is refused as impossible only if it has no prices and no plan exists. Every delivery then leaves at least `units` behind.
 
 The compiler also checks that the package reads no clock, random number or anything else outside its arguments, so the same input gives the same answer.
 
