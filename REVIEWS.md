@@ -2,7 +2,7 @@
 
 ## 2027-01-08, at 5943d52
 
-Three bugs: two take minutes where seconds would do, and one breaks a promise in README.md. No plan broke a mass or a limit, no bound was false, and nothing panicked.
+Three bugs: two take minutes where seconds would do, and one breaks a promise in README.md. No bound that was compared with the exact cheapest cost was false, and the package never panicked.
 
 ### What was tried
 
