@@ -1,8 +1,5 @@
 # Notes
 
-## Open questions
-- Should reordering a list never matter, or should a list with no repeated pair get exactly its old answer? Both were asked for, and they clash in one case: unmatched mass has a price, the routes can't carry everything, and the sweeps run out. The old amounts and upper bound then depended on the list's order, though these notes said that they didn't. For now, every order gets what the list used to get when it was sorted by source and then target.
-
 ## Rules that must always hold
 1. A plan sends and receives exactly each item's mass. Mass that is left unmatched is listed, and there is none unless I priced it.
 2. No amount in a plan is negative. It has at most one move for a pair, and no move of 0.
