@@ -1,5 +1,6 @@
 // Smoothed blends in which a huge cost forbids some moves.
 
+import random { Rng }
 import sinkhorn { BlendOptions, blend }
 import sinkhorn/real
 
@@ -24,4 +25,76 @@ test "forbidding the move between the end bins gives the same blend at any cost"
 
   float = real.blend(histograms, [1.0, 1.0], costs.map(row => row.map(cost => F64(cost))), options)
   expect float.is_settled and distance(float.masses, [508, 1577, 915, 0]) <= 1
+}
+
+// A forbidden move has no cost here.
+data Input { histograms: List<List<Int>>, weights: List<F64>, costs: List<List<Int?>> }
+
+// Each parcel is put within reach of one bin in every histogram, so no forbidden move is needed.
+fn draw_input(edit rng: Rng) -> Input {
+  (bins, tenths) = (3 + rng.below(8), rng.below(10))
+  costs = List<List<Int?>>.filled_by(bins, from => {
+    List<Int?>.filled_by(bins, to => {
+      if from != to and rng.below(10) < tenths { none } else { (from - to) * (from - to) }
+    })
+  })
+
+  var histograms = List.filled(2 + rng.below(3), List.filled(bins, 0))
+  for _ in 0..1 + rng.below(8) {
+    (to, amount) = (rng.below(bins), 10_000 * (1 + rng.below(10)))
+    origins = List.filled_by(bins, from => from).filter(from => costs[from][to] is not none)
+    for edit histogram in histograms { histogram[origins[rng.below(origins.size)]] += amount }
+  }
+
+  Input { weights: histograms.map(_ => F64(1 + rng.below(3))), histograms, costs }
+}
+
+fn Input.forbidding_by(self, huge: Int) -> List<List<Int>> {
+  @costs.map(row => row.map(cost => cost else huge))
+}
+
+// Each of the two may be out by one part in 10,000, and be rounded the other way.
+pub fn are_alike(masses: [Int], others: [Int]) -> Bool {
+  distance(masses, others) <= 1 + masses.sum() / 5000
+}
+
+test "a blend that needs no forbidden move is the same and settled, whatever they cost" (
+  seed: u32,
+) {
+  var rng = random.new(seed)
+  input = draw_input(edit rng)
+  options = BlendOptions { smoothing: each(0.3, 5.0) }
+  modest = blend(input.histograms, input.weights, input.forbidding_by(100_000), options)
+  expect modest.is_settled
+
+  mixed = input.costs.map(row => row.map(cost => cost else 10.pow(6 + rng.below(13))))
+  for costs in [
+    input.forbidding_by(10.pow(18)),
+    input.forbidding_by(10.pow(6 + rng.below(12))),
+    mixed,
+  ] {
+    blended = blend(input.histograms, input.weights, costs, options)
+    expect blended.is_settled and are_alike(blended.masses, modest.masses)
+  }
+}
+
+test "nor does a settled blend change with their cost if some have to be made" (seed: u32) {
+  var rng = random.new(seed)
+  var input = draw_input(edit rng)
+  rng.shuffle(edit input.histograms[0])
+  options = BlendOptions { smoothing: 1.0, max_sweeps: 20_000 }
+  modest = blend(input.histograms, input.weights, input.forbidding_by(1_000_000), options)
+  huge = blend(input.histograms, input.weights, input.forbidding_by(10.pow(18)), options)
+  if modest.is_settled and huge.is_settled { expect are_alike(huge.masses, modest.masses) }
+}
+
+test "nor does a blend change if a huge amount is added to every cost" (seed: u32) {
+  var rng = random.new(seed)
+  input = draw_input(edit rng)
+  (costs, options) = (input.forbidding_by(100_000), BlendOptions { smoothing: 1.0 })
+  offset = rng.below(10.pow(18) - 100_000)
+  raised = costs.map(row => row.map(cost => cost + offset))
+  blended = blend(input.histograms, input.weights, raised, options)
+  expect blended.is_settled
+  expect are_alike(blended.masses, blend(input.histograms, input.weights, costs, options).masses)
 }
