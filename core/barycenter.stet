@@ -5,6 +5,7 @@
 import math
 import ./apportion { in_parts, parts_per_unit }
 import ./coupling { Coupling, boost_after, max_drift, overshoot }
+import ./floats { split }
 import ./iteration { first_smoothing }
 import ./plan { Move, settle_fully }
 import ./problem { cheapest_moves }
@@ -20,12 +21,25 @@ const stage_limit = 1000
 const trace_mass = 1e-6
 
 // One histogram's part in the blend, and what it puts in each bin.
-type Member { weight: F64, histogram: List<Int>, coupling: Coupling, received: List<F64> }
+type Member {
+  weight: F64,
+  // The user's weight times a power of 2. Unlike `weight`, it keeps ties such as 1 + 2 against 3.
+  exact_weight: F64,
+  histogram: List<Int>,
+  coupling: Coupling,
+  received: List<F64>,
+}
 
 pub type Barycenter { members: List<Member>, bins: Size, total: F64, pub readonly sweeps: Int = 0 }
 
-// The weights have to add up to 1, and the histograms to the same positive total.
-pub fn Barycenter.new(histograms: [List<Int>], weights: [F64], costs: [List<Int>]) -> Barycenter {
+// The weights have to be the given ones scaled to add up to 1, and the histograms have to have the
+// same positive total.
+pub fn Barycenter.new(
+  histograms: [List<Int>],
+  weights: [F64],
+  given_weights: [F64],
+  costs: [List<Int>],
+) -> Barycenter {
   from costs
   claim result.bins == costs.size
 
@@ -34,11 +48,19 @@ pub fn Barycenter.new(histograms: [List<Int>], weights: [F64], costs: [List<Int>
   // errors could push mass to bins that it has no reason to visit.
   smoothing = min(first_smoothing(costs), F64(dearest_move(histograms, weights, costs)) / 4.0)
   zeros = List.filled(costs.size, 0.0)
+  exponent = split(given_weights.max() else panic("there is a weight")).exponent
   var members = List<Member>()
   for at, weight in weights {
     if weight == 0.0 { continue }
     coupling = Coupling(costs, histograms[at], zeros, smoothing)
-    members.push(Member { weight, histogram: histograms[at], coupling, received: zeros })
+    exact_weight = given_weights[at].ldexp(-exponent)
+    members.push(Member {
+      weight,
+      exact_weight,
+      histogram: histograms[at],
+      coupling,
+      received: zeros,
+    })
   }
 
   Barycenter { members, bins: costs.size, total: F64(histograms[0].sum()) }
@@ -72,6 +94,8 @@ pub fn greedy_moves(histograms: [List<Int>], weights: [F64], costs: [List<Int>])
 // couplings agree.
 pub fn Barycenter.run(edit self, last_smoothing: F64, max_sweeps: Int) -> Bool {
   claim @bins == old @bins
+
+  for edit member in @members { member.coupling.keep_digits_for(last_smoothing) }
 
   var smoothing = @members[0].coupling.smoothing
   while smoothing > last_smoothing {
@@ -114,13 +138,28 @@ fn Barycenter.least_useful_smoothing(self) -> F64 {
 // A bin's potentials should have a weighted sum of 0. This restores that, since an error that was
 // nothing beside an early smoothing would draw mass to the bin at a later one.
 fn Barycenter.set_smoothing(edit self, smoothing: F64) {
+  for edit member in @members { member.coupling.rebase() }
+
   var potentials = @members.map(member => member.coupling.potentials())
   for bin in 0..@bins {
-    mean = math.sum_of_pairs(@members, potentials, (member, row) => member.weight * row[bin])
+    mean = @mean_base(bin)
+      + math.sum_of_pairs(@members, potentials, (member, row) => member.weight * row[bin])
     for edit row in potentials { row[bin] -= mean }
   }
 
   for at, edit member in @members { member.coupling.restart(potentials[at], smoothing) }
+}
+
+// The sum is exact, since the bases are huge and almost cancel.
+fn Barycenter.mean_base(self, bin: Size) -> F64 {
+  if @members.all(member => member.coupling.bases is none) { return 0.0 }
+
+  var sum = math.ExactSum()
+  for member in @members {
+    if member.coupling.bases is some(bases) { sum.add_product(member.exact_weight, bases[bin]) }
+  }
+
+  sum.value() / math.sum_of(@members, member => member.exact_weight)
 }
 
 fn Barycenter.run_stage(edit self, max_sweeps: Int) -> Bool {

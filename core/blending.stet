@@ -43,7 +43,7 @@ pub fn place(
     return Placement { masses: histograms[at], is_settled: true, sweeps: 0 }
   }
 
-  var barycenter = Barycenter(histograms, fractions, costs)
+  var barycenter = Barycenter(histograms, fractions, weights, costs)
   var is_settled = if options.smoothing is some(smoothing) {
     barycenter.run(smoothing, options.max_sweeps)
   } else {

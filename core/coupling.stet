@@ -14,6 +14,10 @@ pub const max_drift = 5.0
 // its column and lower the others, and it must still be negligible then.
 const cutoff = 2.0 * max_drift + 8.0
 
+// One float is enough for a potential if the first smoothing, and what a source has to pay, are
+// within this many times the last smoothing.
+const plain_range = 1e8
+
 // The source sends `scale * weights[k]`, times the column's scale, to `targets[k]`.
 type Row {
   source: Size,
@@ -28,6 +32,9 @@ pub type Coupling {
   costs: [List<Int>],
   pub readonly smoothing: F64,
   rows: List<Row>,
+  // The potentials' leading digits, where one float isn't enough. Each potential that's passed in
+  // or out is then counted from its base.
+  pub readonly bases: List<F64>? = none,
   cached_potentials: List<F64>,
   log_scales: List<F64>,
   scales: List<F64>,
@@ -63,23 +70,78 @@ pub fn Coupling.new(
 }
 
 pub fn Coupling.restart(edit self, take potentials: List<F64>, smoothing: F64) {
-  for edit row in @rows { row.rebuild(@costs[row.source], potentials, smoothing) }
+  var net_costs = List.filled(potentials.size, 0.0)
+  for edit row in @rows {
+    fill_net_costs(edit net_costs, @costs[row.source], @bases, potentials)
+    row.rebuild(net_costs, smoothing)
+  }
+
   @smoothing = smoothing
   @cached_potentials = potentials
   @log_scales.fill(0.0)
   @scales.fill(1.0)
 }
 
-fn Row.rebuild(edit self, costs: [Int], potentials: [F64], smoothing: F64) {
-  require costs.size == potentials.size
+// Potentials grow to many times the smoothing, and don't shrink with it. This gives them bases if
+// their rounding errors would show at the last smoothing.
+pub fn Coupling.keep_digits_for(edit self, last_smoothing: F64) {
+  most = plain_range * last_smoothing
+  if @smoothing <= most and @rows.all(row => F64(@cheapest_move(row).abs()) <= most) { return }
 
-  least = least_net_cost(costs, potentials)
+  @bases = List.filled(@scales.size, 0.0)
+  @restart(@potentials(), @smoothing)
+}
+
+fn Coupling.cheapest_move(self, row: Row) -> Int {
+  @costs[row.source].min() else panic("there is a target")
+}
+
+// Moves as much of each potential into any base as that can hold, which changes no plan.
+pub fn Coupling.rebase(edit self) {
+  edit bases = @bases else return
+  for to, edit potential in @cached_potentials {
+    (bases[to], potential) = sum_and_error(bases[to], potential)
+  }
+}
+
+// The rounded sum, and exactly what the rounding lost (Knuth's two-sum).
+inline fn sum_and_error(a: F64, b: F64) -> (F64, F64) {
+  sum = a + b
+  added = sum - a
+  (sum, (a - (sum - added)) + (b - added))
+}
+
+// What a source's moves cost once their targets' potentials are taken off, give or take an amount
+// that's the same for all of them.
+fn fill_net_costs(edit net_costs: [F64], costs: [Int], bases: List<F64>?, potentials: [F64]) {
+  require net_costs.size == costs.size, potentials.size == costs.size
+
+  leading = bases else {
+    for to, cost in costs { net_costs[to] = F64(cost) - potentials[to] }
+    return
+  }
+
+  // The large parts have to cancel before the small ones are added. A float holds a cost exactly
+  // once its last byte is split off.
+  least = least_net_cost(costs, leading)
+  for to, cost in costs {
+    (large, error) = sum_and_error(F64(cost & ~255), -leading[to])
+    net_costs[to] = (large - least) + (error + F64(cost & 255) - potentials[to])
+  }
+}
+
+fn Row.rebuild(edit self, net_costs: [F64], smoothing: F64) {
+  var least = F64.infinity()
+  for net in net_costs {
+    if net < least { least = net }
+  }
+
   reach = smoothing * (cutoff + @mass.ln())
   @targets.clear()
   @weights.clear()
   var sum = 0.0
-  for to, cost in costs {
-    excess = F64(cost) - potentials[to] - least
+  for to, net in net_costs {
+    excess = net - least
     if excess > reach { continue }
     weight = F32(-excess / smoothing).exp()
     @targets.push(u32(to))
