@@ -98,3 +98,27 @@ test "nor does a blend change if a huge amount is added to every cost" (seed: u3
   expect blended.is_settled
   expect are_alike(blended.masses, blend(input.histograms, input.weights, costs, options).masses)
 }
+
+test "a tiny parcel beside huge ones doesn't keep such a blend from settling" {
+  huge = 10.pow(each(7, 9, 13, 18))
+  costs: List<List<Int>> = [
+    [0, 8, 8, 10, huge, huge, huge, huge, huge, huge],
+    [8, 0, huge, huge, huge, 1, huge, 2, huge, huge],
+    [8, huge, 0, 2, 2, huge, huge, huge, huge, huge],
+    [huge, huge, huge, 0, 0, huge, huge, huge, huge, 5],
+    [huge, 2, huge, huge, 0, 1, huge, 4, huge, 5],
+    [huge, huge, huge, huge, huge, 0, huge, huge, 5, huge],
+    [1, huge, huge, huge, huge, 10, 0, 13, 5, huge],
+    [huge, huge, huge, 4, 4, huge, huge, 0, 4, huge],
+    [huge, 2, huge, huge, huge, huge, huge, huge, 0, 1],
+    [5, huge, 1, 5, huge, 4, huge, huge, 1, 0],
+  ]
+
+  histograms: List<List<Int>> = [
+    [0, 6, 0, 0, 0, 49, 42037207, 79, 9812238, 6978073],
+    [6, 0, 6969778, 0, 237, 0, 0, 0, 49, 51857582],
+    [6969778, 0, 0, 79, 9812086, 8295, 42037207, 0, 158, 49],
+    [42037213, 0, 6969857, 0, 0, 0, 0, 8295, 9812238, 49],
+  ]
+  expect blend(histograms, [2.0, 2.0, 3.0, 1.0], costs, BlendOptions { smoothing: 1.0 }).is_settled
+}
