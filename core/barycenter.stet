@@ -17,6 +17,10 @@ const allowed_error = 1e-4
 // A stage that stalls gives way to the next.
 const stage_limit = 1000
 
+// A smoothing that's this many times what the moves in use call for was only there for forbidden
+// ones. The iteration then starts over lower down, since later stages couldn't mend its errors.
+const needless_smoothing = 64.0
+
 // This much of a unit is added to each bin, so that an empty one has a logarithm.
 const trace_mass = 1e-6
 
@@ -101,16 +105,30 @@ pub fn Barycenter.run(edit self, last_smoothing: F64, max_sweeps: Int) -> Bool {
   while smoothing > last_smoothing {
     _ = @run_stage(min(max_sweeps, @sweeps + stage_limit))
     if @sweeps >= max_sweeps { return false }
-    smoothing /= 2.0
-    if smoothing > last_smoothing { @set_smoothing(smoothing) }
+
+    enough = max(@smoothing_for_moves_in_use(), last_smoothing)
+    if smoothing > needless_smoothing * enough {
+      smoothing = enough
+      for edit member in @members { member.coupling.start_over(smoothing, last_smoothing) }
+    } else {
+      smoothing /= 2.0
+      if smoothing > last_smoothing { @set_smoothing(smoothing) }
+    }
   }
 
   @set_smoothing(last_smoothing)
   @run_stage(max_sweeps)
 }
 
-// The same for a blend that will be sharpened, and so only has to come close. Even the last stage
-// may stall, since the couplings can take very long to agree with so little smoothing.
+// The smoothing that the iteration would have started with, had it known which moves it would use.
+fn Barycenter.smoothing_for_moves_in_use(self) -> F64 {
+  var dearest = 1
+  for member in @members { dearest = max(dearest, member.coupling.dearest_in_use()) }
+  F64(dearest) / 4.0
+}
+
+// Like `run`, for a blend that will be sharpened, and so only has to come close. Even the last
+// stage may stall, since the couplings can take very long to agree with so little smoothing.
 pub fn Barycenter.approach(edit self, last_smoothing: F64, max_sweeps: Int) -> Bool {
   claim @bins == old @bins
 

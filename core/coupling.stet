@@ -92,6 +92,13 @@ pub fn Coupling.keep_digits_for(edit self, last_smoothing: F64) {
   @restart(@potentials(), @smoothing)
 }
 
+// Goes back to potentials of 0, to work down from one smoothing to the other.
+pub fn Coupling.start_over(edit self, smoothing: F64, last_smoothing: F64) {
+  @bases = none
+  @restart(List.filled(@scales.size, 0.0), smoothing)
+  @keep_digits_for(last_smoothing)
+}
+
 fn Coupling.cheapest_move(self, row: Row) -> Int {
   @costs[row.source].min() else panic("there is a target")
 }
@@ -207,6 +214,17 @@ pub fn Coupling.potentials(self) -> List<F64> {
 
 // How many pairs carry enough mass to be in the cache.
 pub fn Coupling.pair_count(self) -> Int { @rows.sum(row => row.targets.size) }
+
+// The most that one of those pairs costs beyond its source's cheapest move.
+pub fn Coupling.dearest_in_use(self) -> Int {
+  var dearest = 0
+  for row in @rows {
+    cheapest = @cheapest_move(row)
+    for to in row.targets { dearest = max(dearest, @costs[row.source][to] - cheapest) }
+  }
+
+  dearest
+}
 
 // Calls `visit` with each of those pairs' source, target and mass.
 pub fn Coupling.each_pair(self, visit: fn(Size, Size, F64)) {
