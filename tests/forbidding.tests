@@ -122,3 +122,17 @@ test "a tiny parcel beside huge ones doesn't keep such a blend from settling" {
   ]
   expect blend(histograms, [2.0, 2.0, 3.0, 1.0], costs, BlendOptions { smoothing: 1.0 }).is_settled
 }
+
+// The middle bins almost tie, so the costs' last digits decide how the mass is shared between them.
+test "a huge float cost doesn't blur a smoothing that's far below the other costs" (seed: u32) {
+  var rng = random.new(seed)
+  scale = 10.0.powi(2 + rng.below(4))
+  var costs = squared_distances(4).map(row => row.map(cost => scale * F64(cost) + rng.float()))
+  huge = 1.0.ldexp(30 + rng.below(990))
+  (costs[0][3], costs[3][0]) = (huge, huge)
+
+  peaks: List<List<Int>> = [[1_000_000, 0, 0, 0], [0, 0, 0, 1_000_000]]
+  blended = real.blend(peaks, [1.0, 1.0], costs, BlendOptions { smoothing: 1.0 })
+  extra = (costs[0][1] + costs[3][1] - costs[0][2] - costs[3][2]) / 2.0
+  expect blended.is_settled and (F64(blended.masses[1]) - 1e6 / (1.0 + extra.exp())).abs() <= 100.0
+}
