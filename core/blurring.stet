@@ -35,10 +35,14 @@ pub fn is_blurred_by(
     and not can_meet(histograms, weights, costs, offset, -dwarfed)
 }
 
-// A grid that reaches this far is still fine enough for the most crowded bins.
+// A grid that reaches this far is still fine enough for the most crowded bins, and any smoothing.
 pub fn fine_reach(costs: [List<F64>], smoothing: F64) -> F64 {
-  fine = max(smallest_step(costs, cost => cost), smoothing).ldexp(resolved_digits)
+  var fine = max(smallest_step(costs, cost => cost), smoothing).ldexp(resolved_digits)
   rebate = largest_cost(costs, cost => -cost)
+  if smoothing > 0.0 {
+    fine = min(fine, max(deciding_cost(costs, smoothing).ldexp(resolved_digits), headroom * rebate))
+  }
+
   if rebate == 0.0 { return fine }
 
   // A rebate in every bin would pass for the step between them. That may cost the grid a few
@@ -46,6 +50,12 @@ pub fn fine_reach(costs: [List<F64>], smoothing: F64) -> F64 {
   without_rebates =
     max(smallest_step(costs, cost => max(cost, 0.0)), smoothing).ldexp(resolved_digits)
   min(fine, max(256.0 * max(without_rebates, rebate), headroom * dearest_allowed(costs, 0.0)))
+}
+
+// Differences of about this size decide a smoothed blend, even between bins that are further apart.
+// Once the step between those dwarfs the smoothing, the blend is as good as sharp.
+fn deciding_cost(costs: [List<F64>], smoothing: F64) -> F64 {
+  max(smoothing, smallest_step(costs, cost => cost) / headroom)
 }
 
 // The least cost that isn't a rebate, or 0 if that may be one that only forbids its moves.
