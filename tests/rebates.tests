@@ -223,6 +223,24 @@ test "nor does a lopsided group lose mass by earning one, with a smoothing" {
   expect blended.masses[3..].sum() == 100 or not blended.is_settled
 }
 
+test "nor does it if an amount is added to every cost, and with no rebate it's settled" {
+  bins = [0, 1, 2, 1000, 1001]
+  (offset, has_rebate) = (each(1_000_000, 1_000_000_000), each(true, false))
+  var costs = costs_between(bins, bins, (a, b) => offset + (a - b) * (a - b))
+  if has_rebate { costs[0][1] = offset - 1_000_000_000 }
+  histograms: List<List<Int>> = [
+    [10_000_000, 0, 0, 100, 0],
+    [4_260_000, 520_000, 5_220_000, 100, 0],
+  ]
+
+  options = BlendOptions { smoothing: 1.0 }
+  whole = blend(histograms, [1.0, 1.0], costs, options)
+  expect if whole.is_settled { whole.masses[3..].sum() == 100 } else { has_rebate }
+
+  float = real.blend(histograms, [1.0, 1.0], costs.map(row => row.map(cost => F64(cost))), options)
+  expect if float.is_settled { float.masses[3..].sum() == 100 } else { has_rebate }
+}
+
 test "rebates may draw mass from a group that isn't far, and the blend is settled" {
   var costs = squared_distances(7)
   (costs[0][1], costs[1][0]) = (-1000, -1000)
