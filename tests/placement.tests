@@ -302,6 +302,38 @@ test "groups keep their amounts in a settled blend, however negative a float cos
   if blended.is_settled { expect groups.amounts_in(blended.masses) == groups.amounts }
 }
 
+test "nor does it matter what's added to every cost, or where the rebates are" (
+  seed: u32,
+  kind: CostKind,
+) {
+  set_time_limit(120s)
+  var rng = random.new(seed)
+  groups = draw_groups(edit rng, each(30, 3000))
+  weights = groups.histograms.map(_ => F64(1 + rng.below(3)))
+  rebate = 10.0.powi(3 + rng.below(10))
+  var costs = groups.costs_with(edit rng, rebate)
+  if rng.below(3) == 0 {
+    for bin, edit row in costs { row[bin] = -rebate }
+  }
+
+  offset = [rebate, 10.0.powi(rng.below(15)), -(10.0.powi(rng.below(13)))][rng.below(3)]
+  raised = costs.map(row => row.map(cost => cost + offset))
+  options = each(BlendOptions {}, BlendOptions { smoothing: 1.0, max_sweeps: 5000 })
+  (masses, is_settled) = match kind {
+    :whole => {
+      whole = raised.map(row => row.map(cost => cost.to_int() else panic("it's whole")))
+      blended = blend(groups.histograms, weights, whole, options)
+      (blended.masses, blended.is_settled)
+    }
+    :float => {
+      blended = real.blend(groups.histograms, weights, raised, options)
+      (blended.masses, blended.is_settled)
+    }
+  }
+
+  if is_settled { expect groups.amounts_in(masses) == groups.amounts }
+}
+
 const uneven = [0, 1, 2, 10, 20, 30, 40]
 
 fn peak_at(bin: Size) -> List<Int> {
