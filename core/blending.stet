@@ -52,7 +52,7 @@ pub fn place(
 
   var masses = apportion(barycenter.shares(), total, costs)
   if is_settled and options.smoothing is none { sharpen(edit masses, barycenter.senders(), costs) }
-  if is_settled and largest_rebate(histograms, fractions, costs) > 0 {
+  if is_settled {
     spread = (options.smoothing else 0.0) * negligible_tail(total)
     is_settled = keeps_groups(masses, histograms, fractions, costs, spread)
   }

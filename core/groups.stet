@@ -1,13 +1,15 @@
 // Checks that a blend has moved no mass between groups of bins that are far apart.
 //
-// Only a rebate gives it a way to. One that's earned makes the smoothing start so high that the
-// groups mix, and several can pay for the trip between them.
+// A rebate gives it a way to. One that's earned makes the smoothing start so high that the groups
+// mix, and several can pay for the trip between them. Adding to every cost can hide a rebate's
+// sign, but changes no blend, so this goes by the differences between costs.
 
 import graph { UnionFind }
 import ./balanced { positions_with_mass }
 import ./barycenter { greedy_moves }
 
-// Groups are far apart if every move between them costs this many times the dearest within one.
+// Groups are far apart if every move between them costs this many times the dearest within one,
+// once any offset that the costs share is taken off.
 const separation = 16
 
 // The spread is the dearest move that the smoothing alone could make a unit take.
@@ -24,9 +26,10 @@ pub fn keeps_groups(
   bins = occupied.keys()
 
   // None of those moves leaves its group, so each histogram has the same amount in a group.
-  needed = max(0, moves.map(move => costs[move.from][move.to]).max() else panic("there is mass"))
-  width = widest(groups_within(needed, bins, costs), costs)
-  near = i128(width) * separation + spread.to_int_clamped()
+  stay = bins.map(bin => costs[bin][bin]).max() else panic("there is mass")
+  needed = moves.map(move => costs[move.from][move.to]).max() else panic("there is mass")
+  dearest = dearest_within(groups_within(max(stay, needed), bins, costs), costs)
+  near = dearest_near_move(stay, dearest, costs) + spread.to_int_clamped()
 
   histogram = histograms[weights.find_where(weight => weight > 0.0) else panic("there is a weight")]
   groups_within(near, bins, costs).all(group => {
@@ -47,15 +50,46 @@ fn groups_within(limit: i128, bins: [Size], costs: [List<Int>]) -> List<List<Siz
   bins.group_by(bin => labels[bin]).values()
 }
 
-// The dearest move within any group. A group that has only free moves and rebates counts as being
-// as wide as the least positive cost.
-fn widest(groups: [List<Size>], costs: [List<Int>]) -> Int {
-  var width = costs.filter_map(row => row.filter(cost => cost > 0).min()).min() else 0
+fn dearest_within(groups: [List<Size>], costs: [List<Int>]) -> Int {
+  var dearest = Int.min_value()
   for group in groups {
     for from in group {
-      for to in group { width = max(width, costs[from][to]) }
+      for to in group { dearest = max(dearest, costs[from][to]) }
     }
   }
 
-  width
+  dearest
+}
+
+// The most that a move between groups can cost without their being far apart, given the dearest
+// cost of staying and the dearest move within a group.
+fn dearest_near_move(stay: Int, dearest: Int, costs: [List<Int>]) -> i128 {
+  // Staying shows the offset, unless that earns a rebate in every bin.
+  var offset = stay
+  var next = next_cost(offset, costs) else return dearest
+  while stands_apart(offset, next, costs) {
+    if next >= dearest { return dearest }
+    offset = next
+    next = next_cost(offset, costs) else panic("the dearest is above it")
+  }
+
+  // A group with only free moves and rebates counts as being as wide as the next cost.
+  widest = max(dearest, next)
+
+  // Groups are also far apart if they're so by the costs as they stand.
+  width = if widest >= 0 { widest - max(offset, 0) } else { widest - offset }
+  widest + i128(width) * (separation - 1)
+}
+
+// Whether a cost is much further below the next than that one and the two after it are from each
+// other. The difference is then no step between neighboring bins.
+fn stands_apart(cost: Int, next: Int, costs: [List<Int>]) -> Bool {
+  second = next_cost(next, costs) else return true
+  var gap = second - next
+  if next_cost(second, costs) is some(third) { gap = min(gap, third - second) }
+  next - cost > 4 * gap
+}
+
+fn next_cost(after: Int, costs: [List<Int>]) -> Int? {
+  costs.filter_map(row => row.filter(cost => cost > after).min()).min()
 }
