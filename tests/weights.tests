@@ -47,3 +47,39 @@ test "a very light histogram that's very far away still pulls the blend" {
   masses = settled_masses(kind, peaks, [F64(parts - 1), 1.0], costs_out_to(4 * parts))
   expect masses is some(settled) and distance(settled, around_four) <= 1
 }
+
+// A peak's plan has no choices to make. So a bin's share of a blend of peaks goes by the
+// exponential of its weighted cost.
+test "a settled blend of peaks is the exact one, however light one of them is" (
+  seed: u32,
+  kind: CostKind,
+) {
+  var rng = random.new(seed)
+  heavy = 1 + rng.below(10.pow(rng.below(9)))
+  costs = costs_out_to(11 + rng.below(9 * heavy))
+  near = List.filled_by(1 + rng.below(3), _ => rng.below(6))
+  (peaks, weights) = (near + [11], near.map(_ => F64(heavy)) + [1.0])
+  masses = settled_masses(kind, peaks.map(peak => peak_at(peak, 1_000_000)), weights, costs)
+  expect masses is not none or heavy > 1_000_000
+
+  fares = List.filled_by(12, bin => {
+    math.dot(weights, peaks.map(peak => F64(costs[peak][bin] - costs[peak][5]))) / math.sum(weights)
+  })
+
+  shares = fares.map(fare => (-fare).exp())
+  for bin, mass in masses else [] {
+    expect (F64(mass) - 1e6 * shares[bin] / math.sum(shares)).abs() <= 101.0
+  }
+}
+
+test "a weight of 0, or next to it, has no say and doesn't unsettle a blend" {
+  var costs = costs_out_to(400_000)
+  costs[11][0] = 10.pow(18)
+
+  // The light histogram could only follow the other into the first bin by a forbidden move.
+  (kind, peaks) = (each(CostKind.all), [peak_at(0, 1000), peak_at(11, 400)])
+  var light = copy peaks[1]
+  light[1] = 600
+  masses = settled_masses(kind, [peaks[0], light], [1.0, each(0.0, 1e-30)], costs)
+  expect masses is some(settled) and distance(settled[..4], [721, 266, 13, 0]) <= 1
+}
