@@ -6,13 +6,17 @@ import math
 import ./apportion { in_parts, parts_per_unit }
 import ./coupling { Coupling, boost_after, max_drift, overshoot }
 import ./floats { split }
-import ./iteration { first_smoothing }
+import ./iteration { cost_range, first_smoothing }
 import ./plan { Move, settle_fully }
 import ./problem { cheapest_moves }
 import ./sharpening { Sender }
 
-// The share of the mass that the couplings may still disagree about.
+// The share of the mass that the couplings may still disagree about, on average by weight.
 const allowed_error = 1e-4
+
+// The same for any one of them, in a smoothed blend. The average hides a light histogram, which may
+// have so far to come that it pulls the whole blend.
+const allowed_own_error = 2e-4
 
 // A stage that stalls gives way to the next.
 const stage_limit = 1000
@@ -32,9 +36,17 @@ type Member {
   histogram: List<Int>,
   coupling: Coupling,
   received: List<F64>,
+  // Whether its own error has to be small too.
+  must_agree: Bool = false,
 }
 
-pub type Barycenter { members: List<Member>, bins: Size, total: F64, pub readonly sweeps: Int = 0 }
+pub type Barycenter {
+  members: List<Member>,
+  bins: Size,
+  total: F64,
+  cost_range: F64,
+  pub readonly sweeps: Int = 0,
+}
 
 // The weights have to be the given ones scaled to add up to 1, and the histograms have to have the
 // same positive total.
@@ -67,7 +79,12 @@ pub fn Barycenter.new(
     })
   }
 
-  Barycenter { members, bins: costs.size, total: F64(histograms[0].sum()) }
+  Barycenter {
+    members,
+    bins: costs.size,
+    total: F64(histograms[0].sum()),
+    cost_range: cost_range(costs),
+  }
 }
 
 // The most that a greedy move costs beyond its bin's cheapest. It's at least 1.
@@ -99,7 +116,12 @@ pub fn greedy_moves(histograms: [List<Int>], weights: [F64], costs: [List<Int>])
 pub fn Barycenter.run(edit self, last_smoothing: F64, max_sweeps: Int) -> Bool {
   claim @bins == old @bins
 
-  for edit member in @members { member.coupling.keep_digits_for(last_smoothing) }
+  // All the histograms that are lighter than this couldn't together change the blend noticeably.
+  no_say = allowed_error * last_smoothing / @cost_range / F64(@members.size)
+  for edit member in @members {
+    member.must_agree = member.weight > no_say
+    member.coupling.keep_digits_for(last_smoothing)
+  }
 
   var smoothing = @members[0].coupling.smoothing
   while smoothing > last_smoothing {
@@ -184,26 +206,30 @@ fn Barycenter.run_stage(edit self, max_sweeps: Int) -> Bool {
   for sweep in 0..max_sweeps - @sweeps {
     boost = boost_after(sweep)
     @sweeps += 1
-    if @rescale_rows(boost) <= allowed_error * @total { return true }
+    if @rescale_rows(boost) { return true }
     @rescale_columns(boost)
   }
 
   false
 }
 
-// Returns the mass that's in the wrong place, either at a histogram's bins or at the blend's.
-fn Barycenter.rescale_rows(edit self, boost: F64) -> F64 {
-  var error = 0.0
+// Returns whether the couplings agree. A coupling's error is the mass that's in the wrong place,
+// either at its histogram's bins or at the blend's.
+fn Barycenter.rescale_rows(edit self, boost: F64) -> Bool {
+  var row_errors = List<F64>()
   for edit member in @members {
-    error += member.weight * member.coupling.rescale_rows(boost, edit member.received)
+    row_errors.push(member.coupling.rescale_rows(boost, edit member.received))
   }
 
   mean = @mean_received()
-  for member in @members {
-    error += member.weight * math.sum_of_pairs(member.received, mean, (a, b) => (a - b).abs())
+  var mean_error = 0.0
+  for at, member in @members {
+    error = row_errors[at] + math.sum_of_pairs(member.received, mean, (a, b) => (a - b).abs())
+    if member.must_agree and error > allowed_own_error * @total { return false }
+    mean_error += member.weight * error
   }
 
-  error
+  mean_error <= allowed_error * @total
 }
 
 fn Barycenter.rescale_columns(edit self, boost: F64) {

@@ -27,13 +27,16 @@ pub fn Iteration.new(problem: Balanced) -> Iteration {
 }
 
 // With this much smoothing every pair carries some mass, and a few sweeps are enough.
-pub fn first_smoothing(costs: [List<Int>]) -> F64 {
+pub fn first_smoothing(costs: [List<Int>]) -> F64 { cost_range(costs) / 16.0 }
+
+// The most that two of a source's moves differ in cost. It's at least 1.
+pub fn cost_range(costs: [List<Int>]) -> F64 {
   var widest = 1
   for row in costs {
     if row.min() is some(least) and row.max() is some(most) { widest = max(widest, most - least) }
   }
 
-  F64(widest) / 16.0
+  F64(widest)
 }
 
 // Sweeps until the masses nearly fit. Returns false if it stalls first, or if `max_sweeps` have
