@@ -83,3 +83,16 @@ test "a weight of 0, or next to it, has no say and doesn't unsettle a blend" {
   masses = settled_masses(kind, [peaks[0], light], [1.0, each(0.0, 1e-30)], costs)
   expect masses is some(settled) and distance(settled[..4], [721, 266, 13, 0]) <= 1
 }
+
+test "with floats, it may be so far away that the blend can only be unsettled" {
+  // Any further, and the floats themselves would no longer say where the blend belongs.
+  parts = 10.0.powi(each(2..=12))
+  bins = List.filled_by(11, bin => F64(bin)) + [4.0 * parts]
+  var costs = costs_between(bins, bins, (a, b) => (a - b) * (a - b) / 10.0)
+  if each(false, true) { costs[0][11] = 1e300 }
+
+  peaks = [peak_at(0, 1000), peak_at(11, 1000)]
+  options = BlendOptions { smoothing: 0.1, max_sweeps: 5000 }
+  blended = real.blend(peaks, [parts - 1.0, 1.0], costs, options)
+  expect if blended.is_settled { distance(blended.masses, around_four) <= 1 } else { parts > 1e6 }
+}
