@@ -5,8 +5,12 @@
 
 pub module
 
-import ./core/blending { can_blend, check_input, is_blend_of, keeps_sole_histogram, kept_histogram }
-import ./core/blurring { fine_reach, headroom, is_blurred_by, least_charge }
+import ./core/blending {
+  Placement, can_blend, check_input, is_blend_of, keeps_sole_histogram, kept_histogram,
+}
+import ./core/blurring {
+  fine_reach, headroom, is_blurred_by, is_too_coarse, least_charge, smooth_reach,
+}
 import ./core/float_costs {
   Costs, Reach, are_at_least, are_finite, check_finite, grids_share_plans, largest_cost,
   lower_bound_carries_over, moving_total, rounded_down, rounded_routes,
@@ -219,20 +223,63 @@ pub fn blend(
   }
 
   check_finite(costs)
-  reach = blend_reach(histograms, weights, costs, options.smoothing else 0.0)
-  grid = Grid.reaching(reach)
-  smoothing = options.smoothing.map(amount => {
-    Smoothing(grid.steps(amount).clamp(F64.smallest_normal(), F64.max_value()))
-  })
-
-  on_grid = BlendOptions { ..options, smoothing }
-  placed = blending.place(histograms, weights, rounded_down(costs, reach), on_grid)
+  placed = place(histograms, weights, costs, options)
   Blend {
     bounds: histograms.map(histogram => bounds_between(histogram, placed.masses, costs)),
     is_settled: placed.is_settled and not is_blurred(histograms, weights, costs, options),
     sweeps: placed.sweeps,
     masses: placed.masses,
   }
+}
+
+fn place(
+  histograms: [List<Int>],
+  weights: [F64],
+  costs: [List<F64>],
+  options: BlendOptions,
+) -> Placement fails Refusal {
+  proved require are_finite(costs)
+  claim succeeds == can_blend(histograms, weights, costs)
+  claim if succeeds { is_blend_of(result.masses, histograms) }
+  claim if succeeds and options.smoothing is none and is_staying_cheapest(costs) {
+    keeps_sole_histogram(result.masses, histograms, weights)
+  }
+
+  reach = blend_reach(histograms, weights, costs, options.smoothing else 0.0)
+  if options.smoothing is some(smoothing) and is_too_coarse(reach, costs, smoothing) {
+    // A finer grid caps more of the costs, which does no harm if none of those moves is made.
+    finer = max(smooth_reach(costs, smoothing), largest_cost(costs, cost => -cost))
+    if finer < reach {
+      var placed = place_on_grid(histograms, weights, costs, finer, options)
+      if placed.uses_dearest_cost { placed.is_settled = false }
+      return placed
+    }
+  }
+
+  place_on_grid(histograms, weights, costs, reach, options)
+}
+
+fn place_on_grid(
+  histograms: [List<Int>],
+  weights: [F64],
+  costs: [List<F64>],
+  reach: Reach,
+  options: BlendOptions,
+) -> Placement fails Refusal {
+  proved require are_finite(costs), are_at_least(costs, -reach)
+  claim succeeds == can_blend(histograms, weights, costs)
+  claim if succeeds { is_blend_of(result.masses, histograms) }
+  claim if succeeds and options.smoothing is none and is_staying_cheapest(costs) {
+    keeps_sole_histogram(result.masses, histograms, weights)
+  }
+
+  grid = Grid.reaching(reach)
+  smoothing = options.smoothing.map(amount => {
+    Smoothing(grid.steps(amount).clamp(F64.smallest_normal(), F64.max_value()))
+  })
+
+  on_grid = BlendOptions { ..options, smoothing }
+  blending.place(histograms, weights, rounded_down(costs, reach), on_grid)
 }
 
 // This starts again from the floats, since the blend's grid may have capped a move that's needed.

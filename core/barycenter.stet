@@ -280,6 +280,18 @@ pub fn Barycenter.senders(self) -> List<Sender> {
   })
 }
 
+pub fn Barycenter.uses_dearest_cost(self, costs: [List<Int>]) -> Bool {
+  dearest = costs.filter_map(row => row.max()).max() else panic("there is a cost")
+  var is_used = false
+  for member in @members {
+    member.coupling.each_pair((from, to, _) => {
+      if costs[from][to] == dearest { is_used = true }
+    })
+  }
+
+  is_used
+}
+
 fn Barycenter.mean_received(self) -> List<F64> {
   claim result.size == @bins
 

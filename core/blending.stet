@@ -17,7 +17,13 @@ pub data BlendOptions {
 }
 
 // Where a blend puts its mass, before its cost is known.
-pub data Placement { masses: List<Int>, is_settled: Bool, sweeps: Int }
+pub data Placement {
+  masses: List<Int>,
+  is_settled: Bool,
+  sweeps: Int,
+  // Whether the iteration ended with any mass on a move that has the table's dearest cost.
+  uses_dearest_cost: Bool = false,
+}
 
 pub fn place(
   histograms: [List<Int>],
@@ -57,7 +63,8 @@ pub fn place(
     is_settled = keeps_groups(masses, histograms, fractions, costs, spread)
   }
 
-  Placement { masses, is_settled, sweeps: barycenter.sweeps }
+  uses_dearest_cost = barycenter.uses_dearest_cost(costs)
+  Placement { masses, is_settled, sweeps: barycenter.sweeps, uses_dearest_cost }
 }
 
 // All that a blend asks of its input, apart from each cost's being in range.

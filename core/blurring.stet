@@ -3,6 +3,7 @@
 
 import ./blending { smallest_step }
 import ./float_costs { largest_cost }
+import ./grid { Grid }
 import ./needed_cost { can_meet, dearest_cost }
 
 // A blend tells two costs apart beside one that's 2 to this power times their difference.
@@ -50,6 +51,20 @@ pub fn fine_reach(costs: [List<F64>], smoothing: F64) -> F64 {
   without_rebates =
     max(smallest_step(costs, cost => max(cost, 0.0)), smoothing).ldexp(resolved_digits)
   min(fine, max(256.0 * max(without_rebates, rebate), headroom * dearest_allowed(costs, 0.0)))
+}
+
+// A grid that reaches this far rounds no cost by enough to show in a smoothed blend.
+pub fn smooth_reach(costs: [List<F64>], smoothing: F64) -> F64 {
+  8.0 * deciding_cost(costs, smoothing).ldexp(resolved_digits)
+}
+
+// Whether one that reaches further does. It needn't, since it may hold every cost exactly.
+pub fn is_too_coarse(reach: F64, costs: [List<F64>], smoothing: F64) -> Bool {
+  if reach <= smooth_reach(costs, smoothing) { return false }
+
+  grid = Grid.reaching(reach)
+  visible = grid.steps(deciding_cost(costs, smoothing)) / 1000.0
+  costs.any(row => row.any(cost => cost < reach and grid.steps(cost).floor_mod(1.0) > visible))
 }
 
 // Differences of about this size decide a smoothed blend, even between bins that are further apart.
