@@ -1,12 +1,16 @@
 // Solves and blends at a realistic size, checks the answers, and prints how long they took.
 
 import random
-import sinkhorn { Blend, Options, Prices, Problem, costs_between }
+import sinkhorn { Blend, Options, Prices, Problem, Solution, costs_between }
 import sinkhorn/real
 
 data Wrong { what: Text }
 
-fn check_solution(name: Str, problem: Problem, options: Options = Options {}) {
+fn check_solution(
+  name: Str,
+  problem: Problem,
+  options: Options = Options {},
+) -> ignorable Solution {
   start = Clock.monotonic()
   solution = sinkhorn.solve(problem, options)
   Console.print("{name}: {solution.sweeps} sweeps in {(Clock.monotonic() - start).ms()} ms")
@@ -20,6 +24,8 @@ fn check_solution(name: Str, problem: Problem, options: Options = Options {}) {
   if sent != problem.supply or received != problem.demand or not solution.is_tolerance_met {
     fail Wrong { what: name }
   }
+
+  solution
 }
 
 fn check_float_solution(name: Str, problem: real.Problem) {
@@ -98,6 +104,34 @@ fn check_lopsided_shapes() {
   }
 }
 
+// The targets have a little room to spare. The aim is ten seconds, and the limit leaves a busy
+// machine room.
+fn check_spare_room() {
+  sources = List<(Int, Int)>.filled_by(80_000, i => (7919 * i % 1009, (31 * i * i + i) % 1013))
+  targets = List<(Int, Int)>.filled_by(10, j => (383 * j % 1009, (211 * j * j + 97) % 1013))
+  (supply, demand) = (List<Int>.filled_by(80_000, i => 1 + i % 100), List.filled(10, 405_000))
+  for (unsent, unreceived) in [(10.pow(7), 0), (10.pow(9), 10.pow(9)), (10.pow(18), 0)] {
+    long = Problem(supply, demand, costs_between(sources, targets, squared_distance), Prices {
+      unsent,
+      unreceived,
+    })
+
+    wide = Problem(demand, supply, costs_between(targets, sources, squared_distance), Prices {
+      unsent: unreceived,
+      unreceived: unsent,
+    })
+
+    cheapest = 147_026_968_028 + 10_000 * unreceived
+    for problem in [long, wide] {
+      name = "{problem.supply.size} sources with prices of {unsent} and {unreceived}"
+      start = Clock.monotonic()
+      solution = check_solution(name, problem)
+      if not (solution.lower <= cheapest <= solution.upper) { fail Wrong { what: name } }
+      if Clock.monotonic() - start > 30s { fail Wrong { what: "the time for {name}" } }
+    }
+  }
+}
+
 fn main() {
   var rng = random.new(1)
   points = List.filled_by(2000, _ => (rng.below(30_000), rng.below(30_000)))
@@ -106,6 +140,7 @@ fn main() {
   masses = List.filled_by(1000, _ => rng.below(1000))
   check_solution("1,000 single points", Problem(ones, ones, costs))
   check_lopsided_shapes()
+  check_spare_room()
 
   exact = Options { tolerance: :absolute(0) }
   check_solution("1,000 weighted points, exactly", Problem(masses, masses.reversed(), costs), exact)
