@@ -74,15 +74,28 @@ fn check_sparse_pictures() {
 
 fn squared_distance(a: (Int, Int), b: (Int, Int)) -> Int { (a.0 - b.0).pow(2) + (a.1 - b.1).pow(2) }
 
-// How long it takes to match random points. The smaller count has to divide the larger.
-fn time_shape(sources: Size, targets: Size) -> Duration {
+// How long it takes to match points, which are scattered or in order along a line. The smaller
+// count has to divide the larger. With prices, its items have a little room to spare.
+fn time_shape(
+  sources: Size,
+  targets: Size,
+  prices: Prices<Int>? = none,
+  is_in_line: Bool = false,
+) -> Duration {
   var rng = random.new(1)
-  points = List.filled_by(sources + targets, _ => (rng.below(30_000), rng.below(30_000)))
-  units = max(sources, targets)
+  var points = List.filled_by(sources + targets, _ => (rng.below(30_000), rng.below(30_000)))
+  if is_in_line {
+    for edit point in points { point.1 = 0 }
+    points[..sources].sort()
+    points[sources..].sort()
+  }
+
+  units = max(sources, targets) * (if prices is none { 1000 } else { 1001 }) / 1000
   problem = Problem(
     List.filled(sources, units / sources),
     List.filled(targets, units / targets),
     costs_between(points[..sources], points[sources..], squared_distance),
+    prices,
   )
 
   start = Clock.monotonic()
@@ -90,15 +103,27 @@ fn time_shape(sources: Size, targets: Size) -> Duration {
   Clock.monotonic() - start
 }
 
-// Time should grow with the number of pairs, whatever the shape. These have a fifth of the square's
-// pairs, so the limit leaves a busy machine plenty of room.
+// Time should grow with the number of pairs, whatever the shape, order and prices. These have a
+// fifth of the square's pairs, so the limit leaves a busy machine plenty of room.
 fn check_lopsided_shapes() {
   limit = time_shape(1000, 1000) * 20
+  high = 10.pow(12)
+  kinds: List<(Prices<Int>?, Bool)> = [
+    (none, false),
+    (Prices { unsent: high, unreceived: 0 }, false),
+    (Prices { unsent: 0, unreceived: high }, true),
+    (Prices { unsent: high, unreceived: high }, true),
+  ]
+
   for few in [100, 20, 4, 2, 1] {
     many = 200_000 / few
     for (sources, targets) in [(many, few), (few, many)] {
-      if time_shape(sources, targets) > limit {
-        fail Wrong { what: "the time for {sources} to {targets} points" }
+      for (prices, is_in_line) in kinds {
+        // Prices can double the pairs, and the simplex method then has to finish.
+        allowed = if prices is none { limit } else { limit * 3 }
+        if time_shape(sources, targets, prices, is_in_line) > allowed {
+          fail Wrong { what: "the time for {sources} to {targets} points" }
+        }
       }
     }
   }
