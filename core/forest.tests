@@ -57,3 +57,19 @@ test "from any plan, the exchanges reach one whose potentials show it to be chea
   expect upper_bound(problem, plan)
     == lower_bound(problem, balanced.original_potentials(optimum.potentials))
 }
+
+test "so do they for a long thin table, either way round" (seed: u32) {
+  var rng = random.new(seed)
+  (few, largest_cost) = (1 + rng.below(3), each(2, 1000))
+  long = List.filled_by(thin_ratio * few + 1 + rng.below(20), _ => few * (1 + rng.below(3)))
+  short = List.filled(few, long.sum() / few)
+  (supply, demand) = if each(true, false) { (long, short) } else { (short, long) }
+  problem = Problem(supply, demand, supply.map(_ => demand.map(_ => rng.below(largest_cost))))
+  balanced = Balanced.of(problem) else panic("it has mass")
+
+  optimum = improve_to_cheapest(balanced.costs, settle(problem, []).moves)
+  plan = settle(problem, optimum.moves)
+  expect plan.moves == optimum.moves
+  expect upper_bound(problem, plan)
+    == lower_bound(problem, balanced.original_potentials(optimum.potentials))
+}

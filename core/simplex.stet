@@ -18,18 +18,63 @@ data Label { depth: Int, potential: i128 }
 // Relabeling takes about as long as looking through this many sources' costs.
 const sources_per_exchange = 8
 
+// A table is long and thin if one side has over this many times the other's items.
+const thin_ratio = 32
+
+pub fn is_thin(costs: [List<Int>]) -> Bool {
+  max(costs.size, costs[0].size) > thin_ratio * min(costs.size, costs[0].size)
+}
+
 // Keeps what each item sends or receives, which has to be more than nothing.
 pub fn improve_to_cheapest(costs: [List<Int>], moves: [Move]) -> Optimum {
+  if is_thin(costs) { return improve_thin(costs, moves) }
+
+  tree = cheapest_tree(costs, moves)
+  Optimum {
+    moves: tree.moves().filter(move => move.amount > 0),
+    potentials: tree.target_labels().map(label => Int(label.potential)),
+  }
+}
+
+// Each exchange relabels every target, so the long side takes the part of the sources. They're
+// shuffled, since neighbors in a sorted list would offer one tiny saving after another.
+fn improve_thin(costs: [List<Int>], moves: [Move]) -> Optimum {
+  is_wide = costs[0].size > costs.size
+  var items = List.filled_by(max(costs.size, costs[0].size), at => Size(at)), rng = random.new(1)
+  rng.shuffle(edit items)
+  var places = copy items
+  for place, item in items { places[item] = place }
+
+  rows = items.map(item => if is_wide { costs.map(row => row[item]) } else { copy costs[item] })
+  tree = cheapest_tree(rows, moves.map(move => {
+    (long, short) = if is_wide { (move.to, move.from) } else { (move.from, move.to) }
+    Move { ..move, from: places[long], to: short }
+  }))
+
+  cheapest = tree.moves().filter(move => move.amount > 0).map(move => {
+    (from, to) = if is_wide { (move.to, items[move.from]) } else { (items[move.from], move.to) }
+    Move { ..move, from, to }
+  })
+
+  short_side = tree.target_labels()
+  labels = if is_wide { places.map(place => tree.label(place, short_side)) } else { short_side }
+  Optimum {
+    moves: cheapest.sorted_by(move => (move.from, move.to)),
+    potentials: labels.map(label => Int(label.potential)),
+  }
+}
+
+fn cheapest_tree(costs: [List<Int>], moves: [Move]) -> Forest {
   sources = costs.size
   var tree = Forest(sources, costs[0].size)
   for move in moves { tree.add(move, costs[move.from][move.to]) }
   tree.join(costs)
 
-  var labels = tree.labels(), next: Size = 0, unimproved = 0
+  var labels = tree.target_labels(), next: Size = 0, unimproved = 0
   while unimproved < sources {
     var best: Move? = none, best_saving: i128 = 0
     for _ in 0..sources_per_exchange {
-      (to, saving) = best_target(costs[next], labels[next], labels[sources..])
+      (to, saving) = best_target(costs[next], tree.label(next, labels), labels)
       if saving > best_saving {
         (best, best_saving) = (Move { from: next, to, amount: 0 }, saving)
       }
@@ -40,14 +85,11 @@ pub fn improve_to_cheapest(costs: [List<Int>], moves: [Move]) -> Optimum {
     unimproved += sources_per_exchange
     move = best else continue
     tree.exchange(move.from, sources + move.to, costs[move.from][move.to], labels)
-    labels = tree.labels()
+    labels = tree.target_labels()
     unimproved = 0
   }
 
-  Optimum {
-    moves: tree.moves().filter(move => move.amount > 0),
-    potentials: labels[sources..].map(label => Int(label.potential)),
-  }
+  tree
 }
 
 // Hangs every other tree from the first target, by an empty link from one of its sources.
@@ -63,25 +105,35 @@ fn Forest.join(edit self, costs: [List<Int>]) {
   }
 }
 
-fn Forest.labels(self) -> List<Label> {
+// A source's label follows from its parent's, so it's only worked out when it's needed.
+fn Forest.target_labels(self) -> List<Label> {
   unknown = Label { depth: -1, potential: 0 }
-  var labels = List.filled(@links.size, unknown), waiting = List<(Size, Link)>()
-  labels[@sources].depth = 0
-  for start in 0..@links.size {
-    var item = start
-    while labels[item].depth < 0 {
-      link = @link_above(item)
-      waiting.push((item, link))
-      item = link.parent
+  var labels = List.filled(@links.size - @sources, unknown), waiting = List<(Size, Link)>()
+  labels[0].depth = 0
+  for start in 0..labels.size {
+    var to = start
+    while labels[to].depth < 0 {
+      link = @link_above(@sources + to)
+      waiting.push((to, link))
+      to = @link_above(link.parent).parent - @sources
     }
 
     while waiting.pop() is some((child, link)) {
-      parent = labels[link.parent]
-      labels[child] = Label { depth: parent.depth + 1, potential: link.cost - parent.potential }
+      labels[child] = @label(link.parent, labels).below(link)
     }
   }
 
   labels
+}
+
+inline fn Forest.label(self, item: Size, target_labels: [Label]) -> Label {
+  if @is_target(item) { return target_labels[item - @sources] }
+  link = @link_above(item)
+  target_labels[link.parent - @sources].below(link)
+}
+
+fn Label.below(self, link: Link) -> Label {
+  Label { depth: @depth + 1, potential: link.cost - @potential }
 }
 
 fn Forest.link_above(self, item: Size) -> Link {
@@ -106,7 +158,7 @@ fn best_target(costs: [Int], source: Label, targets: [Label]) -> (Size, i128) {
 fn Forest.exchange(edit self, source: Size, target: Size, cost: Int, labels: [Label]) {
   var source_side = List<Size>(), target_side = List<Size>(), left = source, right = target
   while left != right {
-    if labels[left].depth > labels[right].depth {
+    if @label(left, labels).depth > @label(right, labels).depth {
       source_side.push(left)
       left = @link_above(left).parent
     } else {
