@@ -2,7 +2,7 @@
 
 import ./balanced { Balanced }
 import ./best { Best }
-import ./forest { improve_to_cheapest }
+import ./forest { improve_to_cheapest, is_thin }
 import ./iteration { Iteration }
 import ./plan { Move }
 import ./potentials { round_potentials }
@@ -12,6 +12,10 @@ import ./tolerance { Tolerance, allowed_gap, is_within }
 
 // Costs are whole numbers, so a smoothing this small already tells any two apart.
 const least_smoothing = 0.01
+
+// A high price can take the iteration thousands of sweeps, while the simplex method solves a long
+// thin table in the time of a few hundred. So there the iteration gives way after this many.
+const thin_priced_sweeps = 50
 
 // `stalled_at` has the last rounded moves, if the iteration could get no closer.
 data Outcome { sweeps: Int, stalled_at: List<Move>? = none }
@@ -47,8 +51,10 @@ fn iterate(
   claim if (old best).is_true_of(problem) { best.is_true_of(problem) }
 
   var iteration = Iteration(balanced)
+  gives_way_early = problem.unmatched is not none and is_thin(balanced.costs)
+  last_sweep = if gives_way_early { min(max_sweeps, thin_priced_sweeps) } else { max_sweeps }
   loop {
-    fits = iteration.run_stage(max_sweeps)
+    fits = iteration.run_stage(last_sweep)
     sweeps = iteration.sweeps
     is_stalled = not fits or iteration.coupling.smoothing <= least_smoothing
     gap = allowed_gap(tolerance, best.lower, best.upper)
