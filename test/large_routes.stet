@@ -175,6 +175,25 @@ fn check_carriers(edit rng: Rng) {
   }
 }
 
+// The extra units have to pass along the whole chain, and fill every carrier on the way.
+fn check_chain(carriers: Int, cheapest: Int) {
+  depots = 200
+  var supply = List.filled(depots, 1_000_000), routes = List<Route<Int>>()
+  supply[0] += 10 * carriers
+  for from in 0..depots {
+    routes.push(Route { from, to: from, cost: 0 })
+    for to in [from + 1, from - 1] {
+      if not (0 <= to < depots) { continue }
+      for cost in 1..carriers { routes.push(Route { from, to, cost, limit: 10 }) }
+      routes.push(Route { from, to, cost: carriers })
+    }
+  }
+
+  name = "a chain with {carriers} carriers for each link"
+  solution = check_solution(name, Input { demand: supply.reversed(), supply, routes })
+  if solution.lower != cheapest or solution.upper != cheapest { fail Wrong { what: name } }
+}
+
 fn main() {
   var rng = random.new(1)
   routes = nearest_routes(edit rng, 1000, 10_000, 5)
@@ -190,4 +209,6 @@ fn main() {
   check_scattered_points(edit rng)
   check_rings(edit rng)
   check_carriers(edit rng)
+  check_chain(500, 249_247_500)
+  check_chain(600, 358_797_000)
 }
