@@ -160,3 +160,25 @@ test "masses, limits and costs of wildly different sizes are solved exactly" (se
   input.prices = each(none, Prices { unsent: (rng.below(3) - 1) * price, unreceived: price })
   expect_cheapest(input, solve(problem_of(input), exact).lower)
 }
+
+// Equal bounds show that the plan is the cheapest.
+test "mass passes along a chain in a few hundred sweeps, however many carriers it has" (seed: u32) {
+  set_time_limit(120s)
+  var rng = random.new(seed)
+  (depots, carriers) = (2 + rng.below(20), 1 << rng.below(10))
+  var routes = List.filled_by(depots, at => Route<Int> { from: at, to: at, cost: 0 })
+  for link in 1..depots {
+    for (from, to) in [(link - 1, link), (link, link - 1)] {
+      routes.push(Route { from, to, cost: 1000 })
+      for _ in 1..carriers {
+        routes.push(Route { from, to, cost: rng.below(1000), limit: 1 + rng.below(20) })
+      }
+    }
+  }
+
+  var supply = List.filled_by(depots, _ => 1_000_000 + rng.below(carriers))
+  supply[0] += 10 * carriers
+  solution =
+    solve(Problem.with_routes(supply, supply.reversed(), routes), Options { max_sweeps: 300 })
+  expect solution.lower == solution.upper
+}
