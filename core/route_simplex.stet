@@ -7,7 +7,7 @@
 import ./network { Network }
 import ./route_tree { Tree }
 
-// The edges are split into stretches, and a few of each are read before each exchange.
+// The shortlist is split into stretches, and a few edges of each are read before each exchange.
 const stretch_count = 16
 const edges_per_look = 12
 
@@ -18,13 +18,13 @@ const nearby_edges = 400
 // `best` is remembered, since it often still saves something after another edge's exchange.
 data Stretch { start: Size, end: Size, next: Size, best: Size }
 
-data Offer { edge: Size, saving: i128 }
+data Offer { slot: Size, saving: i128 }
 
 // A load for each route, and the charges on the sources and targets that bound the cheapest cost.
 // If the sweeps ran out, mass may be left unmatched even though it has no price.
 pub data Proposal { loads: List<Int>, sources: List<i128>, targets: List<i128>, sweeps: Int }
 
-// A sweep reads every edge once.
+// A sweep reads as many edges as the network has.
 pub fn propose(network: Network, max_sweeps: Size) -> Proposal {
   var tree = Tree(network)
   sweeps = improve(edit tree, network, max_sweeps)
@@ -38,26 +38,27 @@ pub fn propose(network: Network, max_sweeps: Size) -> Proposal {
 }
 
 fn improve(edit tree: Tree, network: Network, max_sweeps: Size) -> Int {
-  edges = network.edges.size
-  if edges == 0 { return 0 }
+  slots = tree.shortlist.edges.size
+  if slots == 0 { return 0 }
 
-  count = min(edges, stretch_count)
+  count = min(slots, stretch_count)
   var stretches = List.filled_by(count, at => {
-    start = at * edges / count
-    Stretch { start, end: (at + 1) * edges / count, next: start, best: start }
+    start = at * slots / count
+    Stretch { start, end: (at + 1) * slots / count, next: start, best: start }
   })
 
-  looks_per_sweep = edges.ceil_div(count * edges_per_look)
+  looks_per_lap = slots.ceil_div(count * edges_per_look)
+  looks_per_sweep = network.edges.size.ceil_div(count * edges_per_look)
   var nearby = Nearby { is_listed: network.edges_at.map(_ => false) }
   var looks = 0
   var idle_looks = 0
   var cycle_length = 0
-  while idle_looks < looks_per_sweep and looks / looks_per_sweep < max_sweeps {
+  while idle_looks < looks_per_lap and looks / looks_per_sweep < max_sweeps {
     looks += 1
-    var best = Offer { edge: 0, saving: 0 }
+    var best = Offer { slot: 0, saving: 0 }
     for edit stretch in stretches { best.keep_better(stretch.look(tree)) }
     if idle_looks == 0 and (best.saving == 0 or cycle_length > long_cycle) {
-      nearby.look(network, tree, edit best)
+      nearby.look(tree, edit best)
     }
 
     if best.saving == 0 {
@@ -65,8 +66,9 @@ fn improve(edit tree: Tree, network: Network, max_sweeps: Size) -> Int {
       continue
     }
 
-    exchange = tree.exchange(best.edge, network.limits[best.edge])
-    nearby.start_from([exchange.item, network.edges[best.edge].from, network.edges[best.edge].to])
+    edge = tree.shortlist.edges[best.slot]
+    exchange = tree.exchange(network, best.slot)
+    nearby.start_from([exchange.item, edge.from, edge.to])
     (idle_looks, cycle_length) = (0, exchange.length)
   }
 
@@ -78,11 +80,11 @@ fn Offer.keep_better(edit self, other: Offer) {
 }
 
 fn Stretch.look(edit self, tree: Tree) -> Offer {
-  var best = Offer { edge: @best, saving: max(tree.saving(@best), 0) }
+  var best = Offer { slot: @best, saving: max(tree.saving(@best), 0) }
   stop = min(@next + edges_per_look, @end)
-  for edge in @next..stop { best.keep_better(Offer { edge, saving: tree.saving(edge) }) }
+  for slot in @next..stop { best.keep_better(Offer { slot, saving: tree.saving(slot) }) }
   @next = if stop == @end { @start } else { stop }
-  @best = best.edge
+  @best = best.slot
   best
 }
 
@@ -98,17 +100,17 @@ fn Nearby.add(edit self, item: Size) {
   if not replace(edit @is_listed[item], true) { @items.push(item) }
 }
 
-fn Nearby.look(edit self, network: Network, tree: Tree, edit best: Offer) {
+fn Nearby.look(edit self, tree: Tree, edit best: Offer) {
   var done = 0, edges_read = 0
   while done < @items.size and edges_read < nearby_edges {
     item = @items[done]
     done += 1
-    edges = network.edges_at[item]
-    if edges.size > nearby_edges { continue }
-    edges_read += edges.size
-    for edge in edges {
-      best.keep_better(Offer { edge, saving: tree.saving(edge) })
-      @add(network.edges[edge].other_end(item))
+    slots = tree.shortlist.slots_at[item]
+    if slots.size > nearby_edges { continue }
+    edges_read += slots.size
+    for slot in slots {
+      best.keep_better(Offer { slot, saving: tree.saving(slot) })
+      @add(tree.shortlist.edges[slot].other_end(item))
     }
   }
 }

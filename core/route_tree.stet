@@ -5,15 +5,15 @@
 // going round in circles (Cunningham's strongly feasible trees).
 
 import ./links { Links }
-import ./network { Edge, Network }
+import ./network { Network }
+import ./shortlist { Shortlist }
 import ./tour { Tour }
 
 // Unmatched mass that has no price gets this one, which is more than any path of routes costs.
 const prohibitive_price: i128 = i128(1) << 100
 
 pub type Tree {
-  // The network's edges, with the full ones turned round, since those can only give mass back.
-  edges: List<Edge>,
+  pub readonly shortlist: Shortlist,
   // Each link's edge. The first links have none, and hold the mass that's still unmatched.
   link_edges: List<Size?>,
   links: Links,
@@ -33,23 +33,24 @@ pub fn Tree.new(network: Network) -> Tree {
   }
 
   Tree {
-    edges: network.edges,
+    shortlist: Shortlist(network),
     links: Links(network.surpluses),
     link_edges: List.filled(spare, none),
     tour: Tour(potentials),
   }
 }
 
-// What each unit saves by going along an edge and back through the tree.
-pub inline fn Tree.saving(self, at: Size) -> i128 {
-  edge = @edges[at]
+// What each unit saves by going along a slot's edge and back through the tree.
+pub inline fn Tree.saving(self, slot: Size) -> i128 {
+  edge = @shortlist.edges[slot]
   @tour.potential(edge.to) - @tour.potential(edge.from) - edge.cost
 }
 
-// Sends as much as possible around the cycle that an edge closes, and puts the edge in place of a
-// link that has no room left.
-pub fn Tree.exchange(edit self, at: Size, limit: Int) -> Exchange {
-  edge = @edges[at]
+// Sends as much as possible around the cycle that a slot's edge closes, and puts the edge in place
+// of a link that has no room left.
+pub fn Tree.exchange(edit self, network: Network, slot: Size) -> Exchange {
+  (at, edge) = (@shortlist.positions[slot], @shortlist.edges[slot])
+  limit = network.limits[at]
   (from_side, to_side) = @links.sides(edge.from, edge.to)
   length = @links.length(from_side) + @links.length(to_side)
   up = @links.room(to_side).up
@@ -59,7 +60,7 @@ pub fn Tree.exchange(edit self, at: Size, limit: Int) -> Exchange {
 
   // Of those that have run out, it has to be the last on the way round from the cycle's top.
   if amount < up and amount == limit {
-    @turn_edge(at)
+    @shortlist.turn(network, at)
     return Exchange { item: edge.from, length }
   }
 
@@ -71,26 +72,21 @@ pub fn Tree.exchange(edit self, at: Size, limit: Int) -> Exchange {
 
   is_full = @links.load(link) > 0
   @links.rehang(link, parent, parent == edge.to, amount, limit)
-  @tour.move_link(link, edge.from, edge.to, @saving(at))
+  @tour.move_link(link, edge.from, edge.to, @saving(slot))
   left = replace(edit @link_edges[link], at) else return Exchange { item: link, length }
-  if is_full { @turn_edge(left) }
-  Exchange { item: min(@edges[left].from, @edges[left].to), length }
-}
-
-fn Tree.turn_edge(edit self, at: Size) {
-  edge = @edges[at]
-  @edges[at] = Edge { from: edge.to, to: edge.from, cost: -edge.cost }
+  if is_full { @shortlist.turn(network, left) }
+  Exchange { item: min(network.edges[left].from, network.edges[left].to), length }
 }
 
 // What each of the network's edges carries.
 pub fn Tree.loads(edit self, network: Network) -> List<Int> {
-  var loads = @edges.map(_ => 0)
+  var loads = network.edges.map(_ => 0)
   for link in 0..@link_edges.size {
     if @link_edges[link] is some(at) { loads[at] = @links.load(link) }
   }
 
-  for at, edge in @edges {
-    if edge != network.edges[at] { loads[at] = network.limits[at] - loads[at] }
+  for at, limit in network.limits {
+    if @shortlist.is_turned(at) { loads[at] = limit - loads[at] }
   }
 
   loads
