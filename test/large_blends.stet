@@ -1,7 +1,7 @@
 // Blends large inputs that are hard for the iteration, checks the answers, and prints how long they
 // took.
 
-import sinkhorn { Blend, BlendOptions, costs_between }
+import sinkhorn { Blend, BlendOptions, Options, Problem, costs_between }
 
 data Wrong { what: Text }
 
@@ -51,4 +51,34 @@ fn check_forbidding_costs() {
   }
 }
 
-fn main() { check_forbidding_costs() }
+const line = List<Int>.filled_by(20, bin => bin)
+
+// Each bin but the last has fewer than `most` units.
+fn data_set(count: Size, most: Int, total: Int, stride: Int = 1) -> List<List<Int>> {
+  List.filled_by(count, a => {
+    masses = line[..19].map(j => (31 * a * a + a * (j + 1).pow(3) + 7 * j) * stride % most)
+    masses + [total - masses.sum()]
+  })
+}
+
+fn line_costs() -> List<List<Int>> { costs_between(line, line, (a, b) => (a - b) * (a - b)) }
+
+// The aim is well under a minute, and the limit leaves a busy machine room.
+fn check_data_set() {
+  histograms = data_set(5000, 1013, 20_000)
+  (blend, taken) = timed_blend("5,000 histograms", histograms, line_costs())
+  if taken > 80s { fail Wrong { what: "the time for 5,000 histograms" } }
+
+  var cost: i128 = 0
+  for histogram in histograms {
+    problem = Problem(histogram, copy blend.masses, line_costs())
+    cost += sinkhorn.solve(problem, Options { tolerance: :absolute(0) }).upper
+  }
+
+  if cost != 155_636_360 { fail Wrong { what: "the cost of 5,000 histograms" } }
+}
+
+fn main() {
+  check_forbidding_costs()
+  check_data_set()
+}
