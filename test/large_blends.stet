@@ -78,7 +78,17 @@ fn check_data_set() {
   if cost != 155_636_360 { fail Wrong { what: "the cost of 5,000 histograms" } }
 }
 
+// With a huge total, no two histograms divide their units alike, which is the hardest to sharpen.
+// Time should grow in step with their number, and the limit allows half as much again.
+fn check_growth() {
+  (most, total) = (100_000_007, 2_000_000_000)
+  (_, few) = timed_blend("200 huge histograms", data_set(200, most, total, 7919), line_costs())
+  (_, many) = timed_blend("4,000 huge histograms", data_set(4000, most, total, 7919), line_costs())
+  if many > few * 30 { fail Wrong { what: "the growth in time" } }
+}
+
 fn main() {
   check_forbidding_costs()
+  check_growth()
   check_data_set()
 }
