@@ -18,6 +18,12 @@ const max_meetings = 128
 // A round has a deal for each histogram. Later ones save little.
 const max_rounds = 3
 
+// Each deal and each meeting takes time for every histogram, so their numbers mustn't grow with the
+// histograms too. Only the heaviest are dealt out, since one among so many seldom decides where a
+// meeting belongs. Only the dearest meetings are listed, since the rest wouldn't get their turn.
+const max_dealt = 64
+const max_listed = 16 * max_meetings
+
 // `amount` units of each sender come to `bin` from that sender's origin, at `cost` in all.
 data Meeting { origins: List<Size>, bin: Size, amount: Int, cost: F64 }
 
@@ -33,12 +39,12 @@ pub fn regroup(edit masses: [Int], senders: [Sender], costs: [List<Int>]) {
   fares = Fares(senders, costs)
   var meetings = meetings_of(senders, fares), unimproved = 0
 
-  // Dealing out one of two histograms is the same as dealing out the other.
-  turns = if senders.size == 2 { 1 } else { senders.size }
+  dealt = senders_to_deal(senders)
+  turns = dealt.size
   for turn in 0..max_rounds * turns {
     meetings.sort_by(meeting => meeting.cost)
     var dearest = meetings.split_off(max(0, meetings.size - max_meetings))
-    unimproved = if deal(edit masses, edit dearest, turn % turns, fares) {
+    unimproved = if deal(edit masses, edit dearest, dealt[turn % turns], fares) {
       0
     } else {
       unimproved + 1
@@ -49,25 +55,63 @@ pub fn regroup(edit masses: [Int], senders: [Sender], costs: [List<Int>]) {
   }
 }
 
-// Splits what arrives in each bin into meetings.
+fn senders_to_deal(senders: [Sender]) -> List<Size> {
+  // Dealing out one of two histograms is the same as dealing out the other.
+  if senders.size == 2 { return [0] }
+
+  heaviest = List.filled_by(senders.size, at => Size(at)).sorted_by(at => -senders[at].weight)
+  heaviest.first_items(max_dealt).sorted()
+}
+
+// A sender's units are numbered in order of the bins that they go to, from the last bin down, and
+// those that have the same number meet. A move brings the ones from `start` on.
+data Arrival { start: Int, move: Move }
+
+// The units of one meeting, and what it costs in all.
+data Span { start: Int, amount: Int, cost: F64 }
+
+// Splits what arrives in each bin into meetings, and lists the dearest.
 fn meetings_of(senders: [Sender], fares: Fares) -> List<Meeting> {
-  var arrivals = senders.map(sender => sender.moves.sorted_by(move => move.to))
-  var meetings = List<Meeting>()
-  while not arrivals[0].is_empty() {
-    var moves = List<Move>()
-    for edit waiting in arrivals { moves.push(waiting.pop() else panic("the totals are equal")) }
+  arrivals = senders.map(arrivals_of)
+  spans = spans_of(arrivals, fares).sorted_by(span => span.cost)
+  spans.last_items(max_listed).sorted_by(span => span.start).map(span => {
+    moves = arrivals.map(list => list[list.partition_point(it => it.start <= span.start) - 1].move)
+    fares.meeting(moves.map(move => move.from), moves[0].to, span.amount)
+  })
+}
 
-    amount = moves.map(move => move.amount).min() else panic("there is a sender")
-    for sender, move in moves {
-      if move.amount > amount {
-        arrivals[sender].push(Move { ..move, amount: move.amount - amount })
-      }
-    }
-
-    meetings.push(fares.meeting(moves.map(move => move.from), moves[0].to, amount))
+fn arrivals_of(sender: Sender) -> List<Arrival> {
+  var arrivals = List<Arrival>(), start = 0
+  for move in reverse sender.moves.sorted_by(move => move.to) {
+    arrivals.push(Arrival { start, move })
+    start += move.amount
   }
 
-  meetings
+  arrivals
+}
+
+fn spans_of(arrivals: [List<Arrival>], fares: Fares) -> List<Span> {
+  var changes = List<(Int, F64)>()
+  for sender, list in arrivals {
+    for Arrival { start, move } in list {
+      fare = fares.of(sender, move.from, move.to)
+      changes.extend([(start, fare), (start + move.amount, -fare)])
+    }
+  }
+
+  // The sum is exact, so that a forbidden move's fare leaves no trace once it's taken off.
+  var spans = List<Span>(), start = 0, sum = math.ExactSum()
+  for (number, change) in changes.sorted_by(change => change.0) {
+    amount = number - start
+    if amount > 0 {
+      spans.push(Span { start, amount, cost: F64(amount) * sum.value() })
+    }
+
+    start = number
+    sum.add(change)
+  }
+
+  spans
 }
 
 // Deals one sender's units out among the meetings in the cheapest way. Returns false, and changes

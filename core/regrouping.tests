@@ -51,3 +51,23 @@ test "when there are too many meetings, the dearest take part" {
   regroup(edit masses, senders, costs)
   expect masses == [1, 0, 0, 1] + unmoved
 }
+
+test "when there are too many histograms, the heaviest change partners" {
+  light = List<Route>.filled(max_dealt, (1e-6, 0, 1))
+  expect regrouped(light + [(0.49, 3, 1), (0.51, 0, 3)]) == [1, 0, 0, 1]
+}
+
+test "and the dearest meetings are listed, wherever they are among the rest" {
+  bin = each(0..4)
+  stays = List.filled(max_listed, Move { from: bin, to: bin, amount: 1 })
+  senders = [sender((0.49, 3, 1)), sender((0.51, 0, 3))].map(few => Sender {
+    ..few,
+    moves: few.moves + stays,
+  })
+
+  costs = bins.map(a => bins.map(b => (a.0 - b.0).pow(2) + (a.1 - b.1).pow(2)))
+  meetings = meetings_of(senders, Fares(senders, costs))
+  expect meetings.size == max_listed
+  expect meetings.filter(meeting => meeting.cost > 0.0).map(meeting => meeting.origins)
+    == [[1, 3], [3, 0]]
+}

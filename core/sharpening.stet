@@ -109,11 +109,18 @@ fn redirect(edit senders: [Sender], bin: Size, better: Size, costs: [List<Int>])
 
   amount = chosen.map(move => move.amount).min() else panic("there is a sender")
   for at, move in chosen {
-    senders[at].moves.push(Move { from: move.from, to: better, amount })
+    senders[at].add(Move { from: move.from, to: better, amount })
     if move.amount > amount {
       senders[at].moves.push(Move { ..move, amount: move.amount - amount })
     }
   }
 
   amount
+}
+
+// A pair keeps one move, or each redirection would make all the later ones slower and smaller.
+fn Sender.add(edit self, move: Move) {
+  at = @moves.find_where(made => (made.from, made.to) == (move.from, move.to))
+    else return @moves.push(move)
+  @moves[at].amount += move.amount
 }
