@@ -154,8 +154,10 @@ fn Barycenter.smoothing_for_moves_in_use(self) -> F64 {
 pub fn Barycenter.approach(edit self, last_smoothing: F64, max_sweeps: Int) -> Bool {
   claim @bins == old @bins
 
+  // Past 100 histograms, a stalled stage costs far more than the sharpening that it could save.
+  limit = (100 * stage_limit / @members.size).clamp(stage_limit / 10, stage_limit)
   loop {
-    agrees = @run_stage(min(max_sweeps, @sweeps + stage_limit))
+    agrees = @run_stage(min(max_sweeps, @sweeps + limit))
     if not agrees and @sweeps >= max_sweeps { return false }
     smoothing = @members[0].coupling.smoothing
     if smoothing <= max(last_smoothing, @least_useful_smoothing()) { return true }
