@@ -7,12 +7,13 @@
 4. No plan costs less than the lower bound, and the plan I'm given costs no more than the upper bound. If I list routes, only plans that keep to them and their limits count, and each unit pays for the route that it goes by.
 5. I'm told that my tolerance was met only when the two bounds are that close.
 6. A blend has the same total mass as each histogram in it, and no negative bin.
-7. Where the mass lies in groups that are far apart, compared with their width and any smoothing, and each of my histograms has the same amount in a group, a settled blend has that amount there too, however negative a cost inside one of them is.
+7. Where the mass lies in groups that are far apart, compared with their width and any smoothing, and each of my histograms has the same amount in a group, a settled blend has that amount there too, however negative a cost inside one of them is, and whatever I add to every cost.
 8. With no smoothing asked for, and where staying in a bin is cheaper than any move out of it, a histogram that is blended only with itself, or has all the weight, comes back unchanged.
 9. No plan from one of my histograms to the blend costs less than that histogram's lower bound, and there is one that costs no more than its upper bound.
 10. If I list routes, a plan uses only those, each within its own limit, even when the sweeps run out. It says what each one carries, and a pair's routes together carry exactly that pair's move.
 11. A problem is refused as impossible only if all my routes together can't carry it, and never if I priced unmatched mass.
 12. A route carries something only if every cheaper route for its pair is full, and so is every earlier one that costs the same, even when the sweeps run out.
+13. Where every forbidden move can be avoided, a smoothed blend doesn't depend on which huge cost I forbid them by, beyond the precision that README.md gives.
 
 ## Other rules
 - A price is an offer for every unit, so a unit stays unmatched whenever that is cheaper than moving it, even if the totals are equal. To leave only the surplus, set the two prices so that together they exceed every cost.
@@ -30,5 +31,5 @@
 - A problem with routes is refused first for whatever a table would be, then for its first bad route, and last as impossible. A closed route, or one to an empty item, is checked like any other.
 - A blend's weights needn't add up to 1. They can't be negative, or all 0.
 - Unmatched mass can't be priced in a blend, so unequal totals are always refused there.
-- A blend with a smoothing is settled when its histograms' plans disagree about at most one part in 10,000 of the mass. One with none is settled if it gets through all its stages within `max_sweeps`, which doesn't limit the sharpening that follows. Neither is settled beside a negative cost that's past the limits in README.md, or that has moved mass between far-apart groups, even if rebates make that the cheapest blend.
+- A blend with a smoothing is settled when its histograms' plans disagree about at most one part in 10,000 of the mass on average by weight, and each by at most two parts, unless it's too light to change the blend. One with none is settled if it gets through all its stages within `max_sweeps`, which doesn't limit the sharpening that follows. Neither is settled beside a negative cost that's past the limits in README.md, or if it has moved mass between far-apart groups, even if rebates make that the cheapest blend.
 - Making a blend's units whole keeps mass near where it belongs, as the costs measure nearness, whatever order the bins are in. With a smoothing, each bin gets the amount that the iteration settled on, rounded up or down.

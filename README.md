@@ -116,10 +116,10 @@ that costs 14
 - **Of a pair's routes,** the cheapest that has room is always taken, even if the sweeps run out. Of two that cost the same, the one listed earlier is.
 - **`:bad_route(at)`** names the first route, counting from 0, whose source or target doesn't exist, or whose limit is negative. A table's refusals come before it.
 - **`:impossible(shortfall)`** means that there are no prices and the routes can't carry everything. A delivery is fullest if it moves as many units as the masses, routes and limits allow, and `units` is how many it leaves behind. `sources` has every source that some fullest delivery leaves with mass in hand, and `targets` every target that some fullest delivery leaves short, both in rising order. A new route or a higher limit between any two of those helps. With prices, what can't be carried is listed and paid for instead.
-- **`solve`** takes the same options, and goes on to the cheapest plan whatever the tolerance, as far as floats can be told apart. A sweep looks at each route once, and a few hundred are usually enough. If `max_sweeps` runs out first, the plan still keeps to the routes, but the bounds may be far apart.
+- **`solve`** takes the same options, and goes on to the cheapest plan whatever the tolerance, as far as floats can be told apart. A sweep looks at as many routes as you listed, and a few hundred are usually enough, however many carriers a pair has. If `max_sweeps` runs out first, the plan still keeps to the routes, but the bounds may be far apart.
 - A problem with routes has them in `problem.routes`, and its `costs` is empty.
 
-Memory grows with the items and routes, and was under 100 MB for all of these. The times are on one core, and include `Problem.with_routes`. test/large_routes.stet measures them. Apart from the first row and the last, each has 20,000 items on each side and 200,000 routes.
+Memory grows with the items and routes, and was under 100 MB for all of these. The times are on one core, and include `Problem.with_routes`. test/large_routes.stet measures them. Apart from the first row and the last two, each has 20,000 items on each side and 200,000 routes.
 
 | Problem | Time |
 |-|-|
@@ -132,7 +132,8 @@ Memory grows with the items and routes, and was under 100 MB for all of these. T
 | A ring with even masses and limits | 0.2 s |
 | A ring with uneven masses | 0.8 to 1.5 s |
 | Scattered points with two carriers to each of their five nearest, and tight limits | 1.4 to 2 s |
-| Just one pair, with 200,000 carriers and tight limits | 4 to 5 s |
+| Just one pair, with 200,000 carriers and tight limits | 0.2 s |
+| A chain of 200 depots, with 500 carriers each way between neighbors | 1 s |
 
 Some 600 other inputs of up to that size were tried, and most took under 3 s. The slowest had many equal costs and a tight limit on every route. They took 8 s, or 12 s with floats and a price of 10³⁰, since such a problem is solved twice.
 
@@ -149,9 +150,12 @@ A blend of three or more histograms isn't always the very cheapest, and its `bou
 - For three or more larger histograms in a plane, the best wasn't worked out.
 - A blend that isn't the cheapest can cost more than one of its own histograms would.
 - **A blend of three or more may need a forbidden move, though another blend needs none.** It's still settled, since a huge cost is only a cost, so look for that cost in its `bounds`. Expect it of sparse pictures whose units have to go as far as is allowed. With three 24 by 24 pictures of 300 units, and every move beyond one pixel forbidden, it happened in ten tries out of ten.
-- With three or more in a plane, a detail with less than one part in 10,000 of the mass can be rougher than the rest. In any blend, so can one whose moves cost 10¹¹ times less than those needed elsewhere, as when a forbidden move can't be avoided.
-- With a `smoothing`, the blend is softer and costs more. Each bin gets the amount that the iteration settled on, rounded up or down so that mass stays near where it belongs. That's nearly always within one part in 10,000 of the total from the exact amount, but with very unequal weights it has been 0.2% out. A smoothing far below the cost between neighboring bins may not settle.
-- A float cost may count as forbidding its move, and not be told apart from a dearer one. For that it has to be over a million times the dearest move by which each histogram can meet the heaviest, and over 3 × 10¹³ times both the smoothing and the cost between the closest bins. The table's very dearest cost may count so even if it's needed, so give every forbidden move the same one.
+- With three or more in a plane, a detail with less than one part in 10,000 of the mass can be rougher than the rest. In any sharp blend, so can one whose moves cost 10¹¹ times less than those needed elsewhere, as when a forbidden move can't be avoided.
+- With a `smoothing`, the blend is softer and costs more. Each bin gets the amount that the iteration settled on, rounded up or down so that mass stays near where it belongs. That's nearly always within one part in 10,000 of the total from the exact amount, whatever the weights, and the worst seen was 1.5 parts. A smoothing far below the cost between neighboring bins may not settle.
+- If every forbidden move can be avoided, a smoothed blend is the same to that precision, and takes about as long, whichever huge cost forbids them. To be huge, a cost has to dwarf the others even when it's multiplied by the lightest histogram's share of the weight.
+- **With a smoothing, weights can be too unequal to settle. The limit is about 100 to 1,** between any one histogram and all the others together. Past that, a blend may be unsettled if the light histogram pulls the rest, by having very far to come or by its forbidden moves. Of random blends like that, up to 4% were unsettled at a few thousand to 1, and up to half at 100,000 to 1 or more. Others settle at any weights. A weight of 0 has no say, and unsettles nothing.
+- With floats, a smoothed blend may be unsettled if it needs a move that costs over 2⁴⁸, or about 3 × 10¹⁴, times the smoothing.
+- A float cost may count as forbidding its move, and not be told apart from a dearer one. For that it has to be over a million times the dearest move by which each histogram can meet the heaviest, and over 3 × 10¹³ times the smoothing, or with none, the cost between the closest bins. The table's very dearest cost may count so even if it's needed, so give every forbidden move the same one.
 
 ## Negative costs in a blend
 
@@ -162,17 +166,17 @@ A blend beside an ordinary rebate is settled like any other. A huge one isn't re
 - With floats, it applies with or without a smoothing, and whether or not the move is used. It doesn't apply to empty histograms, or to a sole one that comes back unchanged.
 - With whole costs, it applies only with a smoothing, and to a move out of a bin that has some of the blended mass.
 
-A smaller rebate can still move mass between groups that are far apart, though every histogram has the same amount in each. Several rebates may pay for the trip, and with a smoothing one may mix a small group with a huge one. Such a blend isn't settled either. Groups count as far apart if every move between them costs over 16 times the dearest within any, plus from 8 to 52 times the smoothing, which is more for a larger total.
+A smaller rebate can still move mass between groups that are far apart, though every histogram has the same amount in each. Several rebates may pay for the trip, and with a smoothing one may mix a small group with a huge one. Such a blend isn't settled either. Groups count as far apart if every move between them costs over 16 times the dearest within any, plus from 8 to 52 times the smoothing, which is more for a larger total. Adding the same amount to every cost doesn't change that, even if it leaves no rebate negative, since costs are counted from what staying in a bin costs. If every bin has a rebate for staying, the amount has to be told from the other costs, and a table with hardly any ordinary move inside a group may not show it.
 
 ## How it works
 
 Sinkhorn's iteration rescales rows and columns in logarithms, and halves its smoothing at each stage. The smoothed plan is rounded by shifting mass around its cycles until none is left, and its potentials give the lower bound. If the iteration stalls short of the tolerance, as it does between histograms that are almost the same, the network simplex method finishes from the rounded plan.
 
-With a table, time and memory grow with the number of pairs. At the default tolerance on one core, 1,000 items on each side typically take 0.3 s, and 3,000 take 3 s. The slowest inputs that were tried took 20 s and 500 MB at that size. 10 items against 80,000 take under a second, either way round.
+With a table, time and memory grow with the number of pairs. At the default tolerance on one core, 1,000 items on each side typically take 0.3 s, and 3,000 take 3 s. The slowest inputs that were tried took 20 s and 500 MB at that size. 10 items against 80,000 take about a second, either way round. With prices they take 1 to 4 s, however high those are. A table that has prices, and over 32 times as many items on one side, goes to the simplex method after 50 sweeps.
 
-With routes, the iteration isn't used. A maximum flow says whether the problem is possible, and the network simplex method then finds the cheapest plan, whose potentials give the lower bound. Last, what each pair moves is put on its routes in order of cost.
+With routes, the iteration isn't used. A maximum flow says whether the problem is possible, and the network simplex method then finds the cheapest plan, whose potentials give the lower bound. Of a pair's routes, it looks only at the dearest full one and the next. Last, what each pair moves is put on its routes in order of cost.
 
-A blend runs the table's iteration with a plan for each histogram, and is rounded along a tree that joins neighboring bins. With no smoothing asked for, the stages go on until the most crowded bins are sharp. The simplex method then finds exact plans, and for two histograms the cheapest places to meet. Units are moved to any bin that makes those cheaper. Last, the units of the 128 dearest meetings change partners wherever that saves more. Before their bounds, three pictures of 32 by 32 take 1 to 2 s. Three histograms on 1,000 scattered points take about 4 s, or up to 20 s if some points are far more crowded than the rest, and on 3,000 points about 45 s and 450 MB. Two on 3,000 points take about 16 s and 700 MB. The bounds then add one `solve` for each histogram, which takes 0.3 to 0.8 s on 1,000 bins and about 5 s on 3,000.
+A blend runs the table's iteration with a plan for each histogram, and is rounded along a tree that joins neighboring bins. A smoothed one keeps two floats for each potential where costs are huge, and starts over from a lower smoothing once it has stopped using forbidden moves. With no smoothing asked for, the stages go on until the most crowded bins are sharp. The simplex method then finds exact plans, and for two histograms the cheapest places to meet. Units are moved to any bin that makes those cheaper. Last, the units of the 128 dearest meetings change partners wherever that saves more, in each of the 64 heaviest histograms. Before their bounds, three pictures of 32 by 32 take 1 to 2 s. Three histograms on 1,000 scattered points take about 4 s, or up to 20 s if some points are far more crowded than the rest, and on 3,000 points about 45 s and 450 MB. Two on 3,000 points take about 16 s and 700 MB. The bounds then add one `solve` for each histogram, which takes 0.3 to 0.8 s on 1,000 bins and about 5 s on 3,000. Time grows about in step with the number of histograms. On 20 bins, a sharp blend of 1,000 takes 3 s with its bounds, and one of 5,000 takes 18 s and 150 MB.
 
 ## What's proved
 
@@ -203,7 +207,8 @@ The compiler also checks that the package reads no clock, random number or anyth
 - That the bounds get close, and that `max_sweeps` is kept to. The proofs allow bounds that are far apart, and for floats infinite ones, as when a total overflows. Solutions are compared with trying every plan, and with a minimum-cost flow. So are a blend's bounds.
 - That every impossible problem is refused, that some delivery leaves only `units` behind, and which sources and targets are listed. Those are compared with trying every delivery.
 - That routes with whole costs get the cheapest plan, and that reordering routes changes only their positions, and which of a pair's equally cheap routes is taken.
-- Where any other blend puts its mass, and when it's settled. Sharp blends are compared with the cheapest on a line, and for two histograms anywhere. Smoothed ones are compared with the textbook iteration.
-- That groups of bins keep their amounts in a settled blend, if they're far apart compared with their width and any smoothing, and every histogram has the same amount in each. Where the blend could earn a rebate, that's also checked on every call, for groups as far apart as the section on negative costs says.
+- Where any other blend puts its mass, and when it's settled. Sharp blends are compared with the cheapest on a line, and for two histograms anywhere. Smoothed ones are compared with the textbook iteration, and at very unequal weights with the exact blend of single peaks.
+- That a smoothed blend doesn't depend on which huge cost forbids a move.
+- That groups of bins keep their amounts in a settled blend, if they're far apart compared with their width and any smoothing, and every histogram has the same amount in each. That's also checked on every call, for groups as far apart as the section on negative costs says.
 - That a blend is right beside a negative cost within the limit, and isn't settled beside one that's past it.
 - Which `Refusal` a bad input gets, the order of a plan's moves, that a table's plan has no loads, and the table that `costs_between` makes.

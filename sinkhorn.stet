@@ -32,7 +32,8 @@ pub type Tolerance<Amount> = tolerance.Tolerance<Amount>
 
 pub data Options {
   tolerance: Tolerance<Int> = :one_part_in(1000),
-  // A sweep rescales every row and every column once. With routes, it looks at each of them once.
+  // A sweep rescales every row and every column once. With routes, it looks at as many as there
+  // are.
   max_sweeps: Size = 100_000,
 }
 
@@ -92,8 +93,8 @@ pub data Blend {
   masses: List<Int>,
   // Each histogram has one, in order. Neither its weight nor the smoothing enters into the cost.
   bounds: List<Bounds>,
-  // If this is false, the sweeps ran out or a negative cost was too large. The total and the bounds
-  // are still right, but the mass may be in the wrong bins.
+  // If this is false, the sweeps ran out, a cost was too large, or mass moved between far-apart
+  // groups. The total and the bounds are still right, but the mass may be in the wrong bins.
   is_settled: Bool,
   sweeps: Int,
 }
