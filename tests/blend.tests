@@ -174,3 +174,18 @@ test "masses, costs and weights of wildly different sizes keep their total" (see
   blended = blend([masses, masses.reversed()], weights, costs, options)
   expect blended.masses.sum() == masses.sum() and blended.masses.all(mass => mass >= 0)
 }
+
+test "a blend is refused first for its weights, then for its costs, and last for its masses" {
+  histograms: List<List<Int>> = [[1, 1], [1, 2]]
+  costs: List<List<Int>> = [[0, 10.pow(18) + 1], [1, 0]]
+  floats = costs.map(row => row.map(cost => F64(cost)))
+  expect blend(histograms, [0.0, 0.0], costs) fails :bad_weights
+  expect blend(histograms, [1.0, 1.0], costs) fails :cost_out_of_range
+  expect real.blend(histograms, [1.0, 1.0], floats) fails :unequal_totals(2, 3)
+}
+
+test "a blend whose total doesn't fit in an Int is refused" {
+  histograms = List<List<Int>>.filled(2, [Int.max_value(), 1])
+  expect blend(histograms, [1.0, 1.0], [[0, 1], [1, 0]]) fails :too_much_mass
+  expect real.blend(histograms, [1.0, 1.0], [[0.0, 1.0], [1.0, 0.0]]) fails :too_much_mass
+}

@@ -169,3 +169,19 @@ test "the largest total is blended with costs of any size and sign" (seed: u32) 
   expect blend(histograms, weights, costs, options).bounds.all(it => it.lower <= it.upper)
   expect real.blend(histograms, weights, floats, options).bounds.all(it => it.lower <= it.upper)
 }
+
+test "each of 150 histograms with float costs has its own bounds, sharp or smoothed" {
+  histograms = List.filled_by(150, at => List.filled_by(5, bin => 1000 * Int(bin == at % 5)))
+  (options, masses, costs) = each(
+    (BlendOptions {}, [0, 0, 1000, 0, 0], [4000.0, 1000.0, 0.0, 1000.0, 4000.0]),
+    (
+      BlendOptions { smoothing: 1.0 },
+      [10, 208, 564, 208, 10],
+      [4496.0, 1496.0, 496.0, 1496.0, 4496.0],
+    ),
+  )
+
+  blended = real.blend(histograms, [1.0; 150], as_floats(squared_distances(5)), options)
+  expect blended.masses == masses and blended.is_settled and blended.bounds.size == 150
+  for at, bounds in blended.bounds { expect bounds.lower <= costs[at % 5] <= bounds.upper }
+}

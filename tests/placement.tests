@@ -477,3 +477,16 @@ test "forbidding a move that isn't needed changes no blend with float costs" (se
   costs[rng.below(3)][bins.size - 1] = 1.0.ldexp(40 + rng.below(980))
   expect real.blend(slid[..2], [1.0, 1.0], costs).masses == slid[2]
 }
+
+test "a histogram with no weight has no say in which group holds the mass" {
+  bins = on_a_line([0, 1, 2, 1000])
+  costs = costs_between(bins, bins, squared_distance)
+  histograms: List<List<Int>> = [[0, 0, 0, 6], [6, 0, 0, 0], [0, 0, 6, 0]]
+  whole = blend(histograms, [0.0, 1.0, 1.0], costs)
+  expect whole.masses == [0, 6, 0, 0] and whole.is_settled
+  expect whole.bounds.map(it => (it.lower, it.upper)) == [(5_988_006, 5_988_006), (6, 6), (6, 6)]
+
+  float = real.blend(histograms, [0.0, 1.0, 1.0], costs.map(row => row.map(cost => F64(cost))))
+  expect float.masses == [0, 6, 0, 0] and float.is_settled
+  expect float.bounds == [5_988_006.0, 6.0, 6.0].map(it => real.Bounds { lower: it, upper: it })
+}

@@ -192,3 +192,21 @@ test "a pair's limits may add up to more than an Int holds" {
   expect_loads(problem, [0, mass - 1, 0, 1], 2 * mass - 1)
   expect solve(problem, Options { max_sweeps: 0 }).plan.loads == [0, mass - 1, 0, 1]
 }
+
+test "with routes, a negative tolerance gives the cheapest plan, and isn't met" {
+  routes = [route(0, 0, 1), route(0, 1, 5), route(1, 0, 4), route(1, 1, 2)]
+  problem = Problem.with_routes([2, 3], [4, 1], routes)
+  solution = solve(problem, Options { tolerance: :absolute(-1) })
+  expect moves(solution) == [(0, 0, 2), (1, 0, 2), (1, 1, 1)]
+  expect solution.plan.loads == [2, 0, 2, 1]
+  expect solution.lower == 12 and solution.upper == 12 and not solution.is_tolerance_met
+}
+
+test "a closed route, or one to an empty item, is checked like any other" {
+  bad = each(route(0, 2, 1, 0), route(0, 1, 1, -1))
+  expect Problem.with_routes([5], [5, 0], [route(0, 0, 3), bad]) fails :bad_route(1)
+
+  solution = solve(Problem.with_routes([5], [5, 0], [route(0, 0, 3), route(0, 1, 1)]))
+  expect solution.plan.loads == [5, 0]
+  expect_exactly(solution, 15)
+}

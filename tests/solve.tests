@@ -134,3 +134,32 @@ test "masses and costs of wildly different sizes are solved exactly" (seed: u32)
   solution = solve(problem, exact)
   expect audit(problem, solution.plan) == solution.lower and solution.is_tolerance_met
 }
+
+test "a negative tolerance gives the cheapest plan, and isn't met" {
+  problem = Problem([2, 3], [4, 1], [[1, 5], [4, 2]])
+  solution = solve(problem, Options { tolerance: :absolute(-1) })
+  expect solution.plan.moves.map(move => (move.from, move.to, move.amount))
+    == [(0, 0, 2), (1, 0, 2), (1, 1, 1)]
+  expect solution.lower == 12 and solution.upper == 12 and not solution.is_tolerance_met
+}
+
+test "a thin table with prices goes to the simplex method after 50 sweeps, if it has that many" {
+  (many, ends) = (List<Int>.filled_by(100, at => at), List<Int>.filled_by(2, at => 99 * at))
+  (ones, thirties) = (List.filled(100, 1), List.filled(2, 30))
+  prices = Prices { unsent: 1_000_000, unreceived: 1_000_000 }
+  is_wide = each(false, true)
+  problem = if is_wide {
+    Problem(thirties, ones, costs_between(ends, many, (a, b) => (a - b) * (a - b)), prices)
+  } else {
+    Problem(ones, thirties, costs_between(many, ends, (a, b) => (a - b) * (a - b)), prices)
+  }
+
+  full = solve(problem, exact)
+  unmatched = if is_wide { full.plan.unreceived } else { full.plan.unsent }
+  expect unmatched == many.map(at => Int(30 <= at <= 69))
+  expect full.lower == 40_017_110 and full.upper == 40_017_110 and full.sweeps == 50
+
+  short = solve(problem, Options { ..exact, max_sweeps: 10 })
+  expect short.sweeps == 10 and not short.is_tolerance_met
+  expect short.lower <= 40_017_110 <= short.upper
+}
