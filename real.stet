@@ -5,9 +5,8 @@
 
 pub module
 
-import ./core/blending {
-  Placement, can_blend, check_input, is_blend_of, keeps_sole_histogram, kept_histogram,
-}
+import ./core/blend_input { BlendInput, can_blend }
+import ./core/blending { Placement, is_blend_of, keeps_sole_histogram, kept_histogram }
 import ./core/blurring {
   fine_reach, headroom, is_blurred_by, is_too_coarse, least_charge, smooth_reach,
 }
@@ -223,63 +222,52 @@ pub fn blend(
   }
 
   check_finite(costs)
-  placed = place(histograms, weights, costs, options)
+
+  // A grid can be made to reach any finite cost.
+  input = BlendInput(histograms, weights, costs, options, _ => true)
+  placed = place(input)
   Blend {
     bounds: histograms.map(histogram => bounds_between(histogram, placed.masses, costs)),
-    is_settled: placed.is_settled and not is_blurred(histograms, weights, costs, options),
+    is_settled: placed.is_settled and not is_blurred(input),
     sweeps: placed.sweeps,
     masses: placed.masses,
   }
 }
 
-fn place(
-  histograms: [List<Int>],
-  weights: [F64],
-  costs: [List<F64>],
-  options: BlendOptions,
-) -> Placement fails Refusal {
-  proved require are_finite(costs)
-  claim succeeds == can_blend(histograms, weights, costs)
-  claim if succeeds { is_blend_of(result.masses, histograms) }
-  claim if succeeds and options.smoothing is none and is_staying_cheapest(costs) {
-    keeps_sole_histogram(result.masses, histograms, weights)
+fn place(input: BlendInput<F64>) -> Placement {
+  proved require are_finite(input.costs)
+  claim is_blend_of(result.masses, input.histograms)
+  claim if input.options.smoothing is none and is_staying_cheapest(input.costs) {
+    keeps_sole_histogram(result.masses, input.histograms, input.weights)
   }
 
-  reach = blend_reach(histograms, weights, costs, options.smoothing else 0.0)
-  if options.smoothing is some(smoothing) and is_too_coarse(reach, costs, smoothing) {
+  (reach, costs) = (blend_reach(input), input.costs)
+  if input.options.smoothing is some(smoothing) and is_too_coarse(reach, costs, smoothing) {
     // A finer grid caps more of the costs, which does no harm if none of those moves is made.
     finer = max(smooth_reach(costs, smoothing), largest_cost(costs, cost => -cost))
     if finer < reach {
-      var placed = place_on_grid(histograms, weights, costs, finer, options)
+      var placed = place_on_grid(input, finer)
       if placed.uses_dearest_cost { placed.is_settled = false }
       return placed
     }
   }
 
-  place_on_grid(histograms, weights, costs, reach, options)
+  place_on_grid(input, reach)
 }
 
-fn place_on_grid(
-  histograms: [List<Int>],
-  weights: [F64],
-  costs: [List<F64>],
-  reach: Reach,
-  options: BlendOptions,
-) -> Placement fails Refusal {
-  proved require are_finite(costs), are_at_least(costs, -reach)
-  claim succeeds == can_blend(histograms, weights, costs)
-  claim if succeeds { is_blend_of(result.masses, histograms) }
-  claim if succeeds and options.smoothing is none and is_staying_cheapest(costs) {
-    keeps_sole_histogram(result.masses, histograms, weights)
+fn place_on_grid(input: BlendInput<F64>, reach: Reach) -> Placement {
+  proved require are_finite(input.costs), are_at_least(input.costs, -reach)
+  claim is_blend_of(result.masses, input.histograms)
+  claim if input.options.smoothing is none and is_staying_cheapest(input.costs) {
+    keeps_sole_histogram(result.masses, input.histograms, input.weights)
   }
 
   grid = Grid.reaching(reach)
-  smoothing = options.smoothing.map(amount => {
+  smoothing = input.options.smoothing.map(amount => {
     Smoothing(grid.steps(amount).clamp(F64.smallest_normal(), F64.max_value()))
   })
 
-  on_grid = BlendOptions { ..options, smoothing }
-  blending.place(histograms, weights, rounded_down(costs, reach), on_grid)
+  blending.place(input.restated(rounded_down(input.costs, reach), smoothing))
 }
 
 // This starts again from the floats, since the blend's grid may have capped a move that's needed.
@@ -303,16 +291,8 @@ spec fn Bounds.are_true_of(self, histogram: [Int], masses: [Int], costs: [List<F
 }
 
 // The grid reaches every rebate, so even one that no mass can earn may blur the other costs.
-fn is_blurred(
-  histograms: [List<Int>],
-  weights: [F64],
-  costs: [List<F64>],
-  options: BlendOptions,
-) -> Bool {
-  if kept_histogram(histograms, weights, costs, options) is not none { return false }
-
-  rebate = largest_cost(costs, cost => -cost)
-  is_blurred_by(rebate, histograms, weights, costs, options.smoothing else 0.0)
+fn is_blurred(input: BlendInput<F64>) -> Bool {
+  kept_histogram(input) is none and is_blurred_by(largest_cost(input.costs, cost => -cost), input)
 }
 
 spec fn is_staying_cheapest(costs: [List<F64>]) -> Bool {
@@ -323,22 +303,17 @@ spec fn is_staying_cheapest(costs: [List<F64>]) -> Bool {
 
 // How far a blend's grid should reach. Capping a cost that's far above the smoothing and the moves
 // that are needed leaves its move just as unused, and keeps the grid fine enough for the others.
-fn blend_reach(histograms: [List<Int>], weights: [F64], costs: [List<F64>], smoothing: F64) -> Reach
-    fails Refusal {
-  proved require are_finite(costs)
-  claim if succeeds {
-    are_at_least(costs, -result)
-  } else {
-    not can_blend(histograms, weights, costs)
-  }
+fn blend_reach(input: BlendInput<F64>) -> Reach {
+  proved require are_finite(input.costs)
+  claim are_at_least(input.costs, -result)
 
-  fine = fine_reach(costs, smoothing)
+  costs = input.costs
+  fine = fine_reach(costs, input.smoothing())
   reach = largest_cost(costs, cost => cost.abs())
   if reach <= fine { return reach }
 
-  check_input(histograms, weights, rounded_down(costs, reach))
   offset = least_charge(costs)
-  needed = needed_cost(histograms, weights, costs, offset, fine / headroom)
+  needed = needed_cost(input, offset, fine / headroom)
   finer = min(offset + headroom * needed, reach)
 
   // Only dear costs can be capped.

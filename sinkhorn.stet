@@ -3,24 +3,23 @@
 pub module
 
 import ./core/best { Best }
-import ./core/blending {
-  can_blend, is_blend_of, is_staying_cheapest, keeps_sole_histogram, largest_rebate,
-}
+import ./core/blend_input { BlendInput, can_blend }
+import ./core/blending { is_blend_of, is_staying_cheapest, keeps_sole_histogram, largest_rebate }
 import ./core/blurring { is_blurred_by }
 import ./core/bounds { exact_cost, is_lower_bound, moving_cost }
 import ./core/plan { has_one_move_per_pair }
-import ./core/problem { are_costs, can_reshape, reshaping }
+import ./core/problem { Cost, are_costs, can_reshape, reshaping }
 import ./core/route_search { search_routes }
 import ./core/routes
 import ./core/search { search }
 import ./core/shortfall
 import ./core/tolerance { are_that_close, is_within }
 
-pub type Smoothing = blending.Smoothing
+pub type Smoothing = blend_input.Smoothing
 
 pub type Parts = tolerance.Parts
 
-pub type BlendOptions = blending.BlendOptions
+pub type BlendOptions = blend_input.BlendOptions
 pub type Move = plan.Move
 pub type Plan = plan.Plan
 pub type Problem = problem.Problem
@@ -119,10 +118,11 @@ pub fn blend(
     }
   }
 
-  placed = blending.place(histograms, weights, costs, options)
+  input = BlendInput(histograms, weights, costs, options, cost => Cost.of(cost) is not none)
+  placed = blending.place(input)
   Blend {
     bounds: histograms.map(histogram => bounds_between(histogram, placed.masses, costs)),
-    is_settled: placed.is_settled and not is_blurred(histograms, weights, costs, options),
+    is_settled: placed.is_settled and not is_blurred(input),
     sweeps: placed.sweeps,
     masses: placed.masses,
   }
@@ -147,18 +147,13 @@ spec fn Bounds.are_true_of(self, histogram: [Int], masses: [Int], costs: [List<I
 
 // Whole costs are only rounded in the iteration, which never sees an empty bin's moves. Without a
 // smoothing, its answer is then sharpened by the exact costs.
-fn is_blurred(
-  histograms: [List<Int>],
-  weights: [F64],
-  costs: [List<Int>],
-  options: BlendOptions,
-) -> Bool {
-  smoothing = options.smoothing else return false
-  rebate = largest_rebate(histograms, weights, costs)
+fn is_blurred(input: BlendInput<Int>) -> Bool {
+  if input.options.smoothing is none { return false }
+  rebate = largest_rebate(input)
   if rebate == 0 { return false }
 
-  floats = costs.map(row => row.map(cost => F64(cost)))
-  is_blurred_by(F64(rebate), histograms, weights, floats, smoothing)
+  floats = input.costs.map(row => row.map(cost => F64(cost)))
+  is_blurred_by(F64(rebate), input.restated(floats, input.options.smoothing))
 }
 
 // Makes the table of costs between two lists of items, such as points or the middles of bins.

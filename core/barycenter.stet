@@ -4,6 +4,7 @@
 
 import math
 import ./apportion { in_parts, parts_per_unit }
+import ./blend_input { BlendInput }
 import ./coupling { Coupling, boost_after, max_drift, overshoot }
 import ./floats { split }
 import ./iteration { cost_range, first_smoothing }
@@ -30,8 +31,8 @@ const trace_mass = 1e-6
 
 // One histogram's part in the blend, and what it puts in each bin.
 type Member {
-  weight: F64,
-  // The user's weight times a power of 2. Unlike `weight`, it keeps ties such as 1 + 2 against 3.
+  fraction: F64,
+  // The user's weight times a power of 2. Unlike `fraction`, it keeps ties such as 1 + 2 against 3.
   exact_weight: F64,
   histogram: List<Int>,
   coupling: Coupling,
@@ -48,30 +49,25 @@ pub type Barycenter {
   pub readonly sweeps: Int = 0,
 }
 
-// The weights have to be the given ones scaled to add up to 1, and the histograms have to have the
-// same positive total.
-pub fn Barycenter.new(
-  histograms: [List<Int>],
-  weights: [F64],
-  given_weights: [F64],
-  costs: [List<Int>],
-) -> Barycenter {
-  from costs
-  claim result.bins == costs.size
+// The histograms have to have some mass.
+pub fn Barycenter.new(input: BlendInput<Int>) -> Barycenter {
+  claim result.bins == input.costs.size
+
+  (histograms, costs) = (input.histograms, input.costs)
 
   // A stage leaves errors in the potentials of several times its smoothing, and later ones needn't
   // mend them where there is little mass. So it starts below the dearest move that's needed, or the
   // errors could push mass to bins that it has no reason to visit.
-  smoothing = min(first_smoothing(costs), F64(dearest_move(histograms, weights, costs)) / 4.0)
+  smoothing = min(first_smoothing(costs), F64(dearest_move(input)) / 4.0)
   zeros = List.filled(costs.size, 0.0)
-  exponent = split(given_weights.max() else panic("there is a weight")).exponent
+  exponent = split(input.weights.max() else panic("there is a weight")).exponent
   var members = List<Member>()
-  for at, weight in weights {
-    if weight == 0.0 { continue }
+  for at, fraction in input.fractions {
+    if fraction == 0.0 { continue }
     coupling = Coupling(costs, histograms[at], zeros, smoothing)
-    exact_weight = given_weights[at].ldexp(-exponent)
+    exact_weight = input.weights[at].ldexp(-exponent)
     members.push(Member {
-      weight,
+      fraction,
       exact_weight,
       histogram: histograms[at],
       coupling,
@@ -79,31 +75,27 @@ pub fn Barycenter.new(
     })
   }
 
-  Barycenter {
-    members,
-    bins: costs.size,
-    total: F64(histograms[0].sum()),
-    cost_range: cost_range(costs),
-  }
+  Barycenter { members, bins: costs.size, total: F64(input.total), cost_range: cost_range(costs) }
 }
 
 // The most that a greedy move costs beyond its bin's cheapest. It's at least 1.
-fn dearest_move(histograms: [List<Int>], weights: [F64], costs: [List<Int>]) -> Int {
-  cheapest = cheapest_moves(costs)
+fn dearest_move(input: BlendInput<Int>) -> Int {
+  cheapest = cheapest_moves(input.costs)
   var dearest = 1
-  for move in greedy_moves(histograms, weights, costs) {
-    dearest = max(dearest, costs[move.from][move.to] - cheapest[move.from])
+  for move in greedy_moves(input) {
+    dearest = max(dearest, input.costs[move.from][move.to] - cheapest[move.from])
   }
 
   dearest
 }
 
 // The moves that greedily reshape each histogram that has any weight into the heaviest.
-pub fn greedy_moves(histograms: [List<Int>], weights: [F64], costs: [List<Int>]) -> List<Move> {
-  heaviest = histograms[weights.find_max_by(weight => weight) else panic("there is a weight")]
+pub fn greedy_moves(input: BlendInput<Int>) -> List<Move> {
+  (histograms, fractions, costs) = (input.histograms, input.fractions[..], input.costs)
+  heaviest = histograms[fractions.find_max_by(fraction => fraction) else panic("there is a weight")]
   var moves = List<Move>()
   for at, histogram in histograms {
-    if weights[at] == 0.0 { continue }
+    if fractions[at] == 0.0 { continue }
     stays = List.filled_by(costs.size, bin => Move { from: bin, to: bin, amount: histogram[bin] })
     moves.append(settle_fully(histogram, heaviest, costs, stays).moves)
   }
@@ -119,7 +111,7 @@ pub fn Barycenter.run(edit self, last_smoothing: F64, max_sweeps: Int) -> Bool {
   // All the histograms that are lighter than this couldn't together change the blend noticeably.
   no_say = allowed_error * last_smoothing / @cost_range / F64(@members.size)
   for edit member in @members {
-    member.must_agree = member.weight > no_say
+    member.must_agree = member.fraction > no_say
     member.coupling.keep_digits_for(last_smoothing)
   }
 
@@ -170,7 +162,7 @@ fn Barycenter.least_useful_smoothing(self) -> F64 {
   var size = 0.0
   for member in @members {
     for bin, potential in member.coupling.potentials() {
-      size += member.weight * member.received[bin] * potential.abs()
+      size += member.fraction * member.received[bin] * potential.abs()
     }
   }
 
@@ -185,7 +177,7 @@ fn Barycenter.set_smoothing(edit self, smoothing: F64) {
   var potentials = @members.map(member => member.coupling.potentials())
   for bin in 0..@bins {
     mean = @mean_base(bin)
-      + math.sum_of_pairs(@members, potentials, (member, row) => member.weight * row[bin])
+      + math.sum_of_pairs(@members, potentials, (member, row) => member.fraction * row[bin])
     for edit row in potentials { row[bin] -= mean }
   }
 
@@ -228,7 +220,7 @@ fn Barycenter.rescale_rows(edit self, boost: F64) -> Bool {
   for at, member in @members {
     error = row_errors[at] + math.sum_of_pairs(member.received, mean, (a, b) => (a - b).abs())
     if member.must_agree and error > allowed_own_error * @total { return false }
-    mean_error += member.weight * error
+    mean_error += member.fraction * error
   }
 
   mean_error <= allowed_error * @total
@@ -237,7 +229,7 @@ fn Barycenter.rescale_rows(edit self, boost: F64) -> Bool {
 fn Barycenter.rescale_columns(edit self, boost: F64) {
   var steps = @members.map(member => member.received.map(mass => -(mass + trace_mass).ln()))
   for bin in 0..@bins {
-    mean = math.sum_of_pairs(@members, steps, (member, row) => member.weight * row[bin])
+    mean = math.sum_of_pairs(@members, steps, (member, row) => member.fraction * row[bin])
     var longest = 0.0
     for row in steps { longest = max(longest, (row[bin] - mean).abs()) }
 
@@ -256,7 +248,7 @@ pub fn Barycenter.shares(edit self) -> List<i128> {
 
   // With no boost, each coupling carries exactly its histogram's mass.
   _ = @rescale_rows(0.0)
-  weights = in_parts(@members.map(member => member.weight), 1, parts_per_unit)
+  weights = in_parts(@members.map(member => member.fraction), 1, parts_per_unit)
   var shares = List<i128>.filled(@bins, 0)
   for index, member in @members {
     member.coupling.each_row((from, targets, masses) => {
@@ -278,7 +270,7 @@ pub fn Barycenter.senders(self) -> List<Sender> {
       }
     })
 
-    Sender { weight: member.weight, histogram: member.histogram, moves }
+    Sender { weight: member.fraction, histogram: member.histogram, moves }
   })
 }
 
@@ -299,7 +291,7 @@ fn Barycenter.mean_received(self) -> List<F64> {
 
   var mean = List.filled(@bins, 0.0)
   for member in @members {
-    for bin, mass in member.received { mean[bin] += member.weight * mass }
+    for bin, mass in member.received { mean[bin] += member.fraction * mass }
   }
 
   mean

@@ -1,6 +1,7 @@
 // Tells when a huge cost blurs the ones that decide a blend. A dear cost can be capped, but the
 // arithmetic has to reach as far as any rebate, which is a negative cost.
 
+import ./blend_input { BlendInput }
 import ./blending { smallest_step }
 import ./float_costs { largest_cost }
 import ./grid { Grid }
@@ -14,15 +15,10 @@ pub const headroom = 1e6
 
 // Whether the rebate hides the step between the closest bins, and also dwarfs the dearest move that
 // the histograms need. Bins that almost coincide needn't be told apart if their mass has far to go.
-pub fn is_blurred_by(
-  rebate: F64,
-  histograms: [List<Int>],
-  weights: [F64],
-  costs: [List<F64>],
-  smoothing: F64,
-) -> Bool {
-  if rebate <= smoothing.ldexp(resolved_digits) { return false }
+pub fn is_blurred_by(rebate: F64, input: BlendInput<F64>) -> Bool {
+  if rebate <= input.smoothing().ldexp(resolved_digits) { return false }
 
+  costs = input.costs
   (offset, dwarfed) = (shared_offset(costs, rebate), rebate / headroom)
   dwarfs_all = dearest_allowed(costs, offset) <= dwarfed
 
@@ -32,8 +28,8 @@ pub fn is_blurred_by(
   })
 
   rebate > step.ldexp(resolved_digits)
-    and (dwarfs_all or can_meet(histograms, weights, costs, offset, dwarfed))
-    and not can_meet(histograms, weights, costs, offset, -dwarfed)
+    and (dwarfs_all or can_meet(input, offset, dwarfed))
+    and not can_meet(input, offset, -dwarfed)
 }
 
 // A grid that reaches this far is still fine enough for the most crowded bins, and any smoothing.

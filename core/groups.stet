@@ -7,20 +7,15 @@
 import graph { UnionFind }
 import ./balanced { positions_with_mass }
 import ./barycenter { greedy_moves }
+import ./blend_input { BlendInput }
 
 // Groups are far apart if every move between them costs this many times the dearest within one,
 // once any offset that the costs share is taken off.
 const separation = 16
 
 // The spread is the dearest move that the smoothing alone could make a unit take.
-pub fn keeps_groups(
-  masses: [Int],
-  histograms: [List<Int>],
-  weights: [F64],
-  costs: [List<Int>],
-  spread: F64,
-) -> Bool {
-  moves = greedy_moves(histograms, weights, costs)
+pub fn keeps_groups(masses: [Int], input: BlendInput<Int>, spread: F64) -> Bool {
+  (moves, costs) = (greedy_moves(input), input.costs)
   var occupied = Set.of(positions_with_mass(masses))
   for move in moves { occupied.add(move.from) }
   bins = occupied.keys()
@@ -31,7 +26,8 @@ pub fn keeps_groups(
   dearest = dearest_within(groups_within(max(stay, needed), bins, costs), costs)
   near = dearest_near_move(stay, dearest, costs) + spread.to_int_clamped()
 
-  histogram = histograms[weights.find_where(weight => weight > 0.0) else panic("there is a weight")]
+  first = input.fractions.find_where(fraction => fraction > 0.0) else panic("there is a weight")
+  histogram = input.histograms[first]
   groups_within(near, bins, costs).all(group => {
     group.sum(bin => masses[bin]) == group.sum(bin => histogram[bin])
   })

@@ -3,6 +3,7 @@
 // The table alone can't say. Costs that are far above the steps between bins may be there to forbid
 // their moves, or be ordinary ones between bins that come in close pairs.
 
+import ./blend_input { BlendInput }
 import ./floats { split }
 import ./pairing { pair_off }
 import ./plan { Move, settle_fully }
@@ -13,18 +14,9 @@ import ./sharpening { Sender }
 //
 // The table's dearest cost never counts as needed. Capping it alone leaves the costs in the same
 // order, so a forbidden move that can't be avoided needn't blur the others.
-pub fn needed_cost(
-  histograms: [List<Int>],
-  weights: [F64],
-  costs: [List<F64>],
-  offset: F64,
-  least: F64,
-) -> F64 {
-  limits = [least] + magnitudes(costs, offset).filter(limit => limit > least)
-  too_low = limits[..limits.size - 1].partition_point(limit => {
-    not can_meet(histograms, weights, costs, offset, limit)
-  })
-
+pub fn needed_cost(input: BlendInput<F64>, offset: F64, least: F64) -> F64 {
+  limits = [least] + magnitudes(input.costs, offset).filter(limit => limit > least)
+  too_low = limits[..limits.size - 1].partition_point(limit => not can_meet(input, offset, limit))
   limits[too_low]
 }
 
@@ -49,13 +41,8 @@ pub fn dearest_cost(costs: [List<F64>]) -> F64 {
 
 // Whether each histogram that has any weight can meet the heaviest by moves that cost no more than
 // the limit beyond the offset.
-pub fn can_meet(
-  histograms: [List<Int>],
-  weights: [F64],
-  costs: [List<F64>],
-  offset: F64,
-  limit: F64,
-) -> Bool {
+pub fn can_meet(input: BlendInput<F64>, offset: F64, limit: F64) -> Bool {
+  (histograms, weights, costs) = (input.histograms, input.weights, input.costs)
   heaviest = histograms[weights.find_max_by(weight => weight) else panic("there is a weight")]
   tolls = costs.map(row => row.map(cost => Int(cost - offset > limit)))
   for at, histogram in histograms {

@@ -1,3 +1,5 @@
+import ./blend_input { BlendOptions }
+
 // On a row of bins, where a move of more than 8 bins is forbidden.
 fn needed_between(first: Size, second: Size, offset: F64) -> F64 {
   costs = List.filled_by(20, from => {
@@ -9,7 +11,8 @@ fn needed_between(first: Size, second: Size, offset: F64) -> F64 {
   })
 
   peaks = [first, second].map(peak => List.filled_by(20, bin => Int(bin == peak)))
-  needed_cost(peaks, [1.0, 2.0], costs, offset, 0.5)
+  weights = [1.0, 2.0]
+  needed_cost(BlendInput(peaks, weights, costs, BlendOptions {}, _ => true), offset, 0.5)
 }
 
 test "two peaks need the move to the bin that's halfway" {
