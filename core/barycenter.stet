@@ -8,7 +8,8 @@ import ./blend_input { BlendInput }
 import ./coupling { Coupling, boost_after, max_drift, overshoot }
 import ./floats { split }
 import ./iteration { cost_range, first_smoothing }
-import ./plan { Move, settle_fully }
+import ./meeting { greedy_moves }
+import ./plan { Move }
 import ./problem { cheapest_moves }
 import ./sharpening { Sender }
 
@@ -87,20 +88,6 @@ fn dearest_move(input: BlendInput<Int>) -> Int {
   }
 
   dearest
-}
-
-// The moves that greedily reshape each histogram that has any weight into the heaviest.
-pub fn greedy_moves(input: BlendInput<Int>) -> List<Move> {
-  (histograms, fractions, costs) = (input.histograms, input.fractions[..], input.costs)
-  heaviest = histograms[fractions.find_max_by(fraction => fraction) else panic("there is a weight")]
-  var moves = List<Move>()
-  for at, histogram in histograms {
-    if fractions[at] == 0.0 { continue }
-    stays = List.filled_by(costs.size, bin => Move { from: bin, to: bin, amount: histogram[bin] })
-    moves.append(settle_fully(histogram, heaviest, costs, stays).moves)
-  }
-
-  moves
 }
 
 // Halves the smoothing down to the one given. Returns false if the sweeps run out before the

@@ -5,7 +5,8 @@ import ./blend_input { BlendInput }
 import ./blending { smallest_step }
 import ./float_costs { largest_cost }
 import ./grid { Grid }
-import ./needed_cost { can_meet, dearest_cost }
+import ./meeting { can_meet }
+import ./needed_cost { dearest_cost }
 
 // A blend tells two costs apart beside one that's 2 to this power times their difference.
 const resolved_digits = 45

@@ -6,8 +6,8 @@
 
 import graph { UnionFind }
 import ./balanced { positions_with_mass }
-import ./barycenter { greedy_moves }
 import ./blend_input { BlendInput }
+import ./meeting { greedy_moves }
 
 // Groups are far apart if every move between them costs this many times the dearest within one,
 // once any offset that the costs share is taken off.

@@ -5,9 +5,7 @@
 
 import ./blend_input { BlendInput }
 import ./floats { split }
-import ./pairing { pair_off }
-import ./plan { Move, settle_fully }
-import ./sharpening { Sender }
+import ./meeting { can_meet }
 
 // Each histogram that has any weight can meet the heaviest by moves that cost no more than this
 // beyond the offset. It's at least `least`, and otherwise within a factor of 2 of what is needed.
@@ -37,29 +35,4 @@ fn magnitudes(costs: [List<F64>], offset: F64) -> List<F64> {
 
 pub fn dearest_cost(costs: [List<F64>]) -> F64 {
   costs.filter_map(row => row.max()).max() else panic("there is a cost")
-}
-
-// Whether each histogram that has any weight can meet the heaviest by moves that cost no more than
-// the limit beyond the offset.
-pub fn can_meet(input: BlendInput<F64>, offset: F64, limit: F64) -> Bool {
-  (histograms, weights, costs) = (input.histograms, input.weights, input.costs)
-  heaviest = histograms[weights.find_max_by(weight => weight) else panic("there is a weight")]
-  tolls = costs.map(row => row.map(cost => Int(cost - offset > limit)))
-  for at, histogram in histograms {
-    if weights[at] > 0.0 and not can_meet_for_free(histogram, heaviest, tolls) { return false }
-  }
-
-  true
-}
-
-fn can_meet_for_free(first: [Int], second: [Int], tolls: [List<Int>]) -> Bool {
-  stays = List.filled_by(second.size, bin => Move { from: bin, to: bin, amount: second[bin] })
-  var senders = [first, second].map(histogram => Sender {
-    weight: 1.0,
-    histogram,
-    moves: settle_fully(histogram, second, tolls, stays).moves,
-  })
-
-  pair_off(edit senders, tolls)
-  senders.all(sender => sender.moves.all(move => tolls[move.from][move.to] == 0))
 }
