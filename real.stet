@@ -7,9 +7,7 @@ pub module
 
 import ./core/blend_input { BlendInput, can_blend }
 import ./core/blending { Placement, is_blend_of, keeps_sole_histogram, kept_histogram }
-import ./core/blurring {
-  fine_reach, headroom, is_blurred_by, is_too_coarse, least_charge, smooth_reach,
-}
+import ./core/blurring { fine_reach, headroom, is_blurred_by, is_too_coarse, smooth_reach }
 import ./core/float_costs {
   Costs, Reach, are_at_least, are_finite, check_finite, grids_share_plans, largest_cost,
   lower_bound_carries_over, moving_total, rounded_down, rounded_routes,
@@ -17,6 +15,7 @@ import ./core/float_costs {
 import ./core/floats { is_at_least, is_at_most, specks, to_specks }
 import ./core/grid { Grid }
 import ./core/needed_cost { needed_cost }
+import ./core/offsets { offset_for_grid }
 import ./core/plan { has_one_move_per_pair, settle_loads }
 import ./core/problem { are_masses, can_reshape, reshaping }
 import ./core/routes { are_routes, is_first_bad_route }
@@ -312,7 +311,7 @@ fn blend_reach(input: BlendInput<F64>) -> Reach {
   reach = largest_cost(costs, cost => cost.abs())
   if reach <= fine { return reach }
 
-  offset = least_charge(costs)
+  offset = offset_for_grid(costs)
   needed = needed_cost(input, offset, fine / headroom)
   finer = min(offset + headroom * needed, reach)
 

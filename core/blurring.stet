@@ -6,7 +6,7 @@ import ./blending { smallest_step }
 import ./float_costs { largest_cost }
 import ./grid { Grid }
 import ./meeting { can_meet }
-import ./needed_cost { dearest_cost }
+import ./offsets { dearest_allowed, offset_beside_rebate }
 
 // A blend tells two costs apart beside one that's 2 to this power times their difference.
 const resolved_digits = 45
@@ -20,7 +20,7 @@ pub fn is_blurred_by(rebate: F64, input: BlendInput<F64>) -> Bool {
   if rebate <= input.smoothing().ldexp(resolved_digits) { return false }
 
   costs = input.costs
-  (offset, dwarfed) = (shared_offset(costs, rebate), rebate / headroom)
+  (offset, dwarfed) = (offset_beside_rebate(costs, rebate), rebate / headroom)
   dwarfs_all = dearest_allowed(costs, offset) <= dwarfed
 
   // If every bin has such a rebate, it mustn't pass for the step between them.
@@ -68,25 +68,4 @@ pub fn is_too_coarse(reach: F64, costs: [List<F64>], smoothing: F64) -> Bool {
 // Once the step between those dwarfs the smoothing, the blend is as good as sharp.
 fn deciding_cost(costs: [List<F64>], smoothing: F64) -> F64 {
   max(smoothing, smallest_step(costs, cost => cost) / headroom)
-}
-
-// The least cost that isn't a rebate, or 0 if that may be one that only forbids its moves.
-pub fn least_charge(costs: [List<F64>]) -> F64 {
-  dearest = dearest_cost(costs)
-  costs.filter_map(row => row.filter(cost => 0.0 <= cost < dearest).min()).min() else 0.0
-}
-
-// The most that a move costs beyond the offset, but for the dearest cost, which may only forbid.
-fn dearest_allowed(costs: [List<F64>], offset: F64) -> F64 {
-  dearest = dearest_cost(costs)
-  largest_cost(costs, cost => if cost == dearest { 0.0 } else { cost - offset })
-}
-
-// What every move costs, going by the cost of staying that's nearest to 0. One that's about as
-// large as the rebate may be a rebate itself, and a grid that reaches the rebate keeps all its
-// digits.
-fn shared_offset(costs: [List<F64>], rebate: F64) -> F64 {
-  stays = List.filled_by(costs.size, bin => costs[bin][bin])
-  offset = stays.min_by(cost => cost.abs()) else panic("there is a bin")
-  if offset.abs() < rebate / 64.0 { offset } else { 0.0 }
 }

@@ -23,6 +23,10 @@ pub fn check_finite(costs: [List<F64>]) {
   if costs.any(row => row.any(cost => not cost.is_finite())) { fail Refusal.cost_not_finite }
 }
 
+pub fn dearest_cost(costs: [List<F64>]) -> F64 {
+  costs.filter_map(row => row.max()).max() else panic("there is a cost")
+}
+
 // The largest measure of any cost, or 0 if that's larger.
 pub fn largest_cost(costs: [List<F64>], measure: fn(F64) -> F64) -> F64 {
   claim result.is_nan() or every row in costs {

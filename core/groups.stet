@@ -8,6 +8,7 @@ import graph { UnionFind }
 import ./balanced { positions_with_mass }
 import ./blend_input { BlendInput }
 import ./meeting { greedy_moves }
+import ./offsets { offset_for_groups }
 
 // Groups are far apart if every move between them costs this many times the dearest within one,
 // once any offset that the costs share is taken off.
@@ -60,14 +61,7 @@ fn dearest_within(groups: [List<Size>], costs: [List<Int>]) -> Int {
 // The most that a move between groups can cost without their being far apart, given the dearest
 // cost of staying and the dearest move within a group.
 fn dearest_near_move(stay: Int, dearest: Int, costs: [List<Int>]) -> i128 {
-  // Staying shows the offset, unless that earns a rebate in every bin.
-  var offset = stay
-  var next = next_cost(offset, costs) else return dearest
-  while stands_apart(offset, next, costs) {
-    if next >= dearest { return dearest }
-    offset = next
-    next = next_cost(offset, costs) else panic("the dearest is above it")
-  }
+  (offset, next) = offset_for_groups(costs, stay, dearest) else return dearest
 
   // A group with only free moves and rebates counts as being as wide as the next cost.
   widest = max(dearest, next)
@@ -75,17 +69,4 @@ fn dearest_near_move(stay: Int, dearest: Int, costs: [List<Int>]) -> i128 {
   // Groups are also far apart if they're so by the costs as they stand.
   width = if widest >= 0 { widest - max(offset, 0) } else { widest - offset }
   widest + i128(width) * (separation - 1)
-}
-
-// Whether a cost is much further below the next than that one and the two after it are from each
-// other. The difference is then no step between neighboring bins.
-fn stands_apart(cost: Int, next: Int, costs: [List<Int>]) -> Bool {
-  second = next_cost(next, costs) else return true
-  var gap = second - next
-  if next_cost(second, costs) is some(third) { gap = min(gap, third - second) }
-  next - cost > 4 * gap
-}
-
-fn next_cost(after: Int, costs: [List<Int>]) -> Int? {
-  costs.filter_map(row => row.filter(cost => cost > after).min()).min()
 }

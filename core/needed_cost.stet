@@ -4,6 +4,7 @@
 // their moves, or be ordinary ones between bins that come in close pairs.
 
 import ./blend_input { BlendInput }
+import ./float_costs { dearest_cost }
 import ./floats { split }
 import ./meeting { can_meet }
 
@@ -31,8 +32,4 @@ fn magnitudes(costs: [List<F64>], offset: F64) -> List<F64> {
 
   // An exponent is that of the last of a float's 53 digits.
   exponents.keys().sorted().map(exponent => 1.0.ldexp(exponent + 53))
-}
-
-pub fn dearest_cost(costs: [List<F64>]) -> F64 {
-  costs.filter_map(row => row.max()).max() else panic("there is a cost")
 }
