@@ -5,17 +5,16 @@
 
 pub module
 
+import ./core/blend_grid { BlendGrid }
 import ./core/blend_input { BlendInput, can_blend }
 import ./core/blending { Placement, is_blend_of, keeps_sole_histogram, kept_histogram }
-import ./core/blurring { fine_reach, headroom, is_blurred_by, is_too_coarse, smooth_reach }
+import ./core/blurring { is_blurred_by }
 import ./core/float_costs {
-  Costs, Reach, are_at_least, are_finite, check_finite, grids_share_plans, largest_cost,
-  lower_bound_carries_over, moving_total, rounded_down, rounded_routes,
+  Costs, Reach, are_finite, check_finite, grids_share_plans, largest_cost, lower_bound_carries_over,
+  moving_total, rounded_down, rounded_routes,
 }
 import ./core/floats { is_at_least, is_at_most, specks, to_specks }
 import ./core/grid { Grid }
-import ./core/needed_cost { needed_cost }
-import ./core/offsets { offset_for_grid }
 import ./core/plan { has_one_move_per_pair, settle_loads }
 import ./core/problem { are_masses, can_reshape, reshaping }
 import ./core/routes { are_routes, is_first_bad_route }
@@ -240,33 +239,15 @@ fn place(input: BlendInput<F64>) -> Placement {
     keeps_sole_histogram(result.masses, input.histograms, input.weights)
   }
 
-  (reach, costs) = (blend_reach(input), input.costs)
-  if input.options.smoothing is some(smoothing) and is_too_coarse(reach, costs, smoothing) {
-    // A finer grid caps more of the costs, which does no harm if none of those moves is made.
-    finer = max(smooth_reach(costs, smoothing), largest_cost(costs, cost => -cost))
-    if finer < reach {
-      var placed = place_on_grid(input, finer)
-      if placed.uses_dearest_cost { placed.is_settled = false }
-      return placed
-    }
-  }
-
-  place_on_grid(input, reach)
-}
-
-fn place_on_grid(input: BlendInput<F64>, reach: Reach) -> Placement {
-  proved require are_finite(input.costs), are_at_least(input.costs, -reach)
-  claim is_blend_of(result.masses, input.histograms)
-  claim if input.options.smoothing is none and is_staying_cheapest(input.costs) {
-    keeps_sole_histogram(result.masses, input.histograms, input.weights)
-  }
-
-  grid = Grid.reaching(reach)
+  chosen = BlendGrid(input)
+  grid = Grid.reaching(chosen.reach)
   smoothing = input.options.smoothing.map(amount => {
     Smoothing(grid.steps(amount).clamp(F64.smallest_normal(), F64.max_value()))
   })
 
-  blending.place(input.restated(rounded_down(input.costs, reach), smoothing))
+  var placed = blending.place(input.restated(rounded_down(input.costs, chosen.reach), smoothing))
+  if chosen.may_cap_needed_move and placed.uses_dearest_cost { placed.is_settled = false }
+  placed
 }
 
 // This starts again from the floats, since the blend's grid may have capped a move that's needed.
@@ -298,25 +279,6 @@ spec fn is_staying_cheapest(costs: [List<F64>]) -> Bool {
   every from, row in costs {
     every cost in row { row[from] <= cost }
   }
-}
-
-// How far a blend's grid should reach. Capping a cost that's far above the smoothing and the moves
-// that are needed leaves its move just as unused, and keeps the grid fine enough for the others.
-fn blend_reach(input: BlendInput<F64>) -> Reach {
-  proved require are_finite(input.costs)
-  claim are_at_least(input.costs, -result)
-
-  costs = input.costs
-  fine = fine_reach(costs, input.smoothing())
-  reach = largest_cost(costs, cost => cost.abs())
-  if reach <= fine { return reach }
-
-  offset = offset_for_grid(costs)
-  needed = needed_cost(input, offset, fine / headroom)
-  finer = min(offset + headroom * needed, reach)
-
-  // Only dear costs can be capped.
-  max(finer, largest_cost(costs, cost => -cost))
 }
 
 // A huge cost that only forbids a move makes the grid too coarse for the others. A plan that makes

@@ -4,7 +4,7 @@ import ./apportion { apportion }
 import ./barycenter { Barycenter }
 import ./blend_input { BlendInput }
 import ./groups { keeps_groups }
-import ./problem { are_costs, are_masses, cheapest_moves }
+import ./problem { are_costs, are_masses, cheapest_moves, smallest_step }
 import ./sharpening { sharpen }
 
 // Where a blend puts its mass, before its cost is known.
@@ -128,16 +128,3 @@ fn sharp_smoothing(input: BlendInput<Int>) -> F64 {
 // A move gets exp(-cost / smoothing) of a bin's mass. That's far below one unit if it costs this
 // many times the smoothing.
 fn negligible_tail(total: Int) -> F64 { F64(total).ln() + 8.0 }
-
-// The least that any bin's second cheapest move costs beyond its cheapest, or 1 if no bin's moves
-// differ.
-pub fn smallest_step<Amount: Copy>(costs: [List<Amount>], to_float: fn(Amount) -> F64) -> F64 {
-  var steps = List<F64>()
-  for row in costs {
-    floats = row.map(to_float)
-    least = floats.min() else continue
-    if floats.filter(cost => cost > least).min() is some(next) { steps.push(next - least) }
-  }
-
-  steps.min() else 1.0
-}

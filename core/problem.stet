@@ -256,6 +256,19 @@ pub fn cheapest_moves(costs: [List<Int>]) -> List<Int> {
   costs.map(row => row.min() else panic("there is a target"))
 }
 
+// The least that any bin's second cheapest move costs beyond its cheapest, or 1 if no bin's moves
+// differ.
+pub fn smallest_step<Amount: Copy>(costs: [List<Amount>], to_float: fn(Amount) -> F64) -> F64 {
+  var steps = List<F64>()
+  for row in costs {
+    floats = row.map(to_float)
+    least = floats.min() else continue
+    if floats.filter(cost => cost > least).min() is some(next) { steps.push(next - least) }
+  }
+
+  steps.min() else 1.0
+}
+
 pub spec fn are_masses(masses: [Int]) -> Bool {
   every mass in masses { mass >= 0 }
 }
