@@ -7,8 +7,7 @@ pub module
 
 import ./core/blend_grid { BlendGrid }
 import ./core/blend_input { BlendInput, can_blend }
-import ./core/blending { Placement, is_blend_of, keeps_sole_histogram, kept_histogram }
-import ./core/blurring { is_blurred_by }
+import ./core/blending { Placement, is_blend_of }
 import ./core/float_costs {
   Costs, Reach, are_finite, check_finite, grids_share_plans, largest_cost, lower_bound_carries_over,
   moving_total, rounded_down, rounded_routes,
@@ -18,6 +17,8 @@ import ./core/grid { Grid }
 import ./core/plan { has_one_move_per_pair, settle_loads }
 import ./core/problem { are_masses, can_reshape, reshaping }
 import ./core/routes { are_routes, is_first_bad_route }
+import ./core/settling { Rounding }
+import ./core/sole_histogram { keeps_sole_histogram }
 import ./sinkhorn { BlendOptions, Plan, Prices, Refusal, Route, Smoothing, Tolerance }
 
 // `on_grid` has the masses, and the costs on the grid that reaches all of them.
@@ -226,7 +227,7 @@ pub fn blend(
   placed = place(input)
   Blend {
     bounds: histograms.map(histogram => bounds_between(histogram, placed.masses, costs)),
-    is_settled: placed.is_settled and not is_blurred(input),
+    is_settled: placed.doubt is none,
     sweeps: placed.sweeps,
     masses: placed.masses,
   }
@@ -245,9 +246,8 @@ fn place(input: BlendInput<F64>) -> Placement {
     Smoothing(grid.steps(amount).clamp(F64.smallest_normal(), F64.max_value()))
   })
 
-  var placed = blending.place(input.restated(rounded_down(input.costs, chosen.reach), smoothing))
-  if chosen.may_cap_needed_move and placed.uses_dearest_cost { placed.is_settled = false }
-  placed
+  costs = rounded_down(input.costs, chosen.reach)
+  blending.place(input.restated(costs, smoothing), Rounding { floats: input, grid: chosen })
 }
 
 // This starts again from the floats, since the blend's grid may have capped a move that's needed.
@@ -268,11 +268,6 @@ spec fn Bounds.are_true_of(self, histogram: [Int], masses: [Int], costs: [List<F
     and any plan: Plan {
       plan.reshapes(histogram, masses) and is_at_least(@upper, moving_total(plan, costs))
     }
-}
-
-// The grid reaches every rebate, so even one that no mass can earn may blur the other costs.
-fn is_blurred(input: BlendInput<F64>) -> Bool {
-  kept_histogram(input) is none and is_blurred_by(largest_cost(input.costs, cost => -cost), input)
 }
 
 spec fn is_staying_cheapest(costs: [List<F64>]) -> Bool {

@@ -4,8 +4,7 @@ pub module
 
 import ./core/best { Best }
 import ./core/blend_input { BlendInput, can_blend }
-import ./core/blending { is_blend_of, is_staying_cheapest, keeps_sole_histogram, largest_rebate }
-import ./core/blurring { is_blurred_by }
+import ./core/blending { is_blend_of }
 import ./core/bounds { exact_cost, is_lower_bound, moving_cost }
 import ./core/plan { has_one_move_per_pair }
 import ./core/problem { Cost, are_costs, can_reshape, reshaping }
@@ -13,6 +12,7 @@ import ./core/route_search { search_routes }
 import ./core/routes
 import ./core/search { search }
 import ./core/shortfall
+import ./core/sole_histogram { is_staying_cheapest, keeps_sole_histogram }
 import ./core/tolerance { are_that_close, is_within }
 
 pub type Smoothing = blend_input.Smoothing
@@ -122,7 +122,7 @@ pub fn blend(
   placed = blending.place(input)
   Blend {
     bounds: histograms.map(histogram => bounds_between(histogram, placed.masses, costs)),
-    is_settled: placed.is_settled and not is_blurred(input),
+    is_settled: placed.doubt is none,
     sweeps: placed.sweeps,
     masses: placed.masses,
   }
@@ -143,17 +143,6 @@ spec fn Bounds.are_true_of(self, histogram: [Int], masses: [Int], costs: [List<I
     and any plan: Plan {
       plan.reshapes(histogram, masses) and moving_cost(plan, costs) <= @upper
     }
-}
-
-// Whole costs are only rounded in the iteration, which never sees an empty bin's moves. Without a
-// smoothing, its answer is then sharpened by the exact costs.
-fn is_blurred(input: BlendInput<Int>) -> Bool {
-  if input.options.smoothing is none { return false }
-  rebate = largest_rebate(input)
-  if rebate == 0 { return false }
-
-  floats = input.costs.map(row => row.map(cost => F64(cost)))
-  is_blurred_by(F64(rebate), input.restated(floats, input.options.smoothing))
 }
 
 // Makes the table of costs between two lists of items, such as points or the middles of bins.

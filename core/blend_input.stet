@@ -73,6 +73,10 @@ pub fn BlendInput.restated<Amount: Copy, Other: Copy>(
 // The smoothing, which is 0 in a sharp blend.
 pub fn BlendInput.smoothing(self) -> F64 { @options.smoothing else 0.0 }
 
+// A move gets exp(-cost / smoothing) of a bin's mass. That's far below one unit if it costs this
+// many times the smoothing.
+pub fn BlendInput.negligible_tail(self) -> F64 { F64(@total).ln() + 8.0 }
+
 // All that a blend asks of its input, apart from each cost's being in range.
 pub spec fn can_blend<Amount: Exact>(
   histograms: [List<Int>],

@@ -14,8 +14,7 @@ import ./offsets { offset_for_groups }
 // once any offset that the costs share is taken off.
 const separation = 16
 
-// The spread is the dearest move that the smoothing alone could make a unit take.
-pub fn keeps_groups(masses: [Int], input: BlendInput<Int>, spread: F64) -> Bool {
+pub fn keeps_groups(masses: [Int], input: BlendInput<Int>) -> Bool {
   (moves, costs) = (greedy_moves(input), input.costs)
   var occupied = Set.of(positions_with_mass(masses))
   for move in moves { occupied.add(move.from) }
@@ -25,6 +24,9 @@ pub fn keeps_groups(masses: [Int], input: BlendInput<Int>, spread: F64) -> Bool 
   stay = bins.map(bin => costs[bin][bin]).max() else panic("there is mass")
   needed = moves.map(move => costs[move.from][move.to]).max() else panic("there is mass")
   dearest = dearest_within(groups_within(max(stay, needed), bins, costs), costs)
+
+  // This is the dearest move that the smoothing alone could make a unit take.
+  spread = input.smoothing() * input.negligible_tail()
   near = dearest_near_move(stay, dearest, costs) + spread.to_int_clamped()
 
   first = input.fractions.find_where(fraction => fraction > 0.0) else panic("there is a weight")
