@@ -6,7 +6,7 @@ import math
 import ./apportion { in_parts, parts_per_unit }
 import ./blend_input { BlendInput }
 import ./coupling { Coupling, boost_after, max_drift, overshoot }
-import ./floats { split }
+import ./float_potentials { Potentials, center }
 import ./iteration { cost_range, first_smoothing }
 import ./meeting { greedy_moves }
 import ./plan { Move }
@@ -32,21 +32,20 @@ const trace_mass = 1e-6
 
 // One histogram's part in the blend, and what it puts in each bin.
 type Member {
+  weight: F64,
   fraction: F64,
-  // The user's weight times a power of 2. Unlike `fraction`, it keeps ties such as 1 + 2 against 3.
-  exact_weight: F64,
   histogram: List<Int>,
   coupling: Coupling,
   received: List<F64>,
   // Whether its own error has to be small too.
-  must_agree: Bool = false,
+  must_agree: Bool,
 }
 
 pub type Barycenter {
   members: List<Member>,
+  costs: [List<Int>],
   bins: Size,
   total: F64,
-  cost_range: F64,
   pub readonly sweeps: Int = 0,
 }
 
@@ -54,29 +53,43 @@ pub type Barycenter {
 pub fn Barycenter.new(input: BlendInput<Int>) -> Barycenter {
   claim result.bins == input.costs.size
 
-  (histograms, costs) = (input.histograms, input.costs)
+  costs = input.costs
 
   // A stage leaves errors in the potentials of several times its smoothing, and later ones needn't
   // mend them where there is little mass. So it starts below the dearest move that's needed, or the
   // errors could push mass to bins that it has no reason to visit.
   smoothing = min(first_smoothing(costs), F64(dearest_move(input)) / 4.0)
   zeros = List.filled(costs.size, 0.0)
-  exponent = split(input.weights.max() else panic("there is a weight")).exponent
+  too_light = negligible_fraction(input)
   var members = List<Member>()
   for at, fraction in input.fractions {
     if fraction == 0.0 { continue }
-    coupling = Coupling(costs, histograms[at], zeros, smoothing)
-    exact_weight = input.weights[at].ldexp(-exponent)
+    histogram = input.histograms[at]
+    potentials = if input.options.smoothing is some(last_smoothing) {
+      Potentials.zero_for(costs, histogram, smoothing, last_smoothing)
+    } else {
+      Potentials(zeros)
+    }
+
     members.push(Member {
+      weight: input.weights[at],
       fraction,
-      exact_weight,
-      histogram: histograms[at],
-      coupling,
+      histogram,
+      coupling: Coupling(costs, histogram, potentials, smoothing),
       received: zeros,
+      must_agree: too_light is some(limit) and fraction > limit,
     })
   }
 
-  Barycenter { members, bins: costs.size, total: F64(input.total), cost_range: cost_range(costs) }
+  Barycenter { members, costs, bins: costs.size, total: F64(input.total) }
+}
+
+// All the histograms that are lighter than this couldn't together change a smoothed blend
+// noticeably. Returns none for a sharp blend, where only the average error counts.
+fn negligible_fraction(input: BlendInput<Int>) -> F64? {
+  last_smoothing = try input.options.smoothing
+  count = input.fractions.count(fraction => fraction > 0.0)
+  allowed_error * last_smoothing / cost_range(input.costs) / F64(count)
 }
 
 // The most that a greedy move costs beyond its bin's cheapest. It's at least 1.
@@ -95,13 +108,6 @@ fn dearest_move(input: BlendInput<Int>) -> Int {
 pub fn Barycenter.run(edit self, last_smoothing: F64, max_sweeps: Int) -> Bool {
   claim @bins == old @bins
 
-  // All the histograms that are lighter than this couldn't together change the blend noticeably.
-  no_say = allowed_error * last_smoothing / @cost_range / F64(@members.size)
-  for edit member in @members {
-    member.must_agree = member.fraction > no_say
-    member.coupling.keep_digits_for(last_smoothing)
-  }
-
   var smoothing = @members[0].coupling.smoothing
   while smoothing > last_smoothing {
     _ = @run_stage(min(max_sweeps, @sweeps + stage_limit))
@@ -110,7 +116,7 @@ pub fn Barycenter.run(edit self, last_smoothing: F64, max_sweeps: Int) -> Bool {
     enough = max(@smoothing_for_moves_in_use(), last_smoothing)
     if smoothing > needless_smoothing * enough {
       smoothing = enough
-      for edit member in @members { member.coupling.start_over(smoothing, last_smoothing) }
+      @start_over(smoothing, last_smoothing)
     } else {
       smoothing /= 2.0
       if smoothing > last_smoothing { @set_smoothing(smoothing) }
@@ -148,7 +154,7 @@ pub fn Barycenter.approach(edit self, last_smoothing: F64, max_sweeps: Int) -> B
 fn Barycenter.least_useful_smoothing(self) -> F64 {
   var size = 0.0
   for member in @members {
-    for bin, potential in member.coupling.potentials() {
+    for bin, potential in member.coupling.potentials().rounded() {
       size += member.fraction * member.received[bin] * potential.abs()
     }
   }
@@ -162,25 +168,17 @@ fn Barycenter.set_smoothing(edit self, smoothing: F64) {
   for edit member in @members { member.coupling.rebase() }
 
   var potentials = @members.map(member => member.coupling.potentials())
-  for bin in 0..@bins {
-    mean = @mean_base(bin)
-      + math.sum_of_pairs(@members, potentials, (member, row) => member.fraction * row[bin])
-    for edit row in potentials { row[bin] -= mean }
-  }
-
+  weights = @members.map(member => member.weight)
+  center(edit potentials, weights, @members.map(member => member.fraction))
   for at, edit member in @members { member.coupling.restart(potentials[at], smoothing) }
 }
 
-// The sum is exact, since the bases are huge and almost cancel.
-fn Barycenter.mean_base(self, bin: Size) -> F64 {
-  if @members.all(member => member.coupling.bases is none) { return 0.0 }
-
-  var sum = math.ExactSum()
-  for member in @members {
-    if member.coupling.bases is some(bases) { sum.add_product(member.exact_weight, bases[bin]) }
+// Goes back to potentials of 0, to work down from one smoothing to the other.
+fn Barycenter.start_over(edit self, smoothing: F64, last_smoothing: F64) {
+  for edit member in @members {
+    potentials = Potentials.zero_for(@costs, member.histogram, smoothing, last_smoothing)
+    member.coupling.restart(potentials, smoothing)
   }
-
-  sum.value() / math.sum_of(@members, member => member.exact_weight)
 }
 
 fn Barycenter.run_stage(edit self, max_sweeps: Int) -> Bool {
@@ -261,12 +259,12 @@ pub fn Barycenter.senders(self) -> List<Sender> {
   })
 }
 
-pub fn Barycenter.uses_dearest_cost(self, costs: [List<Int>]) -> Bool {
-  dearest = costs.filter_map(row => row.max()).max() else panic("there is a cost")
+pub fn Barycenter.uses_dearest_cost(self) -> Bool {
+  dearest = @costs.filter_map(row => row.max()).max() else panic("there is a cost")
   var is_used = false
   for member in @members {
     member.coupling.each_pair((from, to, _) => {
-      if costs[from][to] == dearest { is_used = true }
+      if @costs[from][to] == dearest { is_used = true }
     })
   }
 

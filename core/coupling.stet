@@ -6,6 +6,7 @@
 // small to matter are left out. The cache is rebuilt when a column has drifted far from it.
 
 import math
+import ./float_potentials { Potentials }
 
 // How far a column's logarithm may drift before the cache is rebuilt. No step should be longer.
 pub const max_drift = 5.0
@@ -13,10 +14,6 @@ pub const max_drift = 5.0
 // A pair is left out of the cache if it carries less than exp(-cutoff) of a unit. Drift can raise
 // its column and lower the others, and it must still be negligible then.
 const cutoff = 2.0 * max_drift + 8.0
-
-// One float is enough for a potential if the first smoothing, and what a source has to pay, are
-// within this many times the last smoothing.
-const plain_range = 1e8
 
 // The source sends `scale * weights[k]`, times the column's scale, to `targets[k]`.
 type Row {
@@ -32,10 +29,7 @@ pub type Coupling {
   costs: [List<Int>],
   pub readonly smoothing: F64,
   rows: List<Row>,
-  // The potentials' leading digits, where one float isn't enough. Each potential that's passed in
-  // or out is then counted from its base.
-  pub readonly bases: List<F64>? = none,
-  cached_potentials: List<F64>,
+  cached_potentials: Potentials,
   log_scales: List<F64>,
   scales: List<F64>,
   // How many times drift has forced the cache to be rebuilt.
@@ -46,7 +40,7 @@ pub type Coupling {
 pub fn Coupling.new(
   costs: [List<Int>],
   supply: [Int],
-  potentials: [F64],
+  take potentials: Potentials,
   smoothing: F64,
 ) -> Coupling {
   from costs
@@ -60,19 +54,19 @@ pub fn Coupling.new(
     costs,
     smoothing,
     rows,
-    cached_potentials: [],
-    log_scales: List.filled(potentials.size, 0.0),
-    scales: List.filled(potentials.size, 1.0),
+    cached_potentials: Potentials([]),
+    log_scales: List.filled(potentials.size(), 0.0),
+    scales: List.filled(potentials.size(), 1.0),
   }
 
   coupling.restart(potentials, smoothing)
   coupling
 }
 
-pub fn Coupling.restart(edit self, take potentials: List<F64>, smoothing: F64) {
-  var net_costs = List.filled(potentials.size, 0.0)
+pub fn Coupling.restart(edit self, take potentials: Potentials, smoothing: F64) {
+  var net_costs = List.filled(potentials.size(), 0.0)
   for edit row in @rows {
-    fill_net_costs(edit net_costs, @costs[row.source], @bases, potentials)
+    potentials.fill_net_costs(edit net_costs, @costs[row.source])
     row.rebuild(net_costs, smoothing)
   }
 
@@ -80,61 +74,6 @@ pub fn Coupling.restart(edit self, take potentials: List<F64>, smoothing: F64) {
   @cached_potentials = potentials
   @log_scales.fill(0.0)
   @scales.fill(1.0)
-}
-
-// Potentials grow to many times the smoothing, and don't shrink with it. This gives them bases if
-// their rounding errors would show at the last smoothing.
-pub fn Coupling.keep_digits_for(edit self, last_smoothing: F64) {
-  most = plain_range * last_smoothing
-  if @smoothing <= most and @rows.all(row => F64(@cheapest_move(row).abs()) <= most) { return }
-
-  @bases = List.filled(@scales.size, 0.0)
-  @restart(@potentials(), @smoothing)
-}
-
-// Goes back to potentials of 0, to work down from one smoothing to the other.
-pub fn Coupling.start_over(edit self, smoothing: F64, last_smoothing: F64) {
-  @bases = none
-  @restart(List.filled(@scales.size, 0.0), smoothing)
-  @keep_digits_for(last_smoothing)
-}
-
-fn Coupling.cheapest_move(self, row: Row) -> Int {
-  @costs[row.source].min() else panic("there is a target")
-}
-
-// Moves as much of each potential into any base as that can hold, which changes no plan.
-pub fn Coupling.rebase(edit self) {
-  edit bases = @bases else return
-  for to, edit potential in @cached_potentials {
-    (bases[to], potential) = sum_and_error(bases[to], potential)
-  }
-}
-
-// The rounded sum, and exactly what the rounding lost (Knuth's two-sum).
-inline fn sum_and_error(a: F64, b: F64) -> (F64, F64) {
-  sum = a + b
-  added = sum - a
-  (sum, (a - (sum - added)) + (b - added))
-}
-
-// What a source's moves cost once their targets' potentials are taken off, give or take an amount
-// that's the same for all of them.
-fn fill_net_costs(edit net_costs: [F64], costs: [Int], bases: List<F64>?, potentials: [F64]) {
-  require net_costs.size == costs.size, potentials.size == costs.size
-
-  leading = bases else {
-    for to, cost in costs { net_costs[to] = F64(cost) - potentials[to] }
-    return
-  }
-
-  // The large parts have to cancel before the small ones are added. A float holds a cost exactly
-  // once its last byte is split off.
-  least = least_net_cost(costs, leading)
-  for to, cost in costs {
-    (large, error) = sum_and_error(F64(cost & ~255), -leading[to])
-    net_costs[to] = (large - least) + (error + F64(cost & 255) - potentials[to])
-  }
 }
 
 fn Row.rebuild(edit self, net_costs: [F64], smoothing: F64) {
@@ -158,19 +97,6 @@ fn Row.rebuild(edit self, net_costs: [F64], smoothing: F64) {
 
   @scale = @mass / sum
   @log_scale = @scale.ln()
-}
-
-// The least that one of a source's moves costs, once its target's potential is taken off.
-pub fn least_net_cost(costs: [Int], potentials: [F64]) -> F64 {
-  require costs.size == potentials.size
-
-  var least = F64.infinity()
-  for to, cost in costs {
-    net = F64(cost) - potentials[to]
-    if net < least { least = net }
-  }
-
-  least
 }
 
 // Scales each row toward its source's mass, and fills in what each target then receives. Returns
@@ -208,9 +134,12 @@ pub fn Coupling.rescale_columns(edit self, steps: [F64]) {
   }
 }
 
-pub fn Coupling.potentials(self) -> List<F64> {
-  List.filled_by(@scales.size, to => @cached_potentials[to] + @smoothing * @log_scales[to])
+pub fn Coupling.potentials(self) -> Potentials {
+  @cached_potentials.raised_by(to => @smoothing * @log_scales[to])
 }
+
+// Makes room in the potentials for finer digits, which changes no plan.
+pub fn Coupling.rebase(edit self) { @cached_potentials.rebase() }
 
 // How many pairs carry enough mass to be in the cache.
 pub fn Coupling.pair_count(self) -> Int { @rows.sum(row => row.targets.size) }
@@ -219,7 +148,7 @@ pub fn Coupling.pair_count(self) -> Int { @rows.sum(row => row.targets.size) }
 pub fn Coupling.dearest_in_use(self) -> Int {
   var dearest = 0
   for row in @rows {
-    cheapest = @cheapest_move(row)
+    cheapest = @costs[row.source].min() else panic("there is a target")
     for to in row.targets { dearest = max(dearest, @costs[row.source][to] - cheapest) }
   }
 

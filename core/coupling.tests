@@ -14,7 +14,8 @@ fn plain_received(supply: [Int], potentials: [F64], smoothing: F64) -> List<F64>
 test "it follows the definition, before and after the cache is rebuilt" {
   supply = [5, 0, 2]
   smoothing = each(0.1, 1.0, 10.0)
-  var coupling = Coupling(costs, supply, [0.0; 3], smoothing), received = [0.0; 3]
+  var coupling = Coupling(costs, supply, Potentials([0.0, 0.0, 0.0]), smoothing)
+  var received = [0.0; 3]
   for sweep in 0..20 {
     expect coupling.rescale_rows(0.0, edit received) < 1e-9
     potentials = [-smoothing * F64(sweep), smoothing * F64(sweep), 0.0]
@@ -29,7 +30,7 @@ test "it follows the definition, before and after the cache is rebuilt" {
 test "a tiny smoothing leaves each source its cheapest target, and nothing overflows" {
   dear: List<List<Int>> = [[1_000_000_000, 2_000_000_000], [-5_000_000_000, -6_000_000_000]]
   supply = [3, 4]
-  coupling = Coupling(dear, supply, [0.0; 2], 1e-9)
+  coupling = Coupling(dear, supply, Potentials([0.0, 0.0]), 1e-9)
   var pairs = List<(Size, Size, F64)>()
   coupling.each_pair((from, to, mass) => pairs.push((from, to, mass)))
   expect pairs == [(0, 0, 3.0), (1, 1, 4.0)] and coupling.pair_count() == 2

@@ -3,6 +3,7 @@
 
 import ./balanced { Balanced }
 import ./coupling { Coupling, boost_after, max_drift, overshoot }
+import ./float_potentials { Potentials }
 
 // A stage has stalled if its potentials drift this often. Each time costs a pass over every pair.
 const max_rebuilds = 50
@@ -17,7 +18,7 @@ pub type Iteration {
 }
 
 pub fn Iteration.new(problem: Balanced) -> Iteration {
-  potentials = List.filled(problem.demand.size, 0.0)
+  potentials = Potentials(List.filled(problem.demand.size, 0.0))
   smoothing = first_smoothing(problem.costs)
   Iteration {
     demand: problem.demand,
@@ -70,7 +71,7 @@ fn Iteration.stage_limit(self) -> Int { min(200 * @all_pairs / @coupling.pair_co
 // An error that's spread over a long way gets harder to mend as the smoothing shrinks, so later
 // stages have to fit more closely. The formula was found by timing.
 fn Iteration.allowed_error(self) -> F64 {
-  potentials = @coupling.potentials()
+  potentials = @coupling.potentials().rounded()
   var spread = 0.0
   for potential in potentials { spread = max(spread, (potential - potentials[0]).abs()) }
   smoothing = @coupling.smoothing
@@ -79,16 +80,17 @@ fn Iteration.allowed_error(self) -> F64 {
 
 pub fn Iteration.halve_smoothing(edit self) {
   start = @predicted_potentials(0.5)
-  @previous_potentials = @coupling.potentials()
+  @previous_potentials = @coupling.potentials().rounded()
 
   // Only differences between potentials matter, and a shared offset would use up their precision.
-  @coupling.restart(start.map(potential => potential - start[0]), @coupling.smoothing / 2.0)
+  shifted = start.map(potential => potential - start[0])
+  @coupling.restart(Potentials(shifted), @coupling.smoothing / 2.0)
 }
 
 // The potentials change almost in a straight line as the smoothing shrinks. This follows the line
 // through the last two stages, to the given share of the present smoothing.
 pub fn Iteration.predicted_potentials(self, share: F64) -> List<F64> {
-  now = @coupling.potentials()
+  now = @coupling.potentials().rounded()
   previous = @previous_potentials else return now
   List.filled_by(now.size, to => now[to] + (1.0 - share) * (now[to] - previous[to]))
 }

@@ -38,7 +38,7 @@ test "a stage gives up on potentials that have too far to drift" {
   far_apart = Problem([2, 1], [1, 2], [[0, 1_000_000], [1_000_000, 0]])
   problem = Balanced.of(far_apart) else panic("it has mass")
   var iteration = Iteration(problem)
-  iteration.coupling.restart([0.0, 0.0], 1.0)
+  iteration.coupling.restart(Potentials([0.0, 0.0]), 1.0)
   fits = iteration.run_stage(10_000)
   expect not fits and iteration.coupling.rebuilds == max_rebuilds
 }

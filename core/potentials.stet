@@ -2,7 +2,7 @@
 
 import ./balanced { Balanced }
 import ./bounds { max_potential }
-import ./coupling { least_net_cost }
+import ./float_potentials { least_net_cost }
 
 // As the threshold for rounding passes `fraction`, the bound changes by `change`.
 data Crossing { fraction: F64, change: Int }

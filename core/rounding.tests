@@ -1,10 +1,14 @@
 import random
+import ./float_potentials { Potentials }
 import ./problem { Problem }
 
 fn rounded(problem: Problem, smoothing: F64) -> List<Move> {
   balanced = Balanced.of(problem) else panic("it has mass")
   potentials = List.filled(balanced.demand.size, 0.0)
-  round_to_whole_units(balanced, Coupling(balanced.costs, balanced.supply, potentials, smoothing))
+  round_to_whole_units(
+    balanced,
+    Coupling(balanced.costs, balanced.supply, Potentials(potentials), smoothing),
+  )
 }
 
 test "units that are spread evenly are gathered on the cheaper pairs" {

@@ -30,7 +30,7 @@ pub fn find_doubt(input: BlendInput<Int>, rounding: Rounding?, attempt: Attempt?
 
     // Every cost that was capped has become the table's dearest.
     may_be_capped = rounding is some(rounded) and rounded.grid.may_cap_needed_move
-    if may_be_capped and made.barycenter.uses_dearest_cost(input.costs) { return :made_capped_move }
+    if may_be_capped and made.barycenter.uses_dearest_cost() { return :made_capped_move }
   }
 
   is_blurred = if rounding is some(rounded) {
