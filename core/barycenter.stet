@@ -1,16 +1,16 @@
 // Finds the histogram that's cheapest to reach from several others, by Sinkhorn's iteration with
 // one coupling for each (iterative Bregman projections). Rows are rescaled to their histograms as
 // usual, and columns to the weighted geometric mean of what all the couplings put in that bin.
+//
+// This does the sweeps. schedules.stet decides how many, and at which smoothings.
 
 import math
 import ./apportion { in_parts, parts_per_unit }
 import ./blend_input { BlendInput }
 import ./coupling { Coupling, boost_after, max_drift, overshoot }
 import ./float_potentials { Potentials, center }
-import ./iteration { cost_range, first_smoothing }
-import ./meeting { greedy_moves }
+import ./iteration { cost_range }
 import ./plan { Move }
-import ./problem { cheapest_moves }
 import ./sharpening { Sender }
 
 // The share of the mass that the couplings may still disagree about, on average by weight.
@@ -19,13 +19,6 @@ const allowed_error = 1e-4
 // The same for any one of them, in a smoothed blend. The average hides a light histogram, which may
 // have so far to come that it pulls the whole blend.
 const allowed_own_error = 2e-4
-
-// A stage that stalls gives way to the next.
-const stage_limit = 1000
-
-// A smoothing that's this many times what the moves in use call for was only there for forbidden
-// ones. The iteration then starts over lower down, since later stages couldn't mend its errors.
-const needless_smoothing = 64.0
 
 // This much of a unit is added to each bin, so that an empty one has a logarithm.
 const trace_mass = 1e-6
@@ -44,21 +37,16 @@ type Member {
 pub type Barycenter {
   members: List<Member>,
   costs: [List<Int>],
-  bins: Size,
+  pub readonly bins: Size,
   total: F64,
   pub readonly sweeps: Int = 0,
 }
 
 // The histograms have to have some mass.
-pub fn Barycenter.new(input: BlendInput<Int>) -> Barycenter {
+pub fn Barycenter.new(input: BlendInput<Int>, smoothing: F64) -> Barycenter {
   claim result.bins == input.costs.size
 
   costs = input.costs
-
-  // A stage leaves errors in the potentials of several times its smoothing, and later ones needn't
-  // mend them where there is little mass. So it starts below the dearest move that's needed, or the
-  // errors could push mass to bins that it has no reason to visit.
-  smoothing = min(first_smoothing(costs), F64(dearest_move(input)) / 4.0)
   zeros = List.filled(costs.size, 0.0)
   too_light = negligible_fraction(input)
   var members = List<Member>()
@@ -88,70 +76,18 @@ pub fn Barycenter.new(input: BlendInput<Int>) -> Barycenter {
 // noticeably. Returns none for a sharp blend, where only the average error counts.
 fn negligible_fraction(input: BlendInput<Int>) -> F64? {
   last_smoothing = try input.options.smoothing
-  count = input.fractions.count(fraction => fraction > 0.0)
-  allowed_error * last_smoothing / cost_range(input.costs) / F64(count)
+  allowed_error * last_smoothing / cost_range(input.costs) / F64(input.member_count())
 }
 
-// The most that a greedy move costs beyond its bin's cheapest. It's at least 1.
-fn dearest_move(input: BlendInput<Int>) -> Int {
-  cheapest = cheapest_moves(input.costs)
-  var dearest = 1
-  for move in greedy_moves(input) {
-    dearest = max(dearest, input.costs[move.from][move.to] - cheapest[move.from])
-  }
+pub fn Barycenter.smoothing(self) -> F64 { @members[0].coupling.smoothing }
 
-  dearest
-}
-
-// Halves the smoothing down to the one given. Returns false if the sweeps run out before the
-// couplings agree.
-pub fn Barycenter.run(edit self, last_smoothing: F64, max_sweeps: Int) -> Bool {
-  claim @bins == old @bins
-
-  var smoothing = @members[0].coupling.smoothing
-  while smoothing > last_smoothing {
-    _ = @run_stage(min(max_sweeps, @sweeps + stage_limit))
-    if @sweeps >= max_sweeps { return false }
-
-    enough = max(@smoothing_for_moves_in_use(), last_smoothing)
-    if smoothing > needless_smoothing * enough {
-      smoothing = enough
-      @start_over(smoothing, last_smoothing)
-    } else {
-      smoothing /= 2.0
-      if smoothing > last_smoothing { @set_smoothing(smoothing) }
-    }
-  }
-
-  @set_smoothing(last_smoothing)
-  @run_stage(max_sweeps)
-}
-
-// The smoothing that the iteration would have started with, had it known which moves it would use.
-fn Barycenter.smoothing_for_moves_in_use(self) -> F64 {
-  var dearest = 1
-  for member in @members { dearest = max(dearest, member.coupling.dearest_in_use()) }
-  F64(dearest) / 4.0
-}
-
-// Like `run`, for a blend that will be sharpened, and so only has to come close. Even the last
-// stage may stall, since the couplings can take very long to agree with so little smoothing.
-pub fn Barycenter.approach(edit self, last_smoothing: F64, max_sweeps: Int) -> Bool {
-  claim @bins == old @bins
-
-  // Past 100 histograms, a stalled stage costs far more than the sharpening that it could save.
-  limit = (100 * stage_limit / @members.size).clamp(stage_limit / 10, stage_limit)
-  loop {
-    agrees = @run_stage(min(max_sweeps, @sweeps + limit))
-    if not agrees and @sweeps >= max_sweeps { return false }
-    smoothing = @members[0].coupling.smoothing
-    if smoothing <= max(last_smoothing, @least_useful_smoothing()) { return true }
-    @set_smoothing(max(smoothing / 2.0, last_smoothing))
-  }
+// The most that a move which carries any mass costs beyond its bin's cheapest.
+pub fn Barycenter.dearest_in_use(self) -> Int {
+  @members.map(member => member.coupling.dearest_in_use()).max() else panic("there is a member")
 }
 
 // With less smoothing than this, the potentials' rounding errors would decide where mass goes.
-fn Barycenter.least_useful_smoothing(self) -> F64 {
+pub fn Barycenter.least_useful_smoothing(self) -> F64 {
   var size = 0.0
   for member in @members {
     for bin, potential in member.coupling.potentials().rounded() {
@@ -164,7 +100,7 @@ fn Barycenter.least_useful_smoothing(self) -> F64 {
 
 // A bin's potentials should have a weighted sum of 0. This restores that, since an error that was
 // nothing beside an early smoothing would draw mass to the bin at a later one.
-fn Barycenter.set_smoothing(edit self, smoothing: F64) {
+pub fn Barycenter.set_smoothing(edit self, smoothing: F64) {
   for edit member in @members { member.coupling.rebase() }
 
   var potentials = @members.map(member => member.coupling.potentials())
@@ -174,14 +110,16 @@ fn Barycenter.set_smoothing(edit self, smoothing: F64) {
 }
 
 // Goes back to potentials of 0, to work down from one smoothing to the other.
-fn Barycenter.start_over(edit self, smoothing: F64, last_smoothing: F64) {
+pub fn Barycenter.start_over(edit self, smoothing: F64, last_smoothing: F64) {
   for edit member in @members {
     potentials = Potentials.zero_for(@costs, member.histogram, smoothing, last_smoothing)
     member.coupling.restart(potentials, smoothing)
   }
 }
 
-fn Barycenter.run_stage(edit self, max_sweeps: Int) -> Bool {
+// Sweeps until the couplings agree. Returns false if `max_sweeps` have been done in all stages
+// first.
+pub fn Barycenter.run_stage(edit self, max_sweeps: Int) -> Bool {
   for sweep in 0..max_sweeps - @sweeps {
     boost = boost_after(sweep)
     @sweeps += 1

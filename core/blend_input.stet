@@ -73,6 +73,9 @@ pub fn BlendInput.restated<Amount: Copy, Other: Copy>(
 // The smoothing, which is 0 in a sharp blend.
 pub fn BlendInput.smoothing(self) -> F64 { @options.smoothing else 0.0 }
 
+// How many histograms take part in the iteration.
+pub fn BlendInput.member_count(self) -> Int { @fractions.count(fraction => fraction > 0.0) }
+
 // A move gets exp(-cost / smoothing) of a bin's mass. That's far below one unit if it costs this
 // many times the smoothing.
 pub fn BlendInput.negligible_tail(self) -> F64 { F64(@total).ln() + 8.0 }

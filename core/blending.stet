@@ -3,7 +3,8 @@
 import ./apportion { apportion }
 import ./barycenter { Barycenter }
 import ./blend_input { BlendInput }
-import ./problem { are_costs, are_masses, smallest_step }
+import ./problem { are_costs, are_masses }
+import ./schedules { run_sharp, run_smoothed, starting_smoothing }
 import ./settling { Attempt, Doubt, Rounding, find_doubt }
 import ./sharpening { sharpen }
 import ./sole_histogram { is_staying_cheapest, keeps_sole_histogram, kept_histogram }
@@ -28,11 +29,11 @@ pub fn place(input: BlendInput<Int>, rounding: Rounding? = none) -> Placement {
     return Placement { masses: input.histograms[at], doubt, sweeps: 0 }
   }
 
-  var barycenter = Barycenter(input)
+  var barycenter = Barycenter(input, starting_smoothing(input))
   is_finished = if options.smoothing is some(smoothing) {
-    barycenter.run(smoothing, options.max_sweeps)
+    run_smoothed(edit barycenter, smoothing, options.max_sweeps)
   } else {
-    barycenter.approach(sharp_smoothing(input), options.max_sweeps)
+    run_sharp(edit barycenter, input)
   }
 
   var masses = apportion(barycenter.shares(), input.total, costs)
@@ -45,9 +46,4 @@ pub spec fn is_blend_of(masses: [Int], histograms: [List<Int>]) -> Bool {
   are_masses(masses) and every histogram in histograms {
     masses.size == histogram.size and masses.sum() == histogram.sum()
   }
-}
-
-// With this little smoothing, no unit strays to a neighbor even where the bins are most crowded.
-fn sharp_smoothing(input: BlendInput<Int>) -> F64 {
-  smallest_step(input.costs, cost => F64(cost)) / input.negligible_tail()
 }
