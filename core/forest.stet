@@ -4,7 +4,6 @@
 
 part simplex
 
-import random
 import ./plan { Move }
 
 // The move between an item and its parent in the forest.

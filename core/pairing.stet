@@ -6,8 +6,8 @@
 // itself, for nothing, whatever doesn't pass through it.
 
 import ./balanced { positions_with_mass }
-import ./forest { improve_to_cheapest }
 import ./grid { Grid }
+import ./optimum { improve_to_cheapest }
 import ./plan { Move }
 import ./regrouping { Fares }
 import ./savings { adopt_savings }

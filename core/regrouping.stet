@@ -6,8 +6,8 @@
 
 import math
 import ./apportion { move_up_to }
-import ./forest { improve_to_cheapest }
 import ./grid { Grid }
+import ./optimum { improve_to_cheapest }
 import ./plan { Move }
 import ./problem { are_masses, cheapest_moves }
 import ./sharpening { Sender }

@@ -2,8 +2,8 @@
 
 import ./balanced { Balanced }
 import ./best { Best }
-import ./forest { improve_to_cheapest, is_thin }
 import ./iteration { Iteration }
+import ./optimum { improve_to_cheapest, is_thin }
 import ./plan { Move }
 import ./potentials { round_potentials }
 import ./problem { Problem }

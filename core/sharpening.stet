@@ -9,7 +9,7 @@
 
 import ./apportion { move_up_to }
 import ./balanced { Balanced }
-import ./forest { improve_to_cheapest }
+import ./optimum { improve_to_cheapest }
 import ./pairing { pair_off }
 import ./plan { Move, settle_fully }
 import ./problem { are_masses }

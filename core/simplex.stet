@@ -1,7 +1,8 @@
-// Takes a rounded plan the rest of the way to the cheapest, by the network simplex method.
+// Takes any plan the rest of the way to the cheapest, by the network simplex method.
 //
-// The iteration can't see a few units that have far to go among millions that don't, as between
-// two histograms that are almost the same. This is for when it has stalled.
+// It finishes a search whose iteration has stalled, as it does on a few units that have far to go
+// among millions that don't. It also does most of the work for a thin table with prices, and finds
+// the exact plans that sharpen a blend. Callers reach it through optimum.stet.
 //
 // The forest is joined into one tree, whose links may be empty. An empty link always leads from a
 // source up to a target, which is what keeps the exchanges from going round in circles
@@ -9,62 +10,13 @@
 
 part of forest
 
-// A cheapest plan, and the targets' potentials that show it to be one.
-pub data Optimum { moves: List<Move>, potentials: List<Int> }
-
 // The potentials at the two ends of a link add up to its cost.
 data Label { depth: Int, potential: i128 }
 
 // Relabeling takes about as long as looking through this many sources' costs.
 const sources_per_exchange = 8
 
-// A table is long and thin if one side has over this many times the other's items.
-const thin_ratio = 32
-
-pub fn is_thin(costs: [List<Int>]) -> Bool {
-  max(costs.size, costs[0].size) > thin_ratio * min(costs.size, costs[0].size)
-}
-
-// Keeps what each item sends or receives, which has to be more than nothing.
-pub fn improve_to_cheapest(costs: [List<Int>], moves: [Move]) -> Optimum {
-  if is_thin(costs) { return improve_thin(costs, moves) }
-
-  tree = cheapest_tree(costs, moves)
-  Optimum {
-    moves: tree.moves().filter(move => move.amount > 0),
-    potentials: tree.target_labels().map(label => Int(label.potential)),
-  }
-}
-
-// Each exchange relabels every target, so the long side takes the part of the sources. They're
-// shuffled, since neighbors in a sorted list would offer one tiny saving after another.
-fn improve_thin(costs: [List<Int>], moves: [Move]) -> Optimum {
-  is_wide = costs[0].size > costs.size
-  var items = List.filled_by(max(costs.size, costs[0].size), at => Size(at)), rng = random.new(1)
-  rng.shuffle(edit items)
-  var places = copy items
-  for place, item in items { places[item] = place }
-
-  rows = items.map(item => if is_wide { costs.map(row => row[item]) } else { copy costs[item] })
-  tree = cheapest_tree(rows, moves.map(move => {
-    (long, short) = if is_wide { (move.to, move.from) } else { (move.from, move.to) }
-    Move { ..move, from: places[long], to: short }
-  }))
-
-  cheapest = tree.moves().filter(move => move.amount > 0).map(move => {
-    (from, to) = if is_wide { (move.to, items[move.from]) } else { (items[move.from], move.to) }
-    Move { ..move, from, to }
-  })
-
-  short_side = tree.target_labels()
-  labels = if is_wide { places.map(place => tree.label(place, short_side)) } else { short_side }
-  Optimum {
-    moves: cheapest.sorted_by(move => (move.from, move.to)),
-    potentials: labels.map(label => Int(label.potential)),
-  }
-}
-
-fn cheapest_tree(costs: [List<Int>], moves: [Move]) -> Forest {
+pub fn cheapest_tree(costs: [List<Int>], moves: [Move]) -> Forest {
   sources = costs.size
   var tree = Forest(sources, costs[0].size)
   for move in moves { tree.add(move, costs[move.from][move.to]) }
@@ -90,6 +42,18 @@ fn cheapest_tree(costs: [List<Int>], moves: [Move]) -> Forest {
   }
 
   tree
+}
+
+// The moves of the links that aren't empty.
+pub fn Forest.used_moves(self) -> List<Move> { @moves().filter(move => move.amount > 0) }
+
+pub fn Forest.target_potentials(self) -> List<Int> {
+  @target_labels().map(label => Int(label.potential))
+}
+
+pub fn Forest.source_potentials(self) -> List<Int> {
+  labels = @target_labels()
+  List.filled_by(@sources, source => Int(@label(source, labels).potential))
 }
 
 // Hangs every other tree from the first target, by an empty link from one of its sources.
