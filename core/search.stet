@@ -1,4 +1,7 @@
 // Runs the iteration stage by stage, and rounds its answers until the bounds are close enough.
+//
+// The iteration hands over to the simplex method for one of two reasons. Either it has stalled, or
+// it gives way on purpose because the simplex method is quicker for this table.
 
 import ./balanced { Balanced }
 import ./best { Best }
@@ -17,8 +20,8 @@ const least_smoothing = 0.01
 // thin table in the time of a few hundred. So there the iteration gives way after this many.
 const thin_priced_sweeps = 50
 
-// `stalled_at` has the last rounded moves, if the iteration could get no closer.
-data Outcome { sweeps: Int, stalled_at: List<Move>? = none }
+// `handed_over` has the last rounded moves, if the simplex method is to finish from them.
+data Outcome { sweeps: Int, handed_over: List<Move>? = none }
 
 // Improves on `best`, and returns how many sweeps that took.
 pub fn search(
@@ -32,7 +35,7 @@ pub fn search(
   if is_within(tolerance, best.lower, best.upper) { return 0 }
   balanced = Balanced.of(problem) else return 0
   outcome = iterate(edit best, problem, balanced, tolerance, max_sweeps)
-  if outcome.stalled_at is some(moves) {
+  if outcome.handed_over is some(moves) {
     optimum = improve_to_cheapest(balanced.costs, moves)
     best.offer_moves(problem, balanced.original_moves(optimum.moves))
     best.offer_potentials(problem, balanced.original_potentials(optimum.potentials))
@@ -51,14 +54,16 @@ fn iterate(
   claim if (old best).is_true_of(problem) { best.is_true_of(problem) }
 
   var iteration = Iteration(balanced)
-  gives_way_early = problem.unmatched is not none and is_thin(balanced.costs)
-  last_sweep = if gives_way_early { min(max_sweeps, thin_priced_sweeps) } else { max_sweeps }
+  last_sweep = sweeps_before_giving_way(problem, balanced, max_sweeps)
   loop {
     fits = iteration.run_stage(last_sweep)
     sweeps = iteration.sweeps
-    is_stalled = not fits or iteration.coupling.smoothing <= least_smoothing
+    has_had_its_turn = not fits and sweeps >= last_sweep
+    is_stalled =
+      (not fits and sweeps < last_sweep) or iteration.coupling.smoothing <= least_smoothing
+    is_last_stage = has_had_its_turn or is_stalled
     gap = allowed_gap(tolerance, best.lower, best.upper)
-    if is_stalled or is_worth_rounding(iteration, balanced, gap) {
+    if is_last_stage or is_worth_rounding(iteration, balanced, gap) {
       moves = round_to_whole_units(balanced, iteration.coupling)
       best.offer_moves(problem, balanced.original_moves(moves))
 
@@ -72,11 +77,17 @@ fn iterate(
         return Outcome { sweeps }
       }
 
-      if is_stalled { return Outcome { sweeps, stalled_at: moves } }
+      if is_last_stage { return Outcome { sweeps, handed_over: moves } }
     }
 
     iteration.halve_smoothing()
   }
+}
+
+// How many sweeps the iteration gets, even if it's still making progress.
+fn sweeps_before_giving_way(problem: Problem, balanced: Balanced, max_sweeps: Int) -> Int {
+  is_thin_and_priced = problem.unmatched is not none and is_thin(balanced.costs)
+  if is_thin_and_priced { min(max_sweeps, thin_priced_sweeps) } else { max_sweeps }
 }
 
 // Rounding takes long while most pairs carry mass, so it waits until they're few or it may be

@@ -12,6 +12,6 @@ test "the iteration and its rounding meet an ordinary tolerance by themselves" {
 
   var best = Best(problem)
   outcome = iterate(edit best, problem, balanced, :one_part_in(1000), 100_000)
-  expect outcome.stalled_at is none and outcome.sweeps < 1500
+  expect outcome.handed_over is none and outcome.sweeps < 1500
   expect is_within(:one_part_in(1000), best.lower, best.upper)
 }
