@@ -7,7 +7,9 @@ import ./problem { are_costs, are_masses }
 import ./schedules { run_sharp, run_smoothed, starting_smoothing }
 import ./settling { Attempt, Doubt, Rounding, find_doubt }
 import ./sharpening { sharpen }
-import ./sole_histogram { is_staying_cheapest, keeps_sole_histogram, kept_histogram }
+import ./sole_histogram {
+  has_all_the_weight, is_staying_cheapest, keeps_sole_histogram, kept_histogram,
+}
 
 // Where a blend puts its mass, before its cost is known. It's settled if there is no doubt.
 pub data Placement { masses: List<Int>, doubt: Doubt?, sweeps: Int }
@@ -27,6 +29,13 @@ pub fn place(input: BlendInput<Int>, rounding: Rounding? = none) -> Placement {
   if kept_histogram(input) is some(at) {
     doubt = find_doubt(input, rounding, none)
     return Placement { masses: input.histograms[at], doubt, sweeps: 0 }
+  }
+
+  // A sole histogram would have been kept.
+  prove if options.smoothing is none and is_staying_cheapest(costs) {
+    every sole in input.histograms {
+      not has_all_the_weight(sole, input.histograms, input.weights)
+    }
   }
 
   var barycenter = Barycenter(input, starting_smoothing(input))

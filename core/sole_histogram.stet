@@ -17,7 +17,7 @@ pub spec fn keeps_sole_histogram(masses: [Int], histograms: [List<Int>], weights
   }
 }
 
-spec fn has_all_the_weight(sole: [Int], histograms: [List<Int>], weights: [F64]) -> Bool {
+pub spec fn has_all_the_weight(sole: [Int], histograms: [List<Int>], weights: [F64]) -> Bool {
   every at, weight in weights { weight == 0.0 or histograms[at] == sole }
 }
 
