@@ -1,12 +1,8 @@
 import random
-import sinkhorn { BlendOptions, Problem, blend, costs_between }
+import sinkhorn { BlendOptions, Problem, blend }
 import sinkhorn/real
+import ./helpers { as_floats, row_costs }
 import ./model { cheapest_by_flow, smoothed_blend }
-
-fn squared_distances(bins: Size) -> List<List<Int>> {
-  positions = List.filled_by(bins, bin => bin)
-  costs_between(positions, positions, (a, b) => (a - b) * (a - b))
-}
 
 // A small bump whose first bin is `start`.
 fn bump(start: Size, scale: Int = 1) -> List<Int> {
@@ -15,28 +11,27 @@ fn bump(start: Size, scale: Int = 1) -> List<Int> {
 
 test "a bump slides to where the weights put it, and keeps its shape" {
   (weights, start) = each(([1.0, 1.0], 4), ([3.0, 1.0], 2), ([0.0, 5.0], 8), ([1e308, 1e308], 4))
-  blended = blend([bump(0), bump(8)], weights, squared_distances(11))
+  blended = blend([bump(0), bump(8)], weights, row_costs(11))
   expect blended.masses == bump(start) and blended.is_settled
 }
 
 test "a bump that belongs halfway between bins is shared between them" {
-  masses = blend([bump(0), bump(7)], [1.0, 1.0], squared_distances(11)).masses
+  masses = blend([bump(0), bump(7)], [1.0, 1.0], row_costs(11)).masses
   expect masses == [0, 0, 0, 5, 20, 25, 10, 0, 0, 0, 0]
 }
 
 test "three histograms blend too" {
-  expect blend([bump(0), bump(1), bump(8)], [1.0; 3], squared_distances(11)).masses == bump(3)
+  expect blend([bump(0), bump(1), bump(8)], [1.0; 3], row_costs(11)).masses == bump(3)
 }
 
 test "a histogram blended with itself isn't blurred" {
   histogram = bump(2, each(1, 1_000_000, 1_000_000_000_000))
-  expect blend([histogram, histogram], [1.0, 2.0], squared_distances(11)).masses == histogram
+  expect blend([histogram, histogram], [1.0, 2.0], row_costs(11)).masses == histogram
 }
 
 test "more smoothing gives a softer blend" {
-  masses = blend([bump(0), bump(8)], [1.0, 1.0], squared_distances(11), BlendOptions {
-    smoothing: 2.0,
-  }).masses
+  masses =
+    blend([bump(0), bump(8)], [1.0, 1.0], row_costs(11), BlendOptions { smoothing: 2.0 }).masses
 
   expect masses.sum() == 60 and masses[3] > 0 and masses[5] < 30 and masses[7] > 0
 }
@@ -54,7 +49,7 @@ test "with a smoothing, each bin gets the textbook amount, rounded up or down" (
   costs = List.filled_by(bins, _ => List.filled_by(bins, _ => rng.below(100) - 20))
   smoothing = F64(20 + rng.below(100))
   options = BlendOptions { smoothing }
-  floats = costs.map(row => row.map(cost => F64(cost)))
+  floats = as_floats(costs)
   amounts = smoothed_blend(histograms, weights, costs, smoothing)
   whole = blend(histograms, weights, costs, options)
   float = real.blend(histograms, weights, floats, options)
@@ -68,7 +63,7 @@ test "with a smoothing, each bin gets the textbook amount, rounded up or down" (
 }
 
 test "huge costs that forbid some moves leave the others alone" {
-  var costs = squared_distances(22)
+  var costs = row_costs(22)
   for from, edit row in costs {
     for to, edit cost in row {
       if from / 11 != to / 11 { cost = 1_000_000_000_000_000_000 }
@@ -82,7 +77,7 @@ test "huge costs that forbid some moves leave the others alone" {
 fn cost_of_reaching(masses: [Int], histograms: [List<Int>], weights: [Int]) -> i128 {
   var total: i128 = 0
   for at, histogram in histograms {
-    problem = Problem(histogram, masses, squared_distances(3)) catch _ { panic("totals differ") }
+    problem = Problem(histogram, masses, row_costs(3)) catch _ { panic("totals differ") }
     total += weights[at] * cheapest_by_flow(problem)
   }
 
@@ -98,7 +93,7 @@ test "with little or no smoothing, no other histogram is cheaper to reach" (seed
 
   weights = [1 + rng.below(4), 1 + rng.below(4)]
   options = each(BlendOptions {}, BlendOptions { smoothing: 0.01 })
-  blended = blend(histograms, weights.map(weight => F64(weight)), squared_distances(3), options)
+  blended = blend(histograms, weights.map(weight => F64(weight)), row_costs(3), options)
   cost = cost_of_reaching(blended.masses, histograms, weights)
   for first in 0..=12 {
     for second in 0..=12 - first {
@@ -110,13 +105,12 @@ test "with little or no smoothing, no other histogram is cheaper to reach" (seed
 
 test "a blend that's cut short keeps its total, and says so" {
   max_sweeps = each(0, 3)
-  blended =
-    blend([bump(0), bump(8)], [1.0, 1.0], squared_distances(11), BlendOptions { max_sweeps })
+  blended = blend([bump(0), bump(8)], [1.0, 1.0], row_costs(11), BlendOptions { max_sweeps })
   expect not blended.is_settled and blended.sweeps == max_sweeps and blended.masses.sum() == 60
 }
 
 test "a blend is settled with just the sweeps that it needs, and not with one fewer" {
-  (histograms, weights, costs) = ([bump(0), bump(7)], [1.0, 2.0], squared_distances(11))
+  (histograms, weights, costs) = ([bump(0), bump(7)], [1.0, 2.0], row_costs(11))
   options = each(BlendOptions {}, BlendOptions { smoothing: 0.5 })
   full = blend(histograms, weights, costs, options)
   exact = blend(histograms, weights, costs, BlendOptions { ..options, max_sweeps: full.sweeps })
@@ -136,18 +130,18 @@ test "empty histograms, a single bin and the largest total are blended" {
   expect blend([[7], [7]], [1.0, 1.0], [[3]]).masses == [7]
 
   // The total is exact, while the shape only settles to one part in 10,000.
-  masses = blend([[most, 0, 0], [0, 0, most]], [1.0, 1.0], squared_distances(3)).masses
+  masses = blend([[most, 0, 0], [0, 0, most]], [1.0, 1.0], row_costs(3)).masses
   expect masses.sum() == most and masses[1] >= most - most / 10_000
 }
 
 test "any smoothing keeps the total" {
   options = BlendOptions { smoothing: each(5e-324, 1e-20, F64.max_value()), max_sweeps: 3000 }
-  masses = blend([bump(0), bump(7)], [1.0, 2.0], squared_distances(11), options).masses
+  masses = blend([bump(0), bump(7)], [1.0, 2.0], row_costs(11), options).masses
   expect masses.sum() == 60 and masses.all(mass => mass >= 0)
 }
 
 test "histograms that don't match, and bad weights, are refused" {
-  costs = squared_distances(2)
+  costs = row_costs(2)
   expect blend([[1, 1], [1, 2]], [1.0, 1.0], costs) fails :unequal_totals(2, 3)
   expect blend([[1, 1], [3, -1]], [1.0, 1.0], costs) fails :negative_mass(-1)
   expect blend([[1, 1], [2]], [1.0, 1.0], costs) fails :wrong_shape
@@ -178,7 +172,7 @@ test "masses, costs and weights of wildly different sizes keep their total" (see
 test "a blend is refused first for its weights, then for its costs, and last for its masses" {
   histograms: List<List<Int>> = [[1, 1], [1, 2]]
   costs: List<List<Int>> = [[0, 10.pow(18) + 1], [1, 0]]
-  floats = costs.map(row => row.map(cost => F64(cost)))
+  floats = as_floats(costs)
   expect blend(histograms, [0.0, 0.0], costs) fails :bad_weights
   expect blend(histograms, [1.0, 1.0], costs) fails :cost_out_of_range
   expect real.blend(histograms, [1.0, 1.0], floats) fails :unequal_totals(2, 3)

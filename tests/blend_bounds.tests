@@ -3,20 +3,15 @@
 import random
 import sinkhorn { Blend, BlendOptions, Problem, blend }
 import sinkhorn/real
+import ./helpers { as_floats, peak_at, row_costs, scatter }
 import ./model { cheapest_by_trying }
-
-fn squared_distances(bins: Size) -> List<List<Int>> {
-  List.filled_by(bins, from => List.filled_by(bins, to => (from - to) * (from - to)))
-}
-
-fn as_floats(costs: [List<Int>]) -> List<List<F64>> { costs.map(row => row.map(cost => F64(cost))) }
 
 fn ranges(blended: Blend) -> List<(i128, i128)> { blended.bounds.map(it => (it.lower, it.upper)) }
 
 fn ends(mass: Int) -> List<List<Int>> { [[mass, 0, 0, 0, 0], [0, 0, 0, 0, mass]] }
 
 test "each histogram has its bounds, in order, whatever its weight" {
-  blended = blend(ends(2) + [[0, 0, 0, 2, 0]], [3.0, 1.0, 0.0], squared_distances(5))
+  blended = blend(ends(2) + [[0, 0, 0, 2, 0]], [3.0, 1.0, 0.0], row_costs(5))
   expect blended.masses == [0, 2, 0, 0, 0] and ranges(blended) == [(2, 2), (18, 18), (8, 8)]
 }
 
@@ -26,8 +21,7 @@ test "the histogram is the source, and the blend is the target" {
 }
 
 test "a forbidden move shows in the bounds of a settled blend" {
-  costs =
-    squared_distances(5).map(row => row.map(cost => if cost > 1 { 1_000_000_000 } else { cost }))
+  costs = row_costs(5).map(row => row.map(cost => if cost > 1 { 1_000_000_000 } else { cost }))
   blended = blend(ends(1), [2.0, 1.0], costs)
   expect blended.masses == [1, 0, 0, 0, 0] and blended.is_settled
   expect ranges(blended)[0] == (0, 0)
@@ -35,7 +29,7 @@ test "a forbidden move shows in the bounds of a settled blend" {
 }
 
 test "a forbidding float shows at its own cost, and not at its cap" {
-  costs = squared_distances(5).map(row => row.map(cost => if cost > 1 { 1e300 } else { F64(cost) }))
+  costs = row_costs(5).map(row => row.map(cost => if cost > 1 { 1e300 } else { F64(cost) }))
   blended = real.blend(ends(1), [2.0, 1.0], costs)
   expect blended.masses == [1, 0, 0, 0, 0] and blended.is_settled
   expect blended.bounds[0] == real.Bounds { lower: 0.0, upper: 0.0 }
@@ -43,14 +37,14 @@ test "a forbidding float shows at its own cost, and not at its cap" {
 }
 
 test "the smoothing doesn't enter into the cost" {
-  blended = blend(ends(1000), [1.0, 1.0], squared_distances(5), BlendOptions { smoothing: 1.0 })
+  blended = blend(ends(1000), [1.0, 1.0], row_costs(5), BlendOptions { smoothing: 1.0 })
   (lower, upper) = ranges(blended)[each(0, 1)]
   expect blended.masses == [10, 208, 564, 208, 10]
   expect lower <= 4496 <= upper and upper - lower <= 4
 }
 
 test "a blend with no sweeps has true bounds" {
-  blended = blend(ends(1000), [1.0, 1.0], squared_distances(5), BlendOptions { max_sweeps: 0 })
+  blended = blend(ends(1000), [1.0, 1.0], row_costs(5), BlendOptions { max_sweeps: 0 })
   (lower, upper) = ranges(blended)[each(0, 1)]
   expect blended.masses == [361, 132, 14, 132, 361]
   expect not blended.is_settled and blended.sweeps == 0 and lower <= 7152 <= upper
@@ -73,11 +67,7 @@ test "float bounds are rounded outward, even past the largest float" {
 test "the bounds enclose the cheapest plan, and are close if the blend is settled" (seed: u32) {
   var rng = random.new(seed)
   (bins, units) = (1 + rng.below(5), rng.below(6))
-  histograms = List.filled_by(1 + rng.below(4), _ => {
-    var counts = List.filled(bins, 0)
-    for _ in 0..units { counts[rng.below(bins)] += 1 }
-    counts
-  })
+  histograms = List.filled_by(1 + rng.below(4), _ => scatter(edit rng, units, bins))
 
   weights = [1.0] + histograms[1..].map(_ => F64(rng.below(3)))
   costs = List.filled_by(bins, _ => {
@@ -128,7 +118,7 @@ test "a total that only just fits in an Int has close bounds" (seed: u32) {
   })
 
   weights = histograms.map(_ => F64(1 + rng.below(3)))
-  costs = squared_distances(4).map(row => row.map(cost => unit * cost))
+  costs = row_costs(4).map(row => row.map(cost => unit * cost))
   whole = blend(histograms, weights, costs)
   float = real.blend(histograms, weights, as_floats(costs))
   for at, histogram in histograms {
@@ -171,7 +161,7 @@ test "the largest total is blended with costs of any size and sign" (seed: u32) 
 }
 
 test "each of 150 histograms with float costs has its own bounds, sharp or smoothed" {
-  histograms = List.filled_by(150, at => List.filled_by(5, bin => 1000 * Int(bin == at % 5)))
+  histograms = List.filled_by(150, at => peak_at(at % 5, 1000, 5))
   (options, masses, costs) = each(
     (BlendOptions {}, [0, 0, 1000, 0, 0], [4000.0, 1000.0, 0.0, 1000.0, 4000.0]),
     (
@@ -181,7 +171,7 @@ test "each of 150 histograms with float costs has its own bounds, sharp or smoot
     ),
   )
 
-  blended = real.blend(histograms, [1.0; 150], as_floats(squared_distances(5)), options)
+  blended = real.blend(histograms, [1.0; 150], as_floats(row_costs(5)), options)
   expect blended.masses == masses and blended.is_settled and blended.bounds.size == 150
   for at, bounds in blended.bounds { expect bounds.lower <= costs[at % 5] <= bounds.upper }
 }

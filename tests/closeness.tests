@@ -1,16 +1,10 @@
 // How a blend of scattered units compares with the cheapest one. Costs are worked out by the model.
 
 import random { Rng }
-import sinkhorn { Problem, blend, costs_between }
+import sinkhorn { Problem, costs_between }
 import sinkhorn/real
+import ./helpers { CostKind, Point, Tables, peak_at, scatter, squared_distances }
 import ./model { cheapest_by_flow }
-
-type Point = (Int, Int)
-type CostKind = whole | float
-
-fn squared_distances(bins: [Point]) -> List<List<Int>> {
-  costs_between(bins, bins, (a, b) => (a.0 - b.0).pow(2) + (a.1 - b.1).pow(2))
-}
 
 fn cheapest_plan(supply: [Int], demand: [Int], costs: [List<Int>]) -> i128 {
   cheapest_by_flow(Problem(supply, demand, costs))
@@ -24,12 +18,7 @@ fn cost_of_blend(
   costs: [List<Int>],
 ) -> i128 {
   shares = weights.map(weight => F64(weight))
-  masses = match kind {
-    :whole => blend(histograms, shares, costs).masses
-    :float =>
-      real.blend(histograms, shares, costs.map(row => row.map(cost => F64(cost) / 100.0))).masses
-  }
-
+  masses = kind.blend(histograms, shares, Tables(costs, 100.0)).masses
   var total: i128 = 0
   for at, histogram in histograms {
     total += weights[at] * cheapest_plan(histogram, masses, costs)
@@ -47,12 +36,6 @@ fn best_for_two(histograms: [List<Int>], weights: [Int], costs: [List<Int>]) -> 
   })
 
   cheapest_plan(histograms[0], histograms[1], meeting)
-}
-
-fn scatter(edit rng: Rng, units: Int, bins: Size) -> List<Int> {
-  var counts = List.filled(bins, 0)
-  for _ in 0..units { counts[rng.below(bins)] += 1 }
-  counts
 }
 
 const four_bins: List<Point> = [(8, 5), (3, 5), (0, 8), (6, 9)]
@@ -156,7 +139,7 @@ test "two peaks meet in the cheapest bin, however float costs are spread" (
   costs = draw_float_costs(edit rng, shape, 40)
   (first, second) = (rng.below(4), rng.below(each(8, 40)))
   weights = [F64(1 + rng.below(3)), F64(1 + rng.below(3))]
-  peaks = [first, second].map(peak => List.filled_by(40, bin => if bin == peak { 9 } else { 0 }))
+  peaks = [first, second].map(peak => peak_at(peak, 9, 40))
   fares =
     List.filled_by(40, bin => weights[0] * costs[first][bin] + weights[1] * costs[second][bin])
   least = fares.min() else panic("there is a bin")

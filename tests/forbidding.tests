@@ -3,28 +3,19 @@
 import random { Rng }
 import sinkhorn { BlendOptions, blend }
 import sinkhorn/real
-
-fn squared_distances(bins: Size) -> List<List<Int>> {
-  List.filled_by(bins, from => List.filled_by(bins, to => (from - to) * (from - to)))
-}
-
-// The most that two blends differ by in any bin.
-pub fn distance(masses: [Int], others: [Int]) -> Int {
-  gaps = List.filled_by(masses.size, bin => (masses[bin] - others[bin]).abs())
-  gaps.max() else panic("there is a bin")
-}
+import ./helpers { as_floats, largest_difference, row_costs }
 
 test "forbidding the move between the end bins gives the same blend at any cost" {
-  var costs = squared_distances(4)
+  var costs = row_costs(4)
   huge = 10.pow(each(4, 9, 17, 18))
   (costs[0][3], costs[3][0]) = (huge, huge)
   histograms: List<List<Int>> = [[3000, 0, 0, 0], [0, 0, 2000, 1000]]
   options = BlendOptions { smoothing: 1.0 }
   whole = blend(histograms, [1.0, 1.0], costs, options)
-  expect whole.is_settled and distance(whole.masses, [508, 1577, 915, 0]) <= 1
+  expect whole.is_settled and largest_difference(whole.masses, [508, 1577, 915, 0]) <= 1
 
-  float = real.blend(histograms, [1.0, 1.0], costs.map(row => row.map(cost => F64(cost))), options)
-  expect float.is_settled and distance(float.masses, [508, 1577, 915, 0]) <= 1
+  float = real.blend(histograms, [1.0, 1.0], as_floats(costs), options)
+  expect float.is_settled and largest_difference(float.masses, [508, 1577, 915, 0]) <= 1
 }
 
 // A forbidden move has no cost here.
@@ -54,8 +45,8 @@ fn Input.forbidding_by(self, huge: Int) -> List<List<Int>> {
 }
 
 // Each of the two may be out by one part in 10,000, and be rounded the other way.
-pub fn are_alike(masses: [Int], others: [Int]) -> Bool {
-  distance(masses, others) <= 1 + masses.sum() / 5000
+fn are_alike(masses: [Int], others: [Int]) -> Bool {
+  largest_difference(masses, others) <= 1 + masses.sum() / 5000
 }
 
 test "a blend that needs no forbidden move is the same and settled, whatever they cost" (
@@ -127,7 +118,7 @@ test "a tiny parcel beside huge ones doesn't keep such a blend from settling" {
 test "a huge float cost doesn't blur a smoothing that's far below the other costs" (seed: u32) {
   var rng = random.new(seed)
   scale = 10.0.powi(2 + rng.below(4))
-  var costs = squared_distances(4).map(row => row.map(cost => scale * F64(cost) + rng.float()))
+  var costs = row_costs(4).map(row => row.map(cost => scale * F64(cost) + rng.float()))
   huge = 1.0.ldexp(30 + rng.below(990))
   (costs[0][3], costs[3][0]) = (huge, huge)
 

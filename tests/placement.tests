@@ -4,13 +4,10 @@ import math
 import random
 import sinkhorn { BlendOptions, Options, Problem, blend, costs_between, solve }
 import sinkhorn/real
-
-type Point = (Int, Int)
-type CostKind = whole | float
-
-fn on_a_line(positions: [Int]) -> List<Point> { positions.map(position => (position, 0)) }
-
-fn squared_distance(a: Point, b: Point) -> Int { (a.0 - b.0).pow(2) + (a.1 - b.1).pow(2) }
+import ./helpers {
+  CostKind, Point, Tables, as_floats, as_whole, on_a_line, peak_at, scatter, squared_distance,
+  squared_distances,
+}
 
 fn squared_distance_in_tenths(a: Point, b: Point) -> F64 {
   (F64(a.0) / 10.0 - F64(b.0) / 10.0).powi(2) + (F64(a.1) / 10.0 - F64(b.1) / 10.0).powi(2)
@@ -25,24 +22,13 @@ fn settled_blend(
   smoothing: F64? = none,
 ) -> List<Int> {
   var options = BlendOptions {}
-  if smoothing is some(amount) {
-    options.smoothing = if kind is :float { amount / 100.0 } else { amount }
-  }
+  if smoothing is some(amount) { options.smoothing = amount }
 
-  (masses, is_settled) = match kind {
-    :whole => {
-      blended = blend(histograms, weights, costs_between(bins, bins, squared_distance), options)
-      (blended.masses, blended.is_settled)
-    }
-    :float => {
-      costs = costs_between(bins, bins, squared_distance_in_tenths)
-      blended = real.blend(histograms, weights, costs, options)
-      (blended.masses, blended.is_settled)
-    }
-  }
-
-  if not is_settled { panic("the blend should settle") }
-  masses
+  floats = costs_between(bins, bins, squared_distance_in_tenths)
+  costs = Tables { whole: squared_distances(bins), floats, divisor: 100.0 }
+  blended = kind.blend(histograms, weights, costs, options)
+  if not blended.is_settled { panic("the blend should settle") }
+  blended.masses
 }
 
 fn units_at(points: [Point], bins: [Point]) -> List<Int> {
@@ -281,8 +267,7 @@ test "beside a rebate within the limit, a blend is settled just if its groups ke
   groups = draw_groups(edit rng, each(30, 3000))
   weights = groups.histograms.map(_ => F64(1 + rng.below(3)))
   rebate = 10.0.powi(rng.below(14))
-  costs = groups.costs_with(edit rng, rebate)
-    .map(row => row.map(cost => cost.to_int() else panic("it's whole")))
+  costs = as_whole(groups.costs_with(edit rng, rebate))
   options = each(BlendOptions {}, BlendOptions { smoothing: 1.0 })
   blended = blend(groups.histograms, weights, costs, options)
 
@@ -319,37 +304,27 @@ test "nor does it matter what's added to every cost, or where the rebates are" (
   offset = [rebate, 10.0.powi(rng.below(15)), -(10.0.powi(rng.below(13)))][rng.below(3)]
   raised = costs.map(row => row.map(cost => cost + offset))
   options = each(BlendOptions {}, BlendOptions { smoothing: 1.0, max_sweeps: 5000 })
-  (masses, is_settled) = match kind {
-    :whole => {
-      whole = raised.map(row => row.map(cost => cost.to_int() else panic("it's whole")))
-      blended = blend(groups.histograms, weights, whole, options)
-      (blended.masses, blended.is_settled)
-    }
-    :float => {
-      blended = real.blend(groups.histograms, weights, raised, options)
-      (blended.masses, blended.is_settled)
-    }
-  }
-
-  if is_settled { expect groups.amounts_in(masses) == groups.amounts }
+  tables = Tables { whole: as_whole(raised), floats: raised, divisor: 1.0 }
+  blended = kind.blend(groups.histograms, weights, tables, options)
+  if blended.is_settled { expect groups.amounts_in(blended.masses) == groups.amounts }
 }
 
 const uneven = [0, 1, 2, 10, 20, 30, 40]
 
-fn peak_at(bin: Size) -> List<Int> {
-  List.filled_by(3, at => if at == bin { 900 } else { 0 }) + [100, 100, 100, 100]
-}
+// A peak in one of the three crowded bins, and some mass in each of the others.
+fn crowded_peak(bin: Size) -> List<Int> { peak_at(bin, 900, 3) + [100, 100, 100, 100] }
 
 test "a histogram on uneven bins comes back unchanged" {
-  (kind, bins, histogram) = (each(CostKind.all), on_a_line(uneven), peak_at(0))
+  (kind, bins, histogram) = (each(CostKind.all), on_a_line(uneven), crowded_peak(0))
   expect settled_blend(kind, bins, [histogram, histogram], [1.0, 1.0]) == histogram
   expect settled_blend(kind, bins, [histogram, histogram.reversed()], [1.0, 0.0]) == histogram
 }
 
 test "peaks in crowded bins blend to one peak between them" {
   (kind, bins) = (each(CostKind.all), on_a_line(uneven))
-  expect settled_blend(kind, bins, [peak_at(0), peak_at(2)], [1.0; 2]) == peak_at(1)
-  expect settled_blend(kind, bins, [peak_at(0), peak_at(2), peak_at(1)], [1.0; 3]) == peak_at(1)
+  expect settled_blend(kind, bins, [crowded_peak(0), crowded_peak(2)], [1.0; 2]) == crowded_peak(1)
+  expect settled_blend(kind, bins, [crowded_peak(0), crowded_peak(2), crowded_peak(1)], [1.0; 3])
+    == crowded_peak(1)
 }
 
 test "a histogram comes back unchanged for any float costs that favor staying" (seed: u32) {
@@ -373,11 +348,7 @@ test "on a line, the blend is the cheapest however the bins are spaced" (
   var rng = random.new(seed)
   bins = on_a_line(List.filled_by(2 + rng.below(14), _ => rng.below(4 << rng.below(12))))
   total = 1 + rng.below(200)
-  histograms = List.filled_by(2 + rng.below(3), _ => {
-    var counts = bins.map(_ => 0)
-    for _ in 0..total { counts[rng.below(bins.size)] += 1 }
-    counts
-  })
+  histograms = List.filled_by(2 + rng.below(3), _ => scatter(edit rng, total, bins.size))
 
   weights = histograms.map(_ => 1 + rng.below(4))
   masses = settled_blend(kind, bins, histograms, weights.map(weight => F64(weight)))
@@ -455,7 +426,7 @@ test "a huge float cost doesn't blur crowded bins" {
   bins = on_a_line([0, 1, 2, 10_000, 20_000, 30_000, 40_000])
   var costs = costs_between(bins, bins, squared_distance_in_tenths)
   costs[0][6] = 1e300
-  expect real.blend([peak_at(0), peak_at(2)], [1.0, 1.0], costs).masses == peak_at(1)
+  expect real.blend([crowded_peak(0), crowded_peak(2)], [1.0, 1.0], costs).masses == crowded_peak(1)
 }
 
 test "forbidding a move that isn't needed changes no blend with float costs" (seed: u32) {
@@ -480,13 +451,13 @@ test "forbidding a move that isn't needed changes no blend with float costs" (se
 
 test "a histogram with no weight has no say in which group holds the mass" {
   bins = on_a_line([0, 1, 2, 1000])
-  costs = costs_between(bins, bins, squared_distance)
+  costs = squared_distances(bins)
   histograms: List<List<Int>> = [[0, 0, 0, 6], [6, 0, 0, 0], [0, 0, 6, 0]]
   whole = blend(histograms, [0.0, 1.0, 1.0], costs)
   expect whole.masses == [0, 6, 0, 0] and whole.is_settled
   expect whole.bounds.map(it => (it.lower, it.upper)) == [(5_988_006, 5_988_006), (6, 6), (6, 6)]
 
-  float = real.blend(histograms, [0.0, 1.0, 1.0], costs.map(row => row.map(cost => F64(cost))))
+  float = real.blend(histograms, [0.0, 1.0, 1.0], as_floats(costs))
   expect float.masses == [0, 6, 0, 0] and float.is_settled
   expect float.bounds == [5_988_006.0, 6.0, 6.0].map(it => real.Bounds { lower: it, upper: it })
 }

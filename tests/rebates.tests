@@ -3,6 +3,7 @@
 import random
 import sinkhorn { BlendOptions, Problem, blend, costs_between }
 import sinkhorn/real
+import ./helpers { as_floats, as_whole, peak_at, row_costs }
 import ./model { cheapest_by_flow }
 
 const positions = [0.0, 1.0, 2.0, 1000.0, 1001.0, 1002.0, 5000.0, 5001.0]
@@ -32,7 +33,7 @@ test "its bounds are true of the costs that were given" {
   blended = real.blend(two_groups(0), [1.0, 1.0], costs_with(each(1e20, 1e30, 1e300)), options)
 
   // No plan can earn the rebate, so the model needn't know of it.
-  whole = costs_with(0.0).map(row => row.map(cost => cost.to_int() else panic("it's whole")))
+  whole = as_whole(costs_with(0.0))
   for at, histogram in two_groups(0) {
     cheapest = F64(cheapest_by_flow(Problem(histogram, blended.masses, whole)))
     expect blended.bounds[at].lower <= cheapest <= blended.bounds[at].upper
@@ -58,17 +59,9 @@ data Peaks { histograms: List<List<Int>>, halfway: List<Int> }
 fn draw_peaks(edit rng: random.Rng) -> Peaks {
   (first, stride, spare) = (rng.below(3), 1 + rng.below(3), rng.below(3))
   Peaks {
-    histograms: [first, first + 2 * stride].map(bin => peak_at(bin) + [spare, 0]),
-    halfway: peak_at(first + stride) + [0, spare],
+    histograms: [first, first + 2 * stride].map(bin => peak_at(bin, 7, 9) + [spare, 0]),
+    halfway: peak_at(first + stride, 7, 9) + [0, spare],
   }
-}
-
-fn peak_at(bin: Int) -> List<Int> {
-  List.filled_by(9, at => if at == bin { 7 } else { 0 })
-}
-
-fn squared_distances(bins: Size) -> List<List<Int>> {
-  List.filled_by(bins, from => List.filled_by(bins, to => (from - to) * (from - to)))
 }
 
 test "settled peaks meet halfway beside any float rebate, and a modest one settles" (seed: u32) {
@@ -77,7 +70,7 @@ test "settled peaks meet halfway beside any float rebate, and a modest one settl
   unit = 1.0.ldexp(rng.below(400) - 200)
   offset = each(0.0, 1.0, -1.0).ldexp(rng.below(44))
   rebate = 1.0.ldexp(rng.below(each(80, 800)))
-  var costs = squared_distances(11).map(row => row.map(cost => unit * (offset + F64(cost))))
+  var costs = row_costs(11).map(row => row.map(cost => unit * (offset + F64(cost))))
   costs[9][10] = unit * (min(offset, 0.0) - rebate)
   if rng.below(2) == 0 { costs[10][0] = F64.max_value() }
 
@@ -92,7 +85,7 @@ test "so do they beside any whole rebate, which only blurs a smoothed blend that
   var rng = random.new(seed)
   peaks = draw_peaks(edit rng)
   rebate = 1 + rng.below(10.pow(each(3, 13, 16, 18)))
-  var costs = squared_distances(11)
+  var costs = row_costs(11)
   costs[9][10] = -rebate
 
   options = each(BlendOptions {}, BlendOptions { smoothing: 0.1, max_sweeps: 5000 })
@@ -108,7 +101,7 @@ test "a whole rebate that's already decisive changes no settled blend by growing
   histograms = [masses, masses.reversed()]
   (from, to) = (rng.below(5), rng.below(5))
   options = BlendOptions { smoothing: 1.0, max_sweeps: 5000 }
-  var costs = squared_distances(5)
+  var costs = row_costs(5)
   costs[from][to] = -1000
   modest = blend(histograms, [1.0, 2.0], costs, options)
   expect modest.is_settled
@@ -162,9 +155,9 @@ test "bins that almost coincide don't make an ordinary rebate or offset too larg
 
 test "costs that are all negative blur nothing, at any scale" {
   scale = each(1e-200, 1.0, 1e200)
-  likeness = squared_distances(9).map(row => row.map(cost => -scale * (-F64(cost) / 4.0).exp()))
-  blended = real.blend([peak_at(0), peak_at(2)], [1.0, 1.0], likeness)
-  expect blended.is_settled and blended.masses == peak_at(1)
+  likeness = row_costs(9).map(row => row.map(cost => -scale * (-F64(cost) / 4.0).exp()))
+  blended = real.blend([peak_at(0, 7, 9), peak_at(2, 7, 9)], [1.0, 1.0], likeness)
+  expect blended.is_settled and blended.masses == peak_at(1, 7, 9)
 }
 
 test "a huge rebate blurs a blend that can't avoid a forbidden move too" {
@@ -187,7 +180,7 @@ test "a huge rebate leaves a blend settled if there's nothing to decide" {
 
 test "a forbidden move blurs nothing where every bin has an ordinary rebate" {
   rebate = each(1.0, 1e3, 1e6, 1e9, 1e13)
-  var costs = squared_distances(5).map(row => row.map(cost => F64(cost)))
+  var costs = as_floats(row_costs(5))
   for bin, edit row in costs { row[bin] = -rebate }
 
   // The peaks can't reach each other's bins, so neither can stay and earn it.
@@ -197,10 +190,10 @@ test "a forbidden move blurs nothing where every bin has an ordinary rebate" {
 }
 
 test "nor does it where one small rebate stands out from a huge offset" {
-  var costs = squared_distances(9).map(row => row.map(cost => 1e14 + F64(cost)))
+  var costs = row_costs(9).map(row => row.map(cost => 1e14 + F64(cost)))
   (costs[7][8], costs[8][0]) = (-1.0, 1e300)
-  blended = real.blend([peak_at(2), peak_at(4)], [1.0, 1.0], costs)
-  expect blended.is_settled and blended.masses == peak_at(3)
+  blended = real.blend([peak_at(2, 7, 9), peak_at(4, 7, 9)], [1.0, 1.0], costs)
+  expect blended.is_settled and blended.masses == peak_at(3, 7, 9)
 }
 
 // Only a blend with two units in the first group lets both histograms earn the rebate.
@@ -237,12 +230,12 @@ test "nor does it if an amount is added to every cost, and with no rebate it's s
   whole = blend(histograms, [1.0, 1.0], costs, options)
   expect if whole.is_settled { whole.masses[3..].sum() == 100 } else { has_rebate }
 
-  float = real.blend(histograms, [1.0, 1.0], costs.map(row => row.map(cost => F64(cost))), options)
+  float = real.blend(histograms, [1.0, 1.0], as_floats(costs), options)
   expect if float.is_settled { float.masses[3..].sum() == 100 } else { has_rebate }
 }
 
 test "rebates may draw mass from a group that isn't far, and the blend is settled" {
-  var costs = squared_distances(7)
+  var costs = row_costs(7)
   (costs[0][1], costs[1][0]) = (-1000, -1000)
   for (third, is_near) in [(5, true), (6, false)] {
     histograms = [0, 1].map(first => List.filled_by(7, bin => Int(bin == first or bin == third)))
