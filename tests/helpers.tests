@@ -19,6 +19,26 @@ pub fn row_costs(bins: Size) -> List<List<Int>> {
   squared_distances(List<Point>.filled_by(bins, at => (at, 0)))
 }
 
+pub fn squared_distance_in_tenths(a: Point, b: Point) -> F64 {
+  (F64(a.0) / 10.0 - F64(b.0) / 10.0).powi(2) + (F64(a.1) / 10.0 - F64(b.1) / 10.0).powi(2)
+}
+
+// Squared distances, with a huge cost that forbids any move that's longer than `reach`.
+pub fn costs_within(reach: Int, bins: [Point]) -> List<List<Int>> {
+  costs_between(bins, bins, (a, b) => {
+    if squared_distance(a, b) > reach * reach { 10.pow(18) } else { squared_distance(a, b) }
+  })
+}
+
+pub const clustered_bins = [0.0, 1.0, 2.0, 1000.0, 1001.0, 1002.0, 5000.0, 5001.0]
+
+// Squared distances, except for a rebate on the move from 5000 to 5001.
+pub fn clustered_costs(rebate: F64) -> List<List<F64>> {
+  var costs = costs_between(clustered_bins, clustered_bins, (a, b) => (a - b) * (a - b))
+  costs[6][7] = -rebate
+  costs
+}
+
 pub fn as_floats(costs: [List<Int>]) -> List<List<F64>> {
   costs.map(row => row.map(cost => F64(cost)))
 }
@@ -37,6 +57,10 @@ pub fn scatter(edit rng: Rng, units: Int, bins: Size) -> List<Int> {
   var counts = List.filled(bins, 0)
   for _ in 0..units { counts[rng.below(bins)] += 1 }
   counts
+}
+
+pub fn mass_where(masses: [Int], bins: [Point], is_counted: fn(Point) -> Bool) -> Int {
+  List.filled_by(bins.size, at => if is_counted(bins[at]) { masses[at] } else { 0 }).sum()
 }
 
 // The most that two blends differ by in any bin.
@@ -76,4 +100,22 @@ pub fn CostKind.blend(
       Placed { masses: blended.masses, is_settled: blended.is_settled }
     }
   }
+}
+
+// Blends by squared distance. For float costs, every position is divided by 10.
+pub fn settled_blend(
+  kind: CostKind,
+  bins: [Point],
+  histograms: [List<Int>],
+  weights: [F64],
+  smoothing: F64? = none,
+) -> List<Int> {
+  var options = BlendOptions {}
+  if smoothing is some(amount) { options.smoothing = amount }
+
+  floats = costs_between(bins, bins, squared_distance_in_tenths)
+  costs = Tables { whole: squared_distances(bins), floats, divisor: 100.0 }
+  blended = kind.blend(histograms, weights, costs, options)
+  if not blended.is_settled { panic("the blend should settle") }
+  blended.masses
 }

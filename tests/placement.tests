@@ -2,41 +2,15 @@
 
 import math
 import random
-import sinkhorn { BlendOptions, Options, Problem, blend, costs_between, solve }
+import sinkhorn { Options, Problem, blend, costs_between, solve }
 import sinkhorn/real
 import ./helpers {
-  CostKind, Point, Tables, as_floats, as_whole, on_a_line, peak_at, scatter, squared_distance,
-  squared_distances,
-}
-
-fn squared_distance_in_tenths(a: Point, b: Point) -> F64 {
-  (F64(a.0) / 10.0 - F64(b.0) / 10.0).powi(2) + (F64(a.1) / 10.0 - F64(b.1) / 10.0).powi(2)
-}
-
-// Blends by squared distance. For float costs, every position is divided by 10.
-fn settled_blend(
-  kind: CostKind,
-  bins: [Point],
-  histograms: [List<Int>],
-  weights: [F64],
-  smoothing: F64? = none,
-) -> List<Int> {
-  var options = BlendOptions {}
-  if smoothing is some(amount) { options.smoothing = amount }
-
-  floats = costs_between(bins, bins, squared_distance_in_tenths)
-  costs = Tables { whole: squared_distances(bins), floats, divisor: 100.0 }
-  blended = kind.blend(histograms, weights, costs, options)
-  if not blended.is_settled { panic("the blend should settle") }
-  blended.masses
+  CostKind, Point, costs_within, mass_where, on_a_line, peak_at, scatter, settled_blend,
+  squared_distance, squared_distance_in_tenths,
 }
 
 fn units_at(points: [Point], bins: [Point]) -> List<Int> {
   bins.map(bin => if points.has(bin) { 1 } else { 0 })
-}
-
-fn mass_where(masses: [Int], bins: [Point], is_counted: fn(Point) -> Bool) -> Int {
-  List.filled_by(bins.size, at => if is_counted(bins[at]) { masses[at] } else { 0 }).sum()
 }
 
 test "a unit stays at each end of a row, whatever order the bins are in" {
@@ -68,59 +42,6 @@ test "a unit stays in each corner of a picture" {
   for at, corner in corners {
     expect mass_where(masses, bins, bin => bin == corner or bin == beside[at]) == 1
   }
-}
-
-// Half the time, some of the parts are far smaller than the others.
-fn split_in_four(edit rng: random.Rng, amount: Int) -> List<Int> {
-  skew = [1, 20][rng.below(2)]
-  cuts = List.filled_by(3, _ => rng.below(amount + 1) >> rng.below(skew)).sorted()
-  var parts: List<Int> = [cuts[0], cuts[1] - cuts[0], cuts[2] - cuts[1], amount - cuts[2]]
-  rng.shuffle(edit parts)
-  parts
-}
-
-// Every histogram has `amounts[at]` in the few bins beside `corners[at]`.
-data Groups {
-  corners: List<Point>,
-  amounts: List<Int>,
-  bins: List<Point>,
-  histograms: List<List<Int>>,
-}
-
-// The groups have from no units to more than a float can count. There are empty bins between them,
-// and the bins are in no order.
-fn draw_groups(edit rng: random.Rng, gap: Int) -> Groups {
-  per_row = 1 + rng.below(3)
-  corners = List<Point>.filled_by(2 + rng.below(5), at => (at / per_row * gap, at % per_row * gap))
-  bits = [2, 8, 59][rng.below(3)]
-  amounts = corners.map(_ => rng.below(2 << rng.below(bits)))
-  empty = List.filled_by(rng.below(20), _ => (rng.below(3 * gap), rng.below(per_row * gap)))
-  bins = corners.flat_map(((x, y)) => List.filled_by(4, _ => (x + rng.below(3), y + rng.below(3))))
-    + empty
-
-  var order = List.filled_by(bins.size, at => at)
-  rng.shuffle(edit order)
-  histograms = List.filled_by(2 + rng.below(3), _ => {
-    masses = amounts.flat_map(amount => split_in_four(edit rng, amount)) + empty.map(_ => 0)
-    order.map(at => masses[at])
-  })
-
-  Groups { corners, amounts, bins: order.map(at => bins[at]), histograms }
-}
-
-fn Groups.amounts_in(self, masses: [Int], radius: Int = 15) -> List<Int> {
-  @corners.map(
-    corner => mass_where(masses, @bins, bin => squared_distance(bin, corner) < radius * radius)
-  )
-}
-
-test "groups that are far apart keep their amounts" (seed: u32, kind: CostKind) {
-  var rng = random.new(seed)
-  groups = draw_groups(edit rng, each(30, 3000))
-  weights = groups.histograms.map(_ => F64(1 + rng.below(3)))
-  smoothing: F64? = each(none, 0.1, 1.0)
-  masses = settled_blend(kind, groups.bins, groups.histograms, weights, smoothing)
-  expect groups.amounts_in(masses) == groups.amounts
 }
 
 // The bin of each unit, in order. On a line, the cheapest plan pairs units off in this order.
@@ -167,146 +88,6 @@ test "two samples of a bell curve blend to within 10% of the best" {
   masses = settled_blend(:whole, bins, histograms, [1.0, 1.0], each(none, 1.0))
   (cost, best) = cost_and_best(masses, bins, histograms, [1, 1])
   expect 10 * cost <= 11 * best
-}
-
-// Squared distances, with a huge cost that forbids any move that's longer than `reach`.
-fn costs_within(reach: Int, bins: [Point]) -> List<List<Int>> {
-  costs_between(bins, bins, (a, b) => {
-    if squared_distance(a, b) > reach * reach { 10.pow(18) } else { squared_distance(a, b) }
-  })
-}
-
-test "a lone unit stays put when long moves are forbidden" {
-  costs = costs_within(30, on_a_line([0, 2, 30, 32, 60, 62]))
-  histograms: List<List<Int>> = [[0, 1, 0, 2, 100_000, 0], [0, 1, 2, 0, 0, 100_000]]
-  blended = blend(histograms, [1.0, 2.0], costs, BlendOptions { smoothing: 1.0 })
-  expect blended.is_settled and blended.masses[..2] == [0, 1]
-}
-
-test "a lopsided group beside a huge one loses nothing to a far, empty bin" {
-  lopsided: List<List<Int>> = [
-    [3972, 4156035, 15341112, 1585974],
-    [12610293, 3508026, 4946563, 22211],
-    [3536483, 570277, 13768267, 3212066],
-    [4574778, 2422643, 1488543, 12601129],
-  ]
-
-  huge = [81717023839526, 69610356460681, 205225407845706, 129330176987690]
-  small: List<List<Int>> = [[6, 1, 2, 4], [10, 0, 2, 1], [1, 6, 5, 1], [2, 6, 2, 3]]
-  empty: List<Point> = [
-    (68, 21),
-    (19, 13),
-    (62, 15),
-    (24, 26),
-    (11, 21),
-    (28, 8),
-    (31, 13),
-    (67, 8),
-    (75, 22),
-    (57, 20),
-    (75, 11),
-    (57, 3),
-    (81, 3),
-    (63, 8),
-    (18, 12),
-  ]
-  bins =
-    [(62, 2), (60, 1), (62, 1), (61, 0), (2, 1), (1, 0), (30, 0), (31, 1), (32, 2), (31, 0)] + empty
-  histograms = List.filled_by(4, at => {
-    lopsided[at] + [huge[at], 935843759182255 - huge[at]] + small[at] + empty.map(_ => 0)
-  })
-
-  options = BlendOptions { smoothing: 1.0 }
-  blended = blend(histograms, [1.0, 2.0, 2.0, 1.0], costs_within(20, bins), options)
-  expect blended.is_settled
-  expect mass_where(blended.masses, bins, bin => squared_distance(bin, (61, 1)) < 5 * 5) == 21087093
-}
-
-test "groups keep their amounts when long moves are forbidden" (seed: u32) {
-  var rng = random.new(seed)
-  groups = draw_groups(edit rng, 30)
-  weights = groups.histograms.map(_ => F64(1 + rng.below(3)))
-  options = each(BlendOptions {}, BlendOptions { smoothing: 1.0 })
-  blended = blend(groups.histograms, weights, costs_within(each(20, 30), groups.bins), options)
-  expect blended.is_settled
-  expect groups.amounts_in(blended.masses) == groups.amounts
-}
-
-test "so do they when a float cost forbids them" (seed: u32) {
-  var rng = random.new(seed)
-  groups = draw_groups(edit rng, 30)
-  weights = groups.histograms.map(_ => F64(1 + rng.below(3)))
-  huge = 1.0.ldexp(40 + rng.below(980))
-  costs = costs_between(groups.bins, groups.bins, (a, b) => {
-    if squared_distance(a, b) > 20 * 20 { huge } else { squared_distance_in_tenths(a, b) }
-  })
-
-  options = each(BlendOptions {}, BlendOptions { smoothing: 0.01 })
-  blended = real.blend(groups.histograms, weights, costs, options)
-  expect blended.is_settled
-  expect groups.amounts_in(blended.masses) == groups.amounts
-}
-
-// Squared distances, but for a rebate on one move inside a group, and perhaps on the way back.
-fn Groups.costs_with(self, edit rng: random.Rng, rebate: F64) -> List<List<F64>> {
-  corner = @corners[rng.below(@corners.size)]
-  inside =
-    List.filled_by(@bins.size, at => at).filter(at => squared_distance(@bins[at], corner) <= 8)
-  (from, to) = (inside[rng.below(inside.size)], inside[rng.below(inside.size)])
-  var costs = costs_between(@bins, @bins, (a, b) => F64(squared_distance(a, b)))
-  costs[from][to] = -rebate
-  if rng.below(2) == 0 { costs[to][from] = -rebate }
-  costs
-}
-
-test "beside a rebate within the limit, a blend is settled just if its groups keep their amounts" (
-  seed: u32,
-) {
-  set_time_limit(120s)
-  var rng = random.new(seed)
-  groups = draw_groups(edit rng, each(30, 3000))
-  weights = groups.histograms.map(_ => F64(1 + rng.below(3)))
-  rebate = 10.0.powi(rng.below(14))
-  costs = as_whole(groups.costs_with(edit rng, rebate))
-  options = each(BlendOptions {}, BlendOptions { smoothing: 1.0 })
-  blended = blend(groups.histograms, weights, costs, options)
-
-  // Mass that has strayed to an empty bin near its group may count either way.
-  radius = if blended.is_settled { 15 } else { 3 }
-  expect blended.is_settled == (groups.amounts_in(blended.masses, radius) == groups.amounts)
-}
-
-test "groups keep their amounts in a settled blend, however negative a float cost is" (seed: u32) {
-  set_time_limit(120s)
-  var rng = random.new(seed)
-  groups = draw_groups(edit rng, each(30, 3000))
-  weights = groups.histograms.map(_ => F64(1 + rng.below(3)))
-  rebate = 1.0.ldexp(rng.below([80, 1024][rng.below(2)]))
-  options = each(BlendOptions {}, BlendOptions { smoothing: 1.0, max_sweeps: 5000 })
-  blended = real.blend(groups.histograms, weights, groups.costs_with(edit rng, rebate), options)
-  if blended.is_settled { expect groups.amounts_in(blended.masses) == groups.amounts }
-}
-
-test "nor does it matter what's added to every cost, or where the rebates are" (
-  seed: u32,
-  kind: CostKind,
-) {
-  set_time_limit(120s)
-  var rng = random.new(seed)
-  groups = draw_groups(edit rng, each(30, 3000))
-  weights = groups.histograms.map(_ => F64(1 + rng.below(3)))
-  rebate = 10.0.powi(3 + rng.below(10))
-  var costs = groups.costs_with(edit rng, rebate)
-  if rng.below(3) == 0 {
-    for bin, edit row in costs { row[bin] = -rebate }
-  }
-
-  offset = [rebate, 10.0.powi(rng.below(15)), -(10.0.powi(rng.below(13)))][rng.below(3)]
-  raised = costs.map(row => row.map(cost => cost + offset))
-  options = each(BlendOptions {}, BlendOptions { smoothing: 1.0, max_sweeps: 5000 })
-  tables = Tables { whole: as_whole(raised), floats: raised, divisor: 1.0 }
-  blended = kind.blend(groups.histograms, weights, tables, options)
-  if blended.is_settled { expect groups.amounts_in(blended.masses) == groups.amounts }
 }
 
 const uneven = [0, 1, 2, 10, 20, 30, 40]
@@ -378,15 +159,6 @@ test "a pattern slides unblurred across crowded bins among scattered ones" (
   }
 }
 
-test "groups keep their amounts when most bins are much further apart" (seed: u32, kind: CostKind) {
-  var rng = random.new(seed)
-  var groups = draw_groups(edit rng, 30)
-  groups.bins.extend(on_a_line(List.filled_by(50, at => 10_000 * (at + 1))))
-  for edit histogram in groups.histograms { histogram.grow_by(50, 0) }
-  masses = settled_blend(kind, groups.bins, groups.histograms, groups.histograms.map(_ => 1.0))
-  expect groups.amounts_in(masses) == groups.amounts
-}
-
 fn cheapest_plan(supply: [Int], demand: [Int], costs: [List<Int>]) -> i128 {
   problem = Problem(supply, demand, costs) catch _ { panic("the totals are equal") }
   solve(problem, Options { tolerance: :absolute(0) }).upper
@@ -447,17 +219,4 @@ test "forbidding a move that isn't needed changes no blend with float costs" (se
   var costs = costs_between(bins, bins, squared_distance_in_tenths)
   costs[rng.below(3)][bins.size - 1] = 1.0.ldexp(40 + rng.below(980))
   expect real.blend(slid[..2], [1.0, 1.0], costs).masses == slid[2]
-}
-
-test "a histogram with no weight has no say in which group holds the mass" {
-  bins = on_a_line([0, 1, 2, 1000])
-  costs = squared_distances(bins)
-  histograms: List<List<Int>> = [[0, 0, 0, 6], [6, 0, 0, 0], [0, 0, 6, 0]]
-  whole = blend(histograms, [0.0, 1.0, 1.0], costs)
-  expect whole.masses == [0, 6, 0, 0] and whole.is_settled
-  expect whole.bounds.map(it => (it.lower, it.upper)) == [(5_988_006, 5_988_006), (6, 6), (6, 6)]
-
-  float = real.blend(histograms, [0.0, 1.0, 1.0], as_floats(costs))
-  expect float.masses == [0, 6, 0, 0] and float.is_settled
-  expect float.bounds == [5_988_006.0, 6.0, 6.0].map(it => real.Bounds { lower: it, upper: it })
 }

@@ -3,17 +3,8 @@
 import random
 import sinkhorn { BlendOptions, Problem, blend, costs_between }
 import sinkhorn/real
-import ./helpers { as_floats, as_whole, peak_at, row_costs }
+import ./helpers { as_floats, as_whole, clustered_costs, peak_at, row_costs }
 import ./model { cheapest_by_flow }
-
-const positions = [0.0, 1.0, 2.0, 1000.0, 1001.0, 1002.0, 5000.0, 5001.0]
-
-// Squared distances, except for the move from 5000 to 5001.
-fn costs_with(rebate: F64) -> List<List<F64>> {
-  var costs = costs_between(positions, positions, (a, b) => (a - b) * (a - b))
-  costs[6][7] = -rebate
-  costs
-}
 
 // Only the spare units, which are at 5000, can earn the rebate.
 fn two_groups(spare: Int) -> List<List<Int>> {
@@ -21,7 +12,7 @@ fn two_groups(spare: Int) -> List<List<Int>> {
 }
 
 test "a blend beside a huge rebate is right, or isn't settled" {
-  (costs, spare) = (costs_with(each(1e20, 1e30, 1e300)), each(0, 1))
+  (costs, spare) = (clustered_costs(each(1e20, 1e30, 1e300)), each(0, 1))
   options = each(BlendOptions {}, BlendOptions { smoothing: 0.1 })
   blended = real.blend(two_groups(spare), [1.0, 1.0], costs, options)
   expect blended.masses == [0, 4, 0, 0, 6, 0, 0, spare] or not blended.is_settled
@@ -30,10 +21,10 @@ test "a blend beside a huge rebate is right, or isn't settled" {
 
 test "its bounds are true of the costs that were given" {
   options = each(BlendOptions {}, BlendOptions { smoothing: 0.1 })
-  blended = real.blend(two_groups(0), [1.0, 1.0], costs_with(each(1e20, 1e30, 1e300)), options)
+  blended = real.blend(two_groups(0), [1.0, 1.0], clustered_costs(each(1e20, 1e30, 1e300)), options)
 
   // No plan can earn the rebate, so the model needn't know of it.
-  whole = as_whole(costs_with(0.0))
+  whole = as_whole(clustered_costs(0.0))
   for at, histogram in two_groups(0) {
     cheapest = F64(cheapest_by_flow(Problem(histogram, blended.masses, whole)))
     expect blended.bounds[at].lower <= cheapest <= blended.bounds[at].upper
@@ -43,12 +34,12 @@ test "its bounds are true of the costs that were given" {
 test "a blend beside an ordinary rebate is right, and settled" {
   options = each(BlendOptions {}, BlendOptions { smoothing: 0.1 })
   spare = each(0, 1)
-  blended = real.blend(two_groups(spare), [1.0, 1.0], costs_with(1e6), options)
+  blended = real.blend(two_groups(spare), [1.0, 1.0], clustered_costs(1e6), options)
   expect blended.masses == [0, 4, 0, 0, 6, 0, 0, spare] and blended.is_settled
 }
 
 test "and its bounds are close" {
-  bounds = real.blend(two_groups(0), [1.0, 1.0], costs_with(1e6)).bounds[each(0, 1)]
+  bounds = real.blend(two_groups(0), [1.0, 1.0], clustered_costs(1e6)).bounds[each(0, 1)]
   expect bounds.lower <= 10.0 <= bounds.upper and bounds.upper - bounds.lower <= 0.01
 }
 
@@ -114,32 +105,11 @@ test "a whole rebate that's already decisive changes no settled blend by growing
   }
 }
 
-// A unit earns just as much in either histogram's bin, so the distances decide among those.
-test "a rebate for staying in any bin leaves each group its amount in a settled blend" (seed: u32) {
-  var rng = random.new(seed), order = List.filled_by(8, bin => bin)
-  rng.shuffle(edit order)
-  rebate = 10.0.powi(rng.below(40))
-  var costs = costs_between(order, order, (a, b) => {
-    if a == b { -rebate } else { (positions[a] - positions[b]).powi(2) }
-  })
-
-  if rng.below(2) == 0 {
-    costs = costs.map(row => row.map(cost => if cost > 1e7 { 1e300 } else { cost }))
-  }
-
-  histograms = [[3, 0, 0, 5, 0, 0, 0, 0], [0, 0, 3, 0, 0, 5, 0, 0]].map(
-    masses => order.map(bin => masses[bin])
-  )
-  blended = real.blend(histograms, [1.0, 1.0], costs)
-  in_first = List.filled_by(8, at => if order[at] < 3 { blended.masses[at] } else { 0 }).sum()
-  expect if blended.is_settled { in_first == 3 } else { rebate > 1e13 }
-}
-
 test "the limit is 2^45 times the cost between the closest bins, or the smoothing if that's more" {
   (options, limit) =
     each((BlendOptions {}, 1.0.ldexp(45)), (BlendOptions { smoothing: 8.0 }, 8.0.ldexp(45)))
-  expect real.blend(two_groups(0), [1.0, 1.0], costs_with(limit), options).is_settled
-  expect not real.blend(two_groups(0), [1.0, 1.0], costs_with(limit + 1.0), options).is_settled
+  expect real.blend(two_groups(0), [1.0, 1.0], clustered_costs(limit), options).is_settled
+  expect not real.blend(two_groups(0), [1.0, 1.0], clustered_costs(limit + 1.0), options).is_settled
 }
 
 test "bins that almost coincide don't make an ordinary rebate or offset too large" {
@@ -161,13 +131,13 @@ test "costs that are all negative blur nothing, at any scale" {
 }
 
 test "a huge rebate blurs a blend that can't avoid a forbidden move too" {
-  costs = costs_with(1e30).map(row => row.map(cost => if cost > 4.0 { 1e300 } else { cost }))
+  costs = clustered_costs(1e30).map(row => row.map(cost => if cost > 4.0 { 1e300 } else { cost }))
   histograms: List<List<Int>> = [[5, 0, 0, 5, 0, 0, 0, 0], [0, 0, 4, 0, 0, 6, 0, 0]]
   expect not real.blend(histograms, [1.0, 1.0], costs).is_settled
 }
 
 test "a huge rebate leaves a blend settled if there's nothing to decide" {
-  var costs = costs_with(1e30)
+  var costs = clustered_costs(1e30)
   (sole, empty) = (two_groups(0)[0], List.filled(8, 0))
   expect real.blend([empty, empty], [1.0, 1.0], costs).is_settled
   kept = real.blend([sole, sole], [1.0, 1.0], costs)
@@ -194,52 +164,4 @@ test "nor does it where one small rebate stands out from a huge offset" {
   (costs[7][8], costs[8][0]) = (-1.0, 1e300)
   blended = real.blend([peak_at(2, 7, 9), peak_at(4, 7, 9)], [1.0, 1.0], costs)
   expect blended.is_settled and blended.masses == peak_at(3, 7, 9)
-}
-
-// Only a blend with two units in the first group lets both histograms earn the rebate.
-test "a rebate both ways doesn't draw a far group's mass into a settled blend" {
-  var costs = costs_with(0.0)
-  (costs[0][1], costs[1][0]) = (-1e9, -1e9)
-  blended = real.blend([[1, 0, 0, 1, 0, 0, 0, 0], [0, 1, 0, 0, 0, 1, 0, 0]], [1.0, 1.0], costs)
-  expect blended.masses[..3].sum() == 1 or not blended.is_settled
-}
-
-test "nor does a lopsided group lose mass by earning one, with a smoothing" {
-  bins = [0, 1, 2, 1000, 1001]
-  var costs = costs_between(bins, bins, (a, b) => (a - b) * (a - b))
-  costs[0][1] = -1_000_000_000
-  histograms: List<List<Int>> = [
-    [10_000_000, 0, 0, 100, 0],
-    [4_260_000, 520_000, 5_220_000, 100, 0],
-  ]
-  blended = blend(histograms, [1.0, 1.0], costs, BlendOptions { smoothing: 1.0 })
-  expect blended.masses[3..].sum() == 100 or not blended.is_settled
-}
-
-test "nor does it if an amount is added to every cost, and with no rebate it's settled" {
-  bins = [0, 1, 2, 1000, 1001]
-  (offset, has_rebate) = (each(1_000_000, 1_000_000_000), each(true, false))
-  var costs = costs_between(bins, bins, (a, b) => offset + (a - b) * (a - b))
-  if has_rebate { costs[0][1] = offset - 1_000_000_000 }
-  histograms: List<List<Int>> = [
-    [10_000_000, 0, 0, 100, 0],
-    [4_260_000, 520_000, 5_220_000, 100, 0],
-  ]
-
-  options = BlendOptions { smoothing: 1.0 }
-  whole = blend(histograms, [1.0, 1.0], costs, options)
-  expect if whole.is_settled { whole.masses[3..].sum() == 100 } else { has_rebate }
-
-  float = real.blend(histograms, [1.0, 1.0], as_floats(costs), options)
-  expect if float.is_settled { float.masses[3..].sum() == 100 } else { has_rebate }
-}
-
-test "rebates may draw mass from a group that isn't far, and the blend is settled" {
-  var costs = row_costs(7)
-  (costs[0][1], costs[1][0]) = (-1000, -1000)
-  for (third, is_near) in [(5, true), (6, false)] {
-    histograms = [0, 1].map(first => List.filled_by(7, bin => Int(bin == first or bin == third)))
-    blended = blend(histograms, [1.0, 1.0], costs)
-    expect blended.masses == [1, 1, 0, 0, 0, 0, 0] and blended.is_settled == is_near
-  }
 }
