@@ -15,7 +15,7 @@ test "points are moved by their distances" {
   expect solution.is_tolerance_met and 3.41 < solution.lower <= solution.upper < 3.4143
 }
 
-test "it refuses what isn't finite, and whatever whole costs are refused for" {
+test "a float table is refused for what isn't finite, and for whatever whole costs are refused for" {
   bad = each(F64.nan(), F64.infinity(), -F64.infinity())
   expect Problem([1], [1, 0], [[bad, 1.0]]) fails :cost_not_finite
   expect Problem([1], [1], [[1.0]], Prices { unsent: 1.0, unreceived: bad }) fails :cost_not_finite
@@ -93,7 +93,7 @@ test "a huge cost forbids a move without blurring the others" {
   expect solution.is_tolerance_met and 0.999 <= solution.lower <= solution.upper < 1.000001
 }
 
-test "nor does it blur them when the masses are huge" {
+test "a huge forbidding cost doesn't blur the others when the masses are huge" {
   (huge, mass) = (each(1e18, 1e300), 10.pow(each(12, 15, 18)))
   costs: List<List<F64>> = [[0.1, each(0.2, -0.2), huge], [0.3, 0.9, huge], [huge, huge, 0.5]]
   solution = solve(Problem([mass, mass, mass], [mass, mass, mass], costs))
@@ -101,7 +101,7 @@ test "nor does it blur them when the masses are huge" {
   expect solution.is_tolerance_met
 }
 
-test "nor does it blur the prices of huge masses" {
+test "a huge cost doesn't blur the prices of huge masses" {
   prices = Prices { unsent: 5.736743372597262e-306, unreceived: 2.1449844772e-312 }
   problem = Problem([703203762202493], [20518661959], [[3.9202818284669906e-288]], prices)
   expect solve(problem).is_tolerance_met

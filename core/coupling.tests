@@ -11,7 +11,7 @@ fn plain_received(supply: [Int], potentials: [F64], smoothing: F64) -> List<F64>
   received
 }
 
-test "it follows the definition, before and after the cache is rebuilt" {
+test "a coupling follows the definition, before and after the cache is rebuilt" {
   supply = [5, 0, 2]
   smoothing = each(0.1, 1.0, 10.0)
   var coupling = Coupling(costs, supply, Potentials([0.0, 0.0, 0.0]), smoothing)

@@ -57,7 +57,7 @@ test "when there are too many histograms, the heaviest change partners" {
   expect regrouped(light + [(0.49, 3, 1), (0.51, 0, 3)]) == [1, 0, 0, 1]
 }
 
-test "and the dearest meetings are listed, wherever they are among the rest" {
+test "the dearest meetings are listed, wherever they are among the rest" {
   bin = each(0..4)
   stays = List.filled(max_listed, Move { from: bin, to: bin, amount: 1 })
   senders = [sender((0.49, 3, 1)), sender((0.51, 0, 3))].map(few => Sender {

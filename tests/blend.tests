@@ -20,7 +20,7 @@ test "a bump that belongs halfway between bins is shared between them" {
   expect masses == [0, 0, 0, 5, 20, 25, 10, 0, 0, 0, 0]
 }
 
-test "three histograms blend too" {
+test "three bumps blend to one at their mean position" {
   expect blend([bump(0), bump(1), bump(8)], [1.0; 3], row_costs(11)).masses == bump(3)
 }
 

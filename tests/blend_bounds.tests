@@ -50,7 +50,7 @@ test "a blend with no sweeps has true bounds" {
   expect not blended.is_settled and blended.sweeps == 0 and lower <= 7152 <= upper
 }
 
-test "so do empty histograms, and those beside one that has all the weight" {
+test "empty histograms have true bounds, as do those beside one that has all the weight" {
   expect ranges(blend([[], []], [1.0, 1.0], [])) == [(0, 0), (0, 0)]
   expect real.blend([[]], [1.0], []).bounds == [real.Bounds { lower: 0.0, upper: 0.0 }]
   expect ranges(blend([[0], [0]], [1.0, 1.0], [[3]])) == [(0, 0), (0, 0)]
@@ -133,7 +133,7 @@ test "a total that only just fits in an Int has close bounds" (seed: u32) {
   }
 }
 
-test "so does one that needs a finer grid than its forbidding cost allows" {
+test "the largest total has close bounds if it needs a finer grid than a forbidding cost allows" {
   most = Int.max_value()
   costs: List<List<F64>> = [[0.0, 0.25, 1e300], [0.25, 0.0, 0.25], [1e300, 0.25, 0.0]]
   bounds = real.blend([[most, 0, 0], [0, 0, most]], [1.0, 1.0], costs).bounds[each(0, 1)]

@@ -50,7 +50,7 @@ test "a blend of two pairs of units costs no more than either pair would" {
   expect cost == 25 * scale
 }
 
-test "nor does it among more units than can change partners" {
+test "two pairs of units blend as cheaply among more units than can change partners" {
   unmoved = List<Point>.filled_by(140, at => (100 + at / 12, at % 12))
   histograms = two_pairs.map(histogram => histogram + unmoved.map(_ => 1))
   expect cost_of_blend(:whole, histograms, [1, 1], squared_distances(four_bins + unmoved)) == 25
@@ -87,7 +87,7 @@ test "two clouds of up to 128 units blend to the very cheapest" (seed: u32, kind
   expect cost_of_blend(kind, histograms, weights, costs) == best_for_two(histograms, weights, costs)
 }
 
-test "so do two pictures of any number of units, whichever moves are forbidden" (
+test "two pictures of any number of units blend to the cheapest, whichever moves are forbidden" (
   seed: u32,
   kind: CostKind,
 ) {
@@ -100,7 +100,9 @@ test "so do two pictures of any number of units, whichever moves are forbidden" 
   expect cost_of_blend(kind, histograms, weights, costs) == best_for_two(histograms, weights, costs)
 }
 
-test "so do they for costs that aren't distances, or that forbid moves" (seed: u32) {
+test "two histograms blend to the cheapest by costs that aren't distances, or that forbid moves" (
+  seed: u32,
+) {
   var rng = random.new(seed)
   (bins, units) = (2 + rng.below(8), 1 + rng.below(20))
   costs = List.filled_by(bins, _ => {

@@ -22,7 +22,7 @@ fn expect_cheapest(input: Input, cheapest: i128) {
   }
 }
 
-test "it finds the plan or the shortfall that trying every delivery finds" (seed: u32) {
+test "routes get the plan or the shortfall that trying every delivery finds" (seed: u32) {
   var rng = random.new(seed)
   has_repeats = each(false, true)
   for reach in [0, 1, 3, 10, 1000, 10.pow(18)] {
@@ -80,7 +80,7 @@ fn fullest_by_flow(input: Input) -> (Int, i128) {
   (flow.total, flow.cost(costs))
 }
 
-test "it agrees with a minimum-cost flow" (seed: u32) {
+test "solving with routes agrees with a minimum-cost flow" (seed: u32) {
   var rng = random.new(seed)
   var input = draw_possible(edit rng, each(1, 5))
   expect_cheapest(input, fullest_by_flow(input).1)

@@ -64,7 +64,7 @@ test "neither a huge cost nor a closed route's rebate blurs the other routes" {
   expect solution.is_tolerance_met and 0.999 <= solution.lower <= solution.upper < 1.000001
 }
 
-test "it refuses what isn't finite, and then whatever whole costs are refused for" {
+test "float routes are refused first for what isn't finite, and then as whole ones are" {
   bad = each(F64.nan(), F64.infinity(), -F64.infinity())
   expect Problem.with_routes([1], [2], [route(0, 5, bad, 0)]) fails :cost_not_finite
   prices = Prices { unsent: 1.0, unreceived: bad }

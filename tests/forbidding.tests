@@ -69,7 +69,7 @@ test "a blend that needs no forbidden move is the same and settled, whatever the
   }
 }
 
-test "nor does a settled blend change with their cost if some have to be made" (seed: u32) {
+test "a settled blend that has to make forbidden moves doesn't change with their cost" (seed: u32) {
   var rng = random.new(seed)
   var input = draw_input(edit rng)
   rng.shuffle(edit input.histograms[0])
@@ -79,7 +79,7 @@ test "nor does a settled blend change with their cost if some have to be made" (
   if modest.is_settled and huge.is_settled { expect are_alike(huge.masses, modest.masses) }
 }
 
-test "nor does a blend change if a huge amount is added to every cost" (seed: u32) {
+test "a smoothed blend doesn't change if a huge amount is added to every cost" (seed: u32) {
   var rng = random.new(seed)
   input = draw_input(edit rng)
   (costs, options) = (input.forbidding_by(100_000), BlendOptions { smoothing: 1.0 })
@@ -90,7 +90,7 @@ test "nor does a blend change if a huge amount is added to every cost" (seed: u3
   expect are_alike(blended.masses, blend(input.histograms, input.weights, costs, options).masses)
 }
 
-test "a tiny parcel beside huge ones doesn't keep such a blend from settling" {
+test "a tiny parcel beside huge ones doesn't keep a blend with forbidden moves from settling" {
   huge = 10.pow(each(7, 9, 13, 18))
   costs: List<List<Int>> = [
     [0, 8, 8, 10, huge, huge, huge, huge, huge, huge],

@@ -140,7 +140,7 @@ test "groups keep their amounts when long moves are forbidden" (seed: u32) {
   expect groups.amounts_in(blended.masses) == groups.amounts
 }
 
-test "so do they when a float cost forbids them" (seed: u32) {
+test "groups keep their amounts when a float cost forbids long moves" (seed: u32) {
   var rng = random.new(seed)
   groups = draw_groups(edit rng, 30)
   weights = groups.histograms.map(_ => F64(1 + rng.below(3)))
@@ -195,7 +195,7 @@ test "groups keep their amounts in a settled blend, however negative a float cos
   if blended.is_settled { expect groups.amounts_in(blended.masses) == groups.amounts }
 }
 
-test "nor does it matter what's added to every cost, or where the rebates are" (
+test "groups keep their amounts in a settled blend, whatever the offset and wherever the rebates" (
   seed: u32,
   kind: CostKind,
 ) {
@@ -246,7 +246,7 @@ test "a rebate both ways doesn't draw a far group's mass into a settled blend" {
   expect blended.masses[..3].sum() == 1 or not blended.is_settled
 }
 
-test "nor does a lopsided group lose mass by earning one, with a smoothing" {
+test "a lopsided group loses no mass in a settled, smoothed blend by earning a rebate" {
   bins = [0, 1, 2, 1000, 1001]
   var costs = costs_between(bins, bins, (a, b) => (a - b) * (a - b))
   costs[0][1] = -1_000_000_000
@@ -258,7 +258,7 @@ test "nor does a lopsided group lose mass by earning one, with a smoothing" {
   expect blended.masses[3..].sum() == 100 or not blended.is_settled
 }
 
-test "nor does it if an amount is added to every cost, and with no rebate it's settled" {
+test "with an offset, a lopsided group loses no mass if settled, and settles with no rebate" {
   bins = [0, 1, 2, 1000, 1001]
   (offset, has_rebate) = (each(1_000_000, 1_000_000_000), each(true, false))
   var costs = costs_between(bins, bins, (a, b) => offset + (a - b) * (a - b))

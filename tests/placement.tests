@@ -24,7 +24,7 @@ test "a unit stays at each end of a row, whatever order the bins are in" {
   expect mass_where(masses, bins, bin => bin.0 >= 10) == 1
 }
 
-test "units that are smoothed stay apart too" {
+test "units that are smoothed stay apart" {
   bins = on_a_line(List.filled_by(40, at => at))
   histograms = [[5, 15, 25, 35], [6, 16, 26, 36]].map(units => units_at(on_a_line(units), bins))
   masses = settled_blend(each(CostKind.all), bins, histograms, [1.0, 1.0], 1.0)

@@ -19,7 +19,7 @@ test "a blend beside a huge rebate is right, or isn't settled" {
   expect blended.masses.sum() == 10 + spare
 }
 
-test "its bounds are true of the costs that were given" {
+test "the bounds of a blend beside a huge rebate are true of the costs that were given" {
   options = each(BlendOptions {}, BlendOptions { smoothing: 0.1 })
   blended = real.blend(two_groups(0), [1.0, 1.0], clustered_costs(each(1e20, 1e30, 1e300)), options)
 
@@ -38,7 +38,7 @@ test "a blend beside an ordinary rebate is right, and settled" {
   expect blended.masses == [0, 4, 0, 0, 6, 0, 0, spare] and blended.is_settled
 }
 
-test "and its bounds are close" {
+test "the bounds of a blend beside an ordinary rebate are close" {
   bounds = real.blend(two_groups(0), [1.0, 1.0], clustered_costs(1e6)).bounds[each(0, 1)]
   expect bounds.lower <= 10.0 <= bounds.upper and bounds.upper - bounds.lower <= 0.01
 }
@@ -70,7 +70,7 @@ test "settled peaks meet halfway beside any float rebate, and a modest one settl
   expect if blended.is_settled { blended.masses == peaks.halfway } else { rebate > 1e13 }
 }
 
-test "so do they beside any whole rebate, which only blurs a smoothed blend that earns it" (
+test "peaks meet halfway beside any whole rebate, unless a smoothed blend earns a huge one" (
   seed: u32,
 ) {
   var rng = random.new(seed)
@@ -159,7 +159,7 @@ test "a forbidden move blurs nothing where every bin has an ordinary rebate" {
   expect blended.is_settled and blended.masses == [0, 0, 7, 0, 0]
 }
 
-test "nor does it where one small rebate stands out from a huge offset" {
+test "a forbidden move blurs nothing where one small rebate stands out from a huge offset" {
   var costs = row_costs(9).map(row => row.map(cost => 1e14 + F64(cost)))
   (costs[7][8], costs[8][0]) = (-1.0, 1e300)
   blended = real.blend([peak_at(2, 7, 9), peak_at(4, 7, 9)], [1.0, 1.0], costs)

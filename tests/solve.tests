@@ -37,7 +37,7 @@ test "no mass costs nothing" {
   expect_cheapest(each(Problem([], [], []), Problem([0], [], [[]]), Problem([0], [0], [[7]])), 0)
 }
 
-test "it finds what trying every plan finds" (seed: u32) {
+test "solving a table finds what trying every plan finds" (seed: u32) {
   var rng = random.new(seed)
   (sources, targets, total) = (1 + rng.below(4), 1 + rng.below(4), rng.below(7))
   reach = [2, 1000, 1_000_000_000_000_000_000][rng.below(3)]
@@ -46,7 +46,7 @@ test "it finds what trying every plan finds" (seed: u32) {
   expect_cheapest(problem, cheapest_by_trying(problem))
 }
 
-test "it does so with unmatched mass too" (seed: u32) {
+test "solving a table with prices finds what trying every plan finds" (seed: u32) {
   var rng = random.new(seed)
   supply = List.filled_by(rng.below(4), _ => rng.below(3))
   demand = List.filled_by(rng.below(4), _ => rng.below(3))
@@ -56,7 +56,7 @@ test "it does so with unmatched mass too" (seed: u32) {
   expect_cheapest(problem, cheapest_by_trying(problem))
 }
 
-test "it agrees with a minimum-cost flow" (seed: u32) {
+test "solving a table agrees with a minimum-cost flow" (seed: u32) {
   var rng = random.new(seed)
   (sources, targets) = (1 + rng.below(12), 1 + rng.below(12))
   total = [10, 1000, 4_000_000_000][rng.below(3)]
@@ -100,7 +100,7 @@ test "one unit that moves among millions that stay is found" {
   expect_cheapest(Problem(supply, demand, costs), 7000)
 }
 
-test "so is the cheapest way to even out histograms that are almost the same" (seed: u32) {
+test "histograms that are almost the same are evened out in the cheapest way" (seed: u32) {
   var rng = random.new(seed)
   bins = List.filled_by(10, at => at)
   var supply = bins.map(_ => 1_000_000 + rng.below(1_000_000)), demand = copy supply

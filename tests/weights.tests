@@ -68,7 +68,7 @@ test "a weight of 0, or next to it, has no say and doesn't unsettle a blend" {
   expect masses is some(settled) and largest_difference(settled[..4], [721, 266, 13, 0]) <= 1
 }
 
-test "with floats, it may be so far away that the blend can only be unsettled" {
+test "with floats, a light histogram may be so far away that the blend can only be unsettled" {
   // Any further, and the floats themselves would no longer say where the blend belongs.
   parts = 10.0.powi(each(2..=12))
   bins = List.filled_by(11, bin => F64(bin)) + [4.0 * parts]
