@@ -3,17 +3,16 @@
 import random
 import sinkhorn { Blend, Options, Prices, Problem, Solution, costs_between }
 import sinkhorn/real
+import ./checks { Stopwatch, check, check_time }
 
-data Wrong { what: Text }
-
-fn check_solution(
-  name: Str,
-  problem: Problem,
-  options: Options = Options {},
-) -> ignorable Solution {
-  start = Clock.monotonic()
+// Returns the solution, and how long it took.
+fn check_solution(name: Str, problem: Problem, options: Options = Options {}) -> ignorable (
+  Solution,
+  Duration,
+) {
+  stopwatch = Stopwatch(name)
   solution = sinkhorn.solve(problem, options)
-  Console.print("{name}: {solution.sweeps} sweeps in {(Clock.monotonic() - start).ms()} ms")
+  taken = stopwatch.report(solution.sweeps)
 
   var sent = copy solution.plan.unsent, received = copy solution.plan.unreceived
   for move in solution.plan.moves {
@@ -21,29 +20,24 @@ fn check_solution(
     received[move.to] += move.amount
   }
 
-  if sent != problem.supply or received != problem.demand or not solution.is_tolerance_met {
-    fail Wrong { what: name }
-  }
-
-  solution
+  check(sent == problem.supply and received == problem.demand and solution.is_tolerance_met, name)
+  (solution, taken)
 }
 
 fn check_float_solution(name: Str, problem: real.Problem) {
-  start = Clock.monotonic()
+  stopwatch = Stopwatch(name)
   solution = real.solve(problem)
-  Console.print("{name}: {solution.sweeps} sweeps in {(Clock.monotonic() - start).ms()} ms")
-  if not solution.is_tolerance_met { fail Wrong { what: name } }
+  stopwatch.report(solution.sweeps)
+  check(solution.is_tolerance_met, name)
 }
 
 fn check_blend(name: Str, histograms: [List<Int>], weights: [F64], costs: [List<Int>]) -> Blend {
-  start = Clock.monotonic()
+  stopwatch = Stopwatch(name)
   blend = sinkhorn.blend(histograms, weights, costs)
-  Console.print("{name}: {blend.sweeps} sweeps in {(Clock.monotonic() - start).ms()} ms")
-  if not blend.is_settled or blend.masses.sum() != histograms[0].sum() { fail Wrong { what: name } }
-  if blend.bounds.any(bounds => 1000 * (bounds.upper - bounds.lower) > bounds.lower) {
-    fail Wrong { what: "the bounds of {name}" }
-  }
-
+  stopwatch.report(blend.sweeps)
+  check(blend.is_settled and blend.masses.sum() == histograms[0].sum(), name)
+  are_close = blend.bounds.all(bounds => 1000 * (bounds.upper - bounds.lower) <= bounds.lower)
+  check(are_close, "the bounds of {name}")
   blend
 }
 
@@ -66,9 +60,8 @@ fn check_sparse_pictures() {
   blend = check_blend("a blend of three sparse pictures", pictures, [1.0; 3], costs)
   for at, bounds in blend.bounds {
     solution = sinkhorn.solve(Problem(pictures[at], copy blend.masses, copy costs))
-    if (bounds.lower, bounds.upper) != (solution.lower, solution.upper) {
-      fail Wrong { what: "the cost of sparse picture {at}" }
-    }
+    are_same = (bounds.lower, bounds.upper) == (solution.lower, solution.upper)
+    check(are_same, "the cost of sparse picture {at}")
   }
 }
 
@@ -98,9 +91,8 @@ fn time_shape(
     prices,
   )
 
-  start = Clock.monotonic()
-  check_solution("{sources} to {targets} points", problem)
-  Clock.monotonic() - start
+  (_, taken) = check_solution("{sources} to {targets} points", problem)
+  taken
 }
 
 // Time should grow with the number of pairs, whatever the shape, order and prices. These have a
@@ -121,9 +113,8 @@ fn check_lopsided_shapes() {
       for (prices, is_in_line) in kinds {
         // Prices can double the pairs, and the simplex method then has to finish.
         allowed = if prices is none { limit } else { limit * 3 }
-        if time_shape(sources, targets, prices, is_in_line) > allowed {
-          fail Wrong { what: "the time for {sources} to {targets} points" }
-        }
+        taken = time_shape(sources, targets, prices, is_in_line)
+        check_time("{sources} to {targets} points", taken, allowed)
       }
     }
   }
@@ -149,10 +140,9 @@ fn check_spare_room() {
     cheapest = 147_026_968_028 + 10_000 * unreceived
     for problem in [long, wide] {
       name = "{problem.supply.size} sources with prices of {unsent} and {unreceived}"
-      start = Clock.monotonic()
-      solution = check_solution(name, problem)
-      if not (solution.lower <= cheapest <= solution.upper) { fail Wrong { what: name } }
-      if Clock.monotonic() - start > 30s { fail Wrong { what: "the time for {name}" } }
+      (solution, taken) = check_solution(name, problem)
+      check(solution.lower <= cheapest <= solution.upper, name)
+      check_time(name, taken, 30s)
     }
   }
 }

@@ -2,8 +2,7 @@
 // took.
 
 import sinkhorn { Blend, BlendOptions, Options, Problem, costs_between }
-
-data Wrong { what: Text }
+import ./checks { Stopwatch, check, check_time }
 
 // The weights are equal.
 fn timed_blend(
@@ -12,11 +11,10 @@ fn timed_blend(
   costs: [List<Int>],
   options: BlendOptions = BlendOptions {},
 ) -> (Blend, Duration) {
-  start = Clock.monotonic()
+  stopwatch = Stopwatch(name)
   blend = sinkhorn.blend(histograms, histograms.map(_ => 1.0), costs, options)
-  taken = Clock.monotonic() - start
-  Console.print("{name}: {blend.sweeps} sweeps in {taken.ms()} ms")
-  if not blend.is_settled { fail Wrong { what: name } }
+  taken = stopwatch.report(blend.sweeps)
+  check(blend.is_settled, name)
   (blend, taken)
 }
 
@@ -43,7 +41,7 @@ fn check_forbidding_costs() {
     (blend, _) = timed_blend(name, pictures, costs, options)
     for other in blends {
       for bin, mass in other.masses {
-        if (blend.masses[bin] - mass).abs() > 52 { fail Wrong { what: "bin {bin} of {name}" } }
+        check((blend.masses[bin] - mass).abs() <= 52, "bin {bin} of {name}")
       }
     }
 
@@ -67,7 +65,7 @@ fn line_costs() -> List<List<Int>> { costs_between(line, line, (a, b) => (a - b)
 fn check_data_set() {
   histograms = data_set(5000, 1013, 20_000)
   (blend, taken) = timed_blend("5,000 histograms", histograms, line_costs())
-  if taken > 80s { fail Wrong { what: "the time for 5,000 histograms" } }
+  check_time("5,000 histograms", taken, 80s)
 
   var cost: i128 = 0
   for histogram in histograms {
@@ -75,7 +73,7 @@ fn check_data_set() {
     cost += sinkhorn.solve(problem, Options { tolerance: :absolute(0) }).upper
   }
 
-  if cost != 155_636_360 { fail Wrong { what: "the cost of 5,000 histograms" } }
+  check(cost == 155_636_360, "the cost of 5,000 histograms")
 }
 
 // With a huge total, no two histograms divide their units alike, which is the hardest to sharpen.
@@ -84,7 +82,7 @@ fn check_growth() {
   (most, total) = (100_000_007, 2_000_000_000)
   (_, few) = timed_blend("200 huge histograms", data_set(200, most, total, 7919), line_costs())
   (_, many) = timed_blend("4,000 huge histograms", data_set(4000, most, total, 7919), line_costs())
-  if many > few * 30 { fail Wrong { what: "the growth in time" } }
+  check_time("20 times as many histograms", many, few * 30)
 }
 
 fn main() {

@@ -3,22 +3,14 @@
 import random { Rng }
 import sinkhorn { Plan, Prices, Problem, Route, Solution }
 import sinkhorn/real
+import ./checks { Stopwatch, Wrong, check, check_time }
 
 const size = 20_000
 
 // The aim is ten seconds, and this leaves a busy machine room.
 const time_limit = 30s
 
-data Wrong { what: Text }
-
 data Input { supply: List<Int>, demand: List<Int>, routes: List<Route<Int>> }
-
-fn report(name: Str, start: MonotonicTime, is_right: Bool) {
-  taken = Clock.monotonic() - start
-  Console.print("{name}: {taken.ms()} ms")
-  if not is_right { fail Wrong { what: name } }
-  if taken > time_limit { fail Wrong { what: "the time for {name}" } }
-}
 
 fn Input.allows(self, plan: Plan) -> Bool {
   var sent = copy plan.unsent, received = copy plan.unreceived, carried = Map<(Int, Int), Int>()
@@ -35,25 +27,28 @@ fn Input.allows(self, plan: Plan) -> Bool {
 }
 
 fn check_solution(name: Str, input: Input, prices: Prices<Int>? = none) -> ignorable Solution {
-  start = Clock.monotonic()
+  stopwatch = Stopwatch(name)
   solution = sinkhorn.solve(Problem.with_routes(input.supply, input.demand, input.routes, prices))
-  report(name, start, solution.is_tolerance_met and input.allows(solution.plan))
+  check_time(name, stopwatch.report(solution.sweeps), time_limit)
+  check(solution.is_tolerance_met and input.allows(solution.plan), name)
   solution
 }
 
 fn check_float_solution(name: Str, input: Input, cost: fn(Int) -> F64) {
   routes =
     input.routes.map(it => Route { from: it.from, to: it.to, cost: cost(it.cost), limit: it.limit })
-  start = Clock.monotonic()
+  stopwatch = Stopwatch(name)
   solution = real.solve(real.Problem.with_routes(input.supply, input.demand, routes))
-  report(name, start, solution.is_tolerance_met and input.allows(solution.plan))
+  check_time(name, stopwatch.report(solution.sweeps), time_limit)
+  check(solution.is_tolerance_met and input.allows(solution.plan), name)
 }
 
 // Returns how many units are left behind.
 fn check_refusal(name: Str, input: Input) -> Int {
-  start = Clock.monotonic()
+  stopwatch = Stopwatch(name)
   _ = Problem.with_routes(input.supply, input.demand, input.routes) catch :impossible(shortfall) {
-    report(name, start, "{shortfall}".size < 100)
+    check_time(name, stopwatch.report(), time_limit)
+    check("{shortfall}".size < 100, name)
     return shortfall.units
   }
 
@@ -131,14 +126,14 @@ fn check_scattered_points(edit rng: Rng) {
     unreceived: 10.pow(18),
   })
 
-  if priced.plan.unsent.sum() != units { fail Wrong { what: "the units left behind" } }
+  check(priced.plan.unsent.sum() == units, "the units left behind")
 }
 
 fn check_rings(edit rng: Rng) {
   tens = List.filled(size, 10)
   even =
     check_solution("an even ring", Input { supply: tens, demand: tens, routes: ring_routes(4) })
-  if not (even.lower <= 240_000 <= even.upper) { fail Wrong { what: "the even ring's bounds" } }
+  check(even.lower <= 240_000 <= even.upper, "the even ring's bounds")
 
   check_solution("an uneven ring", with_drawn_loads(edit rng, size, size, ring_routes(none)))
 
@@ -191,7 +186,7 @@ fn check_chain(carriers: Int, cheapest: Int) {
 
   name = "a chain with {carriers} carriers for each link"
   solution = check_solution(name, Input { demand: supply.reversed(), supply, routes })
-  if solution.lower != cheapest or solution.upper != cheapest { fail Wrong { what: name } }
+  check(solution.lower == cheapest and solution.upper == cheapest, name)
 }
 
 fn main() {
