@@ -7,15 +7,13 @@
 4. No plan costs less than the lower bound, and the plan I'm given costs no more than the upper bound. If I list routes, only plans that keep to them and their limits count, and each unit pays for the route that it goes by. Likewise, no plan from one of my histograms to its blend costs less than that histogram's lower bound, and there is one that costs no more than its upper bound.
 5. I'm told that my tolerance was met only when the two bounds are that close.
 6. A blend has the same total mass as each histogram in it, and no negative bin.
-7. Where the mass lies in groups that are far apart, compared with their width and any smoothing, and each of my histograms has the same amount in a group, a settled blend has that amount there too, however negative a cost inside one of them is, and whatever I add to every cost. Where every bin has a rebate for staying, this has the limit that README.md gives under "Negative costs in a blend".
+7. Where the mass lies in groups that are far apart, compared with their width and any smoothing, and each of my histograms has the same amount in a group, a settled blend has that amount there too, however negative a cost inside one of them is, and whatever I add to every cost. Where every bin has a rebate for staying, this has the limit that README.md gives under "Far-apart groups".
 8. With no smoothing asked for, and where staying in a bin is cheaper than any move out of it, a histogram that is blended only with itself, or has all the weight, comes back unchanged.
 9. If I list routes, a plan uses only those, each within its own limit. It says what each one carries, and a pair's routes together carry exactly that pair's move. A route carries something only if every cheaper route for its pair is full, and so is every earlier one that costs the same. All of that holds even when the sweeps run out.
 10. A problem is refused as impossible only if all my routes together can't carry it, and never if I priced unmatched mass.
 11. Where every forbidden move can be avoided, a smoothed blend doesn't depend on which huge cost I forbid them by, beyond the precision that README.md gives.
 
 ## Other rules
-- A price is an offer for every unit, so a unit stays unmatched whenever that is cheaper than moving it, even if the totals are equal. To leave only the surplus, set the two prices so that together they exceed every cost.
-- A blend is the histograms' barycenter: the histogram on the same bins that is cheapest to reach from all of them, by weight. It isn't the bin-by-bin mean, and its weights needn't add up to 1.
 - A plan's moves are in order of source, and then of target.
 - `:one_part_in` is measured against whichever bound is nearer to 0, so if the cheapest cost is 0, only equal bounds meet it. A negative tolerance is never met.
 - With a table, `max_sweeps` limits only the iteration. Once the simplex method has taken over, it runs until the plan is the cheapest. In a blend, it limits neither the sharpening nor the search for the bounds, and `sweeps` doesn't count those.
