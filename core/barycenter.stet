@@ -25,6 +25,7 @@ const trace_mass = 1e-6
 
 // One histogram's part in the blend, and what it puts in each bin.
 type Member {
+  // The user's weight, and the fraction of all the weight that it is.
   weight: F64,
   fraction: F64,
   histogram: List<Int>,
@@ -171,11 +172,11 @@ pub fn Barycenter.shares(edit self) -> List<i128> {
 
   // With no boost, each coupling carries exactly its histogram's mass.
   _ = @rescale_rows(0.0)
-  weights = in_parts(@members.map(member => member.fraction), 1, parts_per_unit)
+  fractions = in_parts(@members.map(member => member.fraction), 1, parts_per_unit)
   var shares = List<i128>.filled(@bins, 0)
   for index, member in @members {
     member.coupling.each_row((from, targets, masses) => {
-      amounts = in_parts(masses, member.histogram[from], Int(weights[index]))
+      amounts = in_parts(masses, member.histogram[from], Int(fractions[index]))
       for at, to in targets { shares[to] += amounts[at] }
     })
   }

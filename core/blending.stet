@@ -22,6 +22,8 @@ pub fn place(input: BlendInput<Int>, rounding: Rounding? = none) -> Placement {
   }
 
   (costs, options) = (input.costs, input.options)
+
+  // With no mass there is nothing to decide, and so nothing to doubt.
   if input.total == 0 {
     return Placement { masses: List.filled(costs.size, 0), doubt: none, sweeps: 0 }
   }
